@@ -1,0 +1,73 @@
+const example: Str = embed "../example/recipes.txt"
+
+test "the example book is read" {
+  book = parse(example)
+  expect book.recipe("puff pastry") == Recipe {
+    name: "puff pastry",
+    batch: 1000,
+    keeps: 5,
+    rests: 2,
+    freezing: Freezing { keeps: 60, thaws: 1 },
+    ingredients: [
+      Ingredient { name: "flour", grams: 500 },
+      Ingredient { name: "butter", grams: 400 },
+      Ingredient { name: "salt", grams: 7.5 },
+    ],
+  }
+
+  expect book.recipe("praline diplomat").inherits_dates
+  expect book.dessert("lemon tart").sells == 25
+}
+
+test "ingredients scale with the amount, and round up" {
+  book = parse(example)
+  expect book.recipe("puff pastry").ingredients_for(500).map(each => each.grams) == [250, 200, 3.8]
+  expect book.dessert("lemon tart").ingredients_for(3).map(each => each.grams) == [135, 210]
+}
+
+// Writes a recipe that takes three lines, and then the given ones.
+fn recipe(name: Str, lines: Str = "") -> Text {
+  "recipe {name}\nbatch 1 kg\nkeeps 2 days\n{lines}\n"
+}
+
+test "subrecipes come first, in whatever order they're written" {
+  expect parse(recipe("a", "1 g b") + recipe("b", "1 g c") + recipe("c")).recipes.keys()
+    == ["c", "b", "a"]
+}
+
+fn refusal(text: Str) -> Text {
+  _ = parse(text) catch mistake { return mistake.message }
+  "accepted"
+}
+
+test "mistakes in the book are explained" {
+  expect refusal("keeps 2 days") == "line 1: expected pantry, recipe or dessert"
+  expect refusal("recipe a\nkeeps 1 day") == "line 1: a needs a line such as 'batch 500 g'"
+  expect refusal("recipe a\nbatch 1 g") == "line 1: a needs a line such as 'keeps 2 days'"
+  expect refusal(recipe("a", "keeps 9 days")) == "line 4: that's already given above"
+  expect refusal(recipe("a", "1 g b\n2 g b")) == "line 5: b is listed twice"
+  expect refusal(recipe("a", "1 g b"))
+    == "line 1: a uses 'b', which is neither a recipe nor in the pantry"
+  expect refusal(recipe("a") + recipe("A")) == "line 5: a is already a recipe or in the pantry"
+  expect refusal(recipe("a") + "pantry a") == "line 1: a is already a recipe or in the pantry"
+  expect refusal(recipe("a", "freezes 9 days"))
+    == "line 1: a needs both 'freezes' and 'thaws', or neither"
+  expect refusal(recipe("a", "freezes 1 day\nthaws overnight"))
+    == "line 1: a would expire before it has thawed"
+  expect refusal("dessert a") == "line 1: a has nothing on the plate"
+  expect refusal("dessert a\nsells 101%") == "line 2: expected a share from 0% to 100%"
+  expect refusal("pantry b\ndessert a\n1 g b\ndessert a") == "line 4: a is already a dessert"
+}
+
+test "a recipe can't contain itself" {
+  expect refusal(recipe("a", "1 g a")) == "a recipe contains itself: a"
+  expect refusal(recipe("a", "1 g b") + recipe("b", "1 g a")) == "a recipe contains itself: a, b"
+}
+
+test "a recipe has to outlast its rest, even with the dates that it inherits" {
+  expect refusal(recipe("a", "rests 2 nights")).starts_with("a would always expire")
+  base = recipe("base", "rests overnight")
+  expect refusal(base + recipe("a", "rests overnight\n1 g base")) == "accepted"
+  expect refusal(base + recipe("a", "rests overnight\n1 g base\ninherits dates"))
+    .starts_with("a would always expire")
+}
