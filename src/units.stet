@@ -16,13 +16,12 @@ pub type Count = Int where 0 <= it <= 1_000_000
 pub fn scale(grams: Weight, numerator: Int, denominator: Int = 1) -> Grams {
   require numerator >= 0 and denominator > 0
 
-  if grams.mul_div(numerator, denominator, :up) is some(weight)
-      and Grams.of(weight) is some(scaled) {
-    return scaled
-  }
-
-  fail Mistake("that comes to more than 1,000 tonnes of one thing")
+  to_grams(grams.mul_div(numerator, denominator, :up) else fail too_heavy())
 }
+
+pub fn to_grams(weight: Weight) -> Grams { Grams.of(weight) else fail too_heavy() }
+
+fn too_heavy() -> Mistake { Mistake("that comes to more than 1,000 tonnes of one thing") }
 
 pub fn weight_text(grams: Weight) -> Text {
   "{grams.text().without_trailing_zeros().with_commas()} g"

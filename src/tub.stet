@@ -1,0 +1,122 @@
+// A dated tub. Only this module can set or change a tub's dates.
+import json { Json }
+import ./book { Freezing, Recipe }
+import ./mistake { Mistake }
+import ./units { Day, Grams }
+
+// The freezer stops a tub's clock. Once it's taken out, it's ready after `wait` nights, and lasts
+// for `life` days after that.
+pub data Paused { wait: Int, life: Int }
+pub type State = fresh | frozen(Paused) | thawed
+
+pub type Tub {
+  pub readonly number: Int,
+  pub readonly name: Text,
+  pub grams: Grams,
+  pub readonly made: Day,
+  pub readonly ready: Day,
+  pub readonly use_by: Day,
+  pub readonly is_date_inherited: Bool,
+  pub readonly state: State,
+}
+  // Nothing that's done to a tub makes an inherited date later.
+  claim every method {
+    if old @is_date_inherited { @is_date_inherited and @use_by <= old @use_by }
+  }
+
+pub Tub is Json
+
+// Returns the tub that comes of making a recipe on `day`, with ingredients from the `sources`.
+pub fn Tub.new(number: Int, recipe: Recipe, grams: Grams, day: Day, sources: [Tub]) -> Tub {
+  claim result.ready == day + recipe.rests and result.use_by < day + recipe.keeps
+  claim if recipe.inherits_dates {
+    result.is_date_inherited and every source in sources { result.use_by <= source.use_by }
+  }
+
+  // No tub is dated earlier than it has to be.
+  claim result.use_by == day + recipe.keeps - 1
+    or (recipe.inherits_dates and any source in sources { result.use_by == source.use_by })
+
+  var use_by = day + recipe.keeps - 1
+  if recipe.inherits_dates and sources.min_by(source => source.use_by) is some(oldest) {
+    use_by = min(use_by, oldest.use_by)
+  }
+
+  Tub {
+    number,
+    name: recipe.name,
+    grams,
+    made: day,
+    ready: day + recipe.rests,
+    use_by,
+    is_date_inherited: recipe.inherits_dates,
+    state: :fresh,
+  }
+}
+
+pub fn Tub.is_usable(self, day: Day) -> Bool {
+  @state is not :frozen(_) and @ready <= day <= @use_by
+}
+
+// Says whether the tub can't be used on `day` or any day after it.
+pub fn Tub.is_lost(self, day: Day) -> Bool {
+  first_chance = if @state is :frozen(paused) { day + paused.wait } else { max(day, @ready) }
+  @use_by < first_chance
+}
+
+// Gives the tub the date of an ingredient that isn't tracked, such as a carton of cream.
+pub fn Tub.inherit(edit self, use_by: Day) {
+  claim @is_date_inherited and @use_by == min(old @use_by, use_by)
+
+  @use_by = min(@use_by, use_by)
+  @is_date_inherited = true
+}
+
+pub fn Tub.freeze(edit self, freezing: Freezing, day: Day) {
+  // The freezer never brings back a tub that has expired, or renews one for a second time.
+  claim succeeds == (old @state is :fresh and max(day, old @ready) <= old @use_by)
+
+  if @state is not :fresh { fail Mistake("this {@name} has been frozen once already") }
+  if @is_lost(day) { fail Mistake("this {@name} is too old to freeze") }
+
+  rested = max(day, @ready)
+  @state = :frozen(Paused { wait: freezing.thaws + rested - day, life: @use_by - rested })
+  freezer_date = day + freezing.keeps - 1
+  @use_by = if @is_date_inherited { min(@use_by, freezer_date) } else { freezer_date }
+}
+
+pub fn Tub.thaw(edit self, day: Day) {
+  require @state is :frozen(_)
+  claim @use_by <= old @use_by
+
+  if @state is :frozen(paused) {
+    @ready = day + paused.wait
+    @use_by = min(@use_by, @ready + paused.life)
+    @state = :thawed
+  }
+}
+
+// Mixes another tub of the same thing into this one, which takes the worse of each of their dates.
+pub fn Tub.remix(edit self, other: Tub) {
+  claim if succeeds {
+    @use_by == min(old @use_by, other.use_by)
+      and @ready == max(old @ready, other.ready)
+      and @grams == old @grams + other.grams
+      and (if other.is_date_inherited { @is_date_inherited })
+  }
+
+  if other.name != @name {
+    fail Mistake("{@name} and {other.name} can only be mixed by a recipe")
+  }
+
+  if @state is :frozen(_) or other.state is :frozen(_) {
+    fail Mistake("a frozen tub can't be remixed")
+  }
+
+  @grams = units.to_grams(@grams + other.grams)
+  @made = min(@made, other.made)
+  @ready = max(@ready, other.ready)
+  @use_by = min(@use_by, other.use_by)
+  @is_date_inherited = @is_date_inherited or other.is_date_inherited
+  if other.state is :thawed { @state = :thawed }
+}
