@@ -54,6 +54,14 @@ pub fn Tub.new(number: Int, recipe: Recipe, grams: Grams, day: Day, sources: [Tu
   }
 }
 
+pub spec fn Tub.has_same_label(self, other: Tub) -> Bool {
+  @name == other.name
+    and @ready == other.ready
+    and @use_by == other.use_by
+    and @is_date_inherited == other.is_date_inherited
+    and @state == other.state
+}
+
 pub fn Tub.is_usable(self, day: Day) -> Bool {
   @state is not :frozen(_) and @ready <= day <= @use_by
 }

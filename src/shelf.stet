@@ -1,0 +1,102 @@
+// Takes grams out of tubs, earliest date first. The night's entry and the plan both do it this way.
+import ./book { Book, Ingredient }
+import ./tub { Tub }
+import ./units { Day, Grams, Weight }
+
+// Which tubs will do for a job.
+pub data Use {
+  day: Day,
+  through: Day,           // They have to last this long, for a recipe that inherits their dates.
+  named: List<Tub> = [],  // Where the chef named tubs of an ingredient, no others will do.
+}
+
+// Grams taken from the tub at a position on the shelf.
+pub data Draw { at: Size, grams: Grams }
+
+pub data Lack { name: Text, needed: Grams, found: Weight }
+
+pub fn Use.accepts(self, tub: Tub) -> Bool {
+  tub.is_usable(@day)
+    and tub.use_by >= @through
+    and (@named.all(each => each.name != tub.name) or @named.any(each => each.number == tub.number))
+}
+
+fn first_to_use(tubs: [Tub], name: Str, use: Use) -> Size? {
+  claim if result is some(at) {
+    at < tubs.size and tubs[at].name == name and use.accepts(tubs[at])
+  }
+
+  var first: Size? = none
+  for at, tub in tubs {
+    if tub.grams > 0 and tub.name == name and use.accepts(tub) {
+      if first is some(best) and tubs[best].use_by <= tub.use_by { continue }
+      first = at
+    }
+  }
+
+  first
+}
+
+pub spec fn drawn_from(draws: [Draw], at: Int) -> Int {
+  draws.sum(draw => if draw.at == at { draw.grams.units } else { 0 })
+}
+
+// Every tub is as it was, less just what was drawn from it.
+pub spec fn is_accounted_for(before: [Tub], after: [Tub], draws: [Draw]) -> Bool {
+  after.size == before.size and every at in 0..before.size {
+    after[at].has_same_label(before[at])
+      and after[at].grams.units == before[at].grams.units - drawn_from(draws, at)
+  }
+}
+
+// Takes as much of the ingredient as the tubs can give, and returns how much is still missing.
+pub fn draw(edit tubs: [Tub], wanted: Ingredient, use: Use) -> (List<Draw>, Grams) {
+  claim is_accounted_for(old tubs, tubs, result.0)
+  claim every each in result.0 {
+    each.at < tubs.size and tubs[each.at].name == wanted.name and tubs[each.at].is_usable(use.day)
+  }
+
+  claim result.0.sum(each => each.grams.units) + result.1.units == wanted.grams.units
+
+  var draws = List<Draw>(), missing = wanted.grams
+  while missing > 0 {
+    invariant is_accounted_for(old tubs, tubs, draws)
+    invariant every each in draws {
+      each.at < tubs.size and tubs[each.at].name == wanted.name and tubs[each.at].is_usable(use.day)
+    }
+
+    invariant draws.sum(each => each.grams.units) + missing.units == wanted.grams.units
+
+    at = first_to_use(tubs, wanted.name, use) else break
+    grams = min(missing, tubs[at].grams)
+    tubs[at].grams -= grams
+    missing -= grams
+    draws.push(Draw { at, grams })
+  }
+
+  (draws, missing)
+}
+
+// Takes each ingredient that isn't from the pantry. If one is lacking, what was taken stays taken.
+pub fn gather(edit tubs: [Tub], book: Book, ingredients: [Ingredient], use: Use) -> List<Draw> {
+  claim if succeeds {
+    is_accounted_for(old tubs, tubs, result)
+      and every each in result { each.at < tubs.size and tubs[each.at].is_usable(use.day) }
+  }
+
+  var draws = List<Draw>()
+  for wanted in ingredients {
+    invariant is_accounted_for(old tubs, tubs, draws)
+    invariant every each in draws { each.at < tubs.size and tubs[each.at].is_usable(use.day) }
+
+    if not book.recipes.has(wanted.name) { continue }
+    (taken, missing) = draw(edit tubs, wanted, use)
+    if missing > 0 {
+      fail Lack { name: wanted.name, needed: wanted.grams, found: wanted.grams - missing }
+    }
+
+    draws.append(taken)
+  }
+
+  draws
+}
