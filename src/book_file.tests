@@ -1,7 +1,7 @@
-const example: Str = embed "../example/recipes.txt"
+import ./helpers { example_recipes }
 
 test "the example book is read" {
-  book = parse(example)
+  book = parse(example_recipes)
   expect book.recipe("puff pastry") == Recipe {
     name: "puff pastry",
     batch: 1000,
@@ -20,7 +20,7 @@ test "the example book is read" {
 }
 
 test "ingredients scale with the amount, and round up" {
-  book = parse(example)
+  book = parse(example_recipes)
   expect book.recipe("puff pastry").ingredients_for(500).map(each => each.grams) == [250, 200, 3.8]
   expect book.dessert("lemon tart").ingredients_for(3).map(each => each.grams) == [135, 210]
 }

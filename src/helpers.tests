@@ -1,0 +1,21 @@
+import ./book { Book }
+import ./book_file
+import ./kitchen { Kitchen }
+import ./night
+import ./units { Day }
+
+pub const example_recipes: Str = embed "../example/recipes.txt"
+
+pub fn example_book() -> Book { book_file.parse(example_recipes) }
+
+pub fn january(day: Int) -> Day { units.parse_day("2027-01-01") + day - 1 }
+
+// Enters each night's lines on its day of January 2027.
+pub fn kitchen_after(book: Book, nights: [(Int, Str)]) -> Kitchen {
+  var kitchen = Kitchen { night: january(0) }
+  for (day, lines) in nights {
+    kitchen = night.enter(kitchen, book, "night {units.date_text(january(day))}\n{lines}")
+  }
+
+  kitchen
+}

@@ -1,0 +1,66 @@
+// What's carried from day to day. A change that fails may be partly done, so it mustn't be saved.
+import json { Json }
+import ./book { Book, Ingredient, Recipe }
+import ./mistake { Mistake }
+import ./shelf { Lack, Use }
+import ./tub { Tub }
+import ./units { Count, Day, Grams, date_text, weight_text }
+
+pub data Kitchen {
+  night: Day,  // The last day that was entered.
+  tubs: List<Tub> = [],
+  last_number: Int = 0,
+}
+
+pub Kitchen is Json
+
+pub fn Kitchen.next_number(edit self) -> Int {
+  @last_number += 1
+  @last_number
+}
+
+// Records something that was made today. `named` has any tubs that the chef says went into it.
+pub fn Kitchen.make(edit self, book: Book, recipe: Recipe, grams: Grams, named: [Tub]) {
+  // An inheriting recipe's tub doesn't outlast any tub that got lighter to make it.
+  claim if succeeds and recipe.inherits_dates {
+    @tubs.size == (old @tubs).size + 1
+      and @tubs[@tubs.size - 1].is_date_inherited
+      and every at, before in old @tubs {
+        if @tubs[at].grams != before.grams { @tubs[@tubs.size - 1].use_by <= before.use_by }
+      }
+  }
+
+  sources = @use_up(book, recipe.ingredients_for(grams), named).map(draw => @tubs[draw.at])
+  tub = Tub(@next_number(), recipe, grams, @night, sources)
+
+  // Guessing that a fresher tub went in could put too late a date on the label.
+  if tub.is_lost(@night) and named.is_empty() {
+    fail Mistake(
+      "made from the oldest tubs, this {recipe.name} would expire before it has rested. Say which went in, as in ', from #3'"
+    )
+  }
+
+  @tubs.push(tub)
+}
+
+pub fn Kitchen.use_up(
+  edit self,
+  book: Book,
+  ingredients: [Ingredient],
+  named: [Tub],
+) -> List<shelf.Draw> {
+  for tub in named {
+    if not ingredients.any(ingredient => ingredient.name == tub.name) {
+      fail Mistake("#{tub.number} is {tub.name}, which isn't an ingredient")
+    }
+
+    if not tub.is_usable(@night) { fail Mistake("#{tub.number} is frozen, resting or expired") }
+  }
+
+  use = Use { day: @night, through: @night, named }
+  shelf.gather(edit @tubs, book, ingredients, use) catch Lack(lack) {
+    fail Mistake(
+      "that takes {weight_text(lack.needed)} of {lack.name}, but the usable tubs hold {weight_text(lack.found)}. Put a 'made', 'found' or 'weighed' line before it"
+    )
+  }
+}
