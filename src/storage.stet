@@ -1,0 +1,61 @@
+// A kitchen's folder has recipes.txt, which the chef writes, and kitchen.json, which this keeps.
+import io
+import json { Json }
+import ./book { Book }
+import ./book_file
+import ./kitchen { Kitchen }
+import ./mistake { Mistake }
+import ./units
+
+const undo_depth = 7
+
+data Saved {
+  kitchen: Kitchen? = none,      // This is none until the first night is entered.
+  earlier: List<Kitchen?> = [],  // What came before each of the latest entries, oldest first.
+}
+
+Saved is Json { is_saved = true }
+
+pub fn load_book(folder: Path) -> Book {
+  text = io.read_text("{folder}/recipes.txt")
+  book_file.parse(text) catch mistake { fail mistake.at("recipes.txt") }
+}
+
+pub fn load_kitchen(folder: Path) -> Kitchen { load(folder).kitchen else fail nothing_entered() }
+
+fn nothing_entered() -> Mistake { Mistake("no night has been entered here yet") }
+
+// Saves what `change` makes of the kitchen. If it fails, nothing is saved.
+pub fn change_kitchen(folder: Path, change: fn(Kitchen?) -> Kitchen fails Mistake) {
+  update(folder, (edit saved) => {
+    after = change(saved.kitchen)
+    saved.earlier.push(replace(edit saved.kitchen, after))
+    if saved.earlier.size > undo_depth { _ = saved.earlier.remove(0) }
+  })
+}
+
+// Takes back the latest entry, and returns the night that it was for.
+pub fn undo(folder: Path) -> units.Day {
+  update(folder, (edit saved) => {
+    night = saved.kitchen?.night else fail nothing_entered()
+    saved.kitchen =
+      saved.earlier.pop() else fail Mistake("only the last {undo_depth} entries can be undone")
+    night
+  })
+}
+
+fn update<T>(folder: Path, change: fn(edit Saved) -> T fails Mistake) -> T {
+  _lock = io.lock("{folder}/")
+  var saved = load(folder)
+  answer = change(edit saved)
+  io.save("{folder}/kitchen.json", json.encode(saved))
+  answer
+}
+
+fn load(folder: Path) -> Saved {
+  contents = io.read("{folder}/kitchen.json") catch io.Error { reason: :missing, .. } {
+    return Saved {}
+  }
+
+  json.decode_saved<Saved>(contents) catch e { fail Mistake("kitchen.json can't be read: {e}") }
+}
