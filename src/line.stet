@@ -97,3 +97,8 @@ pub fn Line.grams(edit self) -> Grams {
 }
 
 pub fn Line.day(edit self) -> Day { units.parse_day(@scanner.eat_word(date_digits)) }
+
+// Reads these words and a date, if they come next.
+pub fn Line.day_after(edit self, words: Str) -> Day? {
+  if @eat(words) { @day() } else { none }
+}

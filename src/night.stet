@@ -1,5 +1,5 @@
 // Reads a night's entry, and applies its lines in order. README.md describes them.
-import ./book { Book }
+import ./book { Book, Recipe }
 import ./kitchen { Kitchen }
 import ./line { Line, each_line }
 import ./mistake { Mistake }
@@ -39,12 +39,18 @@ fn begin_night(before: Kitchen?, night: Day, is_more: Bool) -> Kitchen {
   Kitchen { ..kitchen, night }
 }
 
-type Verb = made | served
+type Verb = made | served | tossed | froze | thawed | remixed | weighed | found
 
 fn apply(edit kitchen: Kitchen, book: Book, edit line: Line) {
   match read_verb(edit line) {
     :made => made(edit kitchen, book, edit line)
     :served => served(edit kitchen, book, edit line)
+    :tossed => tossed(edit kitchen, edit line)
+    :froze => froze(edit kitchen, book, edit line)
+    :thawed => thawed(edit kitchen, edit line)
+    :remixed => remixed(edit kitchen, edit line)
+    :weighed => weighed(edit kitchen, edit line)
+    :found => found(edit kitchen, book, edit line)
   }
 }
 
@@ -88,6 +94,101 @@ fn served(edit kitchen: Kitchen, book: Book, edit line: Line) {
   var named = List<Tub>()
   while line.eat_symbol(",") { named.push(read_source(kitchen, edit line)) }
   _ = kitchen.use_up(book, dessert.ingredients_for(portions), named)
+}
+
+// tossed 200 g of #3
+fn tossed(edit kitchen: Kitchen, edit line: Line) {
+  (at, grams) = read_part(kitchen, edit line)
+  kitchen.tubs[at].grams -= grams
+}
+
+// froze 400 g of new sweet dough
+fn froze(edit kitchen: Kitchen, book: Book, edit line: Line) {
+  (at, grams) = read_part(kitchen, edit line)
+  recipe = book.recipe(kitchen.tubs[at].name)
+  if grams == kitchen.tubs[at].grams { return freeze(edit kitchen.tubs[at], recipe, kitchen.night) }
+
+  number = kitchen.next_number()
+  var part = kitchen.tubs[at].split(number, grams)
+  freeze(edit part, recipe, kitchen.night)
+  kitchen.tubs.push(part)
+}
+
+fn freeze(edit tub: Tub, recipe: Recipe, day: Day) {
+  claim if recipe.inherits_dates { tub.use_by <= old tub.use_by }
+
+  freezing = recipe.freezing else fail Mistake("the recipe for {recipe.name} has no 'freezes' line")
+
+  // The recipe may have been changed to inherit since this tub was made.
+  if recipe.inherits_dates { tub.inherit(tub.use_by) }
+  tub.freeze(freezing, day)
+}
+
+// thawed #3
+fn thawed(edit kitchen: Kitchen, edit line: Line) {
+  at = read_tub(kitchen, edit line)
+  edit tub = kitchen.tubs[at]
+  if tub.state is not :frozen(_) { fail Mistake("#{tub.number} isn't frozen") }
+  tub.thaw(kitchen.night)
+}
+
+// remixed #3 into #7
+fn remixed(edit kitchen: Kitchen, edit line: Line) {
+  (source, grams) = read_part(kitchen, edit line)
+  _ = line.eat_symbol(",")  // This ends the name in "new praline, into #7".
+  if not line.eat("into") {
+    fail Mistake("expected two tubs, as in 'remixed #3 into #7'")
+  }
+
+  target = read_tub(kitchen, edit line)
+  if target == source { fail Mistake("a tub can't be remixed into itself") }
+
+  part = kitchen.tubs[source].split(kitchen.tubs[target].number, grams)
+  kitchen.tubs[target].remix(part)
+}
+
+// weighed 450 g in #3
+fn weighed(edit kitchen: Kitchen, edit line: Line) {
+  grams = line.grams()
+  if not line.eat("in") { fail Mistake("expected a tub, as in 'weighed 450 g in #3'") }
+  at = read_tub(kitchen, edit line)
+  kitchen.tubs[at].grams = grams
+}
+
+// found 600 g puff pastry, made 2027-01-02, frozen 2027-01-04, use by 2027-02-01
+fn found(edit kitchen: Kitchen, book: Book, edit line: Line) {
+  grams = line.grams()
+  recipe = book.recipe(line.name())
+  made_on =
+    line.day_after(", made") else fail Mistake("expected its date, as in ', made 2027-01-08'")
+  frozen_on = line.day_after(", frozen")
+  if not made_on <= (frozen_on else made_on) <= kitchen.night {
+    fail Mistake("it can't have been made or frozen after tonight, or frozen before it was made")
+  }
+
+  var tub = Tub(kitchen.next_number(), recipe, grams, made_on, [])
+  if frozen_on is some(day) { freeze(edit tub, recipe, day) }
+  if line.day_after(", use by") is some(day) {
+    tub.inherit(day)
+  } else if recipe.inherits_dates {
+    fail Mistake("{recipe.name} inherits its date, so give that too, as in ', use by 2027-01-08'")
+  }
+
+  kitchen.tubs.push(tub)
+}
+
+// Reads a whole tub, or a part such as "200 g of #3". Returns its position and the weight.
+fn read_part(kitchen: Kitchen, edit line: Line) -> (Size, Grams) {
+  part: Grams? = if line.is_at_number() { line.grams() } else { none }
+  _ = line.eat("of")
+  at = read_tub(kitchen, edit line)
+  tub = kitchen.tubs[at]
+  grams = part else tub.grams
+  if grams > tub.grams {
+    fail Mistake("#{tub.number} only holds {weight_text(tub.grams)}")
+  }
+
+  (at, grams)
 }
 
 fn read_source(kitchen: Kitchen, edit line: Line) -> Tub {

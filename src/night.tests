@@ -74,3 +74,53 @@ test "nights are entered once each, in order" {
   expect enter(kitchen, book, "night 2027-01-05\nmade 1 batch praline", is_more: true).tubs.size
     == 1
 }
+
+test "tubs are tossed, whole or in part, and weighed" {
+  expect tubs_after([
+    (1, "made 1 batch praline\nmade 1 batch praline\nmade 1 batch praline"),
+    (2, "tossed #1\ntossed 150 g of #2\nweighed 410 g in #3\nmade 1 batch praline"),
+  ]) == ["#2 praline 250 g 1-21", "#3 praline 410 g 1-21", "#4 praline 400 g 2-22"]
+}
+
+test "part of a batch is frozen, and takes up its life again when it's thawed" {
+  expect tubs_after([
+    (1, "made 1 batch sweet dough\nfroze 300 g of new sweet dough"),
+    (10, "thawed #2"),
+  ]) == ["#1 sweet dough 500 g 2-4", "#2 sweet dough 300 g 12-14"]
+}
+
+test "a remixed tub has the older date, whichever way it's poured" {
+  (entry, expected) = each(
+    ("remixed #1 into new pastry cream", "#2 pastry cream 600 g 2-2"),
+    ("remixed new pastry cream, into #1", "#1 pastry cream 600 g 2-2"),
+  )
+  expect tubs_after([(1, "made 100 g pastry cream"), (2, "made 500 g pastry cream\n{entry}")])
+    == [expected]
+}
+
+test "freezing doesn't move an inherited date" {
+  expect tubs_after([(1, "made 1 batch puff pastry, use by 2027-01-04\nfroze #1")])
+    == ["#1 puff pastry 1,000 g 3-4"]
+}
+
+test "a tub that's found keeps its age" {
+  expect tubs_after([
+    (9, "found 200 g praline, made 2027-01-02"),
+    (10, "found 1 kg sweet dough, made 2026-12-30, frozen 2027-01-01"),
+    (11, "found 50 g praline diplomat, made 2027-01-11, use by 2027-01-12"),
+  ]) == ["#1 praline 200 g 2-22", "#2 sweet dough 1,000 g 0-30", "#3 praline diplomat 50 g 11-12"]
+}
+
+test "mistakes about tubs are explained" {
+  expect refusal("tossed 401 g of #1") == "line 2: #1 only holds 400 g"
+  expect refusal("tossed #1\ntossed #1") == "line 3: there's no tub #1, or it's empty"
+  expect refusal("tossed new praline") == "line 2: there's no praline from today in the fridge"
+  expect refusal("froze #1") == "line 2: the recipe for praline has no 'freezes' line"
+  expect refusal("thawed #1") == "line 2: #1 isn't frozen"
+  expect refusal("remixed #1 into #1") == "line 2: a tub can't be remixed into itself"
+  expect refusal("remixed #2 into #1").contains("can only be mixed by a recipe")
+  expect refusal("found 1 g praline").contains("expected its date")
+  expect refusal("found 1 g praline, made 2027-01-06").contains("after tonight")
+  expect refusal("found 1 g praline diplomat, made 2027-01-05").contains("inherits its date")
+  expect refusal("found 1 g sweet dough, made 2026-12-01, frozen 2027-01-01").contains("too old")
+}

@@ -80,6 +80,15 @@ pub fn Tub.inherit(edit self, use_by: Day) {
   @is_date_inherited = true
 }
 
+// Moves some of the tub into a new one, which has the same dates.
+pub fn Tub.split(edit self, number: Int, grams: Grams) -> Tub {
+  require grams <= @grams
+  claim result.has_same_label(old self) and result.grams + @grams == old @grams
+
+  @grams -= grams
+  Tub { ..self, number, grams }
+}
+
 pub fn Tub.freeze(edit self, freezing: Freezing, day: Day) {
   // The freezer never brings back a tub that has expired, or renews one for a second time.
   claim succeeds == (old @state is :fresh and max(day, old @ready) <= old @use_by)
