@@ -1,15 +1,17 @@
 // What's carried from day to day. A change that fails may be partly done, so it mustn't be saved.
 import json { Json }
 import ./book { Book, Ingredient, Recipe }
+import ./bookings { Booking }
 import ./mistake { Mistake }
 import ./shelf { Lack, Use }
 import ./tub { Tub }
-import ./units { Count, Day, Grams, date_text, weight_text }
+import ./units { Day, Grams, weight_text }
 
 pub data Kitchen {
   night: Day,  // The last day that was entered.
   tubs: List<Tub> = [],
   last_number: Int = 0,
+  bookings: Map<Day, Booking> = Map(),
 }
 
 pub Kitchen is Json

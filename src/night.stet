@@ -1,5 +1,6 @@
 // Reads a night's entry, and applies its lines in order. README.md describes them.
 import ./book { Book, Recipe }
+import ./bookings { Booking }
 import ./kitchen { Kitchen }
 import ./line { Line, each_line }
 import ./mistake { Mistake }
@@ -36,10 +37,12 @@ fn begin_night(before: Kitchen?, night: Day, is_more: Bool) -> Kitchen {
     fail Mistake("{date_text(night)} has been entered already. Add to it with --more, or undo it")
   }
 
-  Kitchen { ..kitchen, night }
+  var next = Kitchen { ..kitchen, night }
+  next.bookings.retain((day, _) => day > night)
+  next
 }
 
-type Verb = made | served | tossed | froze | thawed | remixed | weighed | found
+type Verb = made | served | tossed | froze | thawed | remixed | weighed | found | booked
 
 fn apply(edit kitchen: Kitchen, book: Book, edit line: Line) {
   match read_verb(edit line) {
@@ -51,6 +54,7 @@ fn apply(edit kitchen: Kitchen, book: Book, edit line: Line) {
     :remixed => remixed(edit kitchen, edit line)
     :weighed => weighed(edit kitchen, edit line)
     :found => found(edit kitchen, book, edit line)
+    :booked => booked(edit kitchen, book, edit line)
   }
 }
 
@@ -175,6 +179,25 @@ fn found(edit kitchen: Kitchen, book: Book, edit line: Line) {
   }
 
   kitchen.tubs.push(tub)
+}
+
+// booked 2027-01-09 40 covers, or booked 2027-01-09 6 lemon tart
+fn booked(edit kitchen: Kitchen, book: Book, edit line: Line) {
+  day = line.day()
+  if day <= kitchen.night { fail Mistake("a booking has to be for a day after tonight") }
+
+  edit booking = kitchen.bookings.get_or_insert(day, Booking {})
+  if line.count_of("cover", "covers") is some(covers) {
+    booking.covers = covers
+    return
+  }
+
+  portions = line.count()
+  name = line.name()
+
+  // A preorder can be canceled even if its dessert has left the menu.
+  if portions == 0 and booking.preorders.swap_remove(name) is not none { return }
+  booking.preorders[book.dessert(name).name] = portions
 }
 
 // Reads a whole tub, or a part such as "200 g of #3". Returns its position and the weight.
