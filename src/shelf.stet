@@ -77,26 +77,36 @@ pub fn draw(edit tubs: [Tub], wanted: Ingredient, use: Use) -> (List<Draw>, Gram
   (draws, missing)
 }
 
-// Takes each ingredient that isn't from the pantry. If one is lacking, what was taken stays taken.
+// Takes each ingredient that isn't from the pantry, or takes nothing if one is lacking.
 pub fn gather(edit tubs: [Tub], book: Book, ingredients: [Ingredient], use: Use) -> List<Draw> {
+  claim if fails { identical(tubs, old tubs) }
   claim if succeeds {
     is_accounted_for(old tubs, tubs, result)
       and every each in result { each.at < tubs.size and tubs[each.at].is_usable(use.day) }
   }
 
+  components = ingredients.filter(wanted => book.recipes.has(wanted.name))
+  for wanted in components {
+    found = available(tubs, wanted.name, use)
+    if found < wanted.grams { fail Lack { name: wanted.name, needed: wanted.grams, found } }
+  }
+
   var draws = List<Draw>()
-  for wanted in ingredients {
+  for wanted in components {
     invariant is_accounted_for(old tubs, tubs, draws)
     invariant every each in draws { each.at < tubs.size and tubs[each.at].is_usable(use.day) }
 
-    if not book.recipes.has(wanted.name) { continue }
     (taken, missing) = draw(edit tubs, wanted, use)
     if missing > 0 {
-      fail Lack { name: wanted.name, needed: wanted.grams, found: wanted.grams - missing }
+      panic("no ingredient is listed twice, so what was available still is")
     }
 
     draws.append(taken)
   }
 
   draws
+}
+
+fn available(tubs: [Tub], name: Str, use: Use) -> Weight {
+  tubs.sum(tub => if tub.name == name and use.accepts(tub) { tub.grams } else { 0 })
 }

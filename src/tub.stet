@@ -9,6 +9,9 @@ import ./units { Day, Grams }
 pub data Paused { wait: Int, life: Int }
 pub type State = fresh | frozen(Paused) | thawed
 
+// A tub that's only planned has this number. It gets a real one on the night that it's entered.
+pub const unnumbered = 0
+
 pub type Tub {
   pub readonly number: Int,
   pub readonly name: Text,
