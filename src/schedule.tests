@@ -1,0 +1,95 @@
+import ./book_file
+import ./helpers { example_book, january, kitchen_after }
+
+// Plans from the morning of the 10th, and shows what's thawed and made on each day of January.
+fn work(book: Book, nights: [(Int, Str)], orders: [(Int, Int, Str)]) -> List<Text> {
+  wanted = orders.map(((day, portions, dessert)) => Order { day: january(day), dessert, portions })
+  plan = plan_all(book, kitchen_after(book, nights).tubs, wanted, january(10))
+  var lines = List<Text>()
+  for step in plan.steps {
+    day = step.day - january(0)
+    match step.task {
+      :thaw(at) => lines.push("{day}: thaw #{plan.tubs[at].number}")
+      :make(at, batches) => lines.push("{day}: {batches} {plan.tubs[at].name}")
+      :serve(_, _) => {}
+    }
+  }
+
+  lines
+}
+
+test "a dessert is followed down through its subrecipes, each started in time" {
+  expect work(example_book(), [], [(13, 15, "millefeuille")]) == [
+    "11: 2 puff pastry",
+    "13: 1 praline",
+    "13: 2 pastry cream",
+    "13: 3 praline diplomat",
+    "13: 1 chocolate sauce",
+  ]
+  expect work(example_book(), [], [(11, 1, "millefeuille")]) fails TooLate { name: "puff pastry" }
+}
+
+test "leftovers are used until they expire" {
+  orders = [(11, 2, "lemon tart"), (13, 2, "lemon tart"), (14, 2, "lemon tart")]
+  expect work(example_book(), [], orders)
+    == ["10: 1 sweet dough", "10: 1 lemon curd", "13: 1 sweet dough"]
+}
+
+test "the fridge comes before the freezer, and the freezer before a new batch" {
+  nights = [
+    (1, "made 90 g sweet dough\nfroze #1"),
+    (2, "made 90 g sweet dough"),
+    (3, "froze #2"),
+    (9, "made 90 g sweet dough\nmade 1 batch lemon curd"),
+  ]
+  book = example_book()
+  expect work(book, nights, [(12, 2, "lemon tart")]) == []
+  expect work(book, nights, [(12, 4, "lemon tart")]) == ["10: thaw #1"]
+  expect work(book, nights, [(12, 7, "lemon tart")])
+    == ["10: thaw #1", "11: thaw #2", "11: 1 sweet dough"]
+
+  // #1 was frozen before it had rested, so it needs a night more than there is.
+  expect work(book, nights, [(11, 4, "lemon tart")]) == ["10: thaw #2"]
+}
+
+const layers = """
+  recipe cream
+    batch 500 g
+    keeps 3 days
+  recipe mousse
+    batch 200 g
+    keeps 5 days
+    inherits dates
+    100 g cream
+  recipe cake
+    batch 100 g
+    rests overnight
+    keeps 5 days
+    inherits dates
+    100 g mousse
+  dessert cup
+    50 g mousse
+    50 g cream
+  dessert spoon
+    10 g mousse
+  dessert slice
+    100 g cake
+  """
+
+test "needs are added up before they're rounded" {
+  expect work(book_file.parse(layers), [], [(10, 2, "cup"), (11, 1, "slice")])
+    == ["10: 1 cream", "10: 1 mousse", "10: 1 cake"]
+}
+
+test "leftovers that inherit an early date are made again" {
+  orders = [(10, 1, "spoon"), (11, 1, "spoon")]
+  book = book_file.parse(layers)
+  expect work(book, [(9, "made 1 batch cream")], orders) == ["10: 1 mousse"]
+  expect work(book, [(8, "made 1 batch cream")], orders)
+    == ["10: 1 mousse", "11: 1 cream", "11: 1 mousse"]
+}
+
+test "cream on its last day doesn't go into tomorrow's cake, even by way of a mousse" {
+  expect work(book_file.parse(layers), [(8, "made 1 batch cream")], [(11, 1, "slice")])
+    == ["10: 1 cream", "10: 1 mousse", "10: 1 cake"]
+}
