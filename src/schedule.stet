@@ -17,8 +17,9 @@ data Mix { name: Text, batches: Int, use: Use, counted_on: Day }
 
 type Job = thaw(at: Size, day: Day) | make(Mix) | serve(Order)
 
-// The date that a recipe's tub turned out to inherit, by the recipe and the day that it's made.
-type LearnedDates = Map<(Text, Day), Day>
+// The date that a tub turned out to inherit, by its recipe, the day that it's made and the day that
+// its ingredients had to last through.
+type LearnedDates = Map<(Text, Day, Day), Day>
 
 // Plans every one of the orders in full, starting on the morning of `today`.
 //
@@ -30,14 +31,42 @@ pub fn plan_all(book: Book, tubs: [Tub], orders: [Order], today: Day) -> Plan {
   loop {
     jobs = draft(book, tubs, orders, today, learned)
     known = copy learned
-    return carry_out(book, tubs, jobs, edit learned) catch Lack(_) {
+    plan = carry_out(book, tubs, jobs, edit learned) catch Lack(_) {
       if learned == known {
         panic("a draft works if its tubs last as long as it counted on")
       }
 
       continue
     }
+
+    return without_spare_work(book, tubs, jobs, plan)
   }
+}
+
+// A redone draft may share out the tubs differently, so that one lasts longer than was learned, and
+// a later batch or thaw isn't needed after all. `plan` has a step for each of the jobs.
+fn without_spare_work(book: Book, tubs: [Tub], jobs: [Job], take plan: Plan) -> Plan {
+  for at, step in reverse plan.steps {
+    is_spare = match step.task {
+      :thaw(thawed) => plan.tubs[thawed].grams == plan.filled[thawed]
+      :make(made, _) => plan.tubs[made].grams >= book.recipes[plan.tubs[made].name].batch
+      :serve(_, _) => false
+    }
+
+    if not is_spare { continue }
+
+    var fewer = copy jobs, unused: LearnedDates = Map()
+    if jobs[at] is :make(mix) and mix.batches > 1 {
+      fewer[at] = :make(Mix { ..mix, batches: mix.batches - 1 })
+    } else {
+      _ = fewer.remove(at)
+    }
+
+    smaller = carry_out(book, tubs, fewer, edit unused) catch Lack(_) { continue }
+    return without_spare_work(book, tubs, fewer, smaller)
+  }
+
+  plan
 }
 
 fn carry_out(book: Book, tubs: [Tub], jobs: [Job], edit learned: LearnedDates) -> Plan {
@@ -49,7 +78,7 @@ fn carry_out(book: Book, tubs: [Tub], jobs: [Job], edit learned: LearnedDates) -
       :make(mix) => {
         plan.make(book, book.recipes[mix.name], mix.batches, mix.use)
         use_by = plan.tubs[plan.tubs.size - 1].use_by
-        if use_by < mix.counted_on { learned[(mix.name, mix.use.day)] = use_by }
+        if use_by < mix.counted_on { learned[(mix.name, mix.use.day, mix.use.through)] = use_by }
       }
     }
   }
@@ -87,79 +116,87 @@ fn Draft.add_needs(edit self, ingredients: [Ingredient], use: Use) {
   }
 }
 
-// Meets each day's needs for one recipe from the fridge, then the freezer, and then a new mix.
+// Meets each day's needs for one recipe from the fridge, the freezer and, failing those, a new mix.
 fn Draft.supply(edit self, recipe: Recipe, tubs: [Tub], learned: LearnedDates) {
-  needs = (@needs.get(recipe.name) else return).sorted_by(need => need.use.day)
+  all_needs = (@needs.get(recipe.name) else return).sorted_by(need => need.use.day)
   var stock = tubs.filter(tub => tub.name == recipe.name)
-  for same_day in needs.chunks_by(need => need.use.day) {
-    day = same_day[0].use.day
-    var missing: Weight = 0, through = day
-    for need in same_day {
-      short = @take_or_thaw(edit stock, need, tubs)
-      missing += short
-      if short > 0 { through = max(through, need.use.through) }
+  for needs in all_needs.chunks_by(need => need.use.day) {
+    for thaw in thaw_what_helps(edit stock, needs, recipe.batch, @today) {
+      at = tubs.find_where(tub => tub.number == thaw.frozen.number)
+        else panic("only the kitchen's own tubs are frozen")
+      @jobs.push(:thaw(at, thaw.day))
     }
 
-    if missing > 0 {
-      stock.push(@mix(recipe, missing, Use { day, through }, learned))
+    gap = shortfall(stock, needs, recipe.batch)
+    if gap.batches > 0 { stock.push(@mix(recipe, gap, learned)) }
+    for need in needs { _ = shelf.draw(edit stock, need.wanted, need.use) }
+  }
+}
+
+data Shortfall { batches: Int, use: Use }
+
+// Works out what would have to be made to meet one day's needs.
+fn shortfall(stock: [Tub], needs: [Need], batch: Grams) -> Shortfall {
+  day = needs[0].use.day
+  var left = copy stock, missing: Weight = 0, through = day
+  for need in needs {
+    (_, short) = shelf.draw(edit left, need.wanted, need.use)
+    missing += short
+    if short > 0 { through = max(through, need.use.through) }
+  }
+
+  Shortfall { batches: batches_for(missing, batch), use: Use { day, through } }
+}
+
+data Thaw { at: Size, day: Day, frozen: Tub }
+
+// Thaws every tub that could be ready for one day's needs, and then puts back, newest first, each
+// that doesn't save a batch. A frozen tub can't be divided, so it's thawed whole.
+fn thaw_what_helps(edit stock: [Tub], needs: [Need], batch: Grams, today: Day) -> List<Thaw> {
+  if shortfall(stock, needs, batch).batches == 0 { return [] }
+
+  var possible = List<Thaw>()
+  for at, edit tub in stock {
+    :frozen(paused) = tub.state else continue
+    day = needs[0].use.day - paused.wait
+    if day < today { continue }
+    possible.push(Thaw { at, day, frozen: tub })
+    tub.thaw(day)
+  }
+
+  fewest = shortfall(stock, needs, batch).batches
+  var helpful = List<Thaw>()
+  for thaw in reverse possible.sorted_by(each => each.frozen.use_by) {
+    stock[thaw.at] = thaw.frozen
+    if shortfall(stock, needs, batch).batches > fewest {
+      stock[thaw.at].thaw(thaw.day)
+      helpful.push(thaw)
     }
   }
+
+  helpful
 }
 
-// Returns how much is still missing. A frozen tub can't be divided, so it's thawed whole.
-fn Draft.take_or_thaw(edit self, edit stock: [Tub], need: Need, tubs: [Tub]) -> Grams {
-  var wanted = copy need.wanted
-  loop {
-    wanted.grams = shelf.draw(edit stock, wanted, need.use).1
-    if wanted.grams == 0 { return 0 }
-
-    (at, day) = first_to_thaw(stock, need.use, @today) else return wanted.grams
-    stock[at].thaw(day)
-    position = tubs.find_where(tub => tub.number == stock[at].number)
-      else panic("only the kitchen's own tubs are frozen")
-    @jobs.push(:thaw(position, day))
-  }
-}
-
-// Finds the frozen tub with the earliest date that can be ready in time, and the day to take it
-// out.
-fn first_to_thaw(stock: [Tub], use: Use, today: Day) -> (Size, Day)? {
-  var choices = List<(Size, Day)>()
-  for at, frozen in stock {
-    :frozen(paused) = frozen.state else continue
-    day = use.day - paused.wait
-    var thawed = copy frozen
-    thawed.thaw(day)
-    if day >= today and use.accepts(thawed) { choices.push((at, day)) }
-  }
-
-  choices.min_by(((at, _)) => stock[at].use_by)
-}
-
-// Schedules enough batches to be ready for `use`, and returns what they'll leave over.
-fn Draft.mix(edit self, recipe: Recipe, missing: Weight, use: Use, learned: LearnedDates) -> Tub {
+// Schedules the batches to be ready just in time, and returns the tub that they should fill.
+fn Draft.mix(edit self, recipe: Recipe, gap: Shortfall, learned: LearnedDates) -> Tub {
+  Shortfall { batches, use } = gap
   day = use.day - recipe.rests
   if day < @today { fail TooLate { name: recipe.name } }
 
-  batches = batches_for(missing, recipe.batch)
   grams = units.scale(recipe.batch, batches)
-  var leftovers = Tub(tub.unnumbered, recipe, grams - missing, day, [])
-  if learned.get((recipe.name, day)) is some(use_by) { leftovers.inherit(max(use_by, use.through)) }
+  var made = Tub(tub.unnumbered, recipe, grams, day, [])
+  through = if recipe.inherits_dates { use.through } else { day }
+  if learned.get((recipe.name, day, through)) is some(use_by) { made.inherit(use_by) }
 
-  ingredient_use = Use { day, through: if recipe.inherits_dates { use.through } else { day } }
+  ingredient_use = Use { day, through }
   @add_needs(recipe.ingredients_for(grams), ingredient_use)
-  @jobs.push(:make(Mix {
-    name: recipe.name,
-    batches,
-    use: ingredient_use,
-    counted_on: leftovers.use_by,
-  }))
-
-  leftovers
+  mix = Mix { name: recipe.name, batches, use: ingredient_use, counted_on: made.use_by }
+  @jobs.push(:make(mix))
+  made
 }
 
 fn batches_for(needed: Weight, batch: Grams) -> Int {
-  require needed > 0 and batch > 0
+  require needed >= 0 and batch > 0
 
   // That's enough, and one fewer wouldn't be.
   claim (result - 1) * batch.units < needed.units <= result * batch.units

@@ -45,8 +45,10 @@ test "the fridge comes before the freezer, and the freezer before a new batch" {
   book = example_book()
   expect work(book, nights, [(12, 2, "lemon tart")]) == []
   expect work(book, nights, [(12, 4, "lemon tart")]) == ["10: thaw #1"]
-  expect work(book, nights, [(12, 7, "lemon tart")])
-    == ["10: thaw #1", "11: thaw #2", "11: 1 sweet dough"]
+  expect work(book, nights, [(12, 6, "lemon tart")]) == ["10: thaw #1", "11: thaw #2"]
+
+  // A batch is needed anyway, and is enough by itself.
+  expect work(book, nights, [(12, 7, "lemon tart")]) == ["11: 1 sweet dough"]
 
   // #1 was frozen before it had rested, so it needs a night more than there is.
   expect work(book, nights, [(11, 4, "lemon tart")]) == ["10: thaw #2"]
