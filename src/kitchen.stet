@@ -5,7 +5,7 @@ import ./bookings { Booking }
 import ./mistake { Mistake }
 import ./shelf { Lack, Use }
 import ./tub { Tub }
-import ./units { Day, Grams, weight_text }
+import ./units { Day, Grams, date_text, weight_text }
 
 pub data Kitchen {
   night: Day,  // The last day that was entered.
@@ -19,6 +19,17 @@ pub Kitchen is Json
 pub fn Kitchen.next_number(edit self) -> Int {
   @last_number += 1
   @last_number
+}
+
+// Refuses a day that's over, or one that skips a service, whose tubs would be promised again.
+pub fn Kitchen.check_next_morning(self, book: Book, day: Day) {
+  if day <= @night {
+    fail Mistake("the nights up to {date_text(@night)} have been entered already")
+  }
+
+  if bookings.orders(@bookings, book, @night + 1, day - 1).first() is some(skipped) {
+    fail Mistake("{date_text(skipped.day)} has bookings, so enter that night first, or cancel them")
+  }
 }
 
 // Records something that was made today. `named` has any tubs that the chef says went into it.

@@ -33,3 +33,9 @@ pub fn to_relabel(before: [Tub], after: [Tub]) -> List<Tub> {
 }
 
 fn label(tub: Tub) -> (Int, Day, Day, Day) { (tub.number, tub.made, tub.ready, tub.use_by) }
+
+// Indents the lines under a heading, or returns nothing if there are none.
+pub fn section(heading: Str, body: Str) -> Text {
+  if body.is_empty() { return "" }
+  "\n{heading}\n" + body.lines().map(line => "  {line}\n").join("")
+}

@@ -1,9 +1,13 @@
 import cli
 import io
 import system
+import time
+import ./book { Book }
 import ./labels
 import ./mistake { Mistake }
+import ./morning
 import ./night
+import ./planner { Outlook }
 import ./storage
 import ./units { day_text }
 
@@ -14,9 +18,10 @@ data Options {
 }
 
 type Command =
-  | night(file: cli.FileOrDash?, NightOptions)  // enter a night, from a file or standard input
-  | tubs                                        // list every tub
-  | undo                                        // take back the latest entry
+  | night(file: cli.FileOrDash?, NightOptions)  // enter a night, and print tomorrow's list
+  | plan(day: time.Date?)  // print the morning list again, or for a later day after a closure
+  | tubs  // list every tub
+  | undo  // take back the latest entry
 
 data NightOptions {
   more: Bool,  // add to the last night that was entered
@@ -32,16 +37,23 @@ fn enter_night(folder: Path, file: Path?, is_more: Bool) -> Text {
   var report = ""
   storage.change_kitchen(folder, before => {
     after = night.enter(before, book, entry, is_more)
-    report = "Entered {day_text(after.night)}.\n"
+    tomorrow = after.night + 1
     changed = labels.to_relabel(before?.tubs else [], after.tubs)
-    if not changed.is_empty() {
-      report += "\nLABEL TONIGHT\n{labels.tub_table(changed, after.night + 1)}"
-    }
-
+    report = "Entered {day_text(after.night)}.\n"
+      + labels.section("LABEL TONIGHT", labels.tub_table(changed, tomorrow))
+      + "\n"
+      + morning.list(book, planner.look_ahead(book, after, tomorrow))
     after
   })
 
   report
+}
+
+fn look_ahead(folder: Path, book: Book, date: time.Date?) -> Outlook {
+  kitchen = storage.load_kitchen(folder)
+  today = if date is some(given) { units.day_of(given) } else { kitchen.night + 1 }
+  kitchen.check_next_morning(book, today)
+  planner.look_ahead(book, kitchen, today)
 }
 
 fn list_tubs(folder: Path) -> Text {
@@ -54,6 +66,10 @@ fn run(options: Options) -> Text {
   folder: Path = options.kitchen?.path() else "."
   match options.command {
     :night(file, flags) => enter_night(folder, file?.path(), flags.more)
+    :plan(date) => {
+      book = storage.load_book(folder)
+      morning.list(book, look_ahead(folder, book, date))
+    }
     :tubs => list_tubs(folder)
     :undo => "Took back an entry for {day_text(storage.undo(folder))}.\n"
   }

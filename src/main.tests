@@ -28,19 +28,51 @@ fn refused(message: Str) -> CommandResult {
 
 test "tubs are remembered from night to night" with scenarios {
   with_kitchen(() => {
-    expect run_command("night friday").stdout.starts_with("""
+    expect run_command("night friday").stdout == """
       Entered Fri 8 Jan.
 
       LABEL TONIGHT
-      #2  lemon curd  600 g  made Fri 8 Jan  use by Tue 12 Jan  ready
+        #2  lemon curd  600 g  made Fri 8 Jan  use by Tue 12 Jan  ready
 
-      """)
+      MORNING LIST for Sat 9 Jan 2027
+
+      MAKE, in this order
+        Nothing today.
+
+      """
     expect run_command("tubs").stdout == """
       2 tubs on the morning of Sat 9 Jan
       #2  lemon curd  600 g  made Fri 8 Jan  use by Tue 12 Jan  ready
       #1  praline     400 g  made Thu 7 Jan  use by Wed 27 Jan  ready
 
       """
+  })
+}
+
+const example_friday: Str = embed "../example/friday.txt"
+const example_list: Str = embed "../example/saturday.list"
+
+test "the example night gives the example list" with scenarios {
+  scenarios.run(main, autostart: false, files: [("recipes.txt", example_recipes)], () => {
+    expect run_command("night", input: example_friday).stdout.ends_with(example_list)
+    expect run_command("plan") == CommandResult { stdout: example_list }
+  })
+}
+
+test "a list can skip days, but only if nothing is booked on them" with scenarios {
+  with_kitchen(() => {
+    expect run_command("plan 2027-01-27").stdout
+      .contains("USE FIRST\n  #1  praline  400 g  use by today, 400 g to spare\n")
+    expect run_command("plan 2027-01-28").stdout
+      .contains("DISCARD\n  #1  praline  400 g  its last day was Wed 27 Jan\n")
+    expect run_command("plan 2027-01-07").exit_code == 1
+    expect run_command("plan 9999-12-31").exit_code == 1
+
+    expect run_command("night", input: "night 2027-01-08\nbooked 2027-01-12 9 covers").exit_code
+      == 0
+    expect run_command("plan 2027-01-12").exit_code == 0
+    expect run_command("plan 2027-01-13")
+      == refused("2027-01-12 has bookings, so enter that night first, or cancel them")
   })
 }
 

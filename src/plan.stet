@@ -74,3 +74,5 @@ pub fn Plan.serve(edit self, book: Book, dessert: Dessert, portions: Int, day: D
   draws = shelf.gather(edit @tubs, book, dessert.ingredients_for(portions), use)
   @steps.push(Step { day, task: :serve(dessert.name, portions), draws })
 }
+
+pub fn Plan.steps_on(self, day: Day) -> List<Step> { @steps.filter(step => step.day == day) }

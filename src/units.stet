@@ -29,10 +29,15 @@ pub fn weight_text(grams: Weight) -> Text {
 
 // Reads a date such as 2027-01-08.
 pub fn parse_day(text: Str) -> Day {
-  date = time.Date.parse(text) else fail Mistake("expected a date such as 2027-01-08")
+  day_of(time.Date.parse(text) else fail Mistake("expected a date such as 2027-01-08"))
+}
+
+pub fn day_of(date: time.Date) -> Day {
   if not 2000 <= date.year <= 2999 { fail Mistake("the year has to be from 2000 to 2999") }
   date.day_number()
 }
+
+pub fn year(day: Day) -> Int { time.Date.from_day_number(day).year }
 
 // Writes a day as the chef types it: 2027-01-08.
 pub fn date_text(day: Day) -> Text { "{time.Date.from_day_number(day)}" }
