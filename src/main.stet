@@ -8,6 +8,7 @@ import ./mistake { Mistake }
 import ./morning
 import ./night
 import ./planner { Outlook }
+import ./sheet
 import ./storage
 import ./units { day_text }
 
@@ -20,6 +21,7 @@ data Options {
 type Command =
   | night(file: cli.FileOrDash?, NightOptions)  // enter a night, and print tomorrow's list
   | plan(day: time.Date?)  // print the morning list again, or for a later day after a closure
+  | sheet(day: time.Date?)  // draft that day's entry from its list
   | tubs  // list every tub
   | undo  // take back the latest entry
 
@@ -49,11 +51,16 @@ fn enter_night(folder: Path, file: Path?, is_more: Bool) -> Text {
   report
 }
 
-fn look_ahead(folder: Path, book: Book, date: time.Date?) -> Outlook {
+fn write_outlook(
+  folder: Path,
+  date: time.Date?,
+  write: fn(Book, Outlook) -> Text fails Mistake,
+) -> Text {
+  book = storage.load_book(folder)
   kitchen = storage.load_kitchen(folder)
   today = if date is some(given) { units.day_of(given) } else { kitchen.night + 1 }
   kitchen.check_next_morning(book, today)
-  planner.look_ahead(book, kitchen, today)
+  write(book, planner.look_ahead(book, kitchen, today))
 }
 
 fn list_tubs(folder: Path) -> Text {
@@ -66,10 +73,8 @@ fn run(options: Options) -> Text {
   folder: Path = options.kitchen?.path() else "."
   match options.command {
     :night(file, flags) => enter_night(folder, file?.path(), flags.more)
-    :plan(date) => {
-      book = storage.load_book(folder)
-      morning.list(book, look_ahead(folder, book, date))
-    }
+    :plan(date) => write_outlook(folder, date, morning.list)
+    :sheet(date) => write_outlook(folder, date, sheet.draft)
     :tubs => list_tubs(folder)
     :undo => "Took back an entry for {day_text(storage.undo(folder))}.\n"
   }

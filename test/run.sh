@@ -32,5 +32,13 @@ cd station
 expect_exit 0 "$PROGRAM" tubs
 expect_text out '#1  curd  1,200 g  made Fri 8 Jan  use by Sat 9 Jan'
 
+printf 'night 2027-01-08\nbooked 2027-01-09 13 tart\n' > late
+expect_exit 0 "$PROGRAM" night --more late
+expect_text out '1. curd, 1 batch (600 g)'
+
+# Both ends of this pipe use the kitchen, and mustn't wait for each other.
+"$PROGRAM" sheet | expect_exit 0 "$PROGRAM" night
+expect_text out '#2  curd  500 g  use by today'
+
 expect_exit 0 "$PROGRAM" --help
 expect_text out usage
