@@ -10,7 +10,14 @@ import ./units { Day, Grams, Weight }
 // There isn't enough of this component, and more would have had to be started before today.
 pub data TooLate { name: Text }
 
-data Need { wanted: Ingredient, use: Use }
+// A recipe, and a day to make it on.
+data Slot { name: Text, day: Day }
+
+// `slot` is the mix that it's for, or none if it's for service.
+data Need { wanted: Ingredient, use: Use, slot: Slot? }
+
+// A draft couldn't supply this component to this slot, or to service.
+data Stuck { name: Text, slot: Slot? }
 
 // `counted_on` is the last day on which the draft expects to be able to use the new tub.
 data Mix { name: Text, batches: Int, use: Use, counted_on: Day }
@@ -23,13 +30,23 @@ type LearnedDates = Map<(Text, Day, Day), Day>
 
 // Plans every one of the orders in full, starting on the morning of `today`.
 //
-// A draft works down from the desserts, so it can't yet know what date a new tub will inherit. It
-// hopes for the best, and if it counted on leftovers that won't last, it's redone with the dates
-// that were found. Those only ever get earlier, so this ends.
+// A draft works down from the desserts, so it decides about a recipe before it has looked at the
+// ingredients. It hopes for the best, and is redone if that turns out wrong:
+// - If an ingredient can't be had on the day, that slot is closed, and the recipe is made earlier.
+// - If it counted on leftovers that inherit too early a date, that date is learned.
+// Slots only close and dates only get earlier, so this ends.
 pub fn plan_all(book: Book, tubs: [Tub], orders: [Order], today: Day) -> Plan {
-  var learned: LearnedDates = Map()
+  var closed = Set<Slot>(), learned: LearnedDates = Map(), scarce = Map<Text, Text>()
   loop {
-    jobs = draft(book, tubs, orders, today, learned)
+    jobs = Draft { today, closed, learned }.finish(book, tubs, orders) catch Stuck(stuck) {
+      // If a recipe is stuck after it was moved, the cause is the ingredient that moved it.
+      cause: Text = scarce.get(stuck.name) else stuck.name
+      slot = stuck.slot else fail TooLate { name: cause }
+      closed.add(slot)
+      scarce[slot.name] = cause
+      continue
+    }
+
     known = copy learned
     plan = carry_out(book, tubs, jobs, edit learned) catch Lack(_) {
       if learned == known {
@@ -86,20 +103,25 @@ fn carry_out(book: Book, tubs: [Tub], jobs: [Job], edit learned: LearnedDates) -
   plan
 }
 
-type Draft { today: Day, needs: Map<Text, List<Need>> = Map(), jobs: List<Job> = [] }
+type Draft {
+  today: Day,
+  closed: read Set<Slot>,
+  learned: read LearnedDates,
+  needs: Map<Text, List<Need>> = Map(),
+  jobs: List<Job> = [],
+}
 
-fn draft(book: Book, tubs: [Tub], orders: [Order], today: Day, learned: LearnedDates) -> List<Job> {
-  var work = Draft { today }
+fn Draft.finish(take self, book: Book, tubs: [Tub], orders: [Order]) -> List<Job> {
   for order in orders {
     ingredients = book.desserts[order.dessert].ingredients_for(order.portions)
-    work.add_needs(ingredients, Use { day: order.day, through: order.day })
+    @add_needs(ingredients, Use { day: order.day, through: order.day }, none)
   }
 
   // In this order, all that's needed of a recipe is known before it's rounded to batches.
-  for recipe in reverse book.recipes.values() { work.supply(recipe, tubs, learned) }
+  for recipe in reverse book.recipes.values() { @supply(recipe, tubs) }
 
   // The sort is stable, so each day's subrecipes stay ahead of the recipes that use them.
-  (work.jobs.reversed() + orders.map(order => Job.serve(order))).sorted_by(job => job.time())
+  (@jobs.reversed() + orders.map(order => Job.serve(order))).sorted_by(job => job.time())
 }
 
 fn Job.time(self) -> (Day, Int) {
@@ -110,15 +132,23 @@ fn Job.time(self) -> (Day, Int) {
   }
 }
 
-fn Draft.add_needs(edit self, ingredients: [Ingredient], use: Use) {
+fn Draft.add_needs(edit self, ingredients: [Ingredient], use: Use, slot: Slot?) {
   for wanted in ingredients {
-    @needs.get_or_insert(wanted.name, []).push(Need { wanted, use })
+    @needs.get_or_insert(wanted.name, []).push(Need { wanted, use, slot })
   }
 }
 
 // Meets each day's needs for one recipe from the fridge, the freezer and, failing those, a new mix.
-fn Draft.supply(edit self, recipe: Recipe, tubs: [Tub], learned: LearnedDates) {
-  all_needs = (@needs.get(recipe.name) else return).sorted_by(need => need.use.day)
+fn Draft.supply(edit self, recipe: Recipe, tubs: [Tub]) {
+  var all_needs = copy (@needs.get(recipe.name) else return)
+  for edit need in all_needs {
+    // Its `through` stays, so what's ready earlier still has to last until it's used.
+    while @closed.has(Slot { name: recipe.name, day: need.use.day - recipe.rests }) {
+      need.use.day -= 1
+    }
+  }
+
+  all_needs.sort_by(need => need.use.day)
   var stock = tubs.filter(tub => tub.name == recipe.name)
   for needs in all_needs.chunks_by(need => need.use.day) {
     for thaw in thaw_what_helps(edit stock, needs, recipe.batch, @today) {
@@ -128,24 +158,27 @@ fn Draft.supply(edit self, recipe: Recipe, tubs: [Tub], learned: LearnedDates) {
     }
 
     gap = shortfall(stock, needs, recipe.batch)
-    if gap.batches > 0 { stock.push(@mix(recipe, gap, learned)) }
+    if gap.batches > 0 { stock.push(@mix(recipe, gap)) }
     for need in needs { _ = shelf.draw(edit stock, need.wanted, need.use) }
   }
 }
 
-data Shortfall { batches: Int, use: Use }
+// `need` is the one, of those that are short, whose tubs have to last the longest.
+data Shortfall { batches: Int, need: Need }
 
 // Works out what would have to be made to meet one day's needs.
 fn shortfall(stock: [Tub], needs: [Need], batch: Grams) -> Shortfall {
-  day = needs[0].use.day
-  var left = copy stock, missing: Weight = 0, through = day
-  for need in needs {
+  var left = copy stock, missing: Weight = 0, longest = 0
+  for at, need in needs {
     (_, short) = shelf.draw(edit left, need.wanted, need.use)
+    if short > 0 and (missing == 0 or need.use.through > needs[longest].use.through) {
+      longest = at
+    }
+
     missing += short
-    if short > 0 { through = max(through, need.use.through) }
   }
 
-  Shortfall { batches: batches_for(missing, batch), use: Use { day, through } }
+  Shortfall { batches: batches_for(missing, batch), need: needs[longest] }
 }
 
 data Thaw { at: Size, day: Day, frozen: Tub }
@@ -178,18 +211,20 @@ fn thaw_what_helps(edit stock: [Tub], needs: [Need], batch: Grams, today: Day) -
 }
 
 // Schedules the batches to be ready just in time, and returns the tub that they should fill.
-fn Draft.mix(edit self, recipe: Recipe, gap: Shortfall, learned: LearnedDates) -> Tub {
-  Shortfall { batches, use } = gap
-  day = use.day - recipe.rests
-  if day < @today { fail TooLate { name: recipe.name } }
+fn Draft.mix(edit self, recipe: Recipe, gap: Shortfall) -> Tub {
+  Shortfall { batches, need } = gap
+  day = need.use.day - recipe.rests
+  if day < @today or need.use.through >= day + recipe.keeps {
+    fail Stuck { name: recipe.name, slot: need.slot }
+  }
 
   grams = units.scale(recipe.batch, batches)
   var made = Tub(tub.unnumbered, recipe, grams, day, [])
-  through = if recipe.inherits_dates { use.through } else { day }
-  if learned.get((recipe.name, day, through)) is some(use_by) { made.inherit(use_by) }
+  through = if recipe.inherits_dates { need.use.through } else { day }
+  if @learned.get((recipe.name, day, through)) is some(use_by) { made.inherit(use_by) }
 
   ingredient_use = Use { day, through }
-  @add_needs(recipe.ingredients_for(grams), ingredient_use)
+  @add_needs(recipe.ingredients_for(grams), ingredient_use, Slot { name: recipe.name, day })
   mix = Mix { name: recipe.name, batches, use: ingredient_use, counted_on: made.use_by }
   @jobs.push(:make(mix))
   made

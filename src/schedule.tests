@@ -95,3 +95,23 @@ test "cream on its last day doesn't go into tomorrow's cake, even by way of a mo
   expect work(book_file.parse(layers), [(8, "made 1 batch cream")], [(11, 1, "slice")])
     == ["10: 1 cream", "10: 1 mousse", "10: 1 cake"]
 }
+
+test "shells are baked early if the dough won't last, and more can't rest in time" {
+  book = book_file.parse("""
+    recipe dough
+      batch 500 g
+      rests 4 nights
+      keeps 5 days
+    recipe shells
+      batch 100 g
+      keeps 3 days
+      100 g dough
+    dessert tart
+      20 g shells
+    """)
+  nights = [(6, "made 1 batch dough")]
+  expect work(book, nights, [(12, 5, "tart")]) == ["10: 1 shells"]
+  expect work(book, nights, [(10, 5, "tart"), (11, 5, "tart")]) == ["10: 2 shells"]
+  expect work(book, nights, [(13, 5, "tart")]) fails TooLate { name: "dough" }
+  expect work(book, nights, [(14, 5, "tart")]) == ["10: 1 dough", "14: 1 shells"]
+}

@@ -22,12 +22,18 @@ test "the sheet has the day's work, in the words of an entry" {
     """
 }
 
-test "a chef who follows the list can enter each night" {
+fn portions_short(outlook: Outlook) -> Int {
+  outlook.shortages.sum(short => short.order.portions - short.planned)
+}
+
+test "a chef who follows the list can enter each night, and gets no late surprise" {
   var rng = random.new(each(0..1000))
   book = random_kitchen.new_book(edit rng)
-  var kitchen = random_kitchen.new_kitchen(book, edit rng)
+  var kitchen = random_kitchen.new_kitchen(book, edit rng), was_all_planned = false
   for _ in 0..7 {
     outlook = planner.look_ahead(book, kitchen, kitchen.night + 1)
+    if was_all_planned { expect portions_short(outlook) == 0 }
+    was_all_planned = outlook.shortages.all(short => short.order.day == outlook.today)
     kitchen = night.enter(kitchen, book, draft(book, outlook))
   }
 }
