@@ -4,6 +4,7 @@ import server/scenarios {
   write_file,
 }
 import ./helpers { example_recipes }
+import ./book_file
 
 // Runs a test's commands in a kitchen where Thursday has been entered.
 fn with_kitchen(scene: fn()) {
@@ -150,4 +151,28 @@ test "a reader that goes away ends the tool with 141" with scenarios {
     process.close_output()
     expect process.wait_for_exit(1m) == 141
   })
+}
+
+// Overwrites one byte of a text, or cuts the text there.
+fn damaged(text: Str, position: u16, byte: u8?) -> Text {
+  var bytes = copy text.bytes
+  at = Int(position) % bytes.size
+  if byte is some(new) { bytes[at] = new } else { bytes.truncate(at) }
+  bytes.utf8_lossy()
+}
+
+test "a damaged book or entry gives a list or a message, and no panic" (position: u16, byte: u8?) {
+  (recipes, entry) = each(
+    (damaged(example_recipes, position, byte), "{example_friday}"),
+    ("{example_recipes}", damaged(example_friday, position, byte)),
+  )
+  output = {
+    book = book_file.parse(recipes)
+    kitchen = night.enter(none, book, entry)
+    morning.list(book, planner.look_ahead(book, kitchen, kitchen.night + 1))
+  } catch mistake {
+    mistake.message
+  }
+
+  expect not output.is_empty()
 }

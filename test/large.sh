@@ -1,0 +1,42 @@
+#!/bin/sh
+# Runs a kitchen far larger than a real station for two weeks, following each day's list: 150
+# recipes nested five deep, 30 desserts of six components, and a year of reservations.
+set -eu
+
+awk 'BEGIN {
+  print "pantry sugar"
+  for (r = 0; r < 150; r++) {
+    print "recipe r" r "\nbatch " 400 + r % 7 * 300 " g\n50 g sugar"
+    if (r % 4 == 1) print "keeps 4 days\ninherits dates"
+    else print "keeps " 2 + r % 5 " days\nrests " (r % 7 < 3) " nights"
+    if (r % 4 == 0) print "freezes 30 days\nthaws overnight"
+    if (r >= 30) print "90 g r" r - 30
+    if (r >= 41) print "40 g r" r - 41
+  }
+  for (d = 0; d < 30; d++) {
+    print "dessert d" d "\nsells " 3 + d % 5 "%"
+    for (part = 0; part < 6; part++) print "30 g r" (d * 5 + part * 27) % 150
+  }
+}' > recipes.txt
+
+awk 'BEGIN {
+  print "night 2026-12-31"
+  for (r = 0; r < 150; r++) {
+    print "found 300 g r" r ", made 2026-12-31, use by 2027-01-03"
+    if (r % 4 == 0) for (n = 0; n < 10; n++) print "found 200 g r" r ", made 2026-12-29, frozen 2026-12-30"
+  }
+  for (month = 1; month <= 12; month++)
+    for (day = 1; day <= 28; day++) printf "booked 2027-%02d-%02d %d covers\n", month, day, 100 + day * 5
+}' > first
+
+"$PROGRAM" night first > list
+grep -q '^SHORT' list
+
+for _ in $(seq 14); do
+  "$PROGRAM" sheet > entry
+  "$PROGRAM" night entry > list
+done
+
+# By now there has been time to make everything from scratch.
+grep -q '^MORNING LIST for Fri 15 Jan 2027' list
+if grep -A 5 '^SHORT' list; then exit 1; fi
