@@ -22,7 +22,7 @@ pub fn Kitchen.next_number(edit self) -> Int {
 }
 
 // Refuses a day that's over, or one that skips a service, whose tubs would be promised again.
-pub fn Kitchen.check_next_morning(self, book: Book, day: Day) {
+pub fn Kitchen.check_next_day(self, book: Book, day: Day) {
   if day <= @night {
     fail Mistake("the nights up to {date_text(@night)} have been entered already")
   }

@@ -59,7 +59,7 @@ fn write_outlook(
   book = storage.load_book(folder)
   kitchen = storage.load_kitchen(folder)
   today = if date is some(given) { units.day_of(given) } else { kitchen.night + 1 }
-  kitchen.check_next_morning(book, today)
+  kitchen.check_next_day(book, today)
   write(book, planner.look_ahead(book, kitchen, today))
 }
 

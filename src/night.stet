@@ -16,7 +16,7 @@ pub fn enter(before: Kitchen?, book: Book, entry: Str, is_more: Bool = false) ->
       kitchen.tubs.retain(tub => tub.grams > 0)
     } else {
       if not line.eat("night") { fail no_date() }
-      after = begin_night(before, line.day(), is_more)
+      after = begin_night(before, book, line.day(), is_more)
     }
   })
 
@@ -27,12 +27,9 @@ fn no_date() -> Mistake {
   Mistake("an entry begins with its date, as in 'night 2027-01-08'")
 }
 
-fn begin_night(before: Kitchen?, night: Day, is_more: Bool) -> Kitchen {
+fn begin_night(before: Kitchen?, book: Book, night: Day, is_more: Bool) -> Kitchen {
   kitchen = before else return Kitchen { night }
-  if night < kitchen.night {
-    fail Mistake("a later night, {date_text(kitchen.night)}, has been entered already")
-  }
-
+  if night != kitchen.night { kitchen.check_next_day(book, night) }
   if night == kitchen.night and not is_more {
     fail Mistake("{date_text(night)} has been entered already. Add to it with --more, or undo it")
   }

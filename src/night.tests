@@ -124,3 +124,12 @@ test "mistakes about tubs are explained" {
   expect refusal("found 1 g praline diplomat, made 2027-01-05").contains("inherits its date")
   expect refusal("found 1 g sweet dough, made 2026-12-01, frozen 2027-01-01").contains("too old")
 }
+
+test "a booked night can't be skipped, or what it served would be promised again" {
+  booking = "booked 2027-01-03 20 covers"
+  expect tubs_after([(1, booking), (4, "")]) fails Mistake {
+    message: "line 1: 2027-01-03 has bookings, so enter that night first, or cancel them",
+  }
+
+  expect tubs_after([(1, booking), (3, ""), (9, "")]) == []
+}
