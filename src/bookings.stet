@@ -7,11 +7,11 @@ pub data Booking { covers: Count = 0, preorders: Map<Text, Count> = Map() }
 
 pub data Order { day: Day, dessert: Text, portions: Int }
 
-// Returns the orders from `first` to `last`, by day and then in the menu's order. Preorders of a
-// dessert that has left the menu come last, so that they can be reported as short.
-pub fn orders(bookings: Map<Day, Booking>, book: Book, first: Day, last: Day) -> List<Order> {
+// Returns the orders by day, and then in the menu's order. Preorders of a dessert that has left the
+// menu come last, so that they can be reported as short.
+pub fn orders(bookings: Map<Day, Booking>, book: Book) -> List<Order> {
   var found = List<Order>()
-  for day in bookings.keys().filter(day => first <= day <= last).sorted() {
+  for day in bookings.keys().sorted() {
     booking = bookings[day]
     var wanted = Map<Text, Int>()
     for name, dessert in book.desserts {

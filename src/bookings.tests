@@ -3,7 +3,7 @@ import ./mistake { Mistake }
 
 fn orders_after(nights: [(Int, Str)]) -> List<Text> {
   book = example_book()
-  orders(kitchen_after(book, nights).bookings, book, january(1), january(20))
+  orders(kitchen_after(book, nights).bookings, book)
     .map(order => "{order.day - january(0)}: {order.portions} {order.dessert}")
 }
 
@@ -11,7 +11,14 @@ test "guests order their share of each dessert, rounded up, and preorders come o
   expect orders_after([
     (1, "booked 2027-01-09 41 covers\nbooked 2027-01-09 6 lemon tart"),
     (2, "booked 2027-01-05 2 lemon tart\nbooked 2027-01-21 50 covers"),
-  ]) == ["5: 2 lemon tart", "9: 9 millefeuille", "9: 17 lemon tart"]
+  ])
+    == [
+      "5: 2 lemon tart",
+      "9: 9 millefeuille",
+      "9: 17 lemon tart",
+      "21: 10 millefeuille",
+      "21: 13 lemon tart",
+    ]
 }
 
 test "a new figure replaces the old one, and a day that's over is forgotten" {

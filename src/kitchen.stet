@@ -27,7 +27,7 @@ pub fn Kitchen.check_next_day(self, book: Book, day: Day) {
     fail Mistake("the nights up to {date_text(@night)} have been entered already")
   }
 
-  if bookings.orders(@bookings, book, @night + 1, day - 1).first() is some(skipped) {
+  if bookings.orders(@bookings, book).first() is some(skipped) and skipped.day < day {
     fail Mistake("{date_text(skipped.day)} has bookings, so enter that night first, or cancel them")
   }
 }

@@ -1,5 +1,5 @@
 // Plans as many of the booked portions as can be ready in time, and reports the rest.
-import ./book { Book }
+import ./book { Book, Ingredient }
 import ./bookings { Order }
 import ./kitchen { Kitchen }
 import ./plan { Plan }
@@ -15,14 +15,13 @@ pub data Shortage { order: Order, planned: Int, cause: Cause }
 pub data Outlook { today: Day, plan: Plan, shortages: List<Shortage> }
 
 pub fn look_ahead(book: Book, kitchen: Kitchen, today: Day) -> Outlook {
-  // A later booking can't call for work on any day that's shown.
-  last = today + days_shown - 1 + longest_notice(book, kitchen.tubs)
+  notice = notice_by_dessert(book, kitchen.tubs)
   var orders = List<Order>(), shortages = List<Shortage>()
-  for order in bookings.orders(kitchen.bookings, book, today, last) {
-    if book.desserts.has(order.dessert) {
-      orders.push(order)
-    } else {
+  for order in bookings.orders(kitchen.bookings, book) {
+    if not book.desserts.has(order.dessert) {
       shortages.push(Shortage { order, planned: 0, cause: :off_the_menu })
+    } else if order.day - notice[order.dessert] < today + days_shown {
+      orders.push(order)  // A later one can't call for work on any day that's shown.
     }
   }
 
@@ -48,20 +47,24 @@ pub fn look_ahead(book: Book, kitchen: Kitchen, today: Day) -> Outlook {
   }
 }
 
-// Returns the most days that can pass between starting work and serving what it goes into.
-fn longest_notice(book: Book, tubs: [Tub]) -> Int {
-  var notice = Map<Text, Int>()
+// Returns the most days that can pass between starting work on each dessert and serving it.
+fn notice_by_dessert(book: Book, tubs: [Tub]) -> Map<Text, Int> {
+  var by_recipe = Map<Text, Int>()
   for name, recipe in book.recipes {
-    var longest = 0
-    for ingredient in recipe.ingredients {
-      if notice.get(ingredient.name) is some(days) { longest = max(longest, days) }
+    var days = recipe.rests + longest_notice(recipe.ingredients, by_recipe)
+    for tub in tubs {
+      if tub.state is :frozen(paused) and tub.name == name { days = max(days, paused.wait) }
     }
 
-    notice[name] = longest + recipe.rests
+    by_recipe[name] = days
   }
 
-  waits = tubs.map(tub => if tub.state is :frozen(paused) { paused.wait } else { 0 })
-  (notice.values().max() else 0) + (waits.max() else 0)
+  Map.of(book.desserts.values(), each => (each.name, longest_notice(each.ingredients, by_recipe)))
+}
+
+// What comes from the pantry needs no notice.
+fn longest_notice(ingredients: [Ingredient], by_recipe: Map<Text, Int>) -> Int {
+  ingredients.map(each => by_recipe.get(each.name) else 0).max() else 0
 }
 
 // Finds by bisection how much of the last order fits beside the others. Returns none if it all

@@ -4,7 +4,8 @@
 set -eu
 
 awk 'BEGIN {
-  print "pantry sugar"
+  print "pantry sugar\nrecipe soaked fruit\nbatch 1 kg\nrests 90 days\nkeeps 365 days"
+  print "dessert fruit cake\n50 g soaked fruit"
   for (r = 0; r < 150; r++) {
     print "recipe r" r "\nbatch " 400 + r % 7 * 300 " g\n50 g sugar"
     if (r % 4 == 1) print "keeps 4 days\ninherits dates"
@@ -20,7 +21,7 @@ awk 'BEGIN {
 }' > recipes.txt
 
 awk 'BEGIN {
-  print "night 2026-12-31"
+  print "night 2026-12-31\nbooked 2027-04-15 30 fruit cake"
   for (r = 0; r < 150; r++) {
     print "found 300 g r" r ", made 2026-12-31, use by 2027-01-03"
     if (r % 4 == 0) for (n = 0; n < 10; n++) print "found 200 g r" r ", made 2026-12-29, frozen 2026-12-30"
@@ -39,4 +40,5 @@ done
 
 # By now there has been time to make everything from scratch.
 grep -q '^MORNING LIST for Fri 15 Jan 2027' list
+grep -q '[0-9]\. soaked fruit, 2 batches' list
 if grep -A 5 '^SHORT' list; then exit 1; fi
