@@ -12,3 +12,23 @@ Where SPEC.md can be read two ways, the program takes the one that gives the ear
 4. Every portion that's booked is either planned in full or reported as short.
 5. The list can be worked from top to bottom: whole batches, each after what goes into it.
 6. A night's entry is recorded whole or not at all, and never twice by accident.
+
+## Other rules
+- Time is in whole days. Work happens in the morning and service in the evening, so something with no rest can be served the day it's made.
+- The program never reads the clock. "Tomorrow" is the day after the last night that was entered.
+- Nights go in order. A day can be skipped only if no dessert is expected on it.
+- The freezer stops a tub's clock: the rest and life that it had left resume once it has thawed, but never past its freezer date or an inherited date.
+- A tub can be frozen once, and not after it expires. Anything remixed with a thawed tub counts as thawed.
+- Things are made as late as they can be, and earlier only if an ingredient can't be had on that day.
+- A frozen tub is thawed whole, and only when that saves making a batch or running short.
+- When stock is scarce, earlier days come first, and then the order of desserts in recipes.txt. Nothing is made for a portion that's short.
+- The list shows seven days. A later booking is planned once its work could begin within them.
+- A `booked` line replaces that day's earlier figure, and 0 cancels it. Each dessert's share of the covers is rounded up.
+- A preorder for a dessert that has left recipes.txt is listed as short until it's canceled.
+- An entry that uses more than the usable tubs hold is refused, until a `made`, `found` or `weighed` line accounts for it.
+- If the oldest tubs would make something expire before it has rested, the entry has to say which tubs went in.
+- An expired tub stays under DISCARD until it's entered as tossed. An empty tub is forgotten, and its number isn't used again.
+- Changing a recipe doesn't redate the tubs that are already made.
+- The last seven entries can be undone.
+- Names ignore case and spacing, print in lower case, and can't hold a comma.
+- Weights are kept to a tenth of a gram. So that sums stay in range, a weight is at most 1,000 tonnes, a count a million and a time 10,000 days, and years run from 2000 to 2999.
