@@ -34,6 +34,12 @@ pub fn Kitchen.check_next_day(self, book: Book, day: Day) {
 
 // Records something that was made today. `named` has any tubs that the chef says went into it.
 pub fn Kitchen.make(edit self, book: Book, recipe: Recipe, grams: Grams, named: [Tub]) {
+  claim if succeeds {
+    @tubs.last() is some(made)
+      and made.ready == @night + recipe.rests
+      and made.use_by < @night + recipe.keeps
+  }
+
   // An inheriting recipe's tub doesn't outlast any tub that got lighter to make it.
   claim if succeeds and recipe.inherits_dates {
     @tubs.size == (old @tubs).size + 1

@@ -30,10 +30,12 @@ pub type Plan {
   claim every at in 0..@tubs.size {
     @steps.sum(step => drawn_from(step.draws, at)) + @tubs[at].grams.units == @filled[at].units
   }
-  // No tub is topped up or given a later date to make the plan work.
+  // No tub is topped up, given a later date or let off its rest to make the plan work.
   claim every method {
     @tubs.size >= (old @tubs).size and every at, before in old @tubs {
-      @filled[at] == (old @filled)[at] and @tubs[at].use_by <= before.use_by
+      @filled[at] == (old @filled)[at]
+        and @tubs[at].use_by <= before.use_by
+        and (@tubs[at].ready == before.ready or before.state is :frozen(_))
     }
   }
 
@@ -51,11 +53,12 @@ pub fn Plan.thaw(edit self, at: Size, day: Day) {
 }
 
 pub fn Plan.make(edit self, book: Book, recipe: Recipe, batches: Int, use: Use) {
-  // The new tub has its rest, and if it inherits, it doesn't outlast any tub that goes into it.
+  // The new tub has its recipe's dates, and if it inherits, doesn't outlast what goes into it.
   claim if succeeds {
     @tubs.last() is some(made)
       and @steps.last() is some(step)
       and made.ready == step.day + recipe.rests
+      and made.use_by < step.day + recipe.keeps
       and every draw in step.draws {
         if recipe.inherits_dates { made.use_by <= @tubs[draw.at].use_by }
       }
