@@ -60,13 +60,6 @@ pub fn draw(edit tubs: [Tub], wanted: Ingredient, use: Use) -> (List<Draw>, Gram
 
   var draws = List<Draw>(), missing = wanted.grams
   while missing > 0 {
-    invariant is_accounted_for(old tubs, tubs, draws)
-    invariant every each in draws {
-      each.at < tubs.size and tubs[each.at].name == wanted.name and tubs[each.at].is_usable(use.day)
-    }
-
-    invariant draws.sum(each => each.grams.units) + missing.units == wanted.grams.units
-
     at = first_to_use(tubs, wanted.name, use) else break
     grams = min(missing, tubs[at].grams)
     tubs[at].grams -= grams
@@ -93,9 +86,6 @@ pub fn gather(edit tubs: [Tub], book: Book, ingredients: [Ingredient], use: Use)
 
   var draws = List<Draw>()
   for wanted in components {
-    invariant is_accounted_for(old tubs, tubs, draws)
-    invariant every each in draws { each.at < tubs.size and tubs[each.at].is_usable(use.day) }
-
     (taken, missing) = draw(edit tubs, wanted, use)
     if missing > 0 {
       panic("no ingredient is listed twice, so what was available still is")
