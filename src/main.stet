@@ -65,8 +65,9 @@ fn write_outlook(
 
 fn list_tubs(folder: Path) -> Text {
   kitchen = storage.load_kitchen(folder)
-  morning = kitchen.night + 1
-  "{kitchen.tubs.size.with_noun("tub", "tubs")} on the morning of {day_text(morning)}\n{labels.tub_table(kitchen.tubs, morning)}"
+  tomorrow = kitchen.night + 1
+  "{kitchen.tubs.size.with_noun("tub", "tubs")} on the morning of {day_text(tomorrow)}\n"
+    + labels.tub_table(kitchen.tubs, tomorrow)
 }
 
 fn run(options: Options) -> Text {

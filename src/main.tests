@@ -126,6 +126,22 @@ test "a damaged file is reported, and not overwritten" with scenarios {
   })
 }
 
+test "a file with impossible values is reported" with scenarios {
+  (sound, broken) = each(
+    (`"made":20825`, `"made":7483647`),
+    (`"use_by":20845`, `"use_by":9225807`),
+    (`"night":20825`, `"night":-9999999`),
+    (`"last_number":1`, `"last_number":0`),
+    (`"fresh"`, `{"frozen":{"wait":-1,"life":0}}`),
+  )
+  with_kitchen(() => {
+    saved = read_file("kitchen.json") else panic("Thursday was entered")
+    write_file("kitchen.json", saved.replace(sound, broken))
+    expect run_command("tubs")
+      == refused("kitchen.json can't be read: it has an impossible date or tub number")
+  })
+}
+
 table Concurrent | arguments: Str {
   night          | "night friday"
   more           | "night extra --more"

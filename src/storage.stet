@@ -5,6 +5,7 @@ import ./book { Book }
 import ./book_file
 import ./kitchen { Kitchen }
 import ./mistake { Mistake }
+import ./tub { Tub }
 import ./units
 
 const undo_depth = 7
@@ -57,5 +58,33 @@ fn load(folder: Path) -> Saved {
     return Saved {}
   }
 
-  json.decode_saved<Saved>(contents) catch e { fail Mistake("kitchen.json can't be read: {e}") }
+  saved = json.decode_saved<Saved>(contents) catch e {
+    fail Mistake("kitchen.json can't be read: {e}")
+  }
+
+  if saved.kitchen is some(kitchen) and not is_plausible(kitchen) {
+    fail Mistake("kitchen.json can't be read: it has an impossible date or tub number")
+  }
+
+  saved
 }
+
+// No run of entries gets near these bounds, but a file that was damaged or edited by hand might.
+fn is_plausible(kitchen: Kitchen) -> Bool {
+  is_day(kitchen.night)
+    and kitchen.bookings.all((day, _) => is_day(day) and day > kitchen.night)
+    and Size.of(kitchen.last_number) is not none
+    and kitchen.tubs.all(tub => 1 <= tub.number <= kitchen.last_number and has_plausible_dates(tub))
+    and Set.of(kitchen.tubs.map(tub => tub.number)).size == kitchen.tubs.size
+}
+
+fn has_plausible_dates(tub: Tub) -> Bool {
+  if tub.state is :frozen(paused) and not (is_day(paused.wait) and is_day(paused.life)) {
+    return false
+  }
+
+  is_day(tub.made) and is_day(tub.ready) and is_day(tub.use_by)
+}
+
+// A sum of a few of these is still a date that can be printed.
+fn is_day(days: Int) -> Bool { 0 <= days <= 500_000 }
