@@ -1,5 +1,6 @@
 import ./book_file
 import ./helpers { example_book, january, kitchen_after }
+import ./station { Station }
 
 // Shows each tub with the days of January on which it's ready and expires.
 fn tubs_after(nights: [(Int, Str)], book: Book? = none) -> List<Text> {
@@ -132,4 +133,45 @@ test "a booked night can't be skipped, or what it served would be promised again
   }
 
   expect tubs_after([(1, booking), (3, ""), (9, "")]) == []
+}
+
+test "a carton's date is followed through subrecipes, a partial freeze, a thaw and a remix" {
+  book = book_file.parse("""
+    recipe cream
+      batch 500 g
+      keeps 9 days
+    recipe custard
+      batch 200 g
+      keeps 9 days
+      inherits dates
+      100 g cream
+    recipe mousse
+      batch 400 g
+      keeps 9 days
+      inherits dates
+      freezes 30 days
+      thaws overnight
+      100 g custard
+    dessert cup
+      50 g mousse
+    """)
+  var station = Station(book, january(1))
+  expect station.enter(:made("cream", :batches(1), [], january(5)))
+  expect station.enter(:made("custard", :batches(1), [], none))
+  expect station.enter(:made("mousse", :batches(1), [], none))
+  expect station.enter(:froze(:new("mousse"), 1500))
+
+  for _ in 2..=4 { station.next_night() }
+  expect station.enter(:thawed(:number(4)))
+  expect station.enter(:found("mousse", 4000, january(4), none, january(20)))
+  expect station.enter(:remixed(:number(4), 500, :number(5)))
+  expect not station.enter(:served("cup", 1, [:number(5)]))  // What was poured in is still thawing.
+  expect not station.enter(:froze(:number(5), none))
+
+  station.next_night()
+  expect station.kitchen.tubs.map(tub => tub.use_by) == List.filled(5, january(5))
+  expect station.enter(:served("cup", 1, [:number(5)]))
+
+  station.next_night()
+  expect not station.enter(:served("cup", 1, []))
 }

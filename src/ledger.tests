@@ -1,0 +1,279 @@
+// An account of the kitchen that's kept apart from the program, from README.md and NOTES.md. It
+// calls none of the program's code, and counts the nights off one by one where that works out
+// dates.
+import ./book { Book, Ingredient, Recipe }
+import ./units { Day }
+
+pub type Tenths = Int  // Of a gram.
+pub type Label = number(Int) | new(name: Text)
+pub type Amount = batches(Int) | weight(Tenths)
+
+// A line of a night's entry. A `part` of none is the whole tub.
+pub type Entry =
+  | made(name: Text, amount: Amount, from: List<Label>, use_by: Day?)
+  | served(name: Text, portions: Int, from: List<Label>)
+  | tossed(tub: Label, part: Tenths?)
+  | froze(tub: Label, part: Tenths?)
+  | thawed(tub: Label)
+  | remixed(tub: Label, part: Tenths?, into: Label)
+  | weighed(tub: Label, weight: Tenths)
+  | found(name: Text, weight: Tenths, made: Day, frozen: Day?, use_by: Day?)
+  | covers(day: Day, guests: Int)
+  | preorder(day: Day, name: Text, portions: Int)
+
+// The program has to refuse the line too. The ledger may be partly changed.
+pub data Refused {}
+
+fn refuse_unless(is_allowed: Bool) {
+  if not is_allowed { fail Refused {} }
+}
+
+pub type History = never_frozen | frozen | thawed
+
+pub data Jar {
+  number: Int,
+  name: Text,
+  weight: Tenths,
+  made: Day,
+  nights_to_wait: Int,  // This and the next count down each night, except in the freezer.
+  days_left: Int,       // It counts today.
+  deadline: Day,        // An inherited date or a freezer date, which nothing puts off.
+  inherits: Bool,
+  history: History = :never_frozen,
+}
+
+const no_deadline = 1_000_000
+
+fn Jar.pass_night(edit self) {
+  if @history is :frozen { return }
+  @nights_to_wait -= 1
+  @days_left -= 1
+}
+
+pub fn Jar.last_day(self, today: Day) -> Day {
+  if @history is :frozen { @deadline } else { min(@deadline, today + @days_left - 1) }
+}
+
+pub fn Jar.is_usable(self, today: Day) -> Bool {
+  @history is not :frozen and @nights_to_wait <= 0 and today <= @last_day(today)
+}
+
+// Takes it out of the freezer, waits until it's ready, and sees whether it's still good.
+pub fn Jar.is_rubbish(take self, today: Day) -> Bool {
+  var day = today
+  if @history is :frozen { @history = :thawed }
+  while @nights_to_wait > 0 {
+    @pass_night()
+    day += 1
+  }
+
+  not @is_usable(day)
+}
+
+fn Jar.inherit(edit self, date: Day) {
+  @inherits = true
+  @deadline = min(@deadline, date)
+}
+
+fn Jar.freeze(edit self, recipe: Recipe, today: Day) {
+  freezing = recipe.freezing else fail Refused {}
+  refuse_unless(@history is :never_frozen and not @is_rubbish(today))
+  if @inherits or recipe.inherits_dates { @inherit(@last_day(today)) }
+  @deadline = min(@deadline, today + freezing.keeps - 1)
+  @history = :frozen
+
+  // The nights of thawing are neither rest nor life.
+  @nights_to_wait = max(@nights_to_wait, 0) + freezing.thaws
+  @days_left += freezing.thaws
+}
+
+pub data Ledger {
+  today: Day,
+  jars: List<Jar> = [],
+  last_number: Int = 0,
+  covers: Map<Day, Int> = Map(),
+  preorders: Map<(Day, Text), Int> = Map(),
+}
+
+pub fn Ledger.pass_night(edit self) {
+  @today += 1
+  for edit jar in @jars { jar.pass_night() }
+}
+
+pub fn Ledger.portions_wanted(self, book: Book, day: Day, dessert: Str) -> Int {
+  share = ((@covers.get(day) else 0) * book.desserts[dessert].sells + 99) / 100
+  share + (@preorders.get((day, dessert)) else 0)
+}
+
+pub fn Ledger.enter(edit self, book: Book, entry: Entry) {
+  match entry {
+    :made(name, amount, from, use_by) => @make(book, book.recipes[name], amount, from, use_by)
+    :served(name, portions, from) => {
+      _ = @use_up(book, book.desserts[name].ingredients, portions, 1, from)
+    }
+    :tossed(tub, part) => _ = @scoop(@find(tub), part)
+    :froze(tub, part) => @freeze(book, @find(tub), part)
+    :thawed(tub) => @thaw(@find(tub))
+    :remixed(tub, part, into) => @remix(@find(tub), part, @find(into))
+    :weighed(tub, weight) => {
+      at = @find(tub)
+      @jars[at].weight = weight
+    }
+    :found(name, weight, made, frozen, use_by) => {
+      @add_found(book.recipes[name], weight, made, frozen, use_by)
+    }
+    :covers(day, guests) => {
+      refuse_unless(day > @today)
+      @covers[day] = guests
+    }
+    :preorder(day, name, portions) => {
+      refuse_unless(day > @today)
+      @preorders[(day, name)] = portions
+    }
+  }
+
+  @jars.retain(jar => jar.weight > 0)
+}
+
+fn Ledger.find(self, label: Label) -> Size {
+  found = @jars.find_last_where(jar => match label {
+    :number(number) => jar.number == number
+    :new(name) => jar.name == name and jar.made == @today and jar.history is :never_frozen
+  })
+
+  found else fail Refused {}
+}
+
+// Adds a jar that's just been made from the `sources`, and returns its position.
+pub fn Ledger.fill(edit self, recipe: Recipe, weight: Tenths, sources: [Jar]) -> Size {
+  @last_number += 1
+  var jar = Jar {
+    number: @last_number,
+    name: recipe.name,
+    weight,
+    made: @today,
+    nights_to_wait: recipe.rests,
+    days_left: recipe.keeps,
+    deadline: no_deadline,
+    inherits: recipe.inherits_dates,
+  }
+
+  for source in sources {
+    if recipe.inherits_dates { jar.inherit(source.last_day(@today)) }
+  }
+
+  @jars.push(jar)
+  @jars.size - 1
+}
+
+fn Ledger.make(edit self, book: Book, recipe: Recipe, amount: Amount, from: [Label], use_by: Day?) {
+  weight = match amount {
+    :batches(batches) => batches * recipe.batch.units
+    :weight(tenths) => tenths
+  }
+
+  refuse_unless(weight > 0)
+  sources = @use_up(book, recipe.ingredients, weight, recipe.batch.units, from)
+  at = @fill(recipe, weight, sources)
+  refuse_unless(not from.is_empty() or not @jars[at].is_rubbish(@today))
+  if use_by is some(date) { @jars[at].inherit(date) }
+}
+
+// Takes `times / per` of each ingredient, and returns the jars that it dipped into.
+fn Ledger.use_up(
+  edit self,
+  book: Book,
+  ingredients: [Ingredient],
+  times: Int,
+  per: Int,
+  from: [Label],
+) -> List<Jar> {
+  named = from.map(label => @jars[@find(label)])
+  for jar in named {
+    refuse_unless(jar.is_usable(@today) and ingredients.any(each => each.name == jar.name))
+  }
+
+  var sources = List<Jar>()
+  for ingredient in ingredients {
+    if not book.recipes.has(ingredient.name) { continue }
+    chosen = named.filter(jar => jar.name == ingredient.name)
+    choices = if chosen.is_empty() {
+      @jars.filter(jar => jar.name == ingredient.name)
+    } else {
+      chosen
+    }
+
+    var missing = (ingredient.grams.units * times + per - 1) / per
+    for jar in choices.sorted_by(each => (each.last_day(@today), each.number)) {
+      at = @find(:number(jar.number))
+      if missing == 0 or not jar.is_usable(@today) { continue }
+      taken = @scoop(at, min(missing, @jars[at].weight))
+      missing -= taken.weight
+      sources.push(taken)
+    }
+
+    refuse_unless(missing == 0)
+  }
+
+  sources
+}
+
+// Returns what was taken out, as a jar with the same label.
+pub fn Ledger.scoop(edit self, at: Size, part: Tenths?) -> Jar {
+  weight = part else @jars[at].weight
+  refuse_unless(weight <= @jars[at].weight)
+  @jars[at].weight -= weight
+  Jar { ..@jars[at], weight }
+}
+
+fn Ledger.freeze(edit self, book: Book, at: Size, part: Tenths?) {
+  var jar = @scoop(at, part)
+  jar.freeze(book.recipes[jar.name], @today)
+  if @jars[at].weight == 0 {
+    @jars[at] = jar
+  } else {
+    @last_number += 1
+    @jars.push(Jar { ..jar, number: @last_number })
+  }
+}
+
+pub fn Ledger.thaw(edit self, at: Size) {
+  refuse_unless(@jars[at].history is :frozen)
+  @jars[at].history = :thawed
+}
+
+fn Ledger.remix(edit self, at: Size, part: Tenths?, into: Size) {
+  poured = @scoop(at, part)
+  edit jar = @jars[into]
+  refuse_unless(at != into and poured.name == jar.name)
+  refuse_unless(poured.history is not :frozen and jar.history is not :frozen)
+  jar.weight += poured.weight
+  jar.made = min(jar.made, poured.made)
+  jar.nights_to_wait = max(jar.nights_to_wait, poured.nights_to_wait)
+  jar.days_left = min(jar.days_left, poured.days_left)
+  jar.deadline = min(jar.deadline, poured.deadline)
+  jar.inherits = jar.inherits or poured.inherits
+  if poured.history is :thawed { jar.history = :thawed }
+}
+
+// Lives through the jar's days from when it was made.
+fn Ledger.add_found(
+  edit self,
+  recipe: Recipe,
+  weight: Tenths,
+  made: Day,
+  frozen: Day?,
+  use_by: Day?,
+) {
+  refuse_unless(made <= (frozen else made) and (frozen else made) <= @today)
+  refuse_unless(use_by is not none or not recipe.inherits_dates)
+  at = @fill(recipe, weight, [])
+  edit jar = @jars[at]
+  jar.made = made
+  for day in made..=@today {
+    if day > made { jar.pass_night() }
+    if frozen == day { jar.freeze(recipe, day) }
+  }
+
+  if use_by is some(date) { jar.inherit(date) }
+}
