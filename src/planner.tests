@@ -4,6 +4,7 @@ import ./book_file
 import ./helpers { example_book, january, kitchen_after }
 import ./random_kitchen
 import ./night
+import ./station { Station }
 
 fn served(plan: Plan, day: Day, name: Str) -> Int {
   plan.steps.sum(
@@ -135,8 +136,7 @@ fn nights_from_scratch(book: Book, ingredients: [Ingredient]) -> Int {
 
 test "a cook can follow the plan, and every portion is planned or reported" {
   var rng = random.new(each(0..400))
-  book = random_kitchen.new_book(edit rng)
-  kitchen = random_kitchen.new_kitchen(book, edit rng)
+  Station { book, kitchen, .. } = random_kitchen.new_station(edit rng)
   today = kitchen.night + 1
   outlook = look_ahead(book, kitchen, today)
   cook(book, kitchen, outlook.plan, today)
@@ -155,8 +155,7 @@ test "a cook can follow the plan, and every portion is planned or reported" {
 
 test "no batch is made and no tub is thawed for nothing" {
   var rng = random.new(each(0..400))
-  book = random_kitchen.new_book(edit rng)
-  kitchen = random_kitchen.new_kitchen(book, edit rng)
+  Station { book, kitchen, .. } = random_kitchen.new_station(edit rng)
   plan = look_ahead(book, kitchen, kitchen.night + 1).plan
   for step in plan.steps {
     if step.task is :make(at, _) {

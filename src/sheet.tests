@@ -28,8 +28,9 @@ fn portions_short(outlook: Outlook) -> Int {
 
 test "a chef who follows the list can enter each night, and gets no late surprise" {
   var rng = random.new(each(0..1000))
-  book = random_kitchen.new_book(edit rng)
-  var kitchen = random_kitchen.new_kitchen(book, edit rng), was_all_planned = false
+  station = random_kitchen.new_station(edit rng)
+  book = station.book
+  var kitchen = station.kitchen, was_all_planned = false
   for _ in 0..7 {
     outlook = planner.look_ahead(book, kitchen, kitchen.night + 1)
     if was_all_planned { expect portions_short(outlook) == 0 }
