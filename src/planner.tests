@@ -1,6 +1,7 @@
 import random
 import ./book { Ingredient }
 import ./book_file
+import ./cook
 import ./helpers { example_book, january, kitchen_after }
 import ./random_kitchen
 import ./night
@@ -55,75 +56,6 @@ test "a booking beyond the week is planned if its work starts within it" {
     == [january(8), january(38)]
 }
 
-// A tub as a cook sees it, with its weight in tenths of a gram.
-data ModelTub { name: Text, left: Int, ready: Day, use_by: Day, is_frozen: Bool }
-
-// Works through the plan as a cook would, with none of the planner's code, and checks each step.
-fn cook(book: Book, kitchen: Kitchen, plan: Plan, today: Day) {
-  var fridge = kitchen.tubs.map(tub => ModelTub {
-    name: tub.name,
-    left: tub.grams.units,
-    ready: tub.ready,
-    use_by: tub.use_by,
-    is_frozen: tub.state is :frozen(_),
-  })
-
-  var day = today
-  for step in plan.steps {
-    expect step.day >= day
-    day = step.day
-
-    var bowl = Map<Text, Int>()
-    for draw in step.draws {
-      edit tub = fridge[draw.at]
-      tub.left -= draw.grams.units
-      expect tub.left >= 0 and tub.ready <= day <= tub.use_by and not tub.is_frozen
-      bowl.get_or_insert(tub.name, 0) += draw.grams.units
-    }
-
-    match step.task {
-      :serve(name, portions) => expect bowl == called_for(book.desserts[name].ingredients, portions)
-      :thaw(at) => {
-        :frozen(paused) = kitchen.tubs[at].state else panic("it wasn't frozen")
-        expect fridge[at].is_frozen
-        ready = day + paused.wait
-        fridge[at] = ModelTub {
-          ..fridge[at],
-          ready,
-          use_by: min(fridge[at].use_by, ready + paused.life),
-          is_frozen: false,
-        }
-      }
-      :make(at, batches) => {
-        recipe = book.recipes[plan.tubs[at].name]
-        expect at == fridge.size and batches > 0 and bowl == called_for(recipe.ingredients, batches)
-        var use_by = day + recipe.keeps - 1
-        for draw in step.draws {
-          if recipe.inherits_dates { use_by = min(use_by, fridge[draw.at].use_by) }
-        }
-
-        fridge.push(ModelTub {
-          name: recipe.name,
-          left: batches * recipe.batch.units,
-          ready: day + recipe.rests,
-          use_by,
-          is_frozen: false,
-        })
-      }
-    }
-  }
-
-  expect fridge.map(tub => (tub.left, tub.ready, tub.use_by))
-    == plan.tubs.map(tub => (tub.grams.units, tub.ready, tub.use_by))
-}
-
-fn called_for(ingredients: [Ingredient], times: Int) -> Map<Text, Int> {
-  Map.of(
-    ingredients.filter(each => each.name != "sugar"),
-    each => (each.name, each.grams.units * times),
-  )
-}
-
 fn nights_from_scratch(book: Book, ingredients: [Ingredient]) -> Int {
   var nights = 0
   for ingredient in ingredients {
@@ -136,14 +68,15 @@ fn nights_from_scratch(book: Book, ingredients: [Ingredient]) -> Int {
 
 test "a cook can follow the plan, and every portion is planned or reported" {
   var rng = random.new(each(0..400))
-  Station { book, kitchen, .. } = random_kitchen.new_station(edit rng)
+  Station { book, kitchen, ledger } = random_kitchen.new_station(edit rng)
   today = kitchen.night + 1
   outlook = look_ahead(book, kitchen, today)
-  cook(book, kitchen, outlook.plan, today)
+  expect outlook.plan.steps.all(step => step.day >= today)
+  _ = cook.follow(ledger, book, outlook.plan)
 
-  for day, booking in kitchen.bookings {
+  for day in today..today + 7 {
     for name, dessert in book.desserts {
-      wanted = (booking.covers * dessert.sells + 99) / 100 + (booking.preorders.get(name) else 0)
+      wanted = ledger.portions_wanted(book, day, name)
       short = outlook.shortages
         .filter(each => each.order.day == day and each.order.dessert == name)
         .sum(each => each.order.portions - each.planned)
