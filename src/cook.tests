@@ -3,6 +3,7 @@
 import ./book { Book, Ingredient }
 import ./ledger { Jar, Ledger, Tenths }
 import ./plan { Plan, Step }
+import ./units { Day }
 
 // Returns the ledger after the last step. It still has the empty jars, as the plan does.
 pub fn follow(take ledger: Ledger, book: Book, plan: Plan) -> Ledger {
@@ -52,5 +53,15 @@ fn called_for(book: Book, ingredients: [Ingredient], times: Int) -> Map<Text, Te
   Map.of(
     ingredients.filter(each => book.recipes.has(each.name)),
     each => (each.name, each.grams.units * times),
+  )
+}
+
+pub fn portions_served(plan: Plan, day: Day, name: Str) -> Int {
+  plan.steps.sum(
+    step => if step.day == day and step.task is :serve(dessert, portions) and dessert == name {
+      portions
+    } else {
+      0
+    }
   )
 }

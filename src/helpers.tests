@@ -19,3 +19,8 @@ pub fn kitchen_after(book: Book, nights: [(Int, Str)]) -> Kitchen {
 
   kitchen
 }
+
+// Leaves out the blank lines, and the spaces that line up columns.
+pub fn plain_lines(text: Str) -> List<Text> {
+  text.lines().filter(line => not line.is_blank()).map(line => line.words().list().join(" "))
+}

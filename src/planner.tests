@@ -7,16 +7,6 @@ import ./random_kitchen
 import ./night
 import ./station { Station }
 
-fn served(plan: Plan, day: Day, name: Str) -> Int {
-  plan.steps.sum(
-    step => if step.day == day and step.task is :serve(dessert, portions) and dessert == name {
-      portions
-    } else {
-      0
-    }
-  )
-}
-
 test "what can't be ready is reported, and nothing is made for those portions" {
   book = example_book()
   kitchen = kitchen_after(book, [
@@ -30,7 +20,7 @@ test "what can't be ready is reported, and nothing is made for those portions" {
   expect outlook.shortages.map(short => (short.order.day, short.planned))
     == [(january(10), 4), (january(11), 0)]
   expect outlook.shortages.all(short => short.cause == :too_late("puff pastry"))
-  expect served(outlook.plan, january(12), "millefeuille") == 5
+  expect cook.portions_served(outlook.plan, january(12), "millefeuille") == 5
   expect outlook.plan.steps.all(step => if step.task is :make(_, batches) {
     batches == 1
   } else {
@@ -80,7 +70,7 @@ test "a cook can follow the plan, and every portion is planned or reported" {
       short = outlook.shortages
         .filter(each => each.order.day == day and each.order.dessert == name)
         .sum(each => each.order.portions - each.planned)
-      expect served(outlook.plan, day, name) + short == wanted
+      expect cook.portions_served(outlook.plan, day, name) + short == wanted
       if day >= today + nights_from_scratch(book, dessert.ingredients) { expect short == 0 }
     }
   }
