@@ -105,6 +105,22 @@ pub fn Ledger.portions_wanted(self, book: Book, day: Day, dessert: Str) -> Int {
   share + (@preorders.get((day, dessert)) else 0)
 }
 
+// Returns the portions that the list for `morning` has to plan or report.
+pub fn Ledger.portions_due(self, book: Book, day: Day, dessert: Str, morning: Day) -> Int {
+  is_due = @could_begin_by(morning + 6, book, book.desserts[dessert].ingredients, day)
+  if is_due { @portions_wanted(book, day, dessert) } else { 0 }
+}
+
+// Says whether a mix or a thaw for what's needed on `day` could fall on `last_day` or before it.
+fn Ledger.could_begin_by(self, last_day: Day, book: Book, needed: [Ingredient], day: Day) -> Bool {
+  day <= last_day or needed.any(each => {
+    recipe = book.recipes.get(each.name) else return false
+    frozen = @jars.filter(jar => jar.name == each.name and jar.history is :frozen)
+    frozen.any(jar => day - jar.nights_to_wait <= last_day)
+      or @could_begin_by(last_day, book, recipe.ingredients, day - recipe.rests)
+  })
+}
+
 pub fn Ledger.enter(edit self, book: Book, entry: Entry) {
   match entry {
     :made(name, amount, from, use_by) => @make(book, book.recipes[name], amount, from, use_by)

@@ -80,7 +80,7 @@ fn Workday.shortages(self) -> List<Text> {
   var lines = List<Text>()
   for day in @morning.today..january(32) {
     for name, _ in @book.desserts {
-      wanted = @morning.portions_wanted(@book, day, name)
+      wanted = @morning.portions_due(@book, day, name, @morning.today)
       planned = cook.portions_served(@outlook.plan, day, name)
       if planned == wanted { continue }
 

@@ -3,6 +3,7 @@ import ./book { Ingredient }
 import ./book_file
 import ./cook
 import ./helpers { example_book, january, kitchen_after }
+import ./plan { Step }
 import ./random_kitchen
 import ./night
 import ./station { Station }
@@ -46,6 +47,18 @@ test "a booking beyond the week is planned if its work starts within it" {
     == [january(8), january(38)]
 }
 
+test "a booking beyond the week is planned once a frozen tub would have to come out within it" {
+  book = book_file.parse(
+    "recipe base\nbatch 1 kg\nkeeps 3 days\nfreezes 60 days\nthaws 4 nights\n"
+      + "recipe sponge\nbatch 100 g\nrests overnight\nkeeps 3 days\n100 g base\n"
+      + "dessert cake\n100 g sponge"
+  )
+  kitchen = kitchen_after(book, [(1, "made 1 batch base\nfroze #1\nbooked 2027-01-14 1 cake")])
+  expect look_ahead(book, kitchen, january(2)).plan.steps == []
+  expect look_ahead(book, kitchen, january(3)).plan.steps.map(step => (step.day, step.task))
+    == [(january(9), :thaw(0)), (january(13), :make(1, 1)), (january(14), :serve("cake", 1))]
+}
+
 fn nights_from_scratch(book: Book, ingredients: [Ingredient]) -> Int {
   var nights = 0
   for ingredient in ingredients {
@@ -64,13 +77,13 @@ test "a cook can follow the plan, and every portion is planned or reported" {
   expect outlook.plan.steps.all(step => step.day >= today)
   _ = cook.follow(ledger, book, outlook.plan)
 
-  for day in today..today + 7 {
+  for day in today..=january(20) {
     for name, dessert in book.desserts {
-      wanted = ledger.portions_wanted(book, day, name)
+      due = ledger.portions_due(book, day, name, today)
       short = outlook.shortages
         .filter(each => each.order.day == day and each.order.dessert == name)
         .sum(each => each.order.portions - each.planned)
-      expect cook.portions_served(outlook.plan, day, name) + short == wanted
+      expect cook.portions_served(outlook.plan, day, name) + short == due
       if day >= today + nights_from_scratch(book, dessert.ingredients) { expect short == 0 }
     }
   }
@@ -87,4 +100,22 @@ test "no batch is made and no tub is thawed for nothing" {
 
     if step.task is :thaw(at) { expect plan.tubs[at].grams < plan.filled[at] }
   }
+}
+
+fn work_before(end: Day, plan: Plan) -> List<Step> { plan.steps.filter(step => step.day < end) }
+
+test "planning the later bookings too wouldn't change the week that's shown" {
+  var rng = random.new(each(0..400))
+  Station { book, kitchen, .. } = random_kitchen.new_station(edit rng)
+  today = kitchen.night + 1
+  outlook = look_ahead(book, kitchen, today)
+  var orders = bookings.orders(kitchen.bookings, book)
+  for edit order in orders {
+    if outlook.shortages.first_where(each => each.order == order) is some(short) {
+      order.portions = short.planned
+    }
+  }
+
+  whole = schedule.plan_all(book, kitchen.tubs, orders.filter(order => order.portions > 0), today)
+  expect work_before(today + 7, outlook.plan) == work_before(today + 7, whole)
 }

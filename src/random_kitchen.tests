@@ -81,13 +81,20 @@ fn ingredients_text(ingredients: [Ingredient]) -> Text {
   ingredients.map(each => "{grams(each.grams.units)} {each.name}\n").join("")
 }
 
-// Returns the station on the night of January 5. Some have had their recipes rewritten on the way.
+// Returns the station on the night of January 5, with bookings up to the 20th. Some have had their
+// recipes rewritten on the way.
 pub fn new_station(edit rng: Rng) -> Station {
   var station = Station(new_book(edit rng), january(0))
   for _ in 1..=5 {
     station.next_night()
     if rng.chance(0.05) { station.book = new_book(edit rng) }
     for _ in 0..rng.below(24) { _ = station.enter(new_entry(station, january(5), edit rng)) }
+  }
+
+  // These are beyond the week that's shown, and most are just beyond it.
+  for _ in 0..rng.below(6) {
+    day = january(13) + min(rng.below(8), rng.below(8))
+    expect station.enter(:preorder(day, "d{rng.below(dessert_count)}", 1 + rng.below(8)))
   }
 
   station

@@ -31,7 +31,7 @@ test "a chef who follows the list can enter each night, and gets no late surpris
   station = random_kitchen.new_station(edit rng)
   book = station.book
   var kitchen = station.kitchen, was_all_planned = false
-  for _ in 0..7 {
+  for _ in 6..=20 {
     outlook = planner.look_ahead(book, kitchen, kitchen.night + 1)
     if was_all_planned { expect portions_short(outlook) == 0 }
     was_all_planned = outlook.shortages.all(short => short.order.day == outlook.today)
