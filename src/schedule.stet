@@ -72,18 +72,39 @@ fn without_spare_work(book: Book, tubs: [Tub], jobs: [Job], take plan: Plan) -> 
 
     if not is_spare { continue }
 
-    var fewer = copy jobs, unused: LearnedDates = Map()
-    if jobs[at] is :make(mix) and mix.batches > 1 {
-      fewer[at] = :make(Mix { ..mix, batches: mix.batches - 1 })
-    } else {
-      _ = fewer.remove(at)
+    // Doing less can free an older tub, and a mix that inherits its date may then expire too soon.
+    for candidate in [copy jobs, holding_dates(book, copy jobs, plan)] {
+      fewer = one_less(candidate, at)
+      var unused: LearnedDates = Map()
+      smaller = carry_out(book, tubs, fewer, edit unused) catch Lack(_) { continue }
+      return without_spare_work(book, tubs, fewer, smaller)
     }
-
-    smaller = carry_out(book, tubs, fewer, edit unused) catch Lack(_) { continue }
-    return without_spare_work(book, tubs, fewer, smaller)
   }
 
   plan
+}
+
+// Takes a batch off the job at this position, or drops the job if that's all there is to it.
+fn one_less(take jobs: List<Job>, at: Size) -> List<Job> {
+  if edit jobs[at] is :make(mix) and mix.batches > 1 {
+    mix.batches -= 1
+  } else {
+    _ = jobs.remove(at)
+  }
+
+  jobs
+}
+
+// Has each mix that inherits dates pass over any tub that would give it less life than in `plan`.
+fn holding_dates(book: Book, take jobs: List<Job>, plan: Plan) -> List<Job> {
+  for at, step in plan.steps {
+    :make(made, _) = step.task else continue
+    if edit jobs[at] is :make(mix) and book.recipes[mix.name].inherits_dates {
+      mix.use.through = plan.tubs[made].use_by
+    }
+  }
+
+  jobs
 }
 
 fn carry_out(book: Book, tubs: [Tub], jobs: [Job], edit learned: LearnedDates) -> Plan {

@@ -115,3 +115,32 @@ test "shells are baked early if the dough won't last, and more can't rest in tim
   expect work(book, nights, [(13, 5, "tart")]) fails TooLate { name: "dough" }
   expect work(book, nights, [(14, 5, "tart")]) == ["10: 1 dough", "14: 1 shells"]
 }
+
+// A second sponge on the 11th would use up the older syrup, but nothing would use the sponge.
+test "a spare batch is dropped, even if that frees something too old for a recipe that inherits" {
+  book = book_file.parse("""
+    recipe syrup
+      batch 100 g
+      keeps 3 days
+    recipe cream
+      batch 400 g
+      keeps 6 days
+    recipe sponge
+      batch 200 g
+      rests overnight
+      keeps 4 days
+      60 g syrup
+    recipe trifle
+      batch 300 g
+      rests overnight
+      keeps 4 days
+      inherits dates
+      30 g syrup
+      50 g cream
+      60 g sponge
+    dessert bowl
+      60 g trifle
+    """)
+  expect work(book, [(8, "made 1 batch cream")], [(12, 7, "bowl"), (13, 6, "bowl")])
+    == ["10: 1 syrup", "10: 1 sponge", "11: 1 syrup", "11: 2 trifle", "12: 1 trifle"]
+}
