@@ -95,6 +95,15 @@ pub fn Tub.split(edit self, number: Int, grams: Grams) -> Tub {
 pub fn Tub.freeze(edit self, freezing: Freezing, day: Day) {
   // The freezer never brings back a tub that has expired, or renews one for a second time.
   claim succeeds == (old @state is :fresh and max(day, old @ready) <= old @use_by)
+  claim if fails { self == old self }
+
+  // It keeps the rest that it still needs and the days that it could still be used.
+  claim if succeeds {
+    @state is :frozen(paused)
+      and paused.wait == freezing.thaws + max(old @ready - day, 0)
+      and paused.life == old @use_by - max(old @ready, day)
+      and @use_by < day + freezing.keeps
+  }
 
   if @state is not :fresh { fail Mistake("this {@name} has been frozen once already") }
   if @is_lost(day) { fail Mistake("this {@name} is too old to freeze") }
@@ -105,15 +114,49 @@ pub fn Tub.freeze(edit self, freezing: Freezing, day: Day) {
   @use_by = if @is_date_inherited { min(@use_by, freezer_date) } else { freezer_date }
 }
 
+// This is what the `frozen` tub becomes if it's taken out on `day`.
+pub spec fn Tub.is_thawed_from(self, frozen: Tub, day: Day) -> Bool {
+  frozen.state is :frozen(paused)
+    and @state is :thawed
+    and @ready == day + paused.wait
+    and @use_by == min(frozen.use_by, @ready + paused.life)
+}
+
 pub fn Tub.thaw(edit self, day: Day) {
   require @state is :frozen(_)
-  claim @use_by <= old @use_by
+  claim @is_thawed_from(old self, day)
 
   if @state is :frozen(paused) {
     @ready = day + paused.wait
     @use_by = min(@use_by, @ready + paused.life)
     @state = :thawed
   }
+}
+
+// Only the prover uses this. It follows a tub through the freezer, to claim what the chef relies on
+// without a word about how the clock is paused.
+pub fn through_the_freezer(
+  take tub: Tub,
+  freezing: Freezing,
+  frozen_on: Day,
+  thawed_on: Day,
+) -> Tub {
+  spec nights_stopped = thawed_on - frozen_on + freezing.thaws
+
+  // It isn't ready until it has thawed, and time in the freezer or thawing doesn't count as rest.
+  claim if succeeds {
+    result.ready == max(old tub.ready, frozen_on) + nights_stopped
+  }
+
+  // It gains no life but that time, and never outlasts its freezer date or an inherited date.
+  claim if succeeds {
+    latest = min(old tub.use_by + nights_stopped, frozen_on + freezing.keeps - 1)
+    result.use_by == if old tub.is_date_inherited { min(latest, old tub.use_by) } else { latest }
+  }
+
+  tub.freeze(freezing, frozen_on)
+  tub.thaw(thawed_on)
+  tub
 }
 
 // Mixes another tub of the same thing into this one, which takes the worse of each of their dates.
@@ -123,6 +166,13 @@ pub fn Tub.remix(edit self, other: Tub) {
       and @ready == max(old @ready, other.ready)
       and @grams == old @grams + other.grams
       and (if other.is_date_inherited { @is_date_inherited })
+  }
+
+  // Remixing is no way out of the freezer, or back into it for a second time.
+  claim if succeeds {
+    old @state is not :frozen(_)
+      and other.state is not :frozen(_)
+      and (@state is :fresh) == (old @state is :fresh and other.state is :fresh)
   }
 
   if other.name != @name {
