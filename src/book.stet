@@ -77,15 +77,72 @@ pub fn Book.dessert(self, name: Str) -> read Dessert {
   @desserts.get(name) else fail Mistake("there's no dessert called '{name}'")
 }
 
+// The tenths of a gram of one thing that a list of ingredients calls for.
+pub spec fn weight_of(ingredients: [Ingredient], name: Text) -> Int {
+  ingredients.sum(each => if each.name == name { each.grams.units } else { 0 })
+}
+
+// The same for `times / per` of the list, rounded up.
+pub spec fn share_of(ingredients: [Ingredient], name: Text, times: Int, per: Int) -> Int {
+  if per <= 0 { return 0 }
+  ingredients.sum(each => if each.name == name {
+    (each.grams.units * times).ceil_div(per)
+  } else {
+    0
+  })
+}
+
+// Nothing comes out of a tub for what's in the pantry.
+pub spec fn Book.from_tubs(self, name: Text, tenths: Int) -> Int {
+  if @recipes.has(name) { tenths } else { 0 }
+}
+
+// A whole number of batches or portions needs no rounding.
+pub proof fn whole_share(ingredients: [Ingredient], name: Text, count: Int, per: Int) {
+  require per > 0
+  claim share_of(ingredients, name, per * count, per) == count * weight_of(ingredients, name)
+
+  sum_scaled(
+    ingredients,
+    count,
+    each => if each.name == name { each.grams.units } else { 0 },
+    each => if each.name == name { (each.grams.units * (per * count)).ceil_div(per) } else { 0 },
+  )
+}
+
 pub fn Recipe.ingredients_for(self, grams: Grams) -> List<Ingredient> {
+  claim if succeeds {
+    every name: Text {
+      weight_of(result, name) == share_of(@ingredients, name, grams.units, @batch.units)
+    }
+  }
+
   scaled(@ingredients, grams.units, @batch.units)
 }
 
 pub fn Dessert.ingredients_for(self, portions: Int) -> List<Ingredient> {
+  claim if succeeds {
+    every name: Text {
+      weight_of(result, name) == portions * weight_of(@ingredients, name)
+    }
+  }
+
+  prove every name: Text {
+    share_of(@ingredients, name, portions, 1) == portions * weight_of(@ingredients, name)
+  } by {
+    whole_share(@ingredients, name, portions, 1)
+  }
+
   scaled(@ingredients, portions, 1)
 }
 
 fn scaled(ingredients: [Ingredient], numerator: Int, denominator: Int) -> List<Ingredient> {
+  claim if succeeds {
+    every name: Text {
+      weight_of(result, name) == share_of(ingredients, name, numerator, denominator)
+    }
+  }
+
   ingredients.map(each => Ingredient {
     ..each,
     grams: units.scale(each.grams, numerator, denominator),

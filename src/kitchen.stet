@@ -1,9 +1,9 @@
 // What's carried from day to day. A change that fails may be partly done, so it mustn't be saved.
 import json { Json }
-import ./book { Book, Ingredient, Recipe }
+import ./book { Book, Dessert, Ingredient, Recipe, share_of, weight_of }
 import ./bookings { Booking }
 import ./mistake { Mistake }
-import ./shelf { Lack, Use }
+import ./shelf { Lack, Use, stock_of }
 import ./tub { Tub }
 import ./units { Day, Grams, date_text, weight_text }
 
@@ -49,6 +49,16 @@ pub fn Kitchen.make(edit self, book: Book, recipe: Recipe, grams: Grams, named: 
       }
   }
 
+  // The tubs gain what was made, and lose just what its recipe calls for.
+  claim if succeeds {
+    every name: Text {
+      used =
+        book.from_tubs(name, share_of(recipe.ingredients, name, grams.units, recipe.batch.units))
+      gained = if name == recipe.name { grams.units } else { 0 }
+      stock_of(@tubs, name) == stock_of(old @tubs, name) - used + gained
+    }
+  }
+
   sources = @use_up(book, recipe.ingredients_for(grams), named).map(draw => @tubs[draw.at])
   tub = Tub(@next_number(), recipe, grams, @night, sources)
 
@@ -62,7 +72,27 @@ pub fn Kitchen.make(edit self, book: Book, recipe: Recipe, grams: Grams, named: 
   @tubs.push(tub)
 }
 
-pub fn Kitchen.use_up(
+pub fn Kitchen.serve(edit self, book: Book, dessert: Dessert, portions: Int, named: [Tub]) {
+  // The tubs lose just what's on the plates.
+  claim if succeeds {
+    every name: Text {
+      used = book.from_tubs(name, portions * weight_of(dessert.ingredients, name))
+      stock_of(@tubs, name) == stock_of(old @tubs, name) - used
+    }
+  }
+
+  // It all comes from tubs that are good tonight.
+  claim if succeeds {
+    @tubs.size == (old @tubs).size and every at, before in old @tubs {
+      @tubs[at].grams == before.grams
+        or (before.state is not :frozen(_) and before.ready <= @night <= before.use_by)
+    }
+  }
+
+  _ = @use_up(book, dessert.ingredients_for(portions), named)
+}
+
+fn Kitchen.use_up(
   edit self,
   book: Book,
   ingredients: [Ingredient],

@@ -90,11 +90,13 @@ fn made(edit kitchen: Kitchen, book: Book, edit line: Line) {
 
 // served 12 lemon tart, from #3
 fn served(edit kitchen: Kitchen, book: Book, edit line: Line) {
+  claim if succeeds { Kitchen.serve returned _ }
+
   portions = line.count()
   dessert = book.dessert(line.name())
   var named = List<Tub>()
   while line.eat_symbol(",") { named.push(read_source(kitchen, edit line)) }
-  _ = kitchen.use_up(book, dessert.ingredients_for(portions), named)
+  kitchen.serve(book, dessert, portions, named)
 }
 
 // tossed 200 g of #3

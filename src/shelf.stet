@@ -1,5 +1,5 @@
 // Takes grams out of tubs, earliest date first. The night's entry and the plan both do it this way.
-import ./book { Book, Ingredient }
+import ./book { Book, Ingredient, weight_of }
 import ./tub { Tub }
 import ./units { Day, Grams, Weight }
 
@@ -41,6 +41,20 @@ pub spec fn drawn_from(draws: [Draw], at: Int) -> Int {
   draws.sum(draw => if draw.at == at { draw.grams.units } else { 0 })
 }
 
+// The tenths of a gram of one thing that are in the tubs, whether or not they can be used.
+pub spec fn stock_of(tubs: [Tub], name: Text) -> Int {
+  tubs.sum(tub => if tub.name == name { tub.grams.units } else { 0 })
+}
+
+// The tenths of a gram of one thing that these draws take.
+pub spec fn drawn_of(draws: [Draw], tubs: [Tub], name: Text) -> Int {
+  draws.sum(draw => if draw.at < tubs.size and tubs[draw.at].name == name {
+    draw.grams.units
+  } else {
+    0
+  })
+}
+
 // Every tub is as it was, less just what was drawn from it.
 pub spec fn is_accounted_for(before: [Tub], after: [Tub], draws: [Draw]) -> Bool {
   after.size == before.size and every at in 0..before.size {
@@ -57,6 +71,11 @@ pub fn draw(edit tubs: [Tub], wanted: Ingredient, use: Use) -> (List<Draw>, Gram
   }
 
   claim result.0.sum(each => each.grams.units) + result.1.units == wanted.grams.units
+  claim every name: Text {
+    taken = if name == wanted.name { wanted.grams.units - result.1.units } else { 0 }
+    drawn_of(result.0, old tubs, name) == taken
+      and stock_of(tubs, name) == stock_of(old tubs, name) - taken
+  }
 
   var draws = List<Draw>(), missing = wanted.grams
   while missing > 0 {
@@ -78,6 +97,15 @@ pub fn gather(edit tubs: [Tub], book: Book, ingredients: [Ingredient], use: Use)
       and every each in result { each.at < tubs.size and tubs[each.at].is_usable(use.day) }
   }
 
+  // It takes just what's called for, and the tubs are that much lighter.
+  claim if succeeds {
+    every name: Text {
+      wanted = book.from_tubs(name, weight_of(ingredients, name))
+      drawn_of(result, old tubs, name) == wanted
+        and stock_of(tubs, name) == stock_of(old tubs, name) - wanted
+    }
+  }
+
   components = ingredients.filter(wanted => book.recipes.has(wanted.name))
   for wanted in components {
     found = available(tubs, wanted.name, use)
@@ -85,13 +113,27 @@ pub fn gather(edit tubs: [Tub], book: Book, ingredients: [Ingredient], use: Use)
   }
 
   var draws = List<Draw>()
-  for wanted in components {
+  for done, wanted in components {
+    invariant every name: Text {
+      drawn_of(draws, old tubs, name) == weight_of(components[..done], name)
+        and stock_of(tubs, name) == stock_of(old tubs, name) - weight_of(components[..done], name)
+    }
+
+    spec before = tubs
     (taken, missing) = draw(edit tubs, wanted, use)
+    prove every name: Text {
+      drawn_of(taken, before, name) == drawn_of(taken, old tubs, name)
+    }
+
     if missing > 0 {
       panic("no ingredient is listed twice, so what was available still is")
     }
 
     draws.append(taken)
+  }
+
+  prove every name: Text {
+    weight_of(components, name) == book.from_tubs(name, weight_of(ingredients, name))
   }
 
   draws

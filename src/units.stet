@@ -15,6 +15,9 @@ pub type Count = Int where 0 <= it <= 1_000_000
 // Returns `grams * numerator / denominator`, rounded up so that a recipe never falls short.
 pub fn scale(grams: Weight, numerator: Int, denominator: Int = 1) -> Grams {
   require numerator >= 0 and denominator > 0
+  claim if succeeds {
+    result.units == (grams.units * numerator).ceil_div(denominator)
+  }
 
   to_grams(grams.mul_div(numerator, denominator, :up) else fail too_heavy())
 }
