@@ -26,6 +26,8 @@ pub type Book {
   pub readonly recipes: Map<Text, Recipe>,  // Each comes after its subrecipes.
   pub readonly desserts: Map<Text, Dessert>,
 }
+  where recipes.all((name, recipe) => recipe.name == name)
+    and desserts.all((name, dessert) => dessert.name == name)
 
 // Refuses recipes that contain themselves, or that could never be used.
 pub fn Book.new(recipes: Map<Text, Recipe>, take desserts: Map<Text, Dessert>) -> Book {

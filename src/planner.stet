@@ -15,6 +15,11 @@ pub data Shortage { order: Order, planned: Int, cause: Cause }
 pub data Outlook { today: Day, plan: Plan, shortages: List<Shortage> }
 
 pub fn look_ahead(book: Book, kitchen: Kitchen, today: Day) -> Outlook {
+  // So all that's claimed of a Plan is about these recipes and the tubs that are really there.
+  claim if succeeds {
+    result.today == today and result.plan.is_for(book, kitchen.tubs)
+  }
+
   notice = notice_by_dessert(book, kitchen.tubs)
   var orders = List<Order>(), shortages = List<Shortage>()
   for order in bookings.orders(kitchen.bookings, book) {

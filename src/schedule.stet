@@ -36,6 +36,8 @@ type LearnedDates = Map<(Text, Day, Day), Day>
 // - If it counted on leftovers that inherit too early a date, that date is learned.
 // Slots only close and dates only get earlier, so this ends.
 pub fn plan_all(book: Book, tubs: [Tub], orders: [Order], today: Day) -> Plan {
+  claim if succeeds { result.is_for(book, tubs) }
+
   var closed = Set<Slot>(), learned: LearnedDates = Map(), scarce = Map<Text, Text>()
   loop {
     jobs = Draft { today, closed, learned }.finish(book, tubs, orders) catch Stuck(stuck) {
@@ -63,6 +65,9 @@ pub fn plan_all(book: Book, tubs: [Tub], orders: [Order], today: Day) -> Plan {
 // A redone draft may share out the tubs differently, so that one lasts longer than was learned, and
 // a later batch or thaw isn't needed after all. `plan` has a step for each of the jobs.
 fn without_spare_work(book: Book, tubs: [Tub], jobs: [Job], take plan: Plan) -> Plan {
+  proved require plan.is_for(book, tubs)
+  claim if succeeds { result.is_for(book, tubs) }
+
   for at, step in reverse plan.steps {
     is_spare = match step.task {
       :thaw(thawed) => plan.tubs[thawed].grams == plan.filled[thawed]
@@ -108,7 +113,9 @@ fn holding_dates(book: Book, take jobs: List<Job>, plan: Plan) -> List<Job> {
 }
 
 fn carry_out(book: Book, tubs: [Tub], jobs: [Job], edit learned: LearnedDates) -> Plan {
-  var plan = Plan(tubs)
+  claim if succeeds { result.is_for(book, tubs) }
+
+  var plan = Plan(book, tubs)
   for job in jobs {
     match job {
       :thaw(at, day) => plan.thaw(at, day)
