@@ -120,6 +120,16 @@ pub spec fn Plan.is_for(self, book: Book, tubs: [Tub]) -> Bool {
   identical(@book, book) and @opening == tubs
 }
 
+pub spec fn Plan.served(self, day: Day, dessert: Text) -> Int {
+  @steps.sum(
+    step => if step.task is :serve(name, portions) and step.day == day and name == dessert {
+      portions
+    } else {
+      0
+    }
+  )
+}
+
 pub fn Plan.new(book: Book, tubs: [Tub]) -> Plan {
   claim result.is_for(book, tubs) and result.tubs == tubs and result.steps.is_empty()
 

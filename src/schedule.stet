@@ -1,7 +1,7 @@
 // Decides what to thaw and make on each day. Everything is done as late as it can be, so that it's
 // fresh, and so that a canceled table wastes little. Plan's guarantees don't depend on this module.
 import ./book { Book, Ingredient, Recipe }
-import ./bookings { Order }
+import ./bookings { Order, ordered }
 import ./plan { Plan }
 import ./shelf { Lack, Use }
 import ./tub { Tub }
@@ -24,6 +24,27 @@ data Mix { name: Text, batches: Int, use: Use, counted_on: Day }
 
 type Job = thaw(at: Size, day: Day) | make(Mix) | serve(Order)
 
+spec fn to_serve(jobs: [Job], day: Day, dessert: Text) -> Int {
+  jobs.sum(job => if job is :serve(order) { order.portions_of(day, dessert) } else { 0 })
+}
+
+spec fn serve_the_same(jobs: [Job], others: [Job]) -> Bool {
+  every day: Day {
+    every dessert: Text {
+      to_serve(jobs, day, dessert) == to_serve(others, day, dessert)
+    }
+  }
+}
+
+// The plan has a step for each of the jobs, and serves what they do.
+spec fn carries_out(plan: Plan, jobs: [Job]) -> Bool {
+  plan.steps.size == jobs.size
+    and (every at, job in jobs { (job is :serve(_)) == (plan.steps[at].task is :serve(_, _)) })
+    and every day: Day {
+      every dessert: Text { plan.served(day, dessert) == to_serve(jobs, day, dessert) }
+    }
+}
+
 // The date that a tub turned out to inherit, by its recipe, the day that it's made and the day that
 // its ingredients had to last through.
 type LearnedDates = Map<(Text, Day, Day), Day>
@@ -37,6 +58,11 @@ type LearnedDates = Map<(Text, Day, Day), Day>
 // Slots only close and dates only get earlier, so this ends.
 pub fn plan_all(book: Book, tubs: [Tub], orders: [Order], today: Day) -> Plan {
   claim if succeeds { result.is_for(book, tubs) }
+  claim if succeeds {
+    every day: Day {
+      every dessert: Text { result.served(day, dessert) == ordered(orders, day, dessert) }
+    }
+  }
 
   var closed = Set<Slot>(), learned: LearnedDates = Map(), scarce = Map<Text, Text>()
   loop {
@@ -63,10 +89,15 @@ pub fn plan_all(book: Book, tubs: [Tub], orders: [Order], today: Day) -> Plan {
 }
 
 // A redone draft may share out the tubs differently, so that one lasts longer than was learned, and
-// a later batch or thaw isn't needed after all. `plan` has a step for each of the jobs.
+// a later batch or thaw isn't needed after all.
 fn without_spare_work(book: Book, tubs: [Tub], jobs: [Job], take plan: Plan) -> Plan {
-  proved require plan.is_for(book, tubs)
+  proved require plan.is_for(book, tubs) and carries_out(plan, jobs)
   claim if succeeds { result.is_for(book, tubs) }
+  claim if succeeds {
+    every day: Day {
+      every dessert: Text { result.served(day, dessert) == to_serve(jobs, day, dessert) }
+    }
+  }
 
   for at, step in reverse plan.steps {
     is_spare = match step.task {
@@ -91,6 +122,9 @@ fn without_spare_work(book: Book, tubs: [Tub], jobs: [Job], take plan: Plan) -> 
 
 // Takes a batch off the job at this position, or drops the job if that's all there is to it.
 fn one_less(take jobs: List<Job>, at: Size) -> List<Job> {
+  proved require at < jobs.size and jobs[at] is not :serve(_)
+  claim serve_the_same(result, old jobs)
+
   if edit jobs[at] is :make(mix) and mix.batches > 1 {
     mix.batches -= 1
   } else {
@@ -102,6 +136,10 @@ fn one_less(take jobs: List<Job>, at: Size) -> List<Job> {
 
 // Has each mix that inherits dates pass over any tub that would give it less life than in `plan`.
 fn holding_dates(book: Book, take jobs: List<Job>, plan: Plan) -> List<Job> {
+  claim serve_the_same(result, old jobs)
+  claim result.size == (old jobs).size
+    and every at, job in old jobs { (job is :serve(_)) == (result[at] is :serve(_)) }
+
   for at, step in plan.steps {
     :make(made, _) = step.task else continue
     if edit jobs[at] is :make(mix) and book.recipes[mix.name].inherits_dates {
@@ -113,10 +151,12 @@ fn holding_dates(book: Book, take jobs: List<Job>, plan: Plan) -> List<Job> {
 }
 
 fn carry_out(book: Book, tubs: [Tub], jobs: [Job], edit learned: LearnedDates) -> Plan {
-  claim if succeeds { result.is_for(book, tubs) }
+  claim if succeeds { result.is_for(book, tubs) and carries_out(result, jobs) }
 
   var plan = Plan(book, tubs)
-  for job in jobs {
+  for done, job in jobs {
+    invariant plan.is_for(book, tubs) and carries_out(plan, jobs[..done])
+
     match job {
       :thaw(at, day) => plan.thaw(at, day)
       :serve(order) => plan.serve(book, book.desserts[order.dessert], order.portions, order.day)
@@ -138,8 +178,17 @@ type Draft {
   needs: Map<Text, List<Need>> = Map(),
   jobs: List<Job> = [],
 }
+  claim every job in @jobs { job is not :serve(_) }
 
 fn Draft.finish(take self, book: Book, tubs: [Tub], orders: [Order]) -> List<Job> {
+  claim if succeeds {
+    every day: Day {
+      every dessert: Text {
+        to_serve(result, day, dessert) == ordered(orders, day, dessert)
+      }
+    }
+  }
+
   for order in orders {
     ingredients = book.desserts[order.dessert].ingredients_for(order.portions)
     @add_needs(ingredients, Use { day: order.day, through: order.day }, none)
