@@ -4,6 +4,7 @@ import ./bookings { Booking }
 import ./kitchen { Kitchen }
 import ./line { Line, each_line }
 import ./mistake { Mistake }
+import ./shelf { stock_of }
 import ./tub { Tub }
 import ./units { Day, Grams, date_text, weight_text }
 
@@ -28,6 +29,13 @@ fn no_date() -> Mistake {
 }
 
 fn begin_night(before: Kitchen?, book: Book, night: Day, is_more: Bool) -> Kitchen {
+  // A night is entered again only on purpose, and the tubs are carried over as they were.
+  claim if succeeds and before is some(last) {
+    result.night == night
+      and result.tubs == last.tubs
+      and (night > last.night or (is_more and night == last.night))
+  }
+
   kitchen = before else return Kitchen { night }
   if night != kitchen.night { kitchen.check_next_day(book, night) }
   if night == kitchen.night and not is_more {
@@ -42,6 +50,17 @@ fn begin_night(before: Kitchen?, book: Book, night: Day, is_more: Bool) -> Kitch
 type Verb = made | served | tossed | froze | thawed | remixed | weighed | found | booked
 
 fn apply(edit kitchen: Kitchen, book: Book, edit line: Line) {
+  // No kind of line makes an inherited date later, or swaps a tub for another.
+  claim if succeeds {
+    kitchen.tubs.size >= (old kitchen.tubs).size and every at, before in old kitchen.tubs {
+      after = kitchen.tubs[at]
+      after.number == before.number
+        and (if before.is_date_inherited {
+          after.is_date_inherited and after.use_by <= before.use_by
+        })
+    }
+  }
+
   match read_verb(edit line) {
     :made => made(edit kitchen, book, edit line)
     :served => served(edit kitchen, book, edit line)
@@ -105,8 +124,24 @@ fn tossed(edit kitchen: Kitchen, edit line: Line) {
   kitchen.tubs[at].grams -= grams
 }
 
+// No gram is gained or lost, and an inherited date goes with the grams that leave its tub.
+spec fn only_moves_grams(before: [Tub], after: [Tub]) -> Bool {
+  after.size >= before.size
+    and (every name: Text { stock_of(after, name) == stock_of(before, name) })
+    and every from, source in before {
+      every to, target in after {
+        is_fuller = to >= before.size or target.grams > before[to].grams
+        if source.is_date_inherited and after[from].grams < source.grams and is_fuller {
+          target.is_date_inherited and target.use_by <= source.use_by
+        }
+      }
+    }
+}
+
 // froze 400 g of new sweet dough
 fn froze(edit kitchen: Kitchen, book: Book, edit line: Line) {
+  claim if succeeds { only_moves_grams(old kitchen.tubs, kitchen.tubs) }
+
   (at, grams) = read_part(kitchen, edit line)
   recipe = book.recipe(kitchen.tubs[at].name)
   if grams == kitchen.tubs[at].grams { return freeze(edit kitchen.tubs[at], recipe, kitchen.night) }
@@ -137,6 +172,8 @@ fn thawed(edit kitchen: Kitchen, edit line: Line) {
 
 // remixed #3 into #7
 fn remixed(edit kitchen: Kitchen, edit line: Line) {
+  claim if succeeds { only_moves_grams(old kitchen.tubs, kitchen.tubs) }
+
   (source, grams) = read_part(kitchen, edit line)
   _ = line.eat_symbol(",")  // This ends the name in "new praline, into #7".
   if not line.eat("into") {
