@@ -293,3 +293,9 @@ fn Ledger.add_found(
 
   if use_by is some(date) { jar.inherit(date) }
 }
+
+pub fn printed(weight: Tenths) -> Text {
+  "{(weight / 10).with_commas()}{if weight % 10 == 0 { "" } else { ".{weight % 10}" }} g"
+}
+
+pub fn described(jar: Jar) -> Text { "#{jar.number} {jar.name} {printed(jar.weight)}" }

@@ -1,10 +1,15 @@
 // These tests run the real main on a simulated machine.
+import random
 import server/scenarios {
   CommandResult, check_all_or_nothing, check_concurrent, read_file, run_command, start_command,
   write_file,
 }
-import ./helpers { example_recipes }
 import ./book_file
+import ./helpers { example_recipes, january, plain_lines }
+import ./ledger { Jar, Ledger, described }
+import ./random_kitchen
+import ./station { Station, typed_line }
+import ./units { Day }
 
 // Runs a test's commands in a kitchen where Thursday has been entered.
 fn with_kitchen(scene: fn()) {
@@ -191,4 +196,90 @@ test "a damaged book or entry gives a list or a message, and no panic" (position
   }
 
   expect not output.is_empty()
+}
+
+// What's written on each tub, by its number: when it was made, is ready and expires.
+type Written = Map<Int, (Day, Day, Day)>
+
+// A tub in the freezer keeps the ready date that it had.
+fn rewrite(edit written: Written, ledger: Ledger) {
+  for jar in ledger.jars {
+    ready = if jar.history is :frozen {
+      written.get(jar.number)?.1 else 0
+    } else {
+      ledger.today + jar.nights_to_wait
+    }
+
+    written[jar.number] = (jar.made, ready, jar.last_day(ledger.today))
+  }
+}
+
+fn tub_lines(jars: [Jar], morning: Day) -> List<Text> {
+  jars.sorted_by(jar => (jar.name[..], jar.last_day(morning))).map(jar => {
+    condition: Text = match jar.history {
+      _ if jar.is_rubbish(morning) => "DISCARD"
+      :frozen => "frozen"
+      _ if jar.nights_to_wait > 0 => "ready {day_text(morning + jar.nights_to_wait)}"
+      :thawed => "thawed"
+      :never_frozen => "ready"
+    }
+
+    "{described(jar)} made {day_text(jar.made)} use by {day_text(jar.last_day(morning))} {condition}"
+  })
+}
+
+// Enters a night of random lines by the command, after trying it with one that has to be refused.
+// Returns what it printed.
+fn enter_random_night(edit station: Station, edit written: Written, edit rng: random.Rng) -> Text {
+  station.next_night()
+  var entry = station.heading(), was_refused = false
+  for _ in 0..16 {
+    drawn = random_kitchen.new_entry(station, station.ledger.today, edit rng)
+    typed = "{entry}{typed_line(drawn)}\n"
+    if station.enter(drawn) {
+      entry = typed
+      rewrite(edit written, station.ledger)
+    } else if not was_refused and rng.chance(0.2) {
+      was_refused = true
+      saved = read_file("kitchen.json")
+      refusal = run_command("night", input: typed)
+      expect refusal.exit_code == 1 and read_file("kitchen.json") == saved
+      expect refusal.stderr.starts_with("pastry: line {typed.lines().size}: ")
+    }
+  }
+
+  run_command("night", input: entry).stdout
+}
+
+test "random nights are saved whole, and print the labels and tubs that the ledger has"
+    with scenarios {
+  var rng = random.new(each(0..25))
+  book = random_kitchen.new_book(edit rng)
+  scenarios.run(
+    main,
+    autostart: false,
+    files: [("recipes.txt", random_kitchen.book_text(book))],
+    () => {
+      var station = Station(book, january(0)), written: Written = Map()
+      for _ in 0..8 {
+        before = copy written
+        output = enter_random_night(edit station, edit written, edit rng)
+        var ledger = copy station.ledger
+        ledger.pass_night()
+
+        // This kitchen has never been saved, and agrees with the ledger.
+        outlook = planner.look_ahead(book, station.kitchen, ledger.today)
+        list = morning.list(book, outlook)
+        expect run_command("plan").stdout == list
+        expect run_command("sheet").stdout == sheet.draft(book, outlook)
+
+        changed = ledger.jars.filter(jar => before.get(jar.number) != written.get(jar.number))
+        var expected: List<Text> = ["Entered {day_text(ledger.today - 1)}."]
+        if not changed.is_empty() { expected.push("LABEL TONIGHT") }
+        expect plain_lines(output)
+          == expected + tub_lines(changed, ledger.today) + plain_lines(list)
+        expect plain_lines(run_command("tubs").stdout)[1..] == tub_lines(ledger.jars, ledger.today)
+      }
+    },
+  )
 }

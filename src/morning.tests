@@ -3,7 +3,7 @@ import random
 import ./book_file
 import ./cook
 import ./helpers { example_book, january, kitchen_after, plain_lines }
-import ./ledger { Jar, Ledger, Tenths }
+import ./ledger { Jar, Ledger, described, printed }
 import ./night
 import ./random_kitchen
 import ./sheet
@@ -49,12 +49,6 @@ fn under(heading: Str, lines: [Text]) -> List<Text> {
   all.extend(lines)
   if lines.is_empty() { [] } else { all }
 }
-
-fn printed(weight: Tenths) -> Text {
-  "{(weight / 10).with_commas()}{if weight % 10 == 0 { "" } else { ".{weight % 10}" }} g"
-}
-
-fn described(jar: Jar) -> Text { "#{jar.number} {jar.name} {printed(jar.weight)}" }
 
 fn spoken(day: Day, today: Day) -> Text {
   if day == today { "today" } else { day_text(day) }

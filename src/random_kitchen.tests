@@ -30,7 +30,7 @@ pub fn new_book(edit rng: Rng) -> Book {
     name = "d{number}"
     plate = new_ingredients(recipe_count, edit rng)
     desserts[name] = Dessert { name, sells: rng.below(50), ingredients: plate }
-    text += "dessert {name}\nsells {desserts[name].sells}%\n{ingredients_text(plate)}"
+    text += dessert_text(desserts[name])
   }
 
   book = book_file.parse(text)
@@ -64,6 +64,15 @@ fn new_ingredients(choices: Int, edit rng: Rng) -> List<Ingredient> {
   }
 
   ingredients
+}
+
+pub fn book_text(book: Book) -> Text {
+  sections = book.recipes.values().map(recipe_text) + book.desserts.values().map(dessert_text)
+  "pantry sugar\n" + sections.join("")
+}
+
+fn dessert_text(dessert: Dessert) -> Text {
+  "dessert {dessert.name}\nsells {dessert.sells}%\n{ingredients_text(dessert.ingredients)}"
 }
 
 fn recipe_text(recipe: Recipe) -> Text {
@@ -101,7 +110,7 @@ pub fn new_station(edit rng: Rng) -> Station {
 }
 
 // Draws a line that's likely to be accepted. A booking is for a day from `booked_from` on.
-fn new_entry(station: Station, booked_from: Day, edit rng: Rng) -> Entry {
+pub fn new_entry(station: Station, booked_from: Day, edit rng: Rng) -> Entry {
   Station { book, ledger, .. } = station
   recipe = book.recipes["r{rng.below(recipe_count)}"]
   dessert = book.desserts["d{rng.below(dessert_count)}"]

@@ -17,11 +17,11 @@ pub fn Station.next_night(edit self) {
   @expect_agreement()
 }
 
-fn Station.heading(self) -> Text { "night {date_text(@ledger.today)}\n" }
+pub fn Station.heading(self) -> Text { "night {date_text(@ledger.today)}\n" }
 
 // Adds a line to tonight's entry, and says whether it was accepted.
 pub fn Station.enter(edit self, entry: Entry) -> Bool {
-  typed = @heading() + line(entry)
+  typed = @heading() + typed_line(entry)
   var after = copy @ledger
   after.enter(@book, entry) catch _ {
     expect night.enter(@kitchen, @book, typed, is_more: true) fails _
@@ -77,7 +77,7 @@ pub fn Station.expect_agreement(self) {
 }
 
 // Writes an entry as the chef would type it.
-fn line(entry: Entry) -> Text {
+pub fn typed_line(entry: Entry) -> Text {
   match entry {
     :made(name, amount, from, use_by) => {
       quantity = match amount {
