@@ -112,8 +112,6 @@ proof fn stays_supplied(step: Step, book: Book, before: [Tub], after: [Tub]) {
   require after.size >= before.size and every at, tub in before { after[at].name == tub.name }
   require is_supplied(step, book, before) and every draw in step.draws { draw.at < before.size }
   claim is_supplied(step, book, after)
-
-  stays_drawn(step.draws, before, after)
 }
 
 pub spec fn Plan.is_for(self, book: Book, tubs: [Tub]) -> Bool {

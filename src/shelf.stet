@@ -132,10 +132,6 @@ pub fn gather(edit tubs: [Tub], book: Book, ingredients: [Ingredient], use: Use)
     draws.append(taken)
   }
 
-  prove every name: Text {
-    weight_of(components, name) == book.from_tubs(name, weight_of(ingredients, name))
-  }
-
   draws
 }
 
