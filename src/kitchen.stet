@@ -32,6 +32,13 @@ pub fn Kitchen.check_next_day(self, book: Book, day: Day) {
   }
 }
 
+// Nothing was taken from a tub that's frozen, resting or expired.
+spec fn uses_good_tubs(before: [Tub], after: [Tub], day: Day) -> Bool {
+  after.size >= before.size and every at, tub in before {
+    after[at].grams == tub.grams or (tub.state is not :frozen(_) and tub.ready <= day <= tub.use_by)
+  }
+}
+
 // Records something that was made today. `named` has any tubs that the chef says went into it.
 pub fn Kitchen.make(edit self, book: Book, recipe: Recipe, grams: Grams, named: [Tub]) {
   claim if succeeds {
@@ -59,6 +66,8 @@ pub fn Kitchen.make(edit self, book: Book, recipe: Recipe, grams: Grams, named: 
     }
   }
 
+  claim if succeeds { uses_good_tubs(old @tubs, @tubs, @night) }
+
   sources = @use_up(book, recipe.ingredients_for(grams), named).map(draw => @tubs[draw.at])
   tub = Tub(@next_number(), recipe, grams, @night, sources)
 
@@ -81,13 +90,7 @@ pub fn Kitchen.serve(edit self, book: Book, dessert: Dessert, portions: Int, nam
     }
   }
 
-  // It all comes from tubs that are good tonight.
-  claim if succeeds {
-    @tubs.size == (old @tubs).size and every at, before in old @tubs {
-      @tubs[at].grams == before.grams
-        or (before.state is not :frozen(_) and before.ready <= @night <= before.use_by)
-    }
-  }
+  claim if succeeds { uses_good_tubs(old @tubs, @tubs, @night) }
 
   _ = @use_up(book, dessert.ingredients_for(portions), named)
 }
