@@ -18,6 +18,7 @@ Where SPEC.md can be read two ways, the program takes the one that gives the ear
 - The program never reads the clock. "Tomorrow" is the day after the last night that was entered.
 - Nights go in order. A day can be skipped only if no dessert is expected on it.
 - The freezer stops a tub's clock: the rest and life that it had left resume once it has thawed, but never past its freezer date or an inherited date.
+- A tub that's `made` with a `use by` counts as inheriting, so freezing can't extend it. One that's `found` already frozen lasts until its `use by` or its freezer date, whichever is first, unless its recipe inherits.
 - A tub can be frozen once, and not after it expires. Anything remixed with a thawed tub counts as thawed.
 - Things are made as late as they can be, and earlier only if an ingredient can't be had on that day.
 - A frozen tub is thawed whole, and only when that saves making a batch or running short.
@@ -25,10 +26,11 @@ Where SPEC.md can be read two ways, the program takes the one that gives the ear
 - The list shows seven days. A later booking is planned once its work could begin within them.
 - A `booked` line replaces that day's earlier figure, and 0 cancels it. Each dessert's share of the covers is rounded up.
 - A preorder for a dessert that has left recipes.txt is listed as short until it's canceled.
+- Of tubs with the same date, the one with the lower number is used first. For a part of a batch, each ingredient is rounded up to a tenth of a gram.
 - An entry that uses more than the usable tubs hold is refused, until a `made`, `found` or `weighed` line accounts for it.
 - If the oldest tubs would make something expire before it has rested, the entry has to say which tubs went in.
 - An expired tub stays under DISCARD until it's entered as tossed. An empty tub is forgotten, and its number isn't used again.
-- Changing a recipe doesn't redate the tubs that are already made.
+- Changing a recipe doesn't redate the tubs that are already made. But if it now inherits dates, freezing can't extend them.
 - The last seven entries can be undone.
 - Names ignore case and spacing, print in lower case, and can't hold a comma.
 - Weights are kept to a tenth of a gram. So that sums stay in range, a weight is at most 1,000 tonnes, a count a million and a time 10,000 days, and years run from 2000 to 2999.

@@ -54,17 +54,33 @@ See [example/friday.txt](example/friday.txt). It begins with `night 2027-01-08`,
 
 ## What's proved, and what's only tested
 
-Proved, for any recipes, tubs and bookings:
-- No step of a plan takes from a tub that is frozen, or on a day before its ready date or after its use-by date.
-- What a plan's steps take from a tub, plus what's left, is exactly what it held. So no gram is promised twice.
-- A new tub is ready only after its recipe's rest, and lasts no longer than the recipe keeps. If the recipe inherits dates, the tub expires no later than any tub drawn on to make it, both in the plan and when it's entered as `made`.
-- Freezing, thawing, dividing or remixing a tub never makes an inherited date later, and a remix has the earlier of its two dates.
+Proved of the plan behind each list, for any recipes, tubs and bookings:
+- It starts from the tubs on record. Their dates change only if it thaws them, and any other tub is one that it makes, in whole batches.
+- No step takes from a tub that is frozen, or on a day before its ready date or after its use-by date.
+- Each step takes from tubs exactly what its recipe or its plates call for.
+- What the steps take from a tub, plus what's left, is exactly what it held. So no gram is promised twice.
+- Every portion that's booked for a day that the list shows is either planned or reported as short. That none is short needlessly is only tested.
 
-Only tested, on examples and on hundreds of random kitchens that a model cook works through:
-- Each step gets all its ingredients, in a workable order, and no batch or thaw goes unused.
-- Every booked portion is planned or reported as short, and none is short if there's time to make it from scratch.
-- A chef who follows the list can enter each night, and a week that was planned in full stays that way.
+Proved of a tub's dates, both in a plan and in a night's entry:
+- A tub that's made is ready only after its recipe's rest, and lasts no longer than the recipe keeps. If the recipe inherits dates, the tub expires no later than any tub drawn on to make it.
+- A tub that has been frozen is ready only after it has thawed and had the rest that it still needed. It gains no life but its time in the freezer and thawing, and never outlasts its freezer date. That a `froze`, `thawed` or `found` line passes on the right day and recipe is only tested.
+- No line of an entry makes an inherited date later. That date goes with any grams that are frozen apart or remixed, and a remix has the earlier of its two dates.
 
-Only tested on examples: reading recipes and entries, the dates of a tub that has been through the freezer (beyond the rule above), printing the plan, and saving a night whole or not at all despite crashes and other runs.
+Proved of a night's entry, once its words have been read:
+- Making or serving takes exactly what's called for out of the tubs, and only from those that are good that day. Freezing and remixing neither gain nor lose a gram.
+- An entry is for a later night than the last, or with `--more` for the same one.
+
+The proofs stop short of the text that's read, printed and saved. They don't show that a fair entry is accepted, or that planning always finishes without a panic.
+
+Only tested, on examples and on hundreds of random kitchens. These are checked against a ledger that's kept apart from the program ([src/ledger.tests](src/ledger.tests)), which a model cook works from:
+- Recipes are read as written. Each kind of line is accepted or refused when it should be, and leaves every tub with the right weight and dates, even after the recipes change.
+- The steps come in a workable order, no batch or thaw goes unused, and no portion is short if there's time to make it from scratch.
+- A later booking enters the plan just when a mix or a thaw for it could fall within the week.
+- The printed list has the right tub numbers, weights and dates in every section, and DISCARD has just the tubs that can't be used any more. LABEL TONIGHT and `tubs` agree with the ledger too, after saving and loading.
+- The sheet records just what the list said to do. A chef who follows it can enter each night, and what was planned in full stays that way.
+
+Only tested on examples: the wording of refusals, the component that's blamed for a shortage, how columns line up, skipping a booked night, undo, and saving a night whole or not at all despite crashes and other runs.
+
+Checked on each run: kitchen.json is well formed, and has no impossible date or tub number. A plausible wrong value in it isn't noticed.
 
 The schedule is a search by rules of thumb. It doesn't always find the least waste, or the most portions when stock is scarce. With 150 recipes and a year of reservations, a list takes under a second.
