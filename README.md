@@ -55,7 +55,7 @@ See [example/friday.txt](example/friday.txt). It begins with `night 2027-01-08`,
 ## What's proved, and what's only tested
 
 Proved of the plan behind each list, for any recipes, tubs and bookings:
-- It starts from the tubs on record. Their dates change only if it thaws them, and any other tub is one that it makes, in whole batches.
+- It starts from the tubs on record. Their ready and use-by dates change only if it thaws them, and any other tub is one that it makes, in whole batches.
 - No step takes from a tub that is frozen, or on a day before its ready date or after its use-by date.
 - Each step takes from tubs exactly what its recipe or its plates call for.
 - What the steps take from a tub, plus what's left, is exactly what it held. So no gram is promised twice.
