@@ -175,3 +175,13 @@ test "a carton's date is followed through subrecipes, a partial freeze, a thaw a
   station.next_night()
   expect not station.enter(:served("cup", 1, []))
 }
+
+test "'new' still means the same tub after an older one is remixed into it" {
+  first = "made 1 batch praline\nmade 1 batch pastry cream"
+  second = "made 1 batch pastry cream\nremixed #2 into new pastry cream\n"
+    + "made 1 batch praline diplomat, from new pastry cream"
+  expect tubs_after([(1, first), (2, "made 1 batch pastry cream\n{second}")])[1..]
+    == ["#3 pastry cream 500 g 2-3", "#4 pastry cream 780 g 2-2", "#5 praline diplomat 400 g 2-2"]
+  expect tubs_after([(1, first), (2, second)])[1..]
+    == ["#3 pastry cream 780 g 2-2", "#4 praline diplomat 400 g 2-2"]
+}
