@@ -40,11 +40,13 @@ pub data Jar {
   deadline: Day,        // An inherited date or a freezer date, which nothing puts off.
   inherits: Bool,
   history: History = :never_frozen,
+  is_new: Bool = true,  // It was filled with something made today, whatever has been added since.
 }
 
 const no_deadline = 1_000_000
 
 fn Jar.pass_night(edit self) {
+  @is_new = false
   if @history is :frozen { return }
   @nights_to_wait -= 1
   @days_left -= 1
@@ -154,7 +156,7 @@ pub fn Ledger.enter(edit self, book: Book, entry: Entry) {
 fn Ledger.find(self, label: Label) -> Size {
   found = @jars.find_last_where(jar => match label {
     :number(number) => jar.number == number
-    :new(name) => jar.name == name and jar.made == @today and jar.history is :never_frozen
+    :new(name) => jar.name == name and jar.is_new and jar.history is not :frozen
   })
 
   found else fail Refused {}
@@ -249,7 +251,7 @@ fn Ledger.freeze(edit self, book: Book, at: Size, part: Tenths?) {
     @jars[at] = jar
   } else {
     @last_number += 1
-    @jars.push(Jar { ..jar, number: @last_number })
+    @jars.push(Jar { ..jar, number: @last_number, is_new: false })
   }
 }
 
