@@ -20,6 +20,7 @@ Where SPEC.md can be read two ways, the program takes the one that gives the ear
 - The freezer stops a tub's clock: the rest and life that it had left resume once it has thawed, but never past its freezer date or an inherited date.
 - A tub that's `made` with a `use by` counts as inheriting, so freezing can't extend it. One that's `found` already frozen lasts until its `use by` or its freezer date, whichever is first, unless its recipe inherits.
 - A tub can be frozen once, and not after it expires. Anything remixed with a thawed tub counts as thawed.
+- `new praline` is the latest tub of it that was made that day and isn't in the freezer, whatever has been remixed into it.
 - Things are made as late as they can be, and earlier only if an ingredient can't be had on that day.
 - A frozen tub is thawed whole, and only when that saves making a batch or running short.
 - When stock is scarce, earlier days come first, and then the order of desserts in recipes.txt. Nothing is made for a portion that's short.

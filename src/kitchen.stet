@@ -12,6 +12,8 @@ pub data Kitchen {
   tubs: List<Tub> = [],
   last_number: Int = 0,
   bookings: Map<Day, Booking> = Map(),
+  // The numbers of the tubs that were made on `night`. A label can't say, as a remix backdates it.
+  new_numbers: List<Int> = [],
 }
 
 pub Kitchen is Json
@@ -19,6 +21,11 @@ pub Kitchen is Json
 pub fn Kitchen.next_number(edit self) -> Int {
   @last_number += 1
   @last_number
+}
+
+pub fn Kitchen.add(edit self, take tub: Tub) {
+  if tub.made == @night { @new_numbers.push(tub.number) }
+  @tubs.push(tub)
 }
 
 // Refuses a day that's over, or one that skips a service, whose tubs would be promised again.
@@ -78,7 +85,7 @@ pub fn Kitchen.make(edit self, book: Book, recipe: Recipe, grams: Grams, named: 
     )
   }
 
-  @tubs.push(tub)
+  @add(tub)
 }
 
 pub fn Kitchen.serve(edit self, book: Book, dessert: Dessert, portions: Int, named: [Tub]) {

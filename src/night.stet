@@ -44,6 +44,7 @@ fn begin_night(before: Kitchen?, book: Book, night: Day, is_more: Bool) -> Kitch
 
   var next = Kitchen { ..kitchen, night }
   next.bookings.retain((day, _) => day > night)
+  if night != kitchen.night { next.new_numbers.clear() }
   next
 }
 
@@ -214,7 +215,7 @@ fn found(edit kitchen: Kitchen, book: Book, edit line: Line) {
     fail Mistake("{recipe.name} inherits its date, so give that too, as in ', use by 2027-01-08'")
   }
 
-  kitchen.tubs.push(tub)
+  kitchen.add(tub)
 }
 
 // booked 2027-01-09 40 covers, or booked 2027-01-09 6 lemon tart
@@ -264,7 +265,9 @@ fn read_tub(kitchen: Kitchen, edit line: Line) -> Size {
   if line.eat("new") {
     name = line.name()
     return kitchen.tubs.find_last_where(
-      tub => tub.name == name and tub.made == kitchen.night and tub.state is :fresh
+      tub => tub.name == name
+        and kitchen.new_numbers.has(tub.number)
+        and tub.state is not :frozen(_)
     ) else fail Mistake("there's no {name} from today in the fridge")
   }
 
