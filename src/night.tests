@@ -185,3 +185,12 @@ test "'new' still means the same tub after an older one is remixed into it" {
   expect tubs_after([(1, first), (2, second)])[1..]
     == ["#3 pastry cream 780 g 2-2", "#4 praline diplomat 400 g 2-2"]
 }
+
+test "a named tub passes on its date, even if the chef has since moved it to the pantry" {
+  kitchen = kitchen_after(example_book(), [(1, "made 1 batch pastry cream")])
+  book = book_file.parse(
+    "pantry pastry cream\nrecipe diplomat\nbatch 400 g\nkeeps 3 days\ninherits dates\n220 g pastry cream"
+  )
+  after = enter(kitchen, book, "night 2027-01-02\nmade 1 batch diplomat, from #1")
+  expect after.tubs.map(tub => tub.use_by) == [january(2), january(2)]
+}
