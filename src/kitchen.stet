@@ -63,6 +63,11 @@ pub fn Kitchen.make(edit self, book: Book, recipe: Recipe, grams: Grams, named: 
       }
   }
 
+  // Nor does it outlast any tub that the chef says went in.
+  claim if succeeds and recipe.inherits_dates {
+    @tubs.last() is some(made) and every source in named { made.use_by <= source.use_by }
+  }
+
   // The tubs gain what was made, and lose just what its recipe calls for.
   claim if succeeds {
     every name: Text {
