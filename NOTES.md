@@ -32,6 +32,7 @@ Where SPEC.md can be read two ways, the program takes the one that gives the ear
 - If the oldest tubs would make something expire before it has rested, the entry has to say which tubs went in.
 - An expired tub stays under DISCARD until it's entered as tossed. An empty tub is forgotten, and its number isn't used again.
 - Changing a recipe doesn't redate the tubs that are already made. But if it now inherits dates, freezing can't extend them.
+- A tub of something that has moved to the pantry is no longer drawn on, but passes on its date if it's named after `from`.
 - The last seven entries can be undone.
 - Names ignore case and spacing, print in lower case, and can't hold a comma.
 - Weights are kept to a tenth of a gram. So that sums stay in range, a weight is at most 1,000 tonnes, a count a million and a time 10,000 days, and years run from 2000 to 2999.

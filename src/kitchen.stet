@@ -80,8 +80,9 @@ pub fn Kitchen.make(edit self, book: Book, recipe: Recipe, grams: Grams, named: 
 
   claim if succeeds { uses_good_tubs(old @tubs, @tubs, @night) }
 
-  sources = @use_up(book, recipe.ingredients_for(grams), named).map(draw => @tubs[draw.at])
-  tub = Tub(@next_number(), recipe, grams, @night, sources)
+  // A named tub isn't drawn on if what it holds has since been moved to the pantry.
+  drawn = @use_up(book, recipe.ingredients_for(grams), named).map(draw => @tubs[draw.at])
+  tub = Tub(@next_number(), recipe, grams, @night, drawn + named)
 
   // Guessing that a fresher tub went in could put too late a date on the label.
   if tub.is_lost(@night) and named.is_empty() {
