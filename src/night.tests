@@ -50,6 +50,17 @@ test "it doesn't guess that a fresher tub went into something that has to rest" 
     == "#4 praline diplomat 400 g 3-3"
 }
 
+test "naming the praline doesn't excuse a guess about the cream" {
+  book = book_file.parse(
+    helpers.example_recipes.replace("inherits dates", "inherits dates\nrests overnight")
+  )
+  first = "made 1 batch praline\nmade 1 batch pastry cream"
+  second = "made 1 batch pastry cream\nmade 1 batch praline diplomat, from #1"
+  expect tubs_after([(1, first), (2, second)], book) fails Mistake { .. }
+  expect tubs_after([(1, first), (2, "{second}, from #2")], book)[3]
+    == "#4 praline diplomat 400 g 3-2"
+}
+
 test "mistakes in what was made and served are explained" {
   expect refusal("made 1 batch praline diplomat")
     .starts_with("line 2: that takes 220 g of pastry cream, but the usable tubs hold 0 g")
