@@ -68,6 +68,15 @@ pub fn Kitchen.make(edit self, book: Book, recipe: Recipe, grams: Grams, named: 
     @tubs.last() is some(made) and every source in named { made.use_by <= source.use_by }
   }
 
+  // It never assumes that the chef used a tub that would spoil the mix before it had rested.
+  claim if succeeds and recipe.inherits_dates {
+    every at, before in old @tubs {
+      if @tubs[at].grams != before.grams and before.use_by < @night + recipe.rests {
+        any source in named { source.name == before.name }
+      }
+    }
+  }
+
   // The tubs gain what was made, and lose just what its recipe calls for.
   claim if succeeds {
     every name: Text {

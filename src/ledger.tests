@@ -191,9 +191,14 @@ fn Ledger.make(edit self, book: Book, recipe: Recipe, amount: Amount, from: [Lab
   }
 
   refuse_unless(weight > 0)
+  said = from.map(label => @jars[@find(label)].name)
   sources = @use_up(book, recipe.ingredients, weight, recipe.batch.units, from)
+  for source in sources {
+    is_too_old = recipe.inherits_dates and source.last_day(@today) < @today + recipe.rests
+    refuse_unless(said.has(source.name) or not is_too_old)
+  }
+
   at = @fill(recipe, weight, sources)
-  refuse_unless(not from.is_empty() or not @jars[at].is_rubbish(@today))
   if use_by is some(date) { @jars[at].inherit(date) }
 }
 
