@@ -29,7 +29,7 @@ Where SPEC.md can be read two ways, the program takes the one that gives the ear
 - A preorder for a dessert that has left recipes.txt is listed as short until it's canceled.
 - Of tubs with the same date, the one with the lower number is used first. For a part of a batch, each ingredient is rounded up to a tenth of a gram.
 - An entry that uses more than the usable tubs hold is refused, until a `made`, `found` or `weighed` line accounts for it.
-- If the oldest tubs would make something expire before it has rested, the entry has to say which tubs went in.
+- If an ingredient's oldest tub would make something expire before it has rested, the entry has to say which of that ingredient's tubs went in.
 - An expired tub stays under DISCARD until it's entered as tossed. An empty tub is forgotten, and its number isn't used again.
 - Changing a recipe doesn't redate the tubs that are already made. But if it now inherits dates, freezing can't extend them.
 - A tub of something that has moved to the pantry is no longer drawn on, but passes on its date if it's named after `from`.

@@ -94,9 +94,11 @@ pub fn Kitchen.make(edit self, book: Book, recipe: Recipe, grams: Grams, named: 
   tub = Tub(@next_number(), recipe, grams, @night, drawn + named)
 
   // Guessing that a fresher tub went in could put too late a date on the label.
-  if tub.is_lost(@night) and named.is_empty() {
+  guessed = drawn.filter(source => named.all(each => each.name != source.name))
+  if recipe.inherits_dates
+      and guessed.first_where(each => each.use_by < tub.ready) is some(oldest) {
     fail Mistake(
-      "made from the oldest tubs, this {recipe.name} would expire before it has rested. Say which went in, as in ', from #3'"
+      "made from the oldest {oldest.name}, this {recipe.name} would expire before it has rested. Say which went in, as in ', from #3'"
     )
   }
 
