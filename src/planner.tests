@@ -29,6 +29,21 @@ test "what can't be ready is reported, and nothing is made for those portions" {
   })
 }
 
+test "shells from the freezer still count when more are baked early" {
+  book = book_file.parse(
+    "recipe dough\nbatch 500 g\nrests 2 nights\nkeeps 3 days\n"
+      + "recipe shells\nbatch 500 g\nkeeps 3 days\nfreezes 30 days\nthaws overnight\n500 g dough\n"
+      + "dessert tart\n50 g shells"
+  )
+  kitchen = kitchen_after(book, [
+    (5, "found 500 g shells, made 2027-01-05\nfroze #1"),
+    (8, "made 1 batch dough\nbooked 2027-01-11 20 tart"),
+  ])
+  outlook = look_ahead(book, kitchen, january(10))
+  expect outlook.shortages == []
+  expect outlook.plan.steps_on(january(10)).map(step => step.task) == [:thaw(0), :make(2, 1)]
+}
+
 test "a preorder whose dessert has left the menu is reported, until it's canceled" {
   kitchen = kitchen_after(example_book(), [(9, "booked 2027-01-12 5 millefeuille")])
   book = book_file.parse("")
