@@ -3,6 +3,7 @@ import ./book { Ingredient }
 import ./book_file
 import ./cook
 import ./helpers { example_book, january, kitchen_after }
+import ./ledger { Ledger }
 import ./plan { Step }
 import ./random_kitchen
 import ./night
@@ -102,6 +103,72 @@ test "a cook can follow the plan, and every portion is planned or reported" {
       if day >= today + nights_from_scratch(book, dessert.ingredients) { expect short == 0 }
     }
   }
+}
+
+// Shells are baked from dough, and there's no time to make more dough.
+fn tart_book(edit rng: random.Rng) -> Book {
+  freezer = "freezes {3 + rng.below(9)} days\nthaws {rng.below(3)} nights\n"
+  rests = rng.below(3)
+  book_file.parse(
+    "recipe dough\nbatch 100 g\nrests 6 nights\nkeeps {9 + rng.below(2)} days\n{freezer}"
+      + "recipe shells\nbatch 100 g\nrests {rests} nights\nkeeps {rests + 1 + rng.below(5)} days\n"
+      + "{freezer}100 g dough\n{if rng.chance(0.2) { "inherits dates" } else { "" }}\n"
+      + "dessert tart\n100 g shells"
+  )
+}
+
+// Tries thawing the jar on each day, and baking it on each day if it's dough.
+fn could_reach_the_plate(morning: Ledger, book: Book, at: Size, service: Day) -> Bool {
+  for thaw_on in morning.today..=service {
+    for bake_on in morning.today..=service {
+      var ledger = copy morning, held = at
+      loop {
+        if ledger.today == thaw_on and ledger.jars[at].history is :frozen { ledger.thaw(at) }
+        jar = copy ledger.jars[at]
+        if ledger.today == bake_on and jar.name == "dough" and jar.is_usable(bake_on) {
+          held = ledger.fill(book.recipes["shells"], jar.weight, [jar])
+        }
+
+        if ledger.today == service { break }
+        ledger.pass_night()
+      }
+
+      if ledger.jars[held].name == "shells" and ledger.jars[held].is_usable(service) { return true }
+    }
+  }
+
+  false
+}
+
+// It has one tub of dough, since a need isn't split between two days' mixes (see NOTES.md).
+test "every tub that could reach the plate is counted before a portion is called short" {
+  var rng = random.new(each(0..2000))
+  var station = Station(tart_book(edit rng), january(9))
+  for name in ["dough", "shells", "shells", "shells"] {
+    made = january(9) - rng.below(station.book.recipes[name].keeps)
+    frozen: Day? = if rng.chance(0.4) { min(made + rng.below(9), january(9)) } else { none }
+    use_by: Day? = if station.book.recipes[name].inherits_dates {
+      january(10 + rng.below(6))
+    } else {
+      none
+    }
+
+    expect station.enter(:found(name, 1000 + 1000 * rng.below(3), made, frozen, use_by))
+  }
+
+  service = january(10 + rng.below(5))
+  expect station.enter(:preorder(service, "tart", 20))
+  station.ledger.pass_night()
+  Station { book, kitchen, ledger } = station
+
+  var possible = 0
+  for at, jar in ledger.jars {
+    if could_reach_the_plate(ledger, book, at, service) { possible += jar.weight / 1000 }
+  }
+
+  plan = look_ahead(book, kitchen, ledger.today).plan
+  _ = cook.follow(ledger, book, plan)
+  expect cook.portions_served(plan, service, "tart") == possible
 }
 
 test "no batch is made and no tub is thawed for nothing" {
