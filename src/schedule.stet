@@ -13,8 +13,12 @@ pub data TooLate { name: Text }
 // A recipe, and a day to make it on.
 data Slot { name: Text, day: Day }
 
-// `slot` is the mix that it's for, or none if it's for service.
-data Need { wanted: Ingredient, use: Use, slot: Slot? }
+data Need {
+  wanted: Ingredient,
+  use: Use,
+  slot: Slot?,    // The mix that it's for, or none if it's for service.
+  ready_by: Day,  // When a new mix for it would be ready. That's early if the usual slot is closed.
+}
 
 // A draft couldn't supply this component to this slot, or to service.
 data Stuck { name: Text, slot: Slot? }
@@ -211,23 +215,24 @@ fn Job.time(self) -> (Day, Int) {
 
 fn Draft.add_needs(edit self, ingredients: [Ingredient], use: Use, slot: Slot?) {
   for wanted in ingredients {
-    @needs.get_or_insert(wanted.name, []).push(Need { wanted, use, slot })
+    @needs.get_or_insert(wanted.name, []).push(Need { wanted, use, slot, ready_by: use.day })
   }
 }
 
-// Meets each day's needs for one recipe from the fridge, the freezer and, failing those, a new mix.
+// Meets the needs for one recipe, in order, from the fridge, the freezer and, failing those, a new
+// mix.
 fn Draft.supply(edit self, recipe: Recipe, tubs: [Tub]) {
   var all_needs = copy (@needs.get(recipe.name) else return)
   for edit need in all_needs {
-    // Its `through` stays, so what's ready earlier still has to last until it's used.
-    while @closed.has(Slot { name: recipe.name, day: need.use.day - recipe.rests }) {
-      need.use.day -= 1
+    // Only the mix moves. The tubs that are there already needn't be ready any sooner.
+    while @closed.has(Slot { name: recipe.name, day: need.ready_by - recipe.rests }) {
+      need.ready_by -= 1
     }
   }
 
   all_needs.sort_by(need => need.use.day)
   var stock = tubs.filter(tub => tub.name == recipe.name)
-  for needs in all_needs.chunks_by(need => need.use.day) {
+  for needs in all_needs.chunks_by(need => need.ready_by) {
     for thaw in thaw_what_helps(edit stock, needs, recipe.batch, @today) {
       at = tubs.find_where(tub => tub.number == thaw.frozen.number)
         else panic("only the kitchen's own tubs are frozen")
@@ -243,7 +248,7 @@ fn Draft.supply(edit self, recipe: Recipe, tubs: [Tub]) {
 // `need` is the one, of those that are short, whose tubs have to last the longest.
 data Shortfall { batches: Int, need: Need }
 
-// Works out what would have to be made to meet one day's needs.
+// Works out what would have to be made to meet the needs that would share a mix.
 fn shortfall(stock: [Tub], needs: [Need], batch: Grams) -> Shortfall {
   var left = copy stock, missing: Weight = 0, longest = 0
   for at, need in needs {
@@ -260,16 +265,16 @@ fn shortfall(stock: [Tub], needs: [Need], batch: Grams) -> Shortfall {
 
 data Thaw { at: Size, day: Day, frozen: Tub }
 
-// Thaws every tub that could be ready for one day's needs, and then puts back, newest first, each
-// that doesn't save a batch. A frozen tub can't be divided, so it's thawed whole.
+// Thaws every tub for the first of the needs that it could be ready for, and then puts back, newest
+// first, each that doesn't save a batch. A frozen tub can't be divided, so it's thawed whole.
 fn thaw_what_helps(edit stock: [Tub], needs: [Need], batch: Grams, today: Day) -> List<Thaw> {
   if shortfall(stock, needs, batch).batches == 0 { return [] }
 
   var possible = List<Thaw>()
   for at, edit tub in stock {
     :frozen(paused) = tub.state else continue
-    day = needs[0].use.day - paused.wait
-    if day < today { continue }
+    first = needs.first_where(need => need.use.day - paused.wait >= today) else continue
+    day = first.use.day - paused.wait
     possible.push(Thaw { at, day, frozen: tub })
     tub.thaw(day)
   }
@@ -290,7 +295,7 @@ fn thaw_what_helps(edit stock: [Tub], needs: [Need], batch: Grams, today: Day) -
 // Schedules the batches to be ready just in time, and returns the tub that they should fill.
 fn Draft.mix(edit self, recipe: Recipe, gap: Shortfall) -> Tub {
   Shortfall { batches, need } = gap
-  day = need.use.day - recipe.rests
+  day = need.ready_by - recipe.rests
   if day < @today or need.use.through >= day + recipe.keeps {
     fail Stuck { name: recipe.name, slot: need.slot }
   }
