@@ -205,3 +205,11 @@ test "a named tub passes on its date, even if the chef has since moved it to the
   after = enter(kitchen, book, "night 2027-01-02\nmade 1 batch diplomat, from #1")
   expect after.tubs.map(tub => tub.use_by) == [january(2), january(2)]
 }
+
+test "a line that begins with a tub isn't taken for a comment" {
+  expect refusal("#1 tossed")
+    == "line 2: say what happened first, as in 'tossed #3'. A comment needs a space after its #"
+  expect refusal("# 1 tub was dropped\n#tossed #9") == "accepted"
+  expect book_file.parse("recipe a\nbatch 1 kg\nkeeps 1 day\n#100 g sugar").recipes["a"].ingredients
+    == []
+}
