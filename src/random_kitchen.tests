@@ -5,7 +5,8 @@ import ./book { Book, Dessert, Freezing, Ingredient, Recipe }
 import ./book_file
 import ./helpers { january }
 import ./ledger { Amount, Entry, Jar, Label, Ledger, Tenths }
-import ./station { Station, grams }
+import ./night
+import ./station { Station, grams, typed_line }
 import ./units { Day, Weight }
 
 const recipe_count = 5
@@ -189,6 +190,18 @@ fn pick(jars: [Jar], edit rng: Rng) -> Label {
 test "the tubs agree with the ledger through a fortnight of random entries" (seed: u32) {
   var rng = random.new(seed)
   _ = fortnight(edit rng)
+}
+
+test "a line with its words in another order is refused, and never passed over" {
+  var rng = random.new(each(0..20))
+  station = new_station(edit rng)
+  for _ in 0..20 {
+    words = typed_line(new_entry(station, january(6), edit rng)).words().list()
+    for first in 1..words.size {
+      typed = "{station.heading()}{words[first..].join(" ")} {words[..first].join(" ")}"
+      expect night.enter(station.kitchen, station.book, typed, is_more: true) fails _
+    }
+  }
 }
 
 test "the random entries include each kind of line, both accepted and refused" {
