@@ -36,7 +36,7 @@ See [example/recipes.txt](example/recipes.txt). Weights are in `g` or `kg`, and 
 
 ## A night's entry
 
-See [example/friday.txt](example/friday.txt). It begins with `night 2027-01-08`, and then has the day's lines in the order that they happened. A tub is `#3`, or `new sweet dough` for the one made that day.
+See [example/friday.txt](example/friday.txt). It begins with `night 2027-01-08`, and then has the day's lines in the order that they happened. A tub is `#3`, or `new sweet dough` for the one made that day. A line that begins with `#` is a comment, unless a digit comes next.
 
 | Line | Meaning |
 |-|-|

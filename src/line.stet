@@ -14,12 +14,14 @@ type Kilograms = Decimal(4)
 pub type Line { scanner: scan.Scanner }
 
 // Calls `read` with each line that isn't blank or a comment, in lower case, and with its number.
-// `read` has to use up the line. A mistake gets the line's number.
-pub fn each_line(text: Str, read: fn(edit Line, Int) fails Mistake) {
+// `read` has to use up the line. A mistake gets the line's number. In a text that `names_tubs`, a
+// line that begins like "#3" isn't a comment.
+pub fn each_line(text: Str, read: fn(edit Line, Int) fails Mistake, names_tubs: Bool = false) {
   for index, typed in text.trim_prefix("\u{feff}").lines() {
     key = unicode.name_key(typed)
     tidy = key.words().list().join(" ")
-    if tidy.is_empty() or tidy.starts_with("#") { continue }
+    is_tub = names_tubs and tidy.get(1) is some('0'..='9')
+    if tidy.is_empty() or (tidy.starts_with("#") and not is_tub) { continue }
 
     var line = Line { scanner: scan.new(tidy) }
     {

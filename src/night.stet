@@ -11,7 +11,7 @@ import ./units { Day, Grams, date_text, weight_text }
 // Returns the kitchen after the entry. `is_more` allows adding to the last night that was entered.
 pub fn enter(before: Kitchen?, book: Book, entry: Str, is_more: Bool = false) -> Kitchen {
   var after: Kitchen? = none
-  each_line(entry, (edit line, _) => {
+  each_line(entry, names_tubs: true, read: (edit line, _) => {
     if edit after is some(kitchen) {
       apply(edit kitchen, book, edit line)
       kitchen.tubs.retain(tub => tub.grams > 0)
@@ -78,6 +78,10 @@ fn apply(edit kitchen: Kitchen, book: Book, edit line: Line) {
 fn read_verb(edit line: Line) -> Verb {
   for verb in Verb.all {
     if line.eat(verb.name) { return verb }
+  }
+
+  if line.eat_symbol("#") {
+    fail Mistake("say what happened first, as in 'tossed #3'. A comment needs a space after its #")
   }
 
   fail Mistake("expected one of: {Verb.all.map(verb => verb.name).join(", ")}")
