@@ -213,3 +213,12 @@ test "a line that begins with a tub isn't taken for a comment" {
   expect book_file.parse("recipe a\nbatch 1 kg\nkeeps 1 day\n#100 g sugar").recipes["a"].ingredients
     == []
 }
+
+test "a remix needs no comma, and a comma needs no space" {
+  expect tubs_after([
+    (1, "made 100 g praline"),
+    (2, "made 50 g praline\nremixed new praline into #1"),
+  ]) == ["#1 praline 150 g 2-21"]
+  expect tubs_after([(9, "found 1 kg sweet dough,made 2027-01-02,frozen 2027-01-03")])
+    == ["#1 sweet dough 1,000 g 3-32"]
+}
