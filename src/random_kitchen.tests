@@ -192,6 +192,19 @@ test "the tubs agree with the ledger through a fortnight of random entries" (see
   _ = fortnight(edit rng)
 }
 
+test "the spaces around a comma make no difference" {
+  var rng = random.new(each(0..20))
+  var station = new_station(edit rng)
+  comma = each(",", " , ")
+  for _ in 0..20 {
+    entry = new_entry(station, january(6), edit rng)
+    before = copy station.kitchen
+    if not station.enter(entry) { continue }
+    typed = station.heading() + typed_line(entry).replace(", ", comma)
+    expect night.enter(before, station.book, typed, is_more: true) == station.kitchen
+  }
+}
+
 test "a line with its words in another order is refused, and never passed over" {
   var rng = random.new(each(0..20))
   station = new_station(edit rng)
