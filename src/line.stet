@@ -49,9 +49,12 @@ pub fn Line.is_at_number(edit self) -> Bool {
   @scanner.skip_to_token() is some(byte) and byte.is_digit()
 }
 
-// A name runs to the next comma or the end of the line.
+// A name runs to the next comma, to the second tub of a remix, or to the end of the line.
 pub fn Line.name(edit self) -> Text {
-  name = @scanner.eat_until(',').trim()
+  var ahead = copy @scanner
+  (before_tub, _) = ahead.eat_until(',').cut_text(" into #")
+  _ = @scanner.eat(before_tub)
+  name = before_tub.trim()
   if name.is_empty() { fail Mistake("expected a name") }
   name
 }
@@ -100,7 +103,10 @@ pub fn Line.grams(edit self) -> Grams {
 
 pub fn Line.day(edit self) -> Day { units.parse_day(@scanner.eat_word(date_digits)) }
 
-// Reads these words and a date, if they come next.
+// Reads a comma, these words and a date, if they come next.
 pub fn Line.day_after(edit self, words: Str) -> Day? {
-  if @eat(words) { @day() } else { none }
+  var ahead = copy self
+  if not (ahead.eat_symbol(",") and ahead.eat(words)) { return none }
+  self = ahead
+  @day()
 }

@@ -180,7 +180,7 @@ fn remixed(edit kitchen: Kitchen, edit line: Line) {
   claim if succeeds { only_moves_grams(old kitchen.tubs, kitchen.tubs) }
 
   (source, grams) = read_part(kitchen, edit line)
-  _ = line.eat_symbol(",")  // This ends the name in "new praline, into #7".
+  _ = line.eat_symbol(",")  // As in "new praline, into #7".
   if not line.eat("into") {
     fail Mistake("expected two tubs, as in 'remixed #3 into #7'")
   }
@@ -204,16 +204,15 @@ fn weighed(edit kitchen: Kitchen, edit line: Line) {
 fn found(edit kitchen: Kitchen, book: Book, edit line: Line) {
   grams = line.grams()
   recipe = book.recipe(line.name())
-  made_on =
-    line.day_after(", made") else fail Mistake("expected its date, as in ', made 2027-01-08'")
-  frozen_on = line.day_after(", frozen")
+  made_on = line.day_after("made") else fail Mistake("expected its date, as in ', made 2027-01-08'")
+  frozen_on = line.day_after("frozen")
   if not made_on <= (frozen_on else made_on) <= kitchen.night {
     fail Mistake("it can't have been made or frozen after tonight, or frozen before it was made")
   }
 
   var tub = Tub(kitchen.next_number(), recipe, grams, made_on, [])
   if frozen_on is some(day) { freeze(edit tub, recipe, day) }
-  if line.day_after(", use by") is some(day) {
+  if line.day_after("use by") is some(day) {
     tub.inherit(day)
   } else if recipe.inherits_dates {
     fail Mistake("{recipe.name} inherits its date, so give that too, as in ', use by 2027-01-08'")
