@@ -71,3 +71,8 @@ test "a recipe has to outlast its rest, even with the dates that it inherits" {
   expect refusal(base + recipe("a", "rests overnight\n1 g base\ninherits dates"))
     .starts_with("a would always expire")
 }
+
+test "'keeps overnight' isn't taken to mean the same day only" {
+  expect refusal("recipe a\nbatch 1 kg\nkeeps overnight")
+    == "line 3: expected days, counting the first. What lasts overnight lasts 2 days"
+}
