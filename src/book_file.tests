@@ -76,3 +76,16 @@ test "'keeps overnight' isn't taken to mean the same day only" {
   expect refusal("recipe a\nbatch 1 kg\nkeeps overnight")
     == "line 3: expected days, counting the first. What lasts overnight lasts 2 days"
 }
+
+// A life counts its first day and a wait doesn't, so one night is a wait of 1 but a life of 2.
+test "a wait can be given in nights, but a life can't" {
+  (setting, others, is_wait) = each(
+    ("keeps", "", false),
+    ("freezes", "keeps 9 days\nthaws 0 days", false),
+    ("rests", "keeps 9 days", true),
+    ("thaws", "keeps 9 days\nfreezes 9 days", true),
+  )
+  time = each("overnight", "1 night", "2 nights", "1 day", "2 days")
+  is_accepted = refusal("recipe a\nbatch 1 kg\n{others}\n{setting} {time}") == "accepted"
+  expect is_accepted == (is_wait or not time.contains("night"))
+}
