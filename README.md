@@ -27,7 +27,7 @@ See [example/recipes.txt](example/recipes.txt). Weights are in `g` or `kg`, and 
 | `recipe lemon curd` | Begins a component, which needs `batch` and `keeps` |
 | `batch 600 g` | The smallest workable amount. The list asks for multiples of it |
 | `160 g eggs` | What goes into one batch or one portion, from the pantry or another recipe |
-| `keeps 5 days` | Its life, counting the day that it's made |
+| `keeps 5 days` | Its life in days, counting the day that it's made |
 | `rests overnight`, `rests 2 nights` | How long until it can be used |
 | `freezes 30 days`, `thaws overnight` | Give both if it can be frozen |
 | `inherits dates` | It expires no later than any tub that went into it |

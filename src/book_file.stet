@@ -57,13 +57,13 @@ fn Section.read(edit self, edit line: Line) {
   } else if line.eat("batch") {
     set_once(edit @batch, line.grams())
   } else if line.eat("keeps") {
-    set_once(edit @keeps, line.days())
+    set_once(edit @keeps, line.life())
   } else if line.eat("rests") {
-    set_once(edit @rests, line.days())
+    set_once(edit @rests, line.wait())
   } else if line.eat("freezes") {
-    set_once(edit @freezes, line.days())
+    set_once(edit @freezes, line.life())
   } else if line.eat("thaws") {
-    set_once(edit @thaws, line.days())
+    set_once(edit @thaws, line.wait())
   } else if line.eat("inherits dates") {
     @inherits_dates = true
   } else {

@@ -77,11 +77,23 @@ pub fn Line.count_of(edit self, singular: Str, plural: Str) -> Count? {
   count
 }
 
-pub fn Line.days(edit self) -> Days {
+// Reads how long something has to rest or thaw.
+pub fn Line.wait(edit self) -> Days {
   if @eat("overnight") { return 1 }
   count = @count_of("day", "days")
     else @count_of("night", "nights")
     else fail Mistake("expected a time such as 2 days or 1 night")
+  to_days(count)
+}
+
+// Reads how long something lasts. That counts its first day, so it isn't a number of nights.
+pub fn Line.life(edit self) -> Days {
+  count = @count_of("day", "days")
+    else fail Mistake("expected days, counting the first. What lasts overnight lasts 2 days")
+  to_days(count)
+}
+
+fn to_days(count: Count) -> Days {
   Days.of(count) else fail Mistake("expected at most 10,000 days")
 }
 

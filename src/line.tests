@@ -27,8 +27,8 @@ test "names ignore case and spacing, and can't hold terminal escapes" {
 
 test "times are in days or nights" {
   var times = List<Int>()
-  each_line("overnight\n2 nights\n1 day\n30days", (edit line, _) => times.push(line.days()))
+  each_line("overnight\n2 nights\n1 day\n30days", (edit line, _) => times.push(line.wait()))
   expect times == [1, 2, 1, 30]
   text = each("2 hours", "1.5 days", "10001 days", "days")
-  expect each_line(text, (edit line, _) => { _ = line.days() }) fails Mistake { .. }
+  expect each_line(text, (edit line, _) => { _ = line.wait() }) fails Mistake { .. }
 }
