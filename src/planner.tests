@@ -45,6 +45,20 @@ test "shells from the freezer still count when more are baked early" {
   expect outlook.plan.steps_on(january(10)).map(step => step.task) == [:thaw(0), :make(2, 1)]
 }
 
+test "shells are baked on two days if each day has dough for only some of them" {
+  book = book_file.parse(
+    "recipe dough\nbatch 500 g\nrests 2 nights\nkeeps 3 days\n"
+      + "recipe shells\nbatch 500 g\nkeeps 3 days\n500 g dough\n"
+      + "dessert tart\n50 g shells"
+  )
+  kitchen = kitchen_after(book, [
+    (8, "made 1 batch dough"),
+    (9, "made 1 batch dough\nbooked 2027-01-11 20 tart"),
+  ])
+  expect look_ahead(book, kitchen, january(10)).plan.steps.map(step => (step.day, step.task))
+    == [(january(10), :make(2, 1)), (january(11), :make(3, 1)), (january(11), :serve("tart", 20))]
+}
+
 test "a preorder whose dessert has left the menu is reported, until it's canceled" {
   kitchen = kitchen_after(example_book(), [(9, "booked 2027-01-12 5 millefeuille")])
   book = book_file.parse("")
