@@ -21,8 +21,8 @@ Where SPEC.md can be read two ways, the program takes the one that gives the ear
 - A tub that's `made` with a `use by` counts as inheriting, so freezing can't extend it. One that's `found` already frozen lasts until its `use by` or its freezer date, whichever is first, unless its recipe inherits.
 - A tub can be frozen once, and not after it expires. Anything remixed with a thawed tub counts as thawed.
 - `new praline` is the latest tub of it that was made that day and isn't in the freezer, whatever has been remixed into it.
-- Things are made as late as they can be, and earlier only if an ingredient can't be had on that day.
-- A frozen tub is thawed whole, and only when that saves making a batch or running short.
+- Things are made as late as they can be, and earlier only if an ingredient runs out on that day. Then some of the batches may be made on one day and some on another.
+- A frozen tub is thawed whole, and only when that saves a batch or a shortage on the day that it's needed.
 - When stock is scarce, earlier days come first, and then the order of desserts in recipes.txt. Nothing is made for a portion that's short.
 - The list shows seven days. A later booking is planned once its work could begin within them.
 - A `booked` line replaces that day's earlier figure, and 0 cancels it. Each dessert's share of the covers is rounded up.

@@ -13,15 +13,21 @@ pub data TooLate { name: Text }
 // A recipe, and a day to make it on.
 data Slot { name: Text, day: Day }
 
+// The most batches that can be made in each slot that's short of an ingredient.
+type Limits = Map<Slot, Int>
+
+// A mix that needs an ingredient, and how much of it goes into each batch.
+data Consumer { slot: Slot, batches: Int, per_batch: Grams }
+
 data Need {
   wanted: Ingredient,
   use: Use,
-  slot: Slot?,    // The mix that it's for, or none if it's for service.
-  ready_by: Day,  // When a new mix for it would be ready. That's early if the usual slot is closed.
+  consumer: Consumer?,  // This is none if it's for service.
+  ready_by: Day,        // When a new mix for it would be ready, which is early if slots are full.
 }
 
-// A draft couldn't supply this component to this slot, or to service.
-data Stuck { name: Text, slot: Slot? }
+// A draft couldn't supply this much of a component to this mix, or to service.
+data Stuck { name: Text, short: Grams, consumer: Consumer? }
 
 // `counted_on` is the last day on which the draft expects to be able to use the new tub.
 data Mix { name: Text, batches: Int, use: Use, counted_on: Day }
@@ -57,9 +63,10 @@ type LearnedDates = Map<(Text, Day, Day), Day>
 //
 // A draft works down from the desserts, so it decides about a recipe before it has looked at the
 // ingredients. It hopes for the best, and is redone if that turns out wrong:
-// - If an ingredient can't be had on the day, that slot is closed, and the recipe is made earlier.
+// - If an ingredient runs out on the day, that slot is limited to the batches that it would supply,
+//   and the rest are made earlier. If it runs out again, the slot is closed, to keep this quick.
 // - If it counted on leftovers that inherit too early a date, that date is learned.
-// Slots only close and dates only get earlier, so this ends.
+// A slot is limited at most twice, and dates only get earlier, so this ends.
 pub fn plan_all(book: Book, tubs: [Tub], orders: [Order], today: Day) -> Plan {
   claim if succeeds { result.is_for(book, tubs) }
   claim if succeeds {
@@ -68,13 +75,14 @@ pub fn plan_all(book: Book, tubs: [Tub], orders: [Order], today: Day) -> Plan {
     }
   }
 
-  var closed = Set<Slot>(), learned: LearnedDates = Map(), scarce = Map<Text, Text>()
+  var limits: Limits = Map(), learned: LearnedDates = Map(), scarce = Map<Text, Text>()
   loop {
-    jobs = Draft { today, closed, learned }.finish(book, tubs, orders) catch Stuck(stuck) {
+    jobs = Draft { today, limits, learned }.finish(book, tubs, orders) catch Stuck(stuck) {
       // If a recipe is stuck after it was moved, the cause is the ingredient that moved it.
       cause: Text = scarce.get(stuck.name) else stuck.name
-      slot = stuck.slot else fail TooLate { name: cause }
-      closed.add(slot)
+      Consumer { slot, batches, per_batch } = stuck.consumer else fail TooLate { name: cause }
+      limit = if limits.has(slot) { 0 } else { batches - batches_for(stuck.short, per_batch) }
+      limits[slot] = limit
       scarce[slot.name] = cause
       continue
     }
@@ -177,7 +185,7 @@ fn carry_out(book: Book, tubs: [Tub], jobs: [Job], edit learned: LearnedDates) -
 
 type Draft {
   today: Day,
-  closed: read Set<Slot>,
+  limits: read Limits,
   learned: read LearnedDates,
   needs: Map<Text, List<Need>> = Map(),
   jobs: List<Job> = [],
@@ -194,8 +202,9 @@ fn Draft.finish(take self, book: Book, tubs: [Tub], orders: [Order]) -> List<Job
   }
 
   for order in orders {
-    ingredients = book.desserts[order.dessert].ingredients_for(order.portions)
-    @add_needs(ingredients, Use { day: order.day, through: order.day }, none)
+    for wanted in book.desserts[order.dessert].ingredients_for(order.portions) {
+      @add_need(wanted, Use { day: order.day, through: order.day }, none)
+    }
   }
 
   // In this order, all that's needed of a recipe is known before it's rounded to batches.
@@ -213,24 +222,41 @@ fn Job.time(self) -> (Day, Int) {
   }
 }
 
-fn Draft.add_needs(edit self, ingredients: [Ingredient], use: Use, slot: Slot?) {
-  for wanted in ingredients {
-    @needs.get_or_insert(wanted.name, []).push(Need { wanted, use, slot, ready_by: use.day })
+fn Draft.add_need(edit self, wanted: Ingredient, use: Use, consumer: Consumer?) {
+  @needs.get_or_insert(wanted.name, []).push(Need { wanted, use, consumer, ready_by: use.day })
+}
+
+// Passes whatever a limited slot has no room for to the slot before it, and returns the needs in
+// order. Only the mix moves, so the tubs that are there already needn't be ready any sooner.
+fn Draft.fit_to_slots(self, recipe: Recipe, needs: [Need]) -> List<Need> {
+  var room = Map<Day, Weight>(), fitted = List<Need>()
+  for need in reverse needs.sorted_by(each => each.use.day) {
+    var rest = copy need
+    while rest.wanted.grams > 0 {
+      slot = Slot { name: recipe.name, day: rest.ready_by - recipe.rests }
+      var grams = rest.wanted.grams
+      if @limits.get(slot) is some(batches) {
+        edit left = room.get_or_insert(slot.day, recipe.batch * batches)
+        grams = min(grams, left)
+        left -= grams
+      }
+
+      if grams > 0 {
+        fitted.push(Need { ..rest, wanted: Ingredient { ..rest.wanted, grams } })
+      }
+
+      rest.wanted.grams -= grams
+      rest.ready_by -= 1
+    }
   }
+
+  fitted.reversed().sorted_by(need => (need.ready_by, need.use.day))
 }
 
 // Meets the needs for one recipe, in order, from the fridge, the freezer and, failing those, a new
 // mix.
 fn Draft.supply(edit self, recipe: Recipe, tubs: [Tub]) {
-  var all_needs = copy (@needs.get(recipe.name) else return)
-  for edit need in all_needs {
-    // Only the mix moves. The tubs that are there already needn't be ready any sooner.
-    while @closed.has(Slot { name: recipe.name, day: need.ready_by - recipe.rests }) {
-      need.ready_by -= 1
-    }
-  }
-
-  all_needs.sort_by(need => need.use.day)
+  all_needs = @fit_to_slots(recipe, @needs.get(recipe.name) else return)
   var stock = tubs.filter(tub => tub.name == recipe.name)
   for needs in all_needs.chunks_by(need => need.ready_by) {
     for thaw in thaw_what_helps(edit stock, needs, recipe.batch, @today) {
@@ -245,22 +271,23 @@ fn Draft.supply(edit self, recipe: Recipe, tubs: [Tub]) {
   }
 }
 
-// `need` is the one, of those that are short, whose tubs have to last the longest.
-data Shortfall { batches: Int, need: Need }
+// Of the needs that are short, `need` has to last the longest, and `short` is what it lacks.
+data Shortfall { batches: Int, need: Need, short: Grams }
 
 // Works out what would have to be made to meet the needs that would share a mix.
 fn shortfall(stock: [Tub], needs: [Need], batch: Grams) -> Shortfall {
-  var left = copy stock, missing: Weight = 0, longest = 0
+  var left = copy stock, missing: Weight = 0, longest = 0, its_short: Grams = 0
   for at, need in needs {
     (_, short) = shelf.draw(edit left, need.wanted, need.use)
     if short > 0 and (missing == 0 or need.use.through > needs[longest].use.through) {
       longest = at
+      its_short = short
     }
 
     missing += short
   }
 
-  Shortfall { batches: batches_for(missing, batch), need: needs[longest] }
+  Shortfall { batches: batches_for(missing, batch), need: needs[longest], short: its_short }
 }
 
 data Thaw { at: Size, day: Day, frozen: Tub }
@@ -294,10 +321,10 @@ fn thaw_what_helps(edit stock: [Tub], needs: [Need], batch: Grams, today: Day) -
 
 // Schedules the batches to be ready just in time, and returns the tub that they should fill.
 fn Draft.mix(edit self, recipe: Recipe, gap: Shortfall) -> Tub {
-  Shortfall { batches, need } = gap
+  Shortfall { batches, need, short } = gap
   day = need.ready_by - recipe.rests
   if day < @today or need.use.through >= day + recipe.keeps {
-    fail Stuck { name: recipe.name, slot: need.slot }
+    fail Stuck { name: recipe.name, short, consumer: need.consumer }
   }
 
   grams = units.scale(recipe.batch, batches)
@@ -306,7 +333,15 @@ fn Draft.mix(edit self, recipe: Recipe, gap: Shortfall) -> Tub {
   if @learned.get((recipe.name, day, through)) is some(use_by) { made.inherit(use_by) }
 
   ingredient_use = Use { day, through }
-  @add_needs(recipe.ingredients_for(grams), ingredient_use, Slot { name: recipe.name, day })
+  slot = Slot { name: recipe.name, day }
+  for at, wanted in recipe.ingredients_for(grams) {
+    @add_need(wanted, ingredient_use, Consumer {
+      slot,
+      batches,
+      per_batch: recipe.ingredients[at].grams,
+    })
+  }
+
   mix = Mix { name: recipe.name, batches, use: ingredient_use, counted_on: made.use_by }
   @jobs.push(:make(mix))
   made
