@@ -1,9 +1,14 @@
 # Notes
 
 ## Open questions for the owner
-Where SPEC.md can be read two ways, the program takes the one that gives the earlier date.
+Where SPEC.md can be read two ways, the program mostly takes the one that gives the earlier date.
 - Does "keeps two days" count the day of making? Here it does: made on Monday, it's good through Tuesday's service.
 - May freezing extend an inheriting recipe's own shelf life, up to its ingredients' dates? Here it can't: such a tub's date never moves later at all.
+- Should a tub age while it thaws? Here it doesn't: a cream that's frozen on its last day and thaws for three nights is good for one more day after them.
+- Should `found …, frozen …, use by …` be dated like the same history entered by `made` and `froze`? Here its `use by` is taken for the freezer label. Sweet dough that's made and frozen on 1 January with a `use by` of the 20th lasts until the 20th if it's found, and until the 4th if it's made.
+- Is a needless shortage acceptable now and then? Take three tubs of dough, good on days 1, 1 to 3 and 3 to 5, with no time to make more. An order for day 3 gets shells from only the last two, though the first could be baked on day 1. An exact search would be a new, slower scheduler.
+- Should the list know the days that the kitchen is closed? Here it doesn't, so it plans Tuesday's curd for a closed Monday, and the shortage shows only in `plan DATE` or on the next list.
+- Should two `booked` lines for the same day add up? Here the second replaces the first without a word, and no command lists the bookings.
 
 ## Rules that must always hold
 1. Nothing is planned for use before it has rested, while it's frozen, or after it expires.
@@ -34,5 +39,6 @@ Where SPEC.md can be read two ways, the program takes the one that gives the ear
 - Changing a recipe doesn't redate the tubs that are already made. But if it now inherits dates, freezing can't extend them.
 - A tub of something that has moved to the pantry is no longer drawn on, but passes on its date if it's named after `from`.
 - The last seven entries can be undone.
+- `keeps` and `freezes` have to be given in days. `rests` and `thaws` can be in days or nights.
 - Names ignore case and spacing, print in lower case, and can't hold a comma.
 - Weights are kept to a tenth of a gram. So that sums stay in range, a weight is at most 1,000 tonnes, a count a million and a time 10,000 days, and years run from 2000 to 2999.

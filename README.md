@@ -59,28 +59,30 @@ Proved of the plan behind each list, for any recipes, tubs and bookings:
 - No step takes from a tub that is frozen, or on a day before its ready date or after its use-by date.
 - Each step takes from tubs exactly what its recipe or its plates call for.
 - What the steps take from a tub, plus what's left, is exactly what it held. So no gram is promised twice.
-- Every portion that's booked for a day that the list shows is either planned or reported as short. That none is short needlessly is only tested.
+- Every portion that's booked for a day that the list shows is either planned or reported as short. That doesn't mean that a shortage couldn't have been avoided: see the last paragraph.
 
 Proved of a tub's dates, both in a plan and in a night's entry:
-- A tub that's made is ready only after its recipe's rest, and lasts no longer than the recipe keeps. If the recipe inherits dates, the tub expires no later than any tub drawn on to make it.
-- A tub that has been frozen is ready only after it has thawed and had the rest that it still needed. It gains no life but its time in the freezer and thawing, and never outlasts its freezer date. That a `froze`, `thawed` or `found` line passes on the right day and recipe is only tested.
+- A tub that's made is ready only after its recipe's rest, and lasts no longer than the recipe keeps. If the recipe inherits dates, the tub expires no later than any tub that was drawn on or named after `from`.
+- A tub that has been frozen is ready only after it has thawed and had the rest that it still needed. It gains no life but its time in the freezer and thawing, and never outlasts its freezer date.
 - No line of an entry makes an inherited date later. That date goes with any grams that are frozen apart or remixed, and a remix has the earlier of its two dates.
 
 Proved of a night's entry, once its words have been read:
 - Making or serving takes exactly what's called for out of the tubs, and only from those that are good that day. Freezing and remixing neither gain nor lose a gram.
+- It never assumes that a tub went into an inheriting recipe if the mix would then expire before it has rested. You have to name a tub of that ingredient.
 - An entry is for a later night than the last, or with `--more` for the same one.
 
-The proofs stop short of the text that's read, printed and saved. They don't show that a fair entry is accepted, or that planning always finishes without a panic.
+The proofs stop short of the text that's read, printed and saved. So it's only tested that a line acts on the right tub, amount, day and recipe, and that its `use by` date is applied. Nor do they show that a fair entry is accepted, that no work is planned for a day that's past, or that planning always finishes without a panic.
 
 Only tested, on examples and on hundreds of random kitchens. These are checked against a ledger that's kept apart from the program ([src/ledger.tests](src/ledger.tests)), which a model cook works from:
 - Recipes are read as written. Each kind of line is accepted or refused when it should be, and leaves every tub with the right weight and dates, even after the recipes change.
 - The steps come in a workable order, no batch or thaw goes unused, and no portion is short if there's time to make it from scratch.
+- For one order of a dessert whose shells are baked from two tubs of dough, every tub that could reach the plate is counted.
 - A later booking enters the plan just when a mix or a thaw for it could fall within the week.
 - The printed list has the right tub numbers, weights and dates in every section, and DISCARD has just the tubs that can't be used any more. LABEL TONIGHT and `tubs` agree with the ledger too, after saving and loading.
-- The sheet records just what the list said to do. A chef who follows it can enter each night, and what was planned in full stays that way.
+- The sheet records just what the list said to do. A chef who follows it can enter each night.
 
 Only tested on examples: the wording of refusals, the component that's blamed for a shortage, how columns line up, skipping a booked night, undo, and saving a night whole or not at all despite crashes and other runs.
 
 Checked on each run: kitchen.json is well formed, and has no impossible date or tub number. A plausible wrong value in it isn't noticed.
 
-The schedule is a search by rules of thumb. It doesn't always find the least waste, or the most portions when stock is scarce. With 150 recipes and a year of reservations, a list takes under a second.
+The schedule is a search by rules of thumb. It doesn't always find the least waste. When it's too late to start from scratch, it can call a portion short that the tubs could have covered. Each list is planned afresh, so that can happen even to a booking that was planned in full the day before, though it doesn't in the tests' kitchens. With 150 recipes and a year of reservations, a list takes under a second, or several if a dessert is short for months.
