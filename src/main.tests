@@ -65,6 +65,138 @@ test "the example night gives the example list" with scenarios {
   })
 }
 
+const freezer_recipes = """
+  pantry butter, cream, flour, hazelnuts, milk
+
+  recipe puff pastry
+    batch 1 kg
+    rests 2 nights
+    keeps 5 days
+    freezes 60 days
+    thaws overnight
+    500 g flour
+
+  recipe sweet dough
+    batch 800 g
+    rests overnight
+    keeps 4 days
+    freezes 30 days
+    thaws overnight
+    380 g flour
+
+  recipe pastry cream
+    batch 500 g
+    keeps 2 days
+    freezes 30 days
+    thaws 3 nights
+    330 g milk
+
+  recipe praline
+    batch 400 g
+    keeps 21 days
+    240 g hazelnuts
+
+  recipe praline mousse
+    batch 400 g
+    keeps 3 days
+    inherits dates
+    freezes 30 days
+    thaws overnight
+    100 g praline
+    300 g cream
+
+  dessert millefeuille
+    70 g puff pastry
+
+  dessert tart
+    sells 25%
+    45 g sweet dough
+
+  dessert mousse cup
+    80 g praline mousse
+  """
+
+// Runs a test's commands in a new kitchen, most of whose recipes can be frozen.
+fn with_freezer(scene: fn()) {
+  scenarios.run(main, autostart: false, files: [("recipes.txt", freezer_recipes)], scene)
+}
+
+// Enters a night that has to be accepted.
+fn output_of(entry: Str) -> Text {
+  outcome = run_command("night", input: entry)
+  expect outcome.exit_code == 0 and outcome.stderr == ""
+  outcome.stdout
+}
+
+test "a cream that keeps two days isn't good on its fifth in the fridge" with scenarios {
+  with_freezer(() => {
+    _ = output_of("night 2027-01-08\nfound 500 g pastry cream, made 2027-01-07\nfroze #1")
+    expect output_of("night 2027-01-11\nthawed #1")
+      .contains("#1  pastry cream  500 g  made Thu 7 Jan  use by Mon 11 Jan  DISCARD\n")
+  })
+}
+
+test "a tub that would expire as it thaws is discarded, and the list thaws another" with scenarios {
+  with_freezer(() => {
+    expect output_of("""
+      night 2027-01-08
+      found 1 kg puff pastry, made 2026-12-20, frozen 2026-12-22
+      found 500 g pastry cream, made 2027-01-07
+      froze #2
+      booked 2027-01-10 10 millefeuille
+      """)
+      == """
+        Entered Fri 8 Jan.
+
+        LABEL TONIGHT
+          #2  pastry cream    500 g  made Thu 7 Jan   use by Sat 6 Feb   DISCARD
+          #1  puff pastry   1,000 g  made Sun 20 Dec  use by Fri 19 Feb  frozen
+
+        MORNING LIST for Sat 9 Jan 2027
+
+        DISCARD
+          #2  pastry cream  500 g  it would expire before it's ready
+
+        THAW
+          #1  puff pastry  1,000 g  ready Sun 10 Jan, use by Mon 11 Jan
+
+        MAKE, in this order
+          Nothing today.
+
+        """
+  })
+}
+
+test "a tub that's found frozen ages while it thaws" with scenarios {
+  with_freezer(() => {
+    expect output_of("""
+      night 2027-01-11
+      found 800 g sweet dough, made 2027-01-06, frozen 2027-01-08
+      thawed #1
+      found 300 g sweet dough, made 2027-01-05, frozen 2027-01-08
+      """)
+      == """
+        Entered Mon 11 Jan.
+
+        LABEL TONIGHT
+          #1  sweet dough  800 g  made Wed 6 Jan  use by Tue 12 Jan  thawed
+          #2  sweet dough  300 g  made Tue 5 Jan  use by Sat 6 Feb   DISCARD
+
+        MORNING LIST for Tue 12 Jan 2027
+
+        DISCARD
+          #2  sweet dough  300 g  it would expire before it's ready
+
+        USE FIRST
+          #1  sweet dough  800 g  use by today, 800 g to spare
+
+        MAKE, in this order
+          Nothing today.
+
+        """
+  })
+}
+
 test "a list can skip days, but only if nothing is booked on them" with scenarios {
   with_kitchen(() => {
     expect run_command("plan 2027-01-27").stdout
