@@ -84,9 +84,8 @@ fn Jar.freeze(edit self, recipe: Recipe, today: Day) {
   @deadline = min(@deadline, today + freezing.keeps - 1)
   @history = :frozen
 
-  // The nights of thawing are neither rest nor life.
+  // The nights of thawing aren't rest, but they count against its life like any in the fridge.
   @nights_to_wait = max(@nights_to_wait, 0) + freezing.thaws
-  @days_left += freezing.thaws
 }
 
 pub data Ledger {

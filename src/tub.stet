@@ -141,22 +141,42 @@ pub fn through_the_freezer(
   frozen_on: Day,
   thawed_on: Day,
 ) -> Tub {
-  spec nights_stopped = thawed_on - frozen_on + freezing.thaws
+  spec nights_frozen = thawed_on - frozen_on
 
   // It isn't ready until it has thawed, and time in the freezer or thawing doesn't count as rest.
   claim if succeeds {
-    result.ready == max(old tub.ready, frozen_on) + nights_stopped
+    result.ready == max(old tub.ready, frozen_on) + nights_frozen + freezing.thaws
   }
 
-  // It gains no life but that time, and never outlasts its freezer date or an inherited date.
+  // It gains just its nights in the freezer, and never outlasts its freezer date or an inherited
+  // date.
   claim if succeeds {
-    latest = min(old tub.use_by + nights_stopped, frozen_on + freezing.keeps - 1)
+    latest = min(old tub.use_by + nights_frozen, frozen_on + freezing.keeps - 1)
     result.use_by == if old tub.is_date_inherited { min(latest, old tub.use_by) } else { latest }
   }
 
   tub.freeze(freezing, frozen_on)
   tub.thaw(thawed_on)
   tub
+}
+
+// Only the prover uses this too. It follows a batch from the bowl to the plate, by way of the
+// freezer, and says whether it may be served.
+pub fn is_served_after_freezing(
+  recipe: Recipe,
+  freezing: Freezing,
+  made_on: Day,
+  frozen_on: Day,
+  thawed_on: Day,
+  served_on: Day,
+) -> Bool {
+  // Apart from its nights in the freezer, it's no older than its recipe keeps.
+  claim if succeeds and result {
+    (frozen_on - made_on) + (served_on - thawed_on) < recipe.keeps
+  }
+
+  made = Tub(unnumbered, recipe, recipe.batch, made_on, [])
+  through_the_freezer(made, freezing, frozen_on, thawed_on).is_usable(served_on)
 }
 
 // Mixes another tub of the same thing into this one, which takes the worse of each of their dates.
