@@ -4,7 +4,6 @@
 Where SPEC.md can be read two ways, the program mostly takes the one that gives the earlier date.
 - Does "keeps two days" count the day of making? Here it does: made on Monday, it's good through Tuesday's service.
 - May freezing extend an inheriting recipe's own shelf life, up to its ingredients' dates? Here it can't: such a tub's date never moves later at all.
-- Should a tub age while it thaws? Here it doesn't: a cream that's frozen on its last day and thaws for three nights is good for one more day after them.
 - Should `found …, frozen …, use by …` be dated like the same history entered by `made` and `froze`? Here its `use by` is taken for the freezer label. Sweet dough that's made and frozen on 1 January with a `use by` of the 20th lasts until the 20th if it's found, and until the 4th if it's made.
 - Is a needless shortage acceptable now and then? Take three tubs of dough, good on days 1, 1 to 3 and 3 to 5, with no time to make more. An order for day 3 gets shells from only the last two, though the first could be baked on day 1. An exact search would be a new, slower scheduler.
 - Should the list know the days that the kitchen is closed? Here it doesn't, so it plans Tuesday's curd for a closed Monday, and the shortage shows only in `plan DATE` or on the next list.
@@ -17,12 +16,14 @@ Where SPEC.md can be read two ways, the program mostly takes the one that gives 
 4. Every portion that's booked is either planned in full or reported as short.
 5. The list can be worked from top to bottom: whole batches, each after what goes into it.
 6. A night's entry is recorded whole or not at all, and never twice by accident.
+7. Apart from its nights in the freezer, no tub is used for longer than its recipe keeps.
 
 ## Other rules
 - Time is in whole days. Work happens in the morning and service in the evening, so something with no rest can be served the day it's made.
 - The program never reads the clock. "Tomorrow" is the day after the last night that was entered.
 - Nights go in order. A day can be skipped only if no dessert is expected on it.
-- The freezer stops a tub's clock: the rest and life that it had left resume once it has thawed, but never past its freezer date or an inherited date.
+- A tub's clock stops only in the freezer. When it's taken out, its last day moves later by the nights that it spent there, but never past its freezer date or an inherited date. It's ready once it has thawed and then had the rest that it still needed.
+- A tub that would expire before that can still be entered as frozen. It goes under DISCARD at once, and no plan thaws it.
 - A tub that's `made` with a `use by` counts as inheriting, so freezing can't extend it. One that's `found` already frozen lasts until its `use by` or its freezer date, whichever is first, unless its recipe inherits.
 - A tub can be frozen once, and not after it expires. Anything remixed with a thawed tub counts as thawed.
 - `new praline` is the latest tub of it that was made that day and isn't in the freezer, whatever has been remixed into it.

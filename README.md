@@ -63,7 +63,7 @@ Proved of the plan behind each list, for any recipes, tubs and bookings:
 
 Proved of a tub's dates, both in a plan and in a night's entry:
 - A tub that's made is ready only after its recipe's rest, and lasts no longer than the recipe keeps. If the recipe inherits dates, the tub expires no later than any tub that was drawn on or named after `from`.
-- A tub that has been frozen is ready only after it has thawed and had the rest that it still needed. It gains no life but its time in the freezer and thawing, and never outlasts its freezer date.
+- A tub that has been frozen is ready only after it has thawed and had the rest that it still needed. It gains no life but its nights in the freezer, so it ages as it thaws, and it never outlasts its freezer date. A frozen tub counts as lost just when it would expire before it's ready.
 - No line of an entry makes an inherited date later. That date goes with any grams that are frozen apart or remixed, and a remix has the earlier of its two dates.
 
 Proved of a night's entry, once its words have been read:

@@ -4,7 +4,7 @@ SHORT
   Sat 9 Jan  millefeuille  only 6 of 8  no more puff pastry can be ready in time
 
 THAW
-  #2  puff pastry  1,000 g  ready Sun 10 Jan, use by Tue 12 Jan
+  #2  puff pastry  1,000 g  ready Sun 10 Jan, use by Mon 11 Jan
 
 USE FIRST
   #1  puff pastry       480 g  use by today, 60 g to spare

@@ -270,6 +270,7 @@ test "a file with impossible values is reported" with scenarios {
     (`"night":20825`, `"night":-9999999`),
     (`"last_number":1`, `"last_number":0`),
     (`"fresh"`, `{"frozen":{"wait":-1,"life":0}}`),
+    (`"fresh"`, `{"frozen":{"wait":1,"life":-2}}`),
   )
   with_kitchen(() => {
     saved = read_file("kitchen.json") else panic("Thursday was entered")

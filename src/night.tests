@@ -98,7 +98,7 @@ test "part of a batch is frozen, and takes up its life again when it's thawed" {
   expect tubs_after([
     (1, "made 1 batch sweet dough\nfroze 300 g of new sweet dough"),
     (10, "thawed #2"),
-  ]) == ["#1 sweet dough 500 g 2-4", "#2 sweet dough 300 g 12-14"]
+  ]) == ["#1 sweet dough 500 g 2-4", "#2 sweet dough 300 g 12-13"]
 }
 
 test "a remixed tub has the older date, whichever way it's poured" {

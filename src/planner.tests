@@ -79,7 +79,7 @@ test "a booking beyond the week is planned if its work starts within it" {
 
 test "a booking beyond the week is planned once a frozen tub would have to come out within it" {
   book = book_file.parse(
-    "recipe base\nbatch 1 kg\nkeeps 3 days\nfreezes 60 days\nthaws 4 nights\n"
+    "recipe base\nbatch 1 kg\nkeeps 7 days\nfreezes 60 days\nthaws 4 nights\n"
       + "recipe sponge\nbatch 100 g\nrests overnight\nkeeps 3 days\n100 g base\n"
       + "dessert cake\n100 g sponge"
   )

@@ -54,6 +54,11 @@ test "the fridge comes before the freezer, and the freezer before a new batch" {
   expect work(book, nights, [(11, 4, "lemon tart")]) == ["10: thaw #2"]
 }
 
+test "a tub that would expire as it thaws is left in the freezer" {
+  nights = [(1, "made 90 g sweet dough"), (4, "froze #1"), (9, "made 1 batch lemon curd")]
+  expect work(example_book(), nights, [(12, 2, "lemon tart")]) == ["11: 1 sweet dough"]
+}
+
 const layers = """
   recipe cream
     batch 500 g

@@ -79,8 +79,9 @@ fn is_plausible(kitchen: Kitchen) -> Bool {
 }
 
 fn has_plausible_dates(tub: Tub) -> Bool {
-  if tub.state is :frozen(paused) and not (is_day(paused.wait) and is_day(paused.life)) {
-    return false
+  if tub.state is :frozen(paused) {
+    days_left = paused.wait.checked_add(paused.life) else return false
+    if not (is_day(paused.wait) and is_day(days_left)) { return false }
   }
 
   is_day(tub.made) and is_day(tub.ready) and is_day(tub.use_by)

@@ -5,7 +5,7 @@ import ./mistake { Mistake }
 import ./units { Day, Grams }
 
 // The freezer stops a tub's clock. Once it's taken out, it's ready after `wait` nights, and lasts
-// for `life` days after that.
+// for `life` days after that. It ages as it thaws, so `life` is negative if that takes too long.
 pub data Paused { wait: Int, life: Int }
 pub type State = fresh | frozen(Paused) | thawed
 
@@ -71,8 +71,8 @@ pub fn Tub.is_usable(self, day: Day) -> Bool {
 
 // Says whether the tub can't be used on `day` or any day after it.
 pub fn Tub.is_lost(self, day: Day) -> Bool {
-  first_chance = if @state is :frozen(paused) { day + paused.wait } else { max(day, @ready) }
-  @use_by < first_chance
+  if @state is :frozen(paused) { return paused.life < 0 or @use_by < day + paused.wait }
+  @use_by < max(day, @ready)
 }
 
 // Gives the tub the date of an ingredient that isn't tracked, such as a carton of cream.
@@ -97,19 +97,19 @@ pub fn Tub.freeze(edit self, freezing: Freezing, day: Day) {
   claim succeeds == (old @state is :fresh and max(day, old @ready) <= old @use_by)
   claim if fails { self == old self }
 
-  // It keeps the rest that it still needs and the days that it could still be used.
+  // It keeps the rest that it still needs and the days that it has left.
   claim if succeeds {
     @state is :frozen(paused)
       and paused.wait == freezing.thaws + max(old @ready - day, 0)
-      and paused.life == old @use_by - max(old @ready, day)
+      and paused.wait + paused.life == old @use_by - day
       and @use_by < day + freezing.keeps
   }
 
   if @state is not :fresh { fail Mistake("this {@name} has been frozen once already") }
   if @is_lost(day) { fail Mistake("this {@name} is too old to freeze") }
 
-  rested = max(day, @ready)
-  @state = :frozen(Paused { wait: freezing.thaws + rested - day, life: @use_by - rested })
+  wait = freezing.thaws + max(@ready - day, 0)
+  @state = :frozen(Paused { wait, life: @use_by - day - wait })
   freezer_date = day + freezing.keeps - 1
   @use_by = if @is_date_inherited { min(@use_by, freezer_date) } else { freezer_date }
 }
@@ -125,6 +125,9 @@ pub spec fn Tub.is_thawed_from(self, frozen: Tub, day: Day) -> Bool {
 pub fn Tub.thaw(edit self, day: Day) {
   require @state is :frozen(_)
   claim @is_thawed_from(old self, day)
+
+  // A frozen tub is given up for lost just when it would expire before it's ready.
+  claim (old self).is_lost(day) == (@use_by < @ready)
 
   if @state is :frozen(paused) {
     @ready = day + paused.wait

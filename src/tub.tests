@@ -25,13 +25,13 @@ test "only a recipe that inherits takes its ingredients' earliest date" {
   expect made(dough, 10, sources).use_by == 13
 }
 
-test "the freezer stops the clock until the tub has thawed" {
+test "the freezer stops the clock until the tub is taken out" {
   var tub = made(dough, 10)
   tub.freeze(month, 12)
   expect tub.usable_days() == [] and tub.use_by == 41
   expect not tub.is_lost(40) and tub.is_lost(41)
   tub.thaw(20)
-  expect tub.usable_days() == [21, 22]
+  expect tub.usable_days() == [21]
   expect tub.freeze(month, 21) fails Mistake { .. }
 }
 
