@@ -197,6 +197,98 @@ test "a tub that's found frozen ages while it thaws" with scenarios {
   })
 }
 
+test "a tub that's found has the dates of one that's made and frozen, up to what it inherits"
+    with scenarios {
+  with_freezer(() => {
+    expect output_of("""
+      night 2027-01-01
+      made 1 batch sweet dough, use by 2027-01-20
+      froze #1
+      found 800 g sweet dough, made 2027-01-01, frozen 2027-01-01, use by 2027-01-20
+      found 100 g praline, made 2026-12-26
+      made 1 batch praline mousse
+      froze 160 g of new praline mousse
+      found 160 g praline mousse, made 2027-01-01, frozen 2027-01-01, use by 2027-01-15
+      """)
+      == """
+        Entered Fri 1 Jan.
+
+        LABEL TONIGHT
+          #4  praline mousse  240 g  made Fri 1 Jan  use by Sun 3 Jan   ready
+          #5  praline mousse  160 g  made Fri 1 Jan  use by Fri 15 Jan  frozen
+          #6  praline mousse  160 g  made Fri 1 Jan  use by Fri 15 Jan  frozen
+          #1  sweet dough     800 g  made Fri 1 Jan  use by Wed 20 Jan  frozen
+          #2  sweet dough     800 g  made Fri 1 Jan  use by Wed 20 Jan  frozen
+
+        MORNING LIST for Sat 2 Jan 2027
+
+        MAKE, in this order
+          Nothing today.
+
+        """
+
+    expect output_of("""
+      night 2027-01-14
+      tossed #4
+      thawed #1
+      thawed #2
+      thawed #5
+      booked 2027-01-15 2 mousse cup
+      """)
+      == """
+        Entered Thu 14 Jan.
+
+        LABEL TONIGHT
+          #5  praline mousse  160 g  made Fri 1 Jan  use by Fri 15 Jan  thawed
+          #1  sweet dough     800 g  made Fri 1 Jan  use by Sun 17 Jan  ready Sat 16 Jan
+          #2  sweet dough     800 g  made Fri 1 Jan  use by Sun 17 Jan  ready Sat 16 Jan
+
+        MORNING LIST for Fri 15 Jan 2027
+
+        DISCARD
+          #6  praline mousse  160 g  it would expire before it's ready
+
+        USE FIRST
+          #5  praline mousse  160 g  use by today, all spoken for
+
+        MAKE, in this order
+          Nothing today.
+
+        SET ASIDE FOR SERVICE
+          2 mousse cup
+                160 g  praline mousse from #5
+
+        """
+  })
+}
+
+test "a remix and a part that's frozen apart keep their own and inherited dates" with scenarios {
+  with_freezer(() => {
+    expect output_of("""
+      night 2027-01-08
+      found 300 g sweet dough, made 2027-01-07
+      made 1 batch sweet dough, use by 2027-01-20
+      remixed #2 into #1
+      froze 400 g of #1
+      froze #1
+      thawed #1
+      """)
+      == """
+        Entered Fri 8 Jan.
+
+        LABEL TONIGHT
+          #1  sweet dough  700 g  made Thu 7 Jan  use by Sun 10 Jan  ready Sun 10 Jan
+          #3  sweet dough  400 g  made Thu 7 Jan  use by Wed 20 Jan  frozen
+
+        MORNING LIST for Sat 9 Jan 2027
+
+        MAKE, in this order
+          Nothing today.
+
+        """
+  })
+}
+
 test "a list can skip days, but only if nothing is booked on them" with scenarios {
   with_kitchen(() => {
     expect run_command("plan 2027-01-27").stdout
