@@ -35,10 +35,11 @@ pub data Jar {
   name: Text,
   weight: Tenths,
   made: Day,
-  nights_to_wait: Int,  // This and the next count down each night, except in the freezer.
-  days_left: Int,       // It counts today.
-  deadline: Day,        // An inherited date or a freezer date, which nothing puts off.
-  inherits: Bool,
+  nights_to_wait: Int,     // This and the next count down each night, except in the freezer.
+  days_left: Int,          // It counts today.
+  inherited: Day? = none,  // Nothing puts off this or the next.
+  freezer_date: Day = no_deadline,
+  is_traced: Bool,  // The dates of all that went into it were noted, or something stands for them.
   history: History = :never_frozen,
   is_new: Bool = true,  // It was filled with something made today, whatever has been added since.
 }
@@ -53,7 +54,8 @@ fn Jar.pass_night(edit self) {
 }
 
 pub fn Jar.last_day(self, today: Day) -> Day {
-  if @history is :frozen { @deadline } else { min(@deadline, today + @days_left - 1) }
+  deadline = min(@inherited else no_deadline, @freezer_date)
+  if @history is :frozen { deadline } else { min(deadline, today + @days_left - 1) }
 }
 
 pub fn Jar.is_usable(self, today: Day) -> Bool {
@@ -72,16 +74,20 @@ pub fn Jar.is_rubbish(take self, today: Day) -> Bool {
   not @is_usable(day)
 }
 
-fn Jar.inherit(edit self, date: Day) {
-  @inherits = true
-  @deadline = min(@deadline, date)
+fn Jar.inherit(edit self, date: Day) { @inherited = min(@inherited else date, date) }
+
+// If it was made before its recipe inherited, its label stands for the date that nobody noted.
+fn Jar.trace(edit self, recipe: Recipe, today: Day) {
+  if @is_traced or not recipe.inherits_dates { return }
+  @inherit(@last_day(today))
+  @is_traced = true
 }
 
 fn Jar.freeze(edit self, recipe: Recipe, today: Day) {
   freezing = recipe.freezing else fail Refused {}
   refuse_unless(@history is :never_frozen and not @is_rubbish(today))
-  if @inherits or recipe.inherits_dates { @inherit(@last_day(today)) }
-  @deadline = min(@deadline, today + freezing.keeps - 1)
+  @trace(recipe, today)
+  @freezer_date = today + freezing.keeps - 1
   @history = :frozen
 
   // The nights of thawing aren't rest, but they count against its life like any in the fridge.
@@ -131,7 +137,7 @@ pub fn Ledger.enter(edit self, book: Book, entry: Entry) {
     :tossed(tub, part) => _ = @scoop(@find(tub), part)
     :froze(tub, part) => @freeze(book, @find(tub), part)
     :thawed(tub) => @thaw(@find(tub))
-    :remixed(tub, part, into) => @remix(@find(tub), part, @find(into))
+    :remixed(tub, part, into) => @remix(book, @find(tub), part, @find(into))
     :weighed(tub, weight) => {
       at = @find(tub)
       @jars[at].weight = weight
@@ -171,8 +177,7 @@ pub fn Ledger.fill(edit self, recipe: Recipe, weight: Tenths, sources: [Jar]) ->
     made: @today,
     nights_to_wait: recipe.rests,
     days_left: recipe.keeps,
-    deadline: no_deadline,
-    inherits: recipe.inherits_dates,
+    is_traced: recipe.inherits_dates,
   }
 
   for source in sources {
@@ -264,17 +269,20 @@ pub fn Ledger.thaw(edit self, at: Size) {
   @jars[at].history = :thawed
 }
 
-fn Ledger.remix(edit self, at: Size, part: Tenths?, into: Size) {
-  poured = @scoop(at, part)
+fn Ledger.remix(edit self, book: Book, at: Size, part: Tenths?, into: Size) {
+  var poured = @scoop(at, part)
   edit jar = @jars[into]
   refuse_unless(at != into and poured.name == jar.name)
   refuse_unless(poured.history is not :frozen and jar.history is not :frozen)
+  poured.trace(book.recipes[jar.name], @today)
+  jar.trace(book.recipes[jar.name], @today)
   jar.weight += poured.weight
   jar.made = min(jar.made, poured.made)
   jar.nights_to_wait = max(jar.nights_to_wait, poured.nights_to_wait)
   jar.days_left = min(jar.days_left, poured.days_left)
-  jar.deadline = min(jar.deadline, poured.deadline)
-  jar.inherits = jar.inherits or poured.inherits
+  jar.freezer_date = min(jar.freezer_date, poured.freezer_date)
+  if poured.inherited is some(date) { jar.inherit(date) }
+  jar.is_traced = jar.is_traced and poured.is_traced
   if poured.history is :thawed { jar.history = :thawed }
 }
 
@@ -292,12 +300,11 @@ fn Ledger.add_found(
   at = @fill(recipe, weight, [])
   edit jar = @jars[at]
   jar.made = made
+  if use_by is some(date) { jar.inherit(date) }
   for day in made..=@today {
     if day > made { jar.pass_night() }
     if frozen == day { jar.freeze(recipe, day) }
   }
-
-  if use_by is some(date) { jar.inherit(date) }
 }
 
 pub fn printed(weight: Tenths) -> Text {

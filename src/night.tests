@@ -1,3 +1,4 @@
+import random
 import ./book_file
 import ./helpers { example_book, january, kitchen_after }
 import ./station { Station }
@@ -121,6 +122,42 @@ test "a tub that's found keeps its age" {
     (10, "found 1 kg sweet dough, made 2026-12-30, frozen 2027-01-01"),
     (11, "found 50 g praline diplomat, made 2027-01-11, use by 2027-01-12"),
   ]) == ["#1 praline 200 g 2-22", "#2 sweet dough 1,000 g 0-30", "#3 praline diplomat 50 g 11-12"]
+}
+
+// Returns the tubs on record after these nights, or none if one of them is refused.
+fn tubs_or_refusal(book: Book, nights: [(Int, Str)]) -> List<Tub>? {
+  kitchen = kitchen_after(book, nights) catch _ { return none }
+  kitchen.tubs
+}
+
+test "a history gives the same tub whether it's entered as it happens or found later" {
+  var rng = random.new(each(0..1000))
+  rests = rng.below(3)
+  inherits = rng.chance(0.5)
+  book = book_file.parse(
+    "recipe dough\nbatch 100 g\nrests {rests} nights\nkeeps {rests + 1 + rng.below(6)} days\n"
+      + "freezes {3 + rng.below(12)} days\nthaws {rng.below(3)} nights\n"
+      + (if inherits { "inherits dates" } else { "" })
+  )
+
+  frozen = 1 + rng.below(6)
+  carton = if inherits or rng.chance(0.7) {
+    ", use by {date_text(january(rng.below(20)))}"
+  } else {
+    ""
+  }
+
+  made = "made 1 batch dough{carton}"
+  found = "found 100 g dough, made 2027-01-01, frozen {date_text(january(frozen))}{carton}"
+  thawed = frozen + 1 + rng.below(9)
+  ending = each("", "thawed #1")
+  as_it_happens = if frozen == 1 {
+    tubs_or_refusal(book, [(1, "{made}\nfroze #1"), (thawed, ending)])
+  } else {
+    tubs_or_refusal(book, [(1, made), (frozen, "froze #1"), (thawed, ending)])
+  }
+
+  expect tubs_or_refusal(book, [(thawed, "{found}\n{ending}")]) == as_it_happens
 }
 
 test "mistakes about tubs are explained" {

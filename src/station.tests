@@ -71,7 +71,7 @@ pub fn Station.expect_agreement(self) {
     made: jar.made,
     ready: if jar.history is :frozen { none } else { today + jar.nights_to_wait },
     use_by: jar.last_day(today),
-    inherits: jar.inherits,
+    inherits: jar.inherited is not none or jar.is_traced,
     history: jar.history,
   })
 }
