@@ -3,29 +3,31 @@
 ## Open questions for the owner
 Where SPEC.md can be read two ways, the program mostly takes the one that gives the earlier date.
 - Does "keeps two days" count the day of making? Here it does: made on Monday, it's good through Tuesday's service.
-- May freezing extend an inheriting recipe's own shelf life, up to its ingredients' dates? Here it can't: such a tub's date never moves later at all.
-- Should `found …, frozen …, use by …` be dated like the same history entered by `made` and `froze`? Here its `use by` is taken for the freezer label. Sweet dough that's made and frozen on 1 January with a `use by` of the 20th lasts until the 20th if it's found, and until the 4th if it's made.
 - Is a needless shortage acceptable now and then? Take three tubs of dough, good on days 1, 1 to 3 and 3 to 5, with no time to make more. An order for day 3 gets shells from only the last two, though the first could be baked on day 1. An exact search would be a new, slower scheduler.
 - Should the list know the days that the kitchen is closed? Here it doesn't, so it plans Tuesday's curd for a closed Monday, and the shortage shows only in `plan DATE` or on the next list.
 - Should two `booked` lines for the same day add up? Here the second replaces the first without a word, and no command lists the bookings.
 
 ## Rules that must always hold
 1. Nothing is planned for use before it has rested, while it's frozen, or after it expires.
-2. A tub that inherits its ingredients' dates never outlasts them, however it's remixed, frozen or thawed.
+2. No tub outlasts its inherited date, however it's remixed, frozen or thawed.
 3. The same grams in a tub are never promised to two preparations.
 4. Every portion that's booked is either planned in full or reported as short.
 5. The list can be worked from top to bottom: whole batches, each after what goes into it.
 6. A night's entry is recorded whole or not at all, and never twice by accident.
 7. Apart from its nights in the freezer, no tub is used for longer than its recipe keeps.
+8. The same history gives the same dates, whichever way it's entered.
 
 ## Other rules
 - Time is in whole days. Work happens in the morning and service in the evening, so something with no rest can be served the day it's made.
 - The program never reads the clock. "Tomorrow" is the day after the last night that was entered.
 - Nights go in order. A day can be skipped only if no dessert is expected on it.
-- A tub's clock stops only in the freezer. When it's taken out, its last day moves later by the nights that it spent there, but never past its freezer date or an inherited date. It's ready once it has thawed and then had the rest that it still needed.
+- Every tub has its own life, from its recipe. It may also have an inherited date: the earliest of any `use by` on its line and, if its recipe inherits, the dates on the labels of the tubs that went in.
+- A label shows the earlier of the two, or while it's frozen, the earlier of its freezer date and its inherited date.
+- A remix takes the earlier own last day and the earlier inherited date. A part that's frozen apart takes both along.
+- A tub's clock stops only in the freezer. When it's taken out, its own last day moves later by the nights that it spent there, but never past its freezer date or an inherited date. It's ready once it has thawed and then had the rest that it still needed.
 - A tub that would expire before that can still be entered as frozen. It goes under DISCARD at once, and no plan thaws it.
-- A tub that's `made` with a `use by` counts as inheriting, so freezing can't extend it. One that's `found` already frozen lasts until its `use by` or its freezer date, whichever is first, unless its recipe inherits.
-- A tub can be frozen once, and not after it expires. Anything remixed with a thawed tub counts as thawed.
+- A tub can be frozen once, and not if it has expired or would before it has rested. Anything remixed with a thawed tub counts as thawed.
+- `found` dates a tub just as `made` and `froze` would, and refuses one that `froze` would have refused.
 - `new praline` is the latest tub of it that was made that day and isn't in the freezer, whatever has been remixed into it.
 - Things are made as late as they can be, and earlier only if an ingredient runs out on that day. Then some of the batches may be made on one day and some on another.
 - A frozen tub is thawed whole, and only when that saves a batch or a shortage on the day that it's needed.
@@ -37,7 +39,8 @@ Where SPEC.md can be read two ways, the program mostly takes the one that gives 
 - An entry that uses more than the usable tubs hold is refused, until a `made`, `found` or `weighed` line accounts for it.
 - If an ingredient's oldest tub would make something expire before it has rested, the entry has to say which of that ingredient's tubs went in.
 - An expired tub stays under DISCARD until it's entered as tossed. An empty tub is forgotten, and its number isn't used again.
-- Changing a recipe doesn't redate the tubs that are already made. But if it now inherits dates, freezing can't extend them.
+- Changing a recipe doesn't redate the tubs that are already made.
+- If a tub's inherited date isn't known, the date on its label stands for it. That goes for one that was made before its recipe inherited, and for an inheriting one in a kitchen.json from when tubs had one date. A tub that's already frozen in such a file may not age while it thaws.
 - A tub of something that has moved to the pantry is no longer drawn on, but passes on its date if it's named after `from`.
 - The last seven entries can be undone.
 - `keeps` and `freezes` have to be given in days. `rests` and `thaws` can be in days or nights.

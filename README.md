@@ -64,7 +64,8 @@ Proved of the plan behind each list, for any recipes, tubs and bookings:
 Proved of a tub's dates, both in a plan and in a night's entry:
 - A tub that's made is ready only after its recipe's rest, and lasts no longer than the recipe keeps. If the recipe inherits dates, the tub expires no later than any tub that was drawn on or named after `from`.
 - A tub that has been frozen is ready only after it has thawed and had the rest that it still needed. It gains no life but its nights in the freezer, so it ages as it thaws, and it never outlasts its freezer date. A frozen tub counts as lost just when it would expire before it's ready.
-- No line of an entry makes an inherited date later. That date goes with any grams that are frozen apart or remixed, and a remix has the earlier of its two dates.
+- No line of an entry makes an inherited date later. That date goes with any grams that are frozen apart or remixed, and a remix has the earlier own last day and the earlier inherited date.
+- A tub's use-by date is the earlier of its inherited date and its own last day, or while it's frozen, its freezer date. Only the freezer makes its own last day later.
 
 Proved of a night's entry, once its words have been read:
 - Making or serving takes exactly what's called for out of the tubs, and only from those that are good that day. Freezing and remixing neither gain nor lose a gram.
@@ -75,14 +76,15 @@ The proofs stop short of the text that's read, printed and saved. So it's only t
 
 Only tested, on examples and on hundreds of random kitchens. These are checked against a ledger that's kept apart from the program ([src/ledger.tests](src/ledger.tests)), which a model cook works from:
 - Recipes are read as written. Each kind of line is accepted or refused when it should be, and leaves every tub with the right weight and dates, even after the recipes change.
+- A tub that's `found` frozen has just the dates of one that's `made` and then frozen.
 - The steps come in a workable order, no batch or thaw goes unused, and no portion is short if there's time to make it from scratch.
 - For one order of a dessert whose shells are baked from two tubs of dough, every tub that could reach the plate is counted.
 - A later booking enters the plan just when a mix or a thaw for it could fall within the week.
 - The printed list has the right tub numbers, weights and dates in every section, and DISCARD has just the tubs that can't be used any more. LABEL TONIGHT and `tubs` agree with the ledger too, after saving and loading.
 - The sheet records just what the list said to do. A chef who follows it can enter each night.
 
-Only tested on examples: the wording of refusals, the component that's blamed for a shortage, how columns line up, skipping a booked night, undo, and saving a night whole or not at all despite crashes and other runs.
+Only tested on examples: the wording of refusals, the component that's blamed for a shortage, how columns line up, skipping a booked night, opening an older kitchen.json, undo, and saving a night whole or not at all despite crashes and other runs.
 
-Checked on each run: kitchen.json is well formed, and has no impossible date or tub number. A plausible wrong value in it isn't noticed.
+Checked on each run: kitchen.json is well formed and has no impossible date or tub number, and each label follows from its tub's dates. Any other plausible wrong value in it isn't noticed.
 
 The schedule is a search by rules of thumb. It doesn't always find the least waste. When it's too late to start from scratch, it can call a portion short that the tubs could have covered. Each list is planned afresh, so that can happen even to a booking that was planned in full the day before, though it doesn't in the tests' kitchens. With 150 recipes and a year of reservations, a list takes under a second, or several if a dessert is short for months.

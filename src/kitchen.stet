@@ -51,21 +51,19 @@ pub fn Kitchen.make(edit self, book: Book, recipe: Recipe, grams: Grams, named: 
   claim if succeeds {
     @tubs.last() is some(made)
       and made.ready == @night + recipe.rests
-      and made.use_by < @night + recipe.keeps
+      and made.use_by <= made.own_date < @night + recipe.keeps
   }
 
   // An inheriting recipe's tub doesn't outlast any tub that got lighter to make it.
   claim if succeeds and recipe.inherits_dates {
-    @tubs.size == (old @tubs).size + 1
-      and @tubs[@tubs.size - 1].is_date_inherited
-      and every at, before in old @tubs {
-        if @tubs[at].grams != before.grams { @tubs[@tubs.size - 1].use_by <= before.use_by }
-      }
+    @tubs.size == (old @tubs).size + 1 and every at, before in old @tubs {
+      if @tubs[at].grams != before.grams { @tubs[@tubs.size - 1].is_bound_by(before.use_by) }
+    }
   }
 
   // Nor does it outlast any tub that the chef says went in.
   claim if succeeds and recipe.inherits_dates {
-    @tubs.last() is some(made) and every source in named { made.use_by <= source.use_by }
+    @tubs.last() is some(made) and every source in named { made.is_bound_by(source.use_by) }
   }
 
   // It never assumes that the chef used a tub that would spoil the mix before it had rested.

@@ -358,7 +358,9 @@ test "a damaged file is reported, and not overwritten" with scenarios {
 test "a file with impossible values is reported" with scenarios {
   (sound, broken) = each(
     (`"made":20825`, `"made":7483647`),
-    (`"use_by":20845`, `"use_by":9225807`),
+    (`"use_by":20845,"own_date":20845`, `"use_by":9225807,"own_date":9225807`),
+    (`"own_date":20845`, `"own_date":9225807,"inherited":20845`),
+    (`"own_date":20845`, `"own_date":20845,"inherited":9225807`),
     (`"night":20825`, `"night":-9999999`),
     (`"last_number":1`, `"last_number":0`),
     (`"fresh"`, `{"frozen":{"wait":-1,"life":0}}`),
@@ -369,6 +371,51 @@ test "a file with impossible values is reported" with scenarios {
     write_file("kitchen.json", saved.replace(sound, broken))
     expect run_command("tubs")
       == refused("kitchen.json can't be read: it has an impossible date or tub number")
+  })
+}
+
+test "a file whose label isn't the earlier of a tub's dates is reported" with scenarios {
+  with_kitchen(() => {
+    saved = read_file("kitchen.json") else panic("Thursday was entered")
+    write_file("kitchen.json", saved.replace(`"use_by":20845`, `"use_by":20846`))
+    expect run_command("tubs").stderr.starts_with("pastry: kitchen.json can't be read")
+  })
+}
+
+// This was saved on 1 January, when a tub had one date. #4 was made with a `use by` of the 20th.
+const one_date_file = `{"kitchen":{"night":20819,"last_number":5,"tubs":[`
+  + `{"number":2,"name":"praline mousse","grams":400.0,"made":20819,"ready":20819,`
+  + `"use_by":20821,"is_date_inherited":true,"state":"fresh"},`
+  + `{"number":3,"name":"sweet dough","grams":800.0,"made":20819,"ready":20820,`
+  + `"use_by":20822,"is_date_inherited":false,"state":"fresh"},`
+  + `{"number":4,"name":"sweet dough","grams":800.0,"made":20819,"ready":20820,`
+  + `"use_by":20822,"is_date_inherited":true,"state":"fresh"},`
+  + `{"number":5,"name":"puff pastry","grams":1000.0,"made":20819,"ready":20821,`
+  + `"use_by":20878,"is_date_inherited":false,"state":{"frozen":{"wait":3,"life":2}}}`
+  + `]},"earlier":[null]}`
+
+test "tubs saved with one date keep their labels, and those that inherit never outlast them"
+    with scenarios {
+  with_freezer(() => {
+    write_file("kitchen.json", one_date_file)
+    before = run_command("tubs").stdout
+    expect plain_lines(before)[1..] == [
+      "#2 praline mousse 400 g made Fri 1 Jan use by Sun 3 Jan ready",
+      "#5 puff pastry 1,000 g made Fri 1 Jan use by Mon 1 Mar frozen",
+      "#3 sweet dough 800 g made Fri 1 Jan use by Mon 4 Jan ready",
+      "#4 sweet dough 800 g made Fri 1 Jan use by Mon 4 Jan ready",
+    ]
+
+    _ = output_of("night 2027-01-02\nfroze #2\nfroze #3\nfroze #4\nthawed #5")
+    expect plain_lines(run_command("tubs").stdout)[1..] == [
+      "#2 praline mousse 400 g made Fri 1 Jan use by Sun 3 Jan DISCARD",
+      "#5 puff pastry 1,000 g made Fri 1 Jan use by Thu 7 Jan ready Tue 5 Jan",
+      "#4 sweet dough 800 g made Fri 1 Jan use by Mon 4 Jan frozen",
+      "#3 sweet dough 800 g made Fri 1 Jan use by Sun 31 Jan frozen",
+    ]
+
+    expect run_command("undo").exit_code == 0
+    expect run_command("tubs").stdout == before
   })
 }
 

@@ -55,10 +55,7 @@ fn apply(edit kitchen: Kitchen, book: Book, edit line: Line) {
   claim if succeeds {
     kitchen.tubs.size >= (old kitchen.tubs).size and every at, before in old kitchen.tubs {
       after = kitchen.tubs[at]
-      after.number == before.number
-        and (if before.is_date_inherited {
-          after.is_date_inherited and after.use_by <= before.use_by
-        })
+      after.number == before.number and after.inherits_from(before)
     }
   }
 
@@ -68,7 +65,7 @@ fn apply(edit kitchen: Kitchen, book: Book, edit line: Line) {
     :tossed => tossed(edit kitchen, edit line)
     :froze => froze(edit kitchen, book, edit line)
     :thawed => thawed(edit kitchen, edit line)
-    :remixed => remixed(edit kitchen, edit line)
+    :remixed => remixed(edit kitchen, book, edit line)
     :weighed => weighed(edit kitchen, edit line)
     :found => found(edit kitchen, book, edit line)
     :booked => booked(edit kitchen, book, edit line)
@@ -136,9 +133,7 @@ spec fn only_moves_grams(before: [Tub], after: [Tub]) -> Bool {
     and every from, source in before {
       every to, target in after {
         is_fuller = to >= before.size or target.grams > before[to].grams
-        if source.is_date_inherited and after[from].grams < source.grams and is_fuller {
-          target.is_date_inherited and target.use_by <= source.use_by
-        }
+        if after[from].grams < source.grams and is_fuller { target.inherits_from(source) }
       }
     }
 }
@@ -158,12 +153,11 @@ fn froze(edit kitchen: Kitchen, book: Book, edit line: Line) {
 }
 
 fn freeze(edit tub: Tub, recipe: Recipe, day: Day) {
-  claim if recipe.inherits_dates { tub.use_by <= old tub.use_by }
+  // A tub that was made before its recipe inherited gains nothing.
+  claim if recipe.inherits_dates and not old tub.is_traced { tub.use_by <= old tub.use_by }
 
   freezing = recipe.freezing else fail Mistake("the recipe for {recipe.name} has no 'freezes' line")
-
-  // The recipe may have been changed to inherit since this tub was made.
-  if recipe.inherits_dates { tub.inherit(tub.use_by) }
+  tub.catch_up_with(recipe)
   tub.freeze(freezing, day)
 }
 
@@ -176,7 +170,7 @@ fn thawed(edit kitchen: Kitchen, edit line: Line) {
 }
 
 // remixed #3 into #7
-fn remixed(edit kitchen: Kitchen, edit line: Line) {
+fn remixed(edit kitchen: Kitchen, book: Book, edit line: Line) {
   claim if succeeds { only_moves_grams(old kitchen.tubs, kitchen.tubs) }
 
   (source, grams) = read_part(kitchen, edit line)
@@ -188,7 +182,12 @@ fn remixed(edit kitchen: Kitchen, edit line: Line) {
   target = read_tub(kitchen, edit line)
   if target == source { fail Mistake("a tub can't be remixed into itself") }
 
-  part = kitchen.tubs[source].split(kitchen.tubs[target].number, grams)
+  var part = kitchen.tubs[source].split(kitchen.tubs[target].number, grams)
+  if book.recipes.get(part.name) is some(recipe) {
+    part.catch_up_with(recipe)
+    kitchen.tubs[target].catch_up_with(recipe)
+  }
+
   kitchen.tubs[target].remix(part)
 }
 
@@ -211,13 +210,13 @@ fn found(edit kitchen: Kitchen, book: Book, edit line: Line) {
   }
 
   var tub = Tub(kitchen.next_number(), recipe, grams, made_on, [])
-  if frozen_on is some(day) { freeze(edit tub, recipe, day) }
   if line.day_after("use by") is some(day) {
     tub.inherit(day)
   } else if recipe.inherits_dates {
     fail Mistake("{recipe.name} inherits its date, so give that too, as in ', use by 2027-01-08'")
   }
 
+  if frozen_on is some(day) { freeze(edit tub, recipe, day) }
   kitchen.add(tub)
 }
 

@@ -116,6 +116,20 @@ test "freezing doesn't move an inherited date" {
     == ["#1 puff pastry 1,000 g 3-4"]
 }
 
+test "if a tub was made before its recipe inherited, its label stands for its inherited date" {
+  recipe = "recipe mousse\nbatch 100 g\nkeeps 3 days\nfreezes 30 days\nthaws 0 nights\n"
+  kitchen = kitchen_after(book_file.parse(recipe), [(2, "made 1 batch mousse, use by 2027-01-20")])
+  older = "found 100 g mousse, made 2027-01-01, use by 2027-01-15"
+  (lines, last_day) = each(
+    ("froze #1", 4),
+    ("{older}\nremixed #1 into #2\nfroze #2", 4),
+    ("{older}\nremixed #2 into #1\nfroze #1", 4),
+    ("tossed #1\nmade 1 batch mousse\nfroze #2", 32),
+  )
+  after = enter(kitchen, book_file.parse("{recipe}inherits dates"), "night 2027-01-03\n{lines}")
+  expect after.tubs.map(tub => tub.use_by) == [january(last_day)]
+}
+
 test "a tub that's found keeps its age" {
   expect tubs_after([
     (9, "found 200 g praline, made 2027-01-02"),
@@ -172,6 +186,8 @@ test "mistakes about tubs are explained" {
   expect refusal("found 1 g praline, made 2027-01-06").contains("after tonight")
   expect refusal("found 1 g praline diplomat, made 2027-01-05").contains("inherits its date")
   expect refusal("found 1 g sweet dough, made 2026-12-01, frozen 2027-01-01").contains("too old")
+  expect refusal("found 1 g sweet dough, made 2027-01-01, frozen 2027-01-03, use by 2027-01-02")
+    .contains("too old")
 }
 
 test "a booked night can't be skipped, or what it served would be promised again" {

@@ -154,7 +154,7 @@ fn could_reach_the_plate(morning: Ledger, book: Book, at: Size, service: Day) ->
   false
 }
 
-// With a third tub of dough, the search can miss a portion (see NOTES.md).
+// With a third tub of dough, the search can miss a portion (see README.md).
 test "every tub that could reach the plate is counted before a portion is called short" {
   var rng = random.new(each(0..2000))
   var station = Station(tart_book(edit rng), january(9))
@@ -167,7 +167,10 @@ test "every tub that could reach the plate is counted before a portion is called
       none
     }
 
+    // What would expire before it has rested can't have been frozen.
+    rested = made + station.book.recipes[name].rests
     expect station.enter(:found(name, 1000 + 1000 * rng.below(3), made, frozen, use_by))
+      == (frozen is none or rested <= (use_by else rested))
   }
 
   service = january(10 + rng.below(5))

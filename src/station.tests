@@ -42,7 +42,7 @@ data Facts {
   made: Day,
   ready: Day?,
   use_by: Day,
-  inherits: Bool,
+  inherited: Day?,
   history: History,
 }
 
@@ -55,7 +55,7 @@ pub fn Station.expect_agreement(self) {
     made: tub.made,
     ready: if tub.state is :frozen(_) { none } else { tub.ready },
     use_by: tub.use_by,
-    inherits: tub.is_date_inherited,
+    inherited: tub.inherited,
     history: match tub.state {
       :fresh => :never_frozen
       :frozen(_) => :frozen
@@ -71,7 +71,7 @@ pub fn Station.expect_agreement(self) {
     made: jar.made,
     ready: if jar.history is :frozen { none } else { today + jar.nights_to_wait },
     use_by: jar.last_day(today),
-    inherits: jar.inherited is not none or jar.is_traced,
+    inherited: jar.inherited,
     history: jar.history,
   })
 }

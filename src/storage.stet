@@ -84,7 +84,8 @@ fn has_plausible_dates(tub: Tub) -> Bool {
     if not (is_day(paused.wait) and is_day(days_left)) { return false }
   }
 
-  is_day(tub.made) and is_day(tub.ready) and is_day(tub.use_by)
+  if tub.inherited is some(date) and not is_day(date) { return false }
+  is_day(tub.made) and is_day(tub.ready) and is_day(tub.own_date)
 }
 
 // A sum of a few of these is still a date that can be printed.

@@ -18,41 +18,92 @@ pub type Tub {
   pub grams: Grams,
   pub readonly made: Day,
   pub readonly ready: Day,
-  pub readonly use_by: Day,
-  pub readonly is_date_inherited: Bool,
+  pub readonly use_by: Day,    // The date on its label.
+  pub readonly own_date: Day,  // The last day of its own life, or its freezer date while frozen.
+  pub readonly inherited: Day?,
+  // This is false if the dates of some tubs that went into it weren't noted in `inherited`.
+  pub readonly is_traced: Bool,
   pub readonly state: State,
 }
+  // Its label has the earlier of its two dates.
+  claim @use_by == if @inherited is some(date) { min(@own_date, date) } else { @own_date }
   // Nothing that's done to a tub makes an inherited date later.
   claim every method {
-    if old @is_date_inherited { @is_date_inherited and @use_by <= old @use_by }
+    if old @inherited is some(date) { @inherited is some(now) and now <= date }
+  }
+  // Only the freezer can make its own date later.
+  claim every method {
+    if @state is not :frozen(_) { @own_date <= old @own_date }
   }
 
-pub Tub is Json
+pub Tub is Json {
+  version = 2
+
+  // A tub used to have one date, which stands for both.
+  fn upgrade(take old: TubV1) -> Tub {
+    Tub {
+      number: old.number,
+      name: old.name,
+      grams: old.grams,
+      made: old.made,
+      ready: old.ready,
+      use_by: old.use_by,
+      own_date: old.use_by,
+      inherited: if old.is_date_inherited { old.use_by } else { none },
+      is_traced: old.is_date_inherited,
+      state: old.state,
+    }
+  }
+}
+
+data TubV1 {
+  number: Int,
+  name: Text,
+  grams: Grams,
+  made: Day,
+  ready: Day,
+  use_by: Day,
+  is_date_inherited: Bool,
+  state: State,
+}
+
+pub TubV1 is Json
+
+// It has inherited this date or an earlier one, and so can never outlast it.
+pub spec fn Tub.is_bound_by(self, date: Day) -> Bool {
+  @inherited is some(inherited) and inherited <= date
+}
+
+pub spec fn Tub.inherits_from(self, other: Tub) -> Bool {
+  if other.inherited is some(date) { @is_bound_by(date) }
+}
+
+fn earlier(day: Day, other: Day?) -> Day { min(day, other else day) }
 
 // Returns the tub that comes of making a recipe on `day`, with ingredients from the `sources`.
 pub fn Tub.new(number: Int, recipe: Recipe, grams: Grams, day: Day, sources: [Tub]) -> Tub {
-  claim result.ready == day + recipe.rests and result.use_by < day + recipe.keeps
+  claim result.ready == day + recipe.rests and result.own_date == day + recipe.keeps - 1
   claim if recipe.inherits_dates {
-    result.is_date_inherited and every source in sources { result.use_by <= source.use_by }
+    every source in sources { result.is_bound_by(source.use_by) }
   }
 
   // No tub is dated earlier than it has to be.
-  claim result.use_by == day + recipe.keeps - 1
-    or (recipe.inherits_dates and any source in sources { result.use_by == source.use_by })
-
-  var use_by = day + recipe.keeps - 1
-  if recipe.inherits_dates and sources.min_by(source => source.use_by) is some(oldest) {
-    use_by = min(use_by, oldest.use_by)
+  claim if result.inherited is some(date) {
+    recipe.inherits_dates and any source in sources { date == source.use_by }
   }
 
+  own_date = day + recipe.keeps - 1
+  inherited = if recipe.inherits_dates { sources.min_by(each => each.use_by)?.use_by } else { none }
   Tub {
     number,
     name: recipe.name,
     grams,
     made: day,
     ready: day + recipe.rests,
-    use_by,
-    is_date_inherited: recipe.inherits_dates,
+    use_by: earlier(own_date, inherited),
+    own_date,
+    inherited,
+    is_traced: recipe.inherits_dates,
     state: :fresh,
   }
 }
@@ -61,7 +112,9 @@ pub spec fn Tub.has_same_label(self, other: Tub) -> Bool {
   @name == other.name
     and @ready == other.ready
     and @use_by == other.use_by
-    and @is_date_inherited == other.is_date_inherited
+    and @own_date == other.own_date
+    and @inherited == other.inherited
+    and @is_traced == other.is_traced
     and @state == other.state
 }
 
@@ -77,10 +130,26 @@ pub fn Tub.is_lost(self, day: Day) -> Bool {
 
 // Gives the tub the date of an ingredient that isn't tracked, such as a carton of cream.
 pub fn Tub.inherit(edit self, use_by: Day) {
-  claim @is_date_inherited and @use_by == min(old @use_by, use_by)
+  claim @is_bound_by(use_by) and @use_by == min(old @use_by, use_by)
 
   @use_by = min(@use_by, use_by)
-  @is_date_inherited = true
+  @inherited = earlier(use_by, @inherited)
+}
+
+// If the recipe has been changed to inherit since the tub was made, what it should have inherited
+// isn't known, and the date on its label stands for that.
+pub fn Tub.catch_up_with(edit self, recipe: Recipe) {
+  claim @use_by == old @use_by and @own_date == old @own_date
+  claim if recipe.inherits_dates and not old @is_traced {
+    @inherited == @use_by
+  } else {
+    @inherited == old @inherited
+  }
+
+  if recipe.inherits_dates and not @is_traced {
+    @inherit(@use_by)
+    @is_traced = true
+  }
 }
 
 // Moves some of the tub into a new one, which has the same dates.
@@ -101,7 +170,7 @@ pub fn Tub.freeze(edit self, freezing: Freezing, day: Day) {
   claim if succeeds {
     @state is :frozen(paused)
       and paused.wait == freezing.thaws + max(old @ready - day, 0)
-      and paused.wait + paused.life == old @use_by - day
+      and paused.wait + paused.life == old @own_date - day
       and @use_by < day + freezing.keeps
   }
 
@@ -109,9 +178,9 @@ pub fn Tub.freeze(edit self, freezing: Freezing, day: Day) {
   if @is_lost(day) { fail Mistake("this {@name} is too old to freeze") }
 
   wait = freezing.thaws + max(@ready - day, 0)
-  @state = :frozen(Paused { wait, life: @use_by - day - wait })
-  freezer_date = day + freezing.keeps - 1
-  @use_by = if @is_date_inherited { min(@use_by, freezer_date) } else { freezer_date }
+  @state = :frozen(Paused { wait, life: @own_date - day - wait })
+  @own_date = day + freezing.keeps - 1
+  @use_by = earlier(@own_date, @inherited)
 }
 
 // This is what the `frozen` tub becomes if it's taken out on `day`.
@@ -131,7 +200,8 @@ pub fn Tub.thaw(edit self, day: Day) {
 
   if @state is :frozen(paused) {
     @ready = day + paused.wait
-    @use_by = min(@use_by, @ready + paused.life)
+    @own_date = min(@own_date, @ready + paused.life)
+    @use_by = earlier(@own_date, @inherited)
     @state = :thawed
   }
 }
@@ -154,8 +224,8 @@ pub fn through_the_freezer(
   // It gains just its nights in the freezer, and never outlasts its freezer date or an inherited
   // date.
   claim if succeeds {
-    latest = min(old tub.use_by + nights_frozen, frozen_on + freezing.keeps - 1)
-    result.use_by == if old tub.is_date_inherited { min(latest, old tub.use_by) } else { latest }
+    latest = min(old tub.own_date + nights_frozen, frozen_on + freezing.keeps - 1)
+    result.use_by == if old tub.inherited is some(date) { min(latest, date) } else { latest }
   }
 
   tub.freeze(freezing, frozen_on)
@@ -186,9 +256,11 @@ pub fn is_served_after_freezing(
 pub fn Tub.remix(edit self, other: Tub) {
   claim if succeeds {
     @use_by == min(old @use_by, other.use_by)
+      and @own_date == min(old @own_date, other.own_date)
       and @ready == max(old @ready, other.ready)
       and @grams == old @grams + other.grams
-      and (if other.is_date_inherited { @is_date_inherited })
+      and @inherits_from(other)
+      and (@inherited == old @inherited or @inherited == other.inherited)
   }
 
   // Remixing is no way out of the freezer, or back into it for a second time.
@@ -210,6 +282,8 @@ pub fn Tub.remix(edit self, other: Tub) {
   @made = min(@made, other.made)
   @ready = max(@ready, other.ready)
   @use_by = min(@use_by, other.use_by)
-  @is_date_inherited = @is_date_inherited or other.is_date_inherited
+  @own_date = min(@own_date, other.own_date)
+  if other.inherited is some(date) { @inherited = earlier(date, @inherited) }
+  @is_traced = @is_traced and other.is_traced
   if other.state is :thawed { @state = :thawed }
 }
