@@ -289,6 +289,45 @@ test "a remix and a part that's frozen apart keep their own and inherited dates"
   })
 }
 
+test "an entry that books the same thing twice for a day is refused" with scenarios {
+  with_freezer(() => {
+    expect run_command("night", input: """
+      night 2027-01-08
+      booked 2027-01-10 80 covers
+      booked 2027-01-10 2 tart
+      booked 2027-01-11 0 covers
+      booked 2027-01-10 4 covers
+      """)
+      == refused("line 5: this entry books covers for 2027-01-10 twice, so give one total")
+    expect run_command("night", input: """
+      night 2027-01-08
+      booked 2027-01-10 6 tart
+      booked 2027-01-10 2 millefeuille
+      booked 2027-01-10 0 Tart
+      """)
+      == refused("line 4: this entry books tart for 2027-01-10 twice, so give one total")
+    expect read_file("kitchen.json") is none
+
+    expect output_of("""
+      night 2027-01-08
+      booked 2027-01-10 84 covers
+      booked 2027-01-10 2 tart
+      booked 2027-01-11 0 covers
+      booked 2027-01-11 1 tart
+      """)
+      == """
+        Entered Fri 8 Jan.
+
+        MORNING LIST for Sat 9 Jan 2027
+
+        MAKE, in this order
+          1. sweet dough, 2 batches (1,600 g): ready Sun 10 Jan, use by Tue 12 Jan
+                760 g  flour
+
+        """
+  })
+}
+
 test "a list can skip days, but only if nothing is booked on them" with scenarios {
   with_kitchen(() => {
     expect run_command("plan 2027-01-27").stdout
