@@ -52,6 +52,8 @@ See [example/friday.txt](example/friday.txt). It begins with `night 2027-01-08`,
 | `booked 2027-01-09 36 covers` | The guests expected that day |
 | `booked 2027-01-09 12 millefeuille` | A preorder, on top of what the covers will order |
 
+Give one total for a day's covers, and one for each dessert. An entry that books either twice is refused. A later entry replaces the figure.
+
 ## What's proved, and what's only tested
 
 Proved of the plan behind each list, for any recipes, tubs and bookings:
@@ -77,6 +79,7 @@ The proofs stop short of the text that's read, printed and saved. So it's only t
 Only tested, on examples and on hundreds of random kitchens. These are checked against a ledger that's kept apart from the program ([src/ledger.tests](src/ledger.tests)), which a model cook works from:
 - Recipes are read as written. Each kind of line is accepted or refused when it should be, and leaves every tub with the right weight and dates, even after the recipes change.
 - A tub that's `found` frozen has just the dates of one that's `made` and then frozen.
+- Every figure that an entry books is recorded, or the entry is refused at the first line that repeats another.
 - The steps come in a workable order, no batch or thaw goes unused, and no portion is short if there's time to make it from scratch.
 - For one order of a dessert whose shells are baked from two tubs of dough, every tub that could reach the plate is counted.
 - A later booking enters the plan just when a mix or a thaw for it could fall within the week.

@@ -21,6 +21,15 @@ pub type Entry =
   | covers(day: Day, guests: Int)
   | preorder(day: Day, name: Text, portions: Int)
 
+// Two such lines can't be in one entry.
+pub fn books_the_same(first: Entry, second: Entry) -> Bool {
+  match (first, second) {
+    (:covers(day, _), :covers(other_day, _)) => day == other_day
+    (:preorder(day, name, _), :preorder(other_day, other, _)) => day == other_day and name == other
+    else => false
+  }
+}
+
 // The program has to refuse the line too. The ledger may be partly changed.
 pub data Refused {}
 

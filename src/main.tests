@@ -6,7 +6,7 @@ import server/scenarios {
 }
 import ./book_file
 import ./helpers { example_recipes, january, plain_lines }
-import ./ledger { Jar, Ledger, described }
+import ./ledger { Entry, Jar, Ledger, books_the_same, described }
 import ./random_kitchen
 import ./station { Station, typed_line }
 import ./units { Day }
@@ -543,14 +543,16 @@ fn tub_lines(jars: [Jar], morning: Day) -> List<Text> {
 // Returns what it printed.
 fn enter_random_night(edit station: Station, edit written: Written, edit rng: random.Rng) -> Text {
   station.next_night()
-  var entry = station.heading(), was_refused = false
+  var entry = station.heading(), accepted = List<Entry>(), was_refused = false
   for _ in 0..16 {
     drawn = random_kitchen.new_entry(station, station.ledger.today, edit rng)
     typed = "{entry}{typed_line(drawn)}\n"
-    if station.enter(drawn) {
+    is_repeat = accepted.any(earlier => books_the_same(earlier, drawn))
+    if not is_repeat and station.enter(drawn) {
       entry = typed
+      accepted.push(drawn)
       rewrite(edit written, station.ledger)
-    } else if not was_refused and rng.chance(0.2) {
+    } else if is_repeat or (not was_refused and rng.chance(0.2)) {
       was_refused = true
       saved = read_file("kitchen.json")
       refusal = run_command("night", input: typed)

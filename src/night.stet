@@ -8,12 +8,15 @@ import ./shelf { stock_of }
 import ./tub { Tub }
 import ./units { Day, Grams, date_text, weight_text }
 
+// What an entry has booked so far: a day with a dessert, or with none for its covers.
+type Figures = Set<(Day, Text?)>
+
 // Returns the kitchen after the entry. `is_more` allows adding to the last night that was entered.
 pub fn enter(before: Kitchen?, book: Book, entry: Str, is_more: Bool = false) -> Kitchen {
-  var after: Kitchen? = none
+  var after: Kitchen? = none, figures: Figures = Set()
   each_line(entry, names_tubs: true, read: (edit line, _) => {
     if edit after is some(kitchen) {
-      apply(edit kitchen, book, edit line)
+      apply(edit kitchen, book, edit line, edit figures)
       kitchen.tubs.retain(tub => tub.grams > 0)
     } else {
       if not line.eat("night") { fail no_date() }
@@ -50,7 +53,7 @@ fn begin_night(before: Kitchen?, book: Book, night: Day, is_more: Bool) -> Kitch
 
 type Verb = made | served | tossed | froze | thawed | remixed | weighed | found | booked
 
-fn apply(edit kitchen: Kitchen, book: Book, edit line: Line) {
+fn apply(edit kitchen: Kitchen, book: Book, edit line: Line, edit figures: Figures) {
   // No kind of line makes an inherited date later, or swaps a tub for another.
   claim if succeeds {
     kitchen.tubs.size >= (old kitchen.tubs).size and every at, before in old kitchen.tubs {
@@ -68,7 +71,7 @@ fn apply(edit kitchen: Kitchen, book: Book, edit line: Line) {
     :remixed => remixed(edit kitchen, book, edit line)
     :weighed => weighed(edit kitchen, edit line)
     :found => found(edit kitchen, book, edit line)
-    :booked => booked(edit kitchen, book, edit line)
+    :booked => booked(edit kitchen, book, edit line, edit figures)
   }
 }
 
@@ -221,22 +224,32 @@ fn found(edit kitchen: Kitchen, book: Book, edit line: Line) {
 }
 
 // booked 2027-01-09 40 covers, or booked 2027-01-09 6 lemon tart
-fn booked(edit kitchen: Kitchen, book: Book, edit line: Line) {
+fn booked(edit kitchen: Kitchen, book: Book, edit line: Line, edit figures: Figures) {
   day = line.day()
   if day <= kitchen.night { fail Mistake("a booking has to be for a day after tonight") }
 
   edit booking = kitchen.bookings.get_or_insert(day, Booking {})
   if line.count_of("cover", "covers") is some(covers) {
+    add_figure(edit figures, day, none)
     booking.covers = covers
     return
   }
 
   portions = line.count()
   name = line.name()
+  add_figure(edit figures, day, name)
 
   // A preorder can be canceled even if its dessert has left the menu.
   if portions == 0 and booking.preorders.swap_remove(name) is not none { return }
   booking.preorders[book.dessert(name).name] = portions
+}
+
+// A second figure could be meant to replace the first or to add to it, so it's refused.
+fn add_figure(edit figures: Figures, day: Day, dessert: Text?) {
+  if not figures.add((day, dessert)) {
+    subject: Text = dessert else "covers"
+    fail Mistake("this entry books {subject} for {date_text(day)} twice, so give one total")
+  }
 }
 
 // Reads a whole tub, or a part such as "200 g of #3". Returns its position and the weight.
