@@ -1,10 +1,7 @@
 # Notes
 
 ## Open questions for the owner
-Where SPEC.md can be read two ways, the program mostly takes the one that gives the earlier date.
-- Does "keeps two days" count the day of making? Here it does: made on Monday, it's good through Tuesday's service.
-- Is a needless shortage acceptable now and then? Take three tubs of dough, good on days 1, 1 to 3 and 3 to 5, with no time to make more. An order for day 3 gets shells from only the last two, though the first could be baked on day 1. An exact search would be a new, slower scheduler.
-- Should the list know the days that the kitchen is closed? Here it doesn't, so it plans Tuesday's curd for a closed Monday, and the shortage shows only in `plan DATE` or on the next list.
+None.
 
 ## Rules that must always hold
 1. Nothing is planned for use before it has rested, while it's frozen, or after it expires.
@@ -31,6 +28,7 @@ Where SPEC.md can be read two ways, the program mostly takes the one that gives 
 - Things are made as late as they can be, and earlier only if an ingredient runs out on that day. Then some of the batches may be made on one day and some on another.
 - A frozen tub is thawed whole, and only when that saves a batch or a shortage on the day that it's needed.
 - When stock is scarce, earlier days come first, and then the order of desserts in recipes.txt. Nothing is made for a portion that's short.
+- The list doesn't know when the kitchen is closed, so it may plan work for such a day.
 - The list shows seven days. A later booking is planned once its work could begin within them.
 - An entry that books a day's covers twice, or one dessert twice for a day, is refused at the later line, even with the same figure or 0.
 - A `booked` line replaces the figure from an earlier entry, also with `--more`, and 0 cancels it. Each dessert's share of the covers is rounded up.
