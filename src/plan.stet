@@ -167,6 +167,10 @@ pub fn Plan.make(edit self, book: Book, recipe: Recipe, batches: Int, use: Use) 
   @tubs.push(Tub(tub.unnumbered, recipe, grams, use.day, sources))
   @filled.push(grams)
 
+  // Nothing has been promised from the new tub yet.
+  prove every step in @steps { drawn_from(step.draws, @tubs.size - 1) == 0 }
+  prove @steps.sum(step => drawn_from(step.draws, @tubs.size - 1)) == 0
+
   spec added = @steps[@steps.size - 1]
   proof stays_drawn(added.draws, old @tubs, @tubs)
   prove draws_exactly(added.draws, @tubs, book, recipe.ingredients, batches) by {

@@ -83,6 +83,7 @@ fn earlier(day: Day, other: Day?) -> Day { min(day, other else day) }
 // Returns the tub that comes of making a recipe on `day`, with ingredients from the `sources`.
 pub fn Tub.new(number: Int, recipe: Recipe, grams: Grams, day: Day, sources: [Tub]) -> Tub {
   claim result.ready == day + recipe.rests and result.own_date == day + recipe.keeps - 1
+  claim result.is_traced == recipe.inherits_dates
   claim if recipe.inherits_dates {
     every source in sources { result.is_bound_by(source.use_by) }
   }
@@ -166,12 +167,12 @@ pub fn Tub.freeze(edit self, freezing: Freezing, day: Day) {
   claim succeeds == (old @state is :fresh and max(day, old @ready) <= old @use_by)
   claim if fails { self == old self }
 
-  // It keeps the rest that it still needs and the days that it has left.
+  // It keeps the rest that it still needs and the days that it has left, and gets its freezer date.
   claim if succeeds {
     @state is :frozen(paused)
       and paused.wait == freezing.thaws + max(old @ready - day, 0)
       and paused.wait + paused.life == old @own_date - day
-      and @use_by < day + freezing.keeps
+      and @own_date == day + freezing.keeps - 1
   }
 
   if @state is not :fresh { fail Mistake("this {@name} has been frozen once already") }
