@@ -1,22 +1,26 @@
 # Notes
 
 ## Open questions for the owner
-None.
+1. A date that was booked before recipes.txt closed its weekday "stays open, for its bookings alone". That's taken to mean that it gets no usual covers. Its bookings can still be raised, and the list may put other days' preparation on it. Should it not?
+2. A far booking that a closure makes impossible is only listed as short once its work would have fallen in the list's week. Should it be listed as soon as it's booked?
 
 ## Rules that must always hold
 1. Nothing is planned for use before it has rested, while it's frozen, or after it expires.
 2. No tub outlasts its inherited date, however it's remixed, frozen or thawed.
 3. The same grams in a tub are never promised to two preparations.
-4. Every portion that's booked is either planned in full or reported as short.
+4. Every portion that's expected is either planned in full or reported as short.
 5. The list can be worked from top to bottom: whole batches, each after what goes into it.
 6. A night's entry is recorded whole or not at all, and never twice by accident.
 7. Apart from its nights in the freezer, no tub is used for longer than its recipe keeps.
 8. The same history gives the same dates, whichever way it's entered.
+9. No work or service is ever planned for a closed day.
+10. The usual trade never costs a booked portion.
 
 ## Other rules
 - Time is in whole days. Work happens in the morning and service in the evening, so something with no rest can be served the day it's made.
-- The program never reads the clock. "Tomorrow" is the day after the last night that was entered.
-- Nights go in order. A day can be skipped only if no dessert is expected on it.
+- The program never reads the clock. "Tomorrow" is the first open day after the last night that was entered.
+- Nights go in order. A day can be skipped only if no dessert is expected on it, booked or not.
+- A closed night's entry may have any line, since it records what happened.
 - Every tub has its own life, from its recipe. It may also have an inherited date: the earliest of any `use by` on its line and, if its recipe inherits, the dates on the labels of the tubs that went in.
 - A label shows the earlier of the two, or while it's frozen, the earlier of its freezer date and its inherited date.
 - A remix takes the earlier own last day and the earlier inherited date. A part that's frozen apart takes both along.
@@ -25,13 +29,17 @@ None.
 - A tub can be frozen once, and not if it has expired or would before it has rested. Anything remixed with a thawed tub counts as thawed.
 - `found` dates a tub just as `made` and `froze` would, and refuses one that `froze` would have refused.
 - `new praline` is the latest tub of it that was made that day and isn't in the freezer, whatever has been remixed into it.
-- Things are made as late as they can be, and earlier only if an ingredient runs out on that day. Then some of the batches may be made on one day and some on another.
-- A frozen tub is thawed whole, and only when that saves a batch or a shortage on the day that it's needed.
-- When stock is scarce, earlier days come first, and then the order of desserts in recipes.txt. Nothing is made for a portion that's short.
-- The list doesn't know when the kitchen is closed, so it may plan work for such a day.
-- The list shows seven days. A later booking is planned once its work could begin within them.
-- An entry that books a day's covers twice, or one dessert twice for a day, is refused at the later line, even with the same figure or 0.
+- Things are made as late as they can be, and earlier only if that day is closed, or an ingredient runs out or can't be had on it. Then some of the batches may be made on one day and some on another.
+- A frozen tub is thawed whole, and only when that saves a batch or a shortage on the day that it's needed. Portions that a closure leaves no other way to make have first call on it.
+- When stock is scarce, all booked portions come before the rest. Within each group, earlier days come first, and then the order of desserts in recipes.txt. Nothing is made for a portion that's short.
+- A dessert's booked portions are its share of the booked covers, and its preorders.
+- The list shows seven days. A later day is planned once its work could begin within them, allowing for closures. A booking that can only be met from the tubs on record is planned however far off it is.
+- An entry that books a day's covers twice, or one dessert twice for a day, is refused at the later line, even with the same figure or 0. So is one with two `expect` lines for a date.
 - A `booked` line replaces the figure from an earlier entry, also with `--more`, and 0 cancels it. Each dessert's share of the covers is rounded up.
+- An `expect` can be replaced but not removed, except by `undo`. It stands even if recipes.txt changes.
+- A date that's open only because it was already booked closes as soon as its last booking is canceled.
+- `tubs` reads only the `usual` lines of recipes.txt, so it works while the rest has a mistake or the file is missing.
+- `week` prints its figures without commas, as they're typed.
 - A preorder for a dessert that has left recipes.txt is listed as short until it's canceled.
 - Of tubs with the same date, the one with the lower number is used first. For a part of a batch, each ingredient is rounded up to a tenth of a gram.
 - An entry that uses more than the usable tubs hold is refused, until a `made`, `found` or `weighed` line accounts for it.
