@@ -2,6 +2,7 @@
 import graph
 import ./mistake { Mistake }
 import ./units { Days, Grams }
+import ./usual { Usual }
 
 // An ingredient that has no recipe comes from the pantry, and isn't tracked.
 pub data Ingredient { name: Text, grams: Grams }
@@ -25,13 +26,18 @@ pub data Dessert { name: Text, sells: Percent = 0, ingredients: List<Ingredient>
 pub type Book {
   pub readonly recipes: Map<Text, Recipe>,  // Each comes after its subrecipes.
   pub readonly desserts: Map<Text, Dessert>,
+  pub readonly usual: Usual,
 }
   where recipes.all((name, recipe) => recipe.name == name)
     and desserts.all((name, dessert) => dessert.name == name)
 
 // Refuses recipes that contain themselves, or that could never be used.
-pub fn Book.new(recipes: Map<Text, Recipe>, take desserts: Map<Text, Dessert>) -> Book {
-  book = Book { recipes: subrecipes_first(recipes), desserts }
+pub fn Book.new(
+  recipes: Map<Text, Recipe>,
+  take desserts: Map<Text, Dessert>,
+  take usual: Usual = Usual(),
+) -> Book {
+  book = Book { recipes: subrecipes_first(recipes), desserts, usual }
   book.check_shelf_lives()
   book
 }

@@ -3,6 +3,7 @@ import ./book { Book, Dessert, Freezing, Ingredient, Percent, Recipe }
 import ./line { Line, each_line }
 import ./mistake { Mistake }
 import ./units { Days, Grams }
+import ./usual { Usual, Weekday }
 
 type Kind = recipe | dessert
 
@@ -22,11 +23,14 @@ data Section {
 }
 
 pub fn parse(text: Str) -> Book {
-  var pantry = Set<Text>(), sections = List<Section>()
+  var pantry = Set<Text>(), sections = List<Section>(), week = Usual()
   each_line(text, (edit line, line_number) => {
     if line.eat("pantry") {
       pantry.add(line.name())
       while line.eat_symbol(",") { pantry.add(line.name()) }
+    } else if line.eat("usual") {
+      weekday = read_weekday(edit line)
+      week.add(weekday, line.trade())
     } else if line.eat("recipe") {
       sections.push(Section { kind: :recipe, name: line.name(), line_number })
     } else if line.eat("dessert") {
@@ -37,7 +41,15 @@ pub fn parse(text: Str) -> Book {
     }
   })
 
-  assemble(sections, pantry)
+  assemble(sections, pantry, week)
+}
+
+fn read_weekday(edit line: Line) -> Weekday {
+  for weekday in Weekday.all {
+    if line.eat(weekday.name) { return weekday }
+  }
+
+  fail Mistake("expected a weekday, as in 'usual tuesday 40 covers'")
 }
 
 fn Section.read(edit self, edit line: Line) {
@@ -81,7 +93,7 @@ fn set_once<T>(edit setting: T?, take value: T) {
   setting = value
 }
 
-fn assemble(sections: [Section], pantry: Set<Text>) -> Book {
+fn assemble(sections: [Section], pantry: Set<Text>, week: Usual) -> Book {
   // Every ingredient has to be declared, or a misspelled subrecipe would never get made.
   var known = copy pantry
   for section in sections {
@@ -103,7 +115,7 @@ fn assemble(sections: [Section], pantry: Set<Text>) -> Book {
     }
   }
 
-  Book(recipes, desserts)
+  Book(recipes, desserts, week)
 }
 
 fn Section.recipe(self) -> Recipe {

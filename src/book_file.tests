@@ -1,4 +1,4 @@
-import ./helpers { example_recipes }
+import ./helpers { example_recipes, january }
 
 test "the example book is read" {
   book = parse(example_recipes)
@@ -88,4 +88,33 @@ test "a wait can be given in nights, but a life can't" {
   time = each("overnight", "1 night", "2 nights", "1 day", "2 days")
   is_accepted = refusal("recipe a\nbatch 1 kg\n{others}\n{setting} {time}") == "accepted"
   expect is_accepted == (is_wait or not time.contains("night"))
+}
+
+test "a usual line can stand anywhere, and a weekday without one is open with no covers" {
+  book = parse(
+    "usual monday closed\n"
+      + recipe("a", "Usual  Saturday 40 covers\nrests overnight")
+      + "usual sunday 1 cover"
+  )
+  expect book.recipe("a").rests == 1
+  expect [9, 10, 11, 12, 18].map(day => book.usual.on(january(day)))
+    == [:covers(40), :covers(1), :closed, :covers(0), :closed]
+}
+
+test "mistakes in the usual week are explained" {
+  expect refusal("usual monday closed\nusual monday closed")
+    == "line 2: monday is already given above"
+  expect refusal("usual monday 0 covers\nusual Monday 9 covers")
+    == "line 2: monday is already given above"
+  expect refusal("usual mon closed")
+    == "line 1: expected a weekday, as in 'usual tuesday 40 covers'"
+  expect refusal("usual monday {each("", "40", "-1 covers", "4 tart")}")
+    == "line 1: expected '40 covers' or 'closed'"
+  expect refusal("usual monday closed 4 covers") == "line 1: didn't expect '4 covers'"
+}
+
+test "six days can be closed, but not seven" {
+  six = Weekday.all[..6].map(weekday => "usual {weekday.name} closed\n").join("")
+  expect refusal(six + each("", "usual sunday 0 covers")) == "accepted"
+  expect refusal("{six}usual sunday closed") == "line 7: all seven days can't be closed"
 }

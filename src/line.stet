@@ -3,6 +3,7 @@ import scan
 import unicode
 import ./mistake { Mistake }
 import ./units { Count, Day, Days, Grams }
+import ./usual { Trade }
 
 const letters = ascii_set_where(c => c is 'a'..='z')
 const digits = ascii_set("0123456789")
@@ -75,6 +76,12 @@ pub fn Line.count_of(edit self, singular: Str, plural: Str) -> Count? {
   count = @count()
   self = ahead
   count
+}
+
+// Reads "40 covers" or "closed".
+pub fn Line.trade(edit self) -> Trade {
+  if @eat("closed") { return :closed }
+  :covers(@count_of("cover", "covers") else fail Mistake("expected '40 covers' or 'closed'"))
 }
 
 // Reads how long something has to rest or thaw.
