@@ -1,9 +1,16 @@
 // Upcoming reservations, and the portions that they call for.
 import ./book { Book }
 import ./units { Count, Day }
+import ./usual { Trade }
 
 // A day's guests, and the desserts that were ordered ahead, on top of what those guests will order.
-pub data Booking { covers: Count = 0, preorders: Map<Text, Count> = Map() }
+pub data Booking {
+  covers: Count = 0,
+  preorders: Map<Text, Count> = Map(),
+  expected: Trade? = none,  // This replaces the day's usual line.
+}
+
+pub fn Booking.has_any(self) -> Bool { @covers > 0 or @preorders.any((_, count) => count > 0) }
 
 pub data Order { day: Day, dessert: Text, portions: Int }
 

@@ -2,6 +2,7 @@
 import json { Json }
 import ./book { Book, Dessert, Ingredient, Recipe, share_of, weight_of }
 import ./bookings { Booking }
+import ./calendar { Calendar }
 import ./mistake { Mistake }
 import ./shelf { Lack, Use, stock_of }
 import ./tub { Tub }
@@ -26,6 +27,10 @@ pub fn Kitchen.next_number(edit self) -> Int {
 pub fn Kitchen.add(edit self, take tub: Tub) {
   if tub.made == @night { @new_numbers.push(tub.number) }
   @tubs.push(tub)
+}
+
+pub fn Kitchen.calendar(self, book: Book) -> Calendar {
+  Calendar { usual: book.usual, bookings: @bookings }
 }
 
 // Refuses a day that's over, or one that skips a service, whose tubs would be promised again.

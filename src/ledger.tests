@@ -20,12 +20,14 @@ pub type Entry =
   | found(name: Text, weight: Tenths, made: Day, frozen: Day?, use_by: Day?)
   | covers(day: Day, guests: Int)
   | preorder(day: Day, name: Text, portions: Int)
+  | expected(day: Day, guests: Int?)  // With none, the day is closed.
 
 // Two such lines can't be in one entry.
 pub fn books_the_same(first: Entry, second: Entry) -> Bool {
   match (first, second) {
     (:covers(day, _), :covers(other_day, _)) => day == other_day
     (:preorder(day, name, _), :preorder(other_day, other, _)) => day == other_day and name == other
+    (:expected(day, _), :expected(other_day, _)) => day == other_day
     else => false
   }
 }
@@ -109,6 +111,25 @@ pub data Ledger {
   last_number: Int = 0,
   covers: Map<Day, Int> = Map(),
   preorders: Map<(Day, Text), Int> = Map(),
+  expected: Map<Day, Int?> = Map(),
+}
+
+// Returns the guests that the day's `expect` or `usual` line gives, or none if it says closed.
+fn Ledger.usual_guests(self, book: Book, day: Day) -> Int? {
+  if @expected.has(day) { return @expected[day] }
+  if book.usual.on(day) is :covers(guests) { guests } else { none }
+}
+
+fn Ledger.is_booked(self, day: Day) -> Bool {
+  (@covers.get(day) else 0) > 0 or @preorders.any((key, portions) => key.0 == day and portions > 0)
+}
+
+pub fn Ledger.is_open(self, book: Book, day: Day) -> Bool {
+  @usual_guests(book, day) is not none or @is_booked(day)
+}
+
+pub fn Ledger.guests(self, book: Book, day: Day) -> Int {
+  max(@usual_guests(book, day) else 0, @covers.get(day) else 0)
 }
 
 pub fn Ledger.pass_night(edit self) {
@@ -155,12 +176,16 @@ pub fn Ledger.enter(edit self, book: Book, entry: Entry) {
       @add_found(book.recipes[name], weight, made, frozen, use_by)
     }
     :covers(day, guests) => {
-      refuse_unless(day > @today)
+      refuse_unless(day > @today and (guests == 0 or @is_open(book, day)))
       @covers[day] = guests
     }
     :preorder(day, name, portions) => {
-      refuse_unless(day > @today)
+      refuse_unless(day > @today and (portions == 0 or @is_open(book, day)))
       @preorders[(day, name)] = portions
+    }
+    :expected(day, guests) => {
+      refuse_unless(day > @today and (guests is not none or not @is_booked(day)))
+      @expected[day] = guests
     }
   }
 

@@ -8,8 +8,10 @@ import ./shelf { stock_of }
 import ./tub { Tub }
 import ./units { Day, Grams, date_text, weight_text }
 
-// What an entry has booked so far: a day with a dessert, or with none for its covers.
-type Figures = Set<(Day, Text?)>
+type Figure = covers | preorder(dessert: Text) | expected
+
+// What an entry has booked or expected so far.
+type Figures = Set<(Day, Figure)>
 
 // Returns the kitchen after the entry. `is_more` allows adding to the last night that was entered.
 pub fn enter(before: Kitchen?, book: Book, entry: Str, is_more: Bool = false) -> Kitchen {
@@ -51,7 +53,7 @@ fn begin_night(before: Kitchen?, book: Book, night: Day, is_more: Bool) -> Kitch
   next
 }
 
-type Verb = made | served | tossed | froze | thawed | remixed | weighed | found | booked
+type Verb = made | served | tossed | froze | thawed | remixed | weighed | found | booked | expect
 
 fn apply(edit kitchen: Kitchen, book: Book, edit line: Line, edit figures: Figures) {
   // No kind of line makes an inherited date later, or swaps a tub for another.
@@ -72,6 +74,7 @@ fn apply(edit kitchen: Kitchen, book: Book, edit line: Line, edit figures: Figur
     :weighed => weighed(edit kitchen, edit line)
     :found => found(edit kitchen, book, edit line)
     :booked => booked(edit kitchen, book, edit line, edit figures)
+    :expect => expected(edit kitchen, edit line, edit figures)
   }
 }
 
@@ -228,28 +231,54 @@ fn booked(edit kitchen: Kitchen, book: Book, edit line: Line, edit figures: Figu
   day = line.day()
   if day <= kitchen.night { fail Mistake("a booking has to be for a day after tonight") }
 
+  is_open = kitchen.calendar(book).is_open(day)
   edit booking = kitchen.bookings.get_or_insert(day, Booking {})
   if line.count_of("cover", "covers") is some(covers) {
-    add_figure(edit figures, day, none)
+    if covers > 0 and not is_open { fail closed_to_bookings(day) }
+    add_figure(edit figures, day, :covers)
     booking.covers = covers
     return
   }
 
   portions = line.count()
   name = line.name()
-  add_figure(edit figures, day, name)
+  if portions > 0 and not is_open { fail closed_to_bookings(day) }
+  add_figure(edit figures, day, :preorder(name))
 
   // A preorder can be canceled even if its dessert has left the menu.
   if portions == 0 and booking.preorders.swap_remove(name) is not none { return }
   booking.preorders[book.dessert(name).name] = portions
 }
 
-// A second figure could be meant to replace the first or to add to it, so it's refused.
-fn add_figure(edit figures: Figures, day: Day, dessert: Text?) {
-  if not figures.add((day, dessert)) {
-    subject: Text = dessert else "covers"
-    fail Mistake("this entry books {subject} for {date_text(day)} twice, so give one total")
+fn closed_to_bookings(day: Day) -> Mistake {
+  Mistake("{date_text(day)} is closed. To open it, put 'expect {date_text(day)} 0 covers' first")
+}
+
+// expect 2027-02-15 30 covers, or expect 2027-01-26 closed
+fn expected(edit kitchen: Kitchen, edit line: Line, edit figures: Figures) {
+  day = line.day()
+  if day <= kitchen.night { fail Mistake("'expect' has to be for a day after tonight") }
+
+  trade = line.trade()
+  edit booking = kitchen.bookings.get_or_insert(day, Booking {})
+  if trade is :closed and booking.has_any() {
+    fail Mistake("{date_text(day)} can't be closed until its bookings are canceled")
   }
+
+  add_figure(edit figures, day, :expected)
+  booking.expected = trade
+}
+
+// A second figure could be meant to replace the first or to add to it, so it's refused.
+fn add_figure(edit figures: Figures, day: Day, figure: Figure) {
+  if figures.add((day, figure)) { return }
+  subject: Text = match figure {
+    :covers => "books covers"
+    :preorder(dessert) => "books {dessert}"
+    :expected => "says what to expect"
+  }
+
+  fail Mistake("this entry {subject} for {date_text(day)} twice, so give one total")
 }
 
 // Reads a whole tub, or a part such as "200 g of #3". Returns its position and the weight.

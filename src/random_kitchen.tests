@@ -6,8 +6,9 @@ import ./book_file
 import ./helpers { january }
 import ./ledger { Amount, Entry, Jar, Label, Ledger, Tenths }
 import ./night
-import ./station { Station, grams, typed_line }
+import ./station { Station, grams, trade_text, typed_line }
 import ./units { Day, Weight }
+import ./usual { Weekday }
 
 const recipe_count = 5
 const dessert_count = 3
@@ -108,6 +109,47 @@ pub fn new_station(edit rng: Rng) -> Station {
   }
 
   station
+}
+
+// Returns such a station with a usual week, which may close days that were booked, and with more
+// lines about the days up to the 25th. Some of them then shut for up to twelve days.
+pub fn new_trading_station(edit rng: Rng) -> Station {
+  var station = new_station(edit rng), text = book_text(station.book)
+  always_open = rng.below(7)
+  for at, weekday in Weekday.all {
+    guests = new_guests(edit rng)
+    if rng.chance(0.3) or (at == always_open and guests is none) { continue }
+    text += "usual {weekday.name} {trade_text(guests)}\n"
+  }
+
+  station.book = book_file.parse(text)
+  for _ in 0..rng.below(12) { _ = station.enter(new_diary_line(january(5), edit rng)) }
+  if rng.chance(0.4) {
+    first = january(6 + rng.below(8))
+    for day in first..first + 2 + rng.below(11) { station.close(day) }
+  }
+
+  station
+}
+
+fn Station.close(edit self, day: Day) {
+  expect @enter(:covers(day, 0))
+  for name in @book.desserts.keys() { expect @enter(:preorder(day, name, 0)) }
+  expect @enter(:expected(day, none))
+}
+
+fn new_guests(edit rng: Rng) -> Int? {
+  if rng.chance(0.35) { none } else { rng.below(12) }
+}
+
+// Draws a `booked` or an `expect` line, for one of the days from `first` on.
+pub fn new_diary_line(first: Day, edit rng: Rng) -> Entry {
+  day = first + min(rng.below(21), rng.below(21))
+  match rng.below(3) {
+    0 => :covers(day, 4 * rng.below(4))
+    1 => :preorder(day, "d{rng.below(dessert_count)}", 2 * rng.below(4))
+    else => :expected(day, new_guests(edit rng))
+  }
 }
 
 // Draws a line that's likely to be accepted. A booking is for a day from `booked_from` on.
@@ -257,5 +299,6 @@ fn kind(entry: Entry) -> Text {
     :found(_, _, _, frozen, _) => if frozen is none { "found" } else { "found frozen" }
     :covers(_, _) => "covers"
     :preorder(_, _, _) => "preorder"
+    :expected(_, _) => "expect"
   }
 }

@@ -99,7 +99,12 @@ pub fn typed_line(entry: Entry) -> Text {
     }
     :covers(day, guests) => "booked {date_text(day)} {guests} covers"
     :preorder(day, name, portions) => "booked {date_text(day)} {portions} {name}"
+    :expected(day, guests) => "expect {date_text(day)} {trade_text(guests)}"
   }
+}
+
+pub fn trade_text(guests: Int?) -> Text {
+  if guests is some(count) { "{count} covers" } else { "closed" }
 }
 
 pub fn grams(weight: Tenths) -> Text {

@@ -1,0 +1,19 @@
+// Which days are open, and how many guests to plan for: the usual week, with each date's own lines.
+import ./bookings { Booking }
+import ./units { Count, Day }
+import ./usual { Trade, Usual }
+
+pub data Calendar { usual: read Usual, bookings: read Map<Day, Booking> }
+
+fn Calendar.trade(self, day: Day) -> Trade { @bookings.get(day)?.expected else @usual.on(day) }
+
+// A date that was booked before its weekday was closed stays open.
+pub fn Calendar.is_open(self, day: Day) -> Bool {
+  @trade(day) is not :closed or (@bookings.get(day) is some(booking) and booking.has_any())
+}
+
+// Returns the covers that are planned for.
+pub fn Calendar.covers(self, day: Day) -> Count {
+  booked = @bookings.get(day)?.covers else 0
+  if @trade(day) is :covers(expected) { max(expected, booked) } else { booked }
+}
