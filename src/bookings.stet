@@ -59,7 +59,7 @@ pub fn orders(bookings: Map<Day, Booking>, book: Book) -> List<Order> {
   found
 }
 
-fn Booking.orders(self, book: Book, day: Day) -> List<Order> {
+pub fn Booking.orders(self, book: Book, day: Day) -> List<Order> {
   claim every order in result { order.portions > 0 }
   claim every other: Day {
     every dessert: Text {

@@ -11,6 +11,7 @@ import ./planner { Outlook }
 import ./sheet
 import ./storage
 import ./units { day_text }
+import ./week
 
 // Keeps track of a pastry station's tubs, and says what to prepare each morning.
 data Options {
@@ -23,6 +24,7 @@ type Command =
   | plan(day: time.Date?)  // print the morning list again, or for a later day after a closure
   | sheet(day: time.Date?)  // draft that day's entry from its list
   | tubs  // list every tub
+  | week  // list the covers and preorders for the coming days
   | undo  // take back the latest entry
 
 data NightOptions {
@@ -77,6 +79,7 @@ fn run(options: Options) -> Text {
     :plan(date) => write_outlook(folder, date, morning.list)
     :sheet(date) => write_outlook(folder, date, sheet.draft)
     :tubs => list_tubs(folder)
+    :week => week.list(storage.load_book(folder), storage.load_kitchen(folder))
     :undo => "Took back an entry for {day_text(storage.undo(folder))}.\n"
   }
 }

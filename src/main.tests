@@ -377,6 +377,21 @@ test "entries can be taken back, even one with the wrong year" with scenarios {
   })
 }
 
+test "'week' changes nothing, and 'undo' takes back an 'expect'" with scenarios {
+  with_kitchen(() => {
+    saved = read_file("kitchen.json")
+    before = run_command("week").stdout
+    expect before.contains("  Sat 9 Jan   0 covers (0 booked)\n")
+    expect read_file("kitchen.json") == saved
+
+    entry = "night 2027-01-07\nexpect 2027-01-09 closed"
+    expect run_command("night --more", input: entry).exit_code == 0
+    expect run_command("week").stdout.contains("  Sat 9 Jan   closed\n")
+    expect run_command("undo").exit_code == 0
+    expect run_command("week").stdout == before
+  })
+}
+
 test "seven entries can be taken back" with scenarios {
   with_kitchen(() => {
     for _ in 0..8 { expect run_command("night extra --more").exit_code == 0 }
