@@ -1,4 +1,5 @@
 // Reads recipes.txt. README.md describes its lines.
+import unicode
 import ./book { Book, Dessert, Freezing, Ingredient, Percent, Recipe }
 import ./line { Line, each_line }
 import ./mistake { Mistake }
@@ -42,6 +43,15 @@ pub fn parse(text: Str) -> Book {
   })
 
   assemble(sections, pantry, week)
+}
+
+// Reads the `usual` lines, as if all the others were blank.
+pub fn parse_usual(text: Str) -> Usual {
+  lines: List<Str> = text.trim_prefix("\u{feff}").lines().map(line => {
+    if unicode.name_key(line).words().first() == "usual" { line } else { "" }
+  })
+
+  parse(lines.join("\n")).usual
 }
 
 fn read_weekday(edit line: Line) -> Weekday {

@@ -12,6 +12,15 @@ pub fn Calendar.is_open(self, day: Day) -> Bool {
   @trade(day) is not :closed or (@bookings.get(day) is some(booking) and booking.has_any())
 }
 
+pub fn Calendar.next_open(self, after: Day) -> Day {
+  claim result > after and @is_open(result)
+  claim every day in after + 1..result { not @is_open(day) }
+
+  var day = after + 1
+  while not @is_open(day) { day += 1 }
+  day
+}
+
 // Returns the covers that are planned for.
 pub fn Calendar.covers(self, day: Day) -> Count {
   booked = @bookings.get(day)?.covers else 0

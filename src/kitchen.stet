@@ -7,6 +7,7 @@ import ./mistake { Mistake }
 import ./shelf { Lack, Use, stock_of }
 import ./tub { Tub }
 import ./units { Day, Grams, date_text, weight_text }
+import ./usual { Usual }
 
 pub data Kitchen {
   night: Day,  // The last day that was entered.
@@ -31,6 +32,10 @@ pub fn Kitchen.add(edit self, take tub: Tub) {
 
 pub fn Kitchen.calendar(self, book: Book) -> Calendar {
   Calendar { usual: book.usual, bookings: @bookings }
+}
+
+pub fn Kitchen.tomorrow(self, usual: Usual) -> Day {
+  Calendar { usual, bookings: @bookings }.next_open(@night)
 }
 
 // Refuses a day that's over, or one that skips a service, whose tubs would be promised again.

@@ -21,11 +21,11 @@ data Options {
 
 type Command =
   | night(file: cli.FileOrDash?, NightOptions)  // enter a night, and print tomorrow's list
-  | plan(day: time.Date?)  // print the morning list again, or for a later day after a closure
-  | sheet(day: time.Date?)  // draft that day's entry from its list
-  | tubs  // list every tub
-  | week  // list the covers and preorders for the coming days
-  | undo  // take back the latest entry
+  | plan(day: time.Date?)                       // print the morning list again, or for a later day
+  | sheet(day: time.Date?)                      // draft that day's entry from its list
+  | tubs                                        // list every tub
+  | week                                        // list the covers and preorders for the coming days
+  | undo                                        // take back the latest entry
 
 data NightOptions {
   more: Bool,  // add to the last night that was entered
@@ -41,7 +41,7 @@ fn enter_night(folder: Path, file: Path?, is_more: Bool) -> Text {
   var report = ""
   storage.change_kitchen(folder, before => {
     after = night.enter(before, book, entry, is_more)
-    tomorrow = after.night + 1
+    tomorrow = after.tomorrow(book.usual)
     changed = labels.to_relabel(before?.tubs else [], after.tubs)
     report = "Entered {day_text(after.night)}.\n"
       + labels.section("LABEL TONIGHT", labels.tub_table(changed, tomorrow))
@@ -60,14 +60,18 @@ fn write_outlook(
 ) -> Text {
   book = storage.load_book(folder)
   kitchen = storage.load_kitchen(folder)
-  today = if date is some(given) { units.day_of(given) } else { kitchen.night + 1 }
+  today = if date is some(given) { units.day_of(given) } else { kitchen.tomorrow(book.usual) }
+  if today > kitchen.night and not kitchen.calendar(book).is_open(today) {
+    fail Mistake("{units.date_text(today)} is closed, so it has no list")
+  }
+
   kitchen.check_next_day(book, today)
   write(book, planner.look_ahead(book, kitchen, today))
 }
 
 fn list_tubs(folder: Path) -> Text {
   kitchen = storage.load_kitchen(folder)
-  tomorrow = kitchen.night + 1
+  tomorrow = kitchen.tomorrow(storage.load_usual(folder))
   "{kitchen.tubs.size.with_noun("tub", "tubs")} on the morning of {day_text(tomorrow)}\n"
     + labels.tub_table(kitchen.tubs, tomorrow)
 }

@@ -345,6 +345,60 @@ test "a list can skip days, but only if nothing is booked on them" with scenario
   })
 }
 
+// Runs a test's commands after Saturday's entry, in a kitchen that's shut on Sunday and Monday.
+fn with_weekend_off(scene: fn(Text)) {
+  with_freezer(() => {
+    write_file("recipes.txt", "{freezer_recipes}\nUsual sunday closed\nusual monday closed")
+    scene(output_of("night 2027-01-09\nmade 1 batch puff pastry\nmade 1 batch pastry cream"))
+  })
+}
+
+test "tomorrow is the next open day" with scenarios {
+  with_weekend_off(output => {
+    tubs: List<Text> = [
+      "#2 pastry cream 500 g made Sat 9 Jan use by Sun 10 Jan DISCARD",
+      "#1 puff pastry 1,000 g made Sat 9 Jan use by Wed 13 Jan ready",
+    ]
+    expect plain_lines(output)[2..4] == tubs
+    expect plain_lines(output)[4] == "MORNING LIST for Tue 12 Jan 2027"
+    expect output.ends_with(run_command("plan").stdout)
+    expect run_command("sheet").stdout.starts_with("night 2027-01-12\n")
+    expect plain_lines(run_command("tubs").stdout)[0] == "2 tubs on the morning of Tue 12 Jan"
+    expect plain_lines(run_command("tubs").stdout)[1..] == tubs
+  })
+}
+
+test "a closed day has no list, and may have an entry but needs none" with scenarios {
+  with_weekend_off(_ => {
+    expect run_command("{each("plan", "sheet")} 2027-01-11")
+      == refused("2027-01-11 is closed, so it has no list")
+    if each(false, true) {
+      expect output_of("night 2027-01-10\ntossed #2").contains("MORNING LIST for Tue 12 Jan")
+    }
+
+    expect output_of("night 2027-01-12").contains("MORNING LIST for Wed 13 Jan")
+  })
+}
+
+test "what expires before the next open day is used first" with scenarios {
+  with_weekend_off(_ => {
+    entry = "night 2027-01-15\ntossed #1\ntossed #2\n"
+      + "found 1 kg puff pastry, made 2027-01-14\nfound 50 g praline, made 2026-12-30"
+    expect output_of(entry)
+      .contains("USE FIRST\n  #3  puff pastry  1,000 g  use by Mon 18 Jan, 1,000 g to spare\n\n")
+  })
+}
+
+test "'tubs' needs only the usual lines of recipes.txt to be right" with scenarios {
+  with_weekend_off(_ => {
+    before = run_command("tubs")
+    write_file("recipes.txt", "recipe\nusual sunday closed\n\u{7}\n  usual monday closed")
+    expect run_command("tubs") == before
+    write_file("recipes.txt", "recipe\nusual sunday shut")
+    expect run_command("tubs") == refused("recipes.txt: line 2: expected '40 covers' or 'closed'")
+  })
+}
+
 test "an entry with a mistake in it changes nothing" with scenarios {
   with_kitchen(() => {
     before = read_file("kitchen.json")

@@ -8,12 +8,12 @@ import ./tub { Tub }
 import ./units { Day, Weight, day_text, weight_text }
 
 pub fn list(book: Book, outlook: Outlook) -> Text {
-  Outlook { today, plan, shortages } = outlook
+  Outlook { today, next_open, plan, shortages } = outlook
   "MORNING LIST for {day_text(today)} {units.year(today)}\n"
     + section("SHORT", unicode.format_table(shortages.map(shortage_row), []))
     + section("DISCARD", discards(plan, today))
     + section("THAW", thaws(plan, today))
-    + section("USE FIRST", first_to_use(plan, today))
+    + section("USE FIRST", first_to_use(plan, today, next_open))
     + section("MAKE, in this order", preparations(book, plan, today))
     + section("SET ASIDE FOR SERVICE", service(book, plan, today))
     + section("COMING UP", later_work(plan, today))
@@ -65,15 +65,15 @@ fn when(day: Day, today: Day) -> Text {
   if day == today { "today" } else { day_text(day) }
 }
 
-// Lists the tubs that are on their last day, or that have a fresher one beside them.
-fn first_to_use(plan: Plan, today: Day) -> Text {
+// Lists the tubs that expire before the next open day, or that have a fresher one beside them.
+fn first_to_use(plan: Plan, today: Day, next_open: Day) -> Text {
   usable = plan.tubs.filter(tub => tub.is_usable(today))
   var urgent = List<Size>()
   for at, candidate in plan.tubs {
     if candidate.number == tub.unnumbered or not candidate.is_usable(today) { continue }
     has_fresher =
       usable.any(other => other.name == candidate.name and other.use_by > candidate.use_by)
-    if has_fresher or candidate.use_by == today { urgent.push(at) }
+    if has_fresher or candidate.use_by < next_open { urgent.push(at) }
   }
 
   tub_table(urgent.sorted_by(at => plan.tubs[at].use_by).map(at => {

@@ -12,7 +12,7 @@ pub const days_shown = 7
 
 pub type Cause = too_late(component: Text) | off_the_menu
 pub data Shortage { order: Order, planned: Int, cause: Cause }
-pub data Outlook { today: Day, plan: Plan, shortages: List<Shortage> }
+pub data Outlook { today: Day, next_open: Day, plan: Plan, shortages: List<Shortage> }
 
 spec fn reported(shortages: [Shortage], day: Day, dessert: Text) -> Int {
   shortages.sum(each => if each.order.day == day and each.order.dessert == dessert {
@@ -75,7 +75,13 @@ pub fn look_ahead(book: Book, kitchen: Kitchen, today: Day) -> Outlook {
       continue
     }
 
-    return Outlook { today, plan, shortages: shortages.sorted_by(shortage => shortage.order.day) }
+    next_open = kitchen.calendar(book).next_open(today)
+    return Outlook {
+      today,
+      next_open,
+      plan,
+      shortages: shortages.sorted_by(shortage => shortage.order.day),
+    }
   }
 }
 

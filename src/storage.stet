@@ -7,6 +7,7 @@ import ./kitchen { Kitchen }
 import ./mistake { Mistake }
 import ./tub { Tub }
 import ./units
+import ./usual { Usual }
 
 const undo_depth = 7
 
@@ -20,6 +21,15 @@ Saved is Json { is_saved = true }
 pub fn load_book(folder: Path) -> Book {
   text = io.read_text("{folder}/recipes.txt")
   book_file.parse(text) catch mistake { fail mistake.at("recipes.txt") }
+}
+
+// The tubs can be listed even while recipes.txt is missing, or has a mistake on some other line.
+pub fn load_usual(folder: Path) -> Usual {
+  contents = io.read("{folder}/recipes.txt") catch io.Error { reason: :missing, .. } {
+    return Usual()
+  }
+
+  book_file.parse_usual(contents.utf8_lossy()) catch mistake { fail mistake.at("recipes.txt") }
 }
 
 pub fn load_kitchen(folder: Path) -> Kitchen { load(folder).kitchen else fail nothing_entered() }

@@ -40,5 +40,9 @@ expect_text out '1. curd, 1 batch (600 g)'
 "$PROGRAM" sheet | expect_exit 0 "$PROGRAM" night
 expect_text out '#2  curd  500 g  use by today'
 
+rm recipes.txt
+expect_exit 0 "$PROGRAM" tubs
+expect_text out '#2  curd  500 g'
+
 expect_exit 0 "$PROGRAM" --help
 expect_text out usage
