@@ -12,6 +12,20 @@ pub fn Calendar.is_open(self, day: Day) -> Bool {
   @trade(day) is not :closed or (@bookings.get(day) is some(booking) and booking.has_any())
 }
 
+pub fn Calendar.is_ever_closed(self) -> Bool {
+  @usual.is_ever_closed() or @bookings.any((_, booking) => booking.expected is some(:closed))
+}
+
+// Returns `latest` if it's open, and otherwise the last open day before it.
+pub fn Calendar.last_open(self, latest: Day) -> Day {
+  claim result <= latest and @is_open(result)
+  claim every day in result + 1..=latest { not @is_open(day) }
+
+  var day = latest
+  while not @is_open(day) { day -= 1 }
+  day
+}
+
 pub fn Calendar.next_open(self, after: Day) -> Day {
   claim result > after and @is_open(result)
   claim every day in after + 1..result { not @is_open(day) }

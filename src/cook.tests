@@ -8,7 +8,7 @@ import ./units { Day }
 // Returns the ledger after the last step. It still has the empty jars, as the plan does.
 pub fn follow(take ledger: Ledger, book: Book, plan: Plan) -> Ledger {
   for step in plan.steps {
-    expect step.day >= ledger.today
+    expect step.day >= ledger.today and ledger.is_open(book, step.day)
     while ledger.today < step.day { ledger.pass_night() }
     do_step(edit ledger, book, plan, step)
   }

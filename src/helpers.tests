@@ -20,6 +20,13 @@ pub fn kitchen_after(book: Book, nights: [(Int, Str)]) -> Kitchen {
   kitchen
 }
 
+// Writes the lines that close these days of January 2027.
+pub fn closed(first: Int, last: Int) -> Text {
+  List
+    .filled_by(last + 1 - first, at => "expect {units.date_text(january(first + at))} closed\n")
+    .join("")
+}
+
 // Leaves out the blank lines, and the spaces that line up columns.
 pub fn plain_lines(text: Str) -> List<Text> {
   text.lines().filter(line => not line.is_blank()).map(line => line.words().list().join(" "))

@@ -1,6 +1,7 @@
 // Plans as many of the booked portions as can be ready in time, and reports the rest.
 import ./book { Book, Ingredient }
 import ./bookings { Order, ordered }
+import ./calendar { Calendar }
 import ./kitchen { Kitchen }
 import ./plan { Plan }
 import ./schedule { TooLate }
@@ -42,6 +43,7 @@ pub fn look_ahead(book: Book, kitchen: Kitchen, today: Day) -> Outlook {
     every short in result.shortages { 0 <= short.planned <= short.order.portions }
   }
 
+  calendar = kitchen.calendar(book)
   notice = notice_by_dessert(book, kitchen.tubs)
   var orders = List<Order>(), shortages = List<Shortage>()
   booked = bookings.orders(kitchen.bookings, book)
@@ -62,11 +64,12 @@ pub fn look_ahead(book: Book, kitchen: Kitchen, today: Day) -> Outlook {
 
     plan = schedule.plan_all(
       book,
+      calendar,
       kitchen.tubs,
       orders.filter(order => order.portions > 0),
       today,
     ) catch TooLate(_) {
-      if find_shortage(book, kitchen.tubs, orders[..=settled], today) is some(shortage) {
+      if find_shortage(book, calendar, kitchen.tubs, orders[..=settled], today) is some(shortage) {
         orders[settled].portions = shortage.planned
         shortages.push(shortage)
       }
@@ -75,7 +78,7 @@ pub fn look_ahead(book: Book, kitchen: Kitchen, today: Day) -> Outlook {
       continue
     }
 
-    next_open = kitchen.calendar(book).next_open(today)
+    next_open = calendar.next_open(today)
     return Outlook {
       today,
       next_open,
@@ -124,19 +127,25 @@ fn longest_notice(ingredients: [Ingredient], by_recipe: Map<Text, Int>) -> Int {
 
 // Finds by bisection how much of the last order fits beside the others. Returns none if it all
 // does.
-fn find_shortage(book: Book, tubs: [Tub], orders: [Order], today: Day) -> Shortage? {
+fn find_shortage(
+  book: Book,
+  calendar: Calendar,
+  tubs: [Tub],
+  orders: [Order],
+  today: Day,
+) -> Shortage? {
   claim if succeeds and result is some(short) {
     short.order == orders[orders.size - 1] and 0 <= short.planned <= max(short.order.portions, 0)
   }
 
   order = orders[orders.size - 1]
   var trial = copy orders
-  var component = try bottleneck(book, tubs, trial, today)
+  var component = try bottleneck(book, calendar, tubs, trial, today)
   var fits = 0, too_many = order.portions
   while fits + 1 < too_many {
     portions = (fits + too_many) / 2
     trial[trial.size - 1].portions = portions
-    if bottleneck(book, tubs, trial, today) is some(name) {
+    if bottleneck(book, calendar, tubs, trial, today) is some(name) {
       too_many = portions
       component = name
     } else {
@@ -147,7 +156,10 @@ fn find_shortage(book: Book, tubs: [Tub], orders: [Order], today: Day) -> Shorta
   Shortage { order, planned: fits, cause: :too_late(component) }
 }
 
-fn bottleneck(book: Book, tubs: [Tub], orders: [Order], today: Day) -> Text? {
-  _ = schedule.plan_all(book, tubs, orders, today) catch TooLate(late) { return late.name }
+fn bottleneck(book: Book, calendar: Calendar, tubs: [Tub], orders: [Order], today: Day) -> Text? {
+  _ = schedule.plan_all(book, calendar, tubs, orders, today) catch TooLate(late) {
+    return late.name
+  }
+
   none
 }

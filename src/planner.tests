@@ -119,6 +119,12 @@ test "a cook can follow the plan, and every portion is planned or reported" {
   }
 }
 
+test "a cook can follow the plan without coming in on a closed day" {
+  var rng = random.new(each(0..400))
+  Station { book, kitchen, ledger } = random_kitchen.new_trading_station(edit rng)
+  _ = cook.follow(ledger, book, look_ahead(book, kitchen, kitchen.night + 1).plan)
+}
+
 // Shells are baked from dough, and there's no time to make more dough.
 fn tart_book(edit rng: random.Rng) -> Book {
   freezer = "freezes {3 + rng.below(9)} days\nthaws {rng.below(3)} nights\n"
@@ -215,6 +221,7 @@ test "planning the later bookings too wouldn't change the week that's shown" {
     }
   }
 
-  whole = schedule.plan_all(book, kitchen.tubs, orders.filter(order => order.portions > 0), today)
+  orders.retain(order => order.portions > 0)
+  whole = schedule.plan_all(book, kitchen.calendar(book), kitchen.tubs, orders, today)
   expect work_before(today + 7, outlook.plan) == work_before(today + 7, whole)
 }

@@ -2,9 +2,10 @@
 // fresh, and so that a canceled table wastes little. Plan's guarantees don't depend on this module.
 import ./book { Book, Ingredient, Recipe }
 import ./bookings { Order, ordered }
+import ./calendar { Calendar }
 import ./plan { Plan }
 import ./shelf { Lack, Use }
-import ./tub { Tub }
+import ./tub { Paused, Tub }
 import ./units { Day, Grams, Weight }
 
 // There isn't enough of this component, and more would have had to be started before today.
@@ -23,7 +24,8 @@ data Need {
   wanted: Ingredient,
   use: Use,
   consumer: Consumer?,  // This is none if it's for service.
-  ready_by: Day,        // When a new mix for it would be ready, which is early if slots are full.
+  ready_by: Day,  // When a new mix for it would be ready, which is early if slots are full.
+  is_stranded: Bool = false,  // No mix will do for it, so it depends on the tubs on record.
 }
 
 // A draft couldn't supply this much of a component to this mix, or to service.
@@ -67,7 +69,7 @@ type LearnedDates = Map<(Text, Day, Day), Day>
 //   and the rest are made earlier. If it runs out again, the slot is closed, to keep this quick.
 // - If it counted on leftovers that inherit too early a date, that date is learned.
 // A slot is limited at most twice, and dates only get earlier, so this ends.
-pub fn plan_all(book: Book, tubs: [Tub], orders: [Order], today: Day) -> Plan {
+pub fn plan_all(book: Book, calendar: Calendar, tubs: [Tub], orders: [Order], today: Day) -> Plan {
   claim if succeeds { result.is_for(book, tubs) }
   claim if succeeds {
     every day: Day {
@@ -75,9 +77,11 @@ pub fn plan_all(book: Book, tubs: [Tub], orders: [Order], today: Day) -> Plan {
     }
   }
 
+  is_ever_closed = calendar.is_ever_closed()
   var limits: Limits = Map(), learned: LearnedDates = Map(), scarce = Map<Text, Text>()
   loop {
-    jobs = Draft { today, limits, learned }.finish(book, tubs, orders) catch Stuck(stuck) {
+    draft = Draft { today, calendar, is_ever_closed, limits, learned }
+    jobs = draft.finish(book, tubs, orders) catch Stuck(stuck) {
       // If a recipe is stuck after it was moved, the cause is the ingredient that moved it.
       cause: Text = scarce.get(stuck.name) else stuck.name
       Consumer { slot, batches, per_batch } = stuck.consumer else fail TooLate { name: cause }
@@ -185,6 +189,8 @@ fn carry_out(book: Book, tubs: [Tub], jobs: [Job], edit learned: LearnedDates) -
 
 type Draft {
   today: Day,
+  calendar: Calendar,
+  is_ever_closed: Bool,
   limits: read Limits,
   learned: read LearnedDates,
   needs: Map<Text, List<Need>> = Map(),
@@ -226,16 +232,27 @@ fn Draft.add_need(edit self, wanted: Ingredient, use: Use, consumer: Consumer?) 
   @needs.get_or_insert(wanted.name, []).push(Need { wanted, use, consumer, ready_by: use.day })
 }
 
-// Passes whatever a limited slot has no room for to the slot before it, and returns the needs in
-// order. Only the mix moves, so the tubs that are there already needn't be ready any sooner.
+// Passes whatever a closed or limited slot has no room for to the slot before it, and returns the
+// needs in order. Only the mix moves, so the tubs that are there already needn't be ready any
+// sooner.
+//
+// A closure can strand a need although earlier ones can be mixed, so the stranded ones come first.
+// In a kitchen that never closes, the days' own order does that.
 fn Draft.fit_to_slots(self, recipe: Recipe, needs: [Need]) -> List<Need> {
   var room = Map<Day, Weight>(), fitted = List<Need>()
   for need in reverse needs.sorted_by(each => each.use.day) {
     var rest = copy need
     while rest.wanted.grams > 0 {
       slot = Slot { name: recipe.name, day: rest.ready_by - recipe.rests }
+      if @is_ever_closed and not @is_in_time(recipe, slot.day, need.use) {
+        fitted.push(Need { ..rest, ready_by: need.use.day, is_stranded: true })
+        break
+      }
+
       var grams = rest.wanted.grams
-      if @limits.get(slot) is some(batches) {
+      if not @calendar.is_open(slot.day) {
+        grams = 0
+      } else if @limits.get(slot) is some(batches) {
         edit left = room.get_or_insert(slot.day, recipe.batch * batches)
         grams = min(grams, left)
         left -= grams
@@ -250,7 +267,12 @@ fn Draft.fit_to_slots(self, recipe: Recipe, needs: [Need]) -> List<Need> {
     }
   }
 
-  fitted.reversed().sorted_by(need => (need.ready_by, need.use.day))
+  fitted.reversed().sorted_by(need => (not need.is_stranded, need.ready_by, need.use.day))
+}
+
+// Says whether `day` is still to come, and a mix from then would last for this use.
+fn Draft.is_in_time(self, recipe: Recipe, day: Day, use: Use) -> Bool {
+  day >= @today and use.through < day + recipe.keeps
 }
 
 // Meets the needs for one recipe, in order, from the fridge, the freezer and, failing those, a new
@@ -258,8 +280,8 @@ fn Draft.fit_to_slots(self, recipe: Recipe, needs: [Need]) -> List<Need> {
 fn Draft.supply(edit self, recipe: Recipe, tubs: [Tub]) {
   all_needs = @fit_to_slots(recipe, @needs.get(recipe.name) else return)
   var stock = tubs.filter(tub => tub.name == recipe.name)
-  for needs in all_needs.chunks_by(need => need.ready_by) {
-    for thaw in thaw_what_helps(edit stock, needs, recipe.batch, @today) {
+  for needs in all_needs.chunks_by(need => (need.is_stranded, need.ready_by)) {
+    for thaw in @thaw_what_helps(edit stock, needs, recipe.batch) {
       at = tubs.find_where(tub => tub.number == thaw.frozen.number)
         else panic("only the kitchen's own tubs are frozen")
       @jobs.push(:thaw(at, thaw.day))
@@ -294,14 +316,13 @@ data Thaw { at: Size, day: Day, frozen: Tub }
 
 // Thaws every tub for the first of the needs that it could be ready for, and then puts back, newest
 // first, each that doesn't save a batch. A frozen tub can't be divided, so it's thawed whole.
-fn thaw_what_helps(edit stock: [Tub], needs: [Need], batch: Grams, today: Day) -> List<Thaw> {
+fn Draft.thaw_what_helps(self, edit stock: [Tub], needs: [Need], batch: Grams) -> List<Thaw> {
   if shortfall(stock, needs, batch).batches == 0 { return [] }
 
   var possible = List<Thaw>()
   for at, edit tub in stock {
     :frozen(paused) = tub.state else continue
-    first = needs.first_where(need => need.use.day - paused.wait >= today) else continue
-    day = first.use.day - paused.wait
+    day = @thaw_day(paused, needs) else continue
     possible.push(Thaw { at, day, frozen: tub })
     tub.thaw(day)
   }
@@ -319,11 +340,21 @@ fn thaw_what_helps(edit stock: [Tub], needs: [Need], batch: Grams, today: Day) -
   helpful
 }
 
+// Returns the last open day to take a tub out for the first need that it would be good for.
+fn Draft.thaw_day(self, paused: Paused, needs: [Need]) -> Day? {
+  for need in needs {
+    day = @calendar.last_open(need.use.day - paused.wait)
+    if day >= @today and need.use.day <= day + paused.wait + paused.life { return day }
+  }
+
+  none
+}
+
 // Schedules the batches to be ready just in time, and returns the tub that they should fill.
 fn Draft.mix(edit self, recipe: Recipe, gap: Shortfall) -> Tub {
   Shortfall { batches, need, short } = gap
   day = need.ready_by - recipe.rests
-  if day < @today or need.use.through >= day + recipe.keeps {
+  if need.is_stranded or not @is_in_time(recipe, day, need.use) {
     fail Stuck { name: recipe.name, short, consumer: need.consumer }
   }
 

@@ -1,10 +1,11 @@
 import ./book_file
-import ./helpers { example_book, january, kitchen_after }
+import ./helpers { closed, example_book, january, kitchen_after }
 
 // Plans from the morning of the 10th, and shows what's thawed and made on each day of January.
 fn work(book: Book, nights: [(Int, Str)], orders: [(Int, Int, Str)]) -> List<Text> {
   wanted = orders.map(((day, portions, dessert)) => Order { day: january(day), dessert, portions })
-  plan = plan_all(book, kitchen_after(book, nights).tubs, wanted, january(10))
+  kitchen = kitchen_after(book, nights)
+  plan = plan_all(book, kitchen.calendar(book), kitchen.tubs, wanted, january(10))
   var lines = List<Text>()
   for step in plan.steps {
     day = step.day - january(0)
@@ -148,4 +149,52 @@ test "a spare batch is dropped, even if that frees something too old for a recip
     """)
   expect work(book, [(8, "made 1 batch cream")], [(12, 7, "bowl"), (13, 6, "bowl")])
     == ["10: 1 syrup", "10: 1 sponge", "11: 1 syrup", "11: 2 trifle", "12: 1 trifle"]
+}
+
+test "work moves to the latest open day that will do, and shares that day's batch" {
+  orders = [(12, 2, "lemon tart"), (14, 2, "lemon tart")]
+  expect work(example_book(), [(9, closed(13, 13))], orders)
+    == ["11: 1 sweet dough", "11: 1 lemon curd"]
+  expect work(example_book(), [(9, closed(12, 13))], [(14, 2, "lemon tart")])
+    == ["11: 1 sweet dough", "11: 1 lemon curd"]
+  expect work(example_book(), [(9, closed(11, 13))], [(14, 2, "lemon tart")]) fails TooLate {
+    name: "sweet dough",
+  }
+}
+
+const shells = """
+  recipe dough
+    batch 100 g
+    rests 2 nights
+    keeps 4 days
+    freezes 30 days
+    thaws overnight
+  recipe shells
+    batch 100 g
+    keeps 20 days
+    100 g dough
+  dessert tart
+    100 g shells
+  dessert twist
+    100 g dough
+  """
+
+const frozen_dough = "found 100 g dough, made 2027-01-01, frozen 2027-01-03\n"
+
+test "shells are baked before a closure if their dough wouldn't last through it" {
+  expect work(book_file.parse(shells), [(9, closed(15, 19))], [(20, 1, "tart")])
+    == ["12: 1 dough", "14: 1 shells"]
+}
+
+test "a tub comes out of the freezer on an open day, unless it then wouldn't last" {
+  book = book_file.parse(shells.replace("keeps 4 days", "keeps 5 days"))
+  expect work(book, [(9, frozen_dough + closed(14, 14))], [(15, 1, "twist")]) == ["13: thaw #1"]
+  expect work(book, [(9, frozen_dough + closed(13, 14))], [(15, 1, "twist")]) == ["12: 1 dough"]
+}
+
+test "a frozen tub is kept for the day that a closure leaves no other way to supply" {
+  nights = [(9, "{frozen_dough}{closed(15, 19)}"[..])]
+  expect work(book_file.parse(shells), nights, [(13, 1, "twist")]) == ["12: thaw #1"]
+  expect work(book_file.parse(shells), nights, [(13, 1, "twist"), (21, 1, "twist")])
+    == ["11: 1 dough", "20: thaw #1"]
 }

@@ -21,6 +21,8 @@ pub fn Usual.add(edit self, weekday: Weekday, trade: Trade) {
 
 pub fn Usual.on(self, day: Day) -> Trade { @trades.get(weekday_of(day)) else :covers(0) }
 
+pub fn Usual.is_ever_closed(self) -> Bool { @trades.any((_, trade) => trade is :closed) }
+
 // Day 0 was a Thursday.
 fn weekday_of(day: Day) -> Weekday { Weekday.all[(day.floor_mod(7) + 3) % 7] }
 
