@@ -158,6 +158,27 @@ fn Ledger.could_begin_by(self, last_day: Day, book: Book, needed: [Ingredient], 
   })
 }
 
+// Tries every open day from `first` on for each mix, to have these on `day` and good on `through`.
+pub fn Ledger.could_make(
+  self,
+  book: Book,
+  needed: [Ingredient],
+  first: Day,
+  day: Day,
+  through: Day,
+) -> Bool {
+  needed.all(each => {
+    recipe = book.recipes.get(each.name) else return true
+    for made in reverse first..=day - recipe.rests {
+      if made + recipe.keeps <= through or not @is_open(book, made) { continue }
+      good_on = if recipe.inherits_dates { through } else { made }
+      if @could_make(book, recipe.ingredients, first, made, good_on) { return true }
+    }
+
+    false
+  })
+}
+
 pub fn Ledger.enter(edit self, book: Book, entry: Entry) {
   match entry {
     :made(name, amount, from, use_by) => @make(book, book.recipes[name], amount, from, use_by)

@@ -4,7 +4,7 @@ import ./bookings { Order, ordered }
 import ./calendar { Calendar }
 import ./kitchen { Kitchen }
 import ./plan { Plan }
-import ./schedule { TooLate }
+import ./schedule { TooLate, bottleneck }
 import ./tub { Tub }
 import ./units { Day }
 
@@ -154,12 +154,4 @@ fn find_shortage(
   }
 
   Shortage { order, planned: fits, cause: :too_late(component) }
-}
-
-fn bottleneck(book: Book, calendar: Calendar, tubs: [Tub], orders: [Order], today: Day) -> Text? {
-  _ = schedule.plan_all(book, calendar, tubs, orders, today) catch TooLate(late) {
-    return late.name
-  }
-
-  none
 }

@@ -125,6 +125,16 @@ test "a cook can follow the plan without coming in on a closed day" {
   _ = cook.follow(ledger, book, look_ahead(book, kitchen, kitchen.night + 1).plan)
 }
 
+test "no portion is short if it could be made from scratch on the open days" {
+  var rng = random.new(each(0..400))
+  Station { book, kitchen, ledger } = random_kitchen.new_trading_station(edit rng)
+  today = kitchen.tomorrow(book.usual)
+  for short in look_ahead(book, kitchen, today).shortages {
+    Order { day, dessert, .. } = short.order
+    expect not ledger.could_make(book, book.desserts[dessert].ingredients, today, day, day)
+  }
+}
+
 // Shells are baked from dough, and there's no time to make more dough.
 fn tart_book(edit rng: random.Rng) -> Book {
   freezer = "freezes {3 + rng.below(9)} days\nthaws {rng.below(3)} nights\n"

@@ -5,6 +5,7 @@ import ./bookings { Order, ordered }
 import ./calendar { Calendar }
 import ./plan { Plan }
 import ./shelf { Lack, Use }
+import ./timing { Span, Timing }
 import ./tub { Paused, Tub }
 import ./units { Day, Grams, Weight }
 
@@ -62,13 +63,6 @@ spec fn carries_out(plan: Plan, jobs: [Job]) -> Bool {
 type LearnedDates = Map<(Text, Day, Day), Day>
 
 // Plans every one of the orders in full, starting on the morning of `today`.
-//
-// A draft works down from the desserts, so it decides about a recipe before it has looked at the
-// ingredients. It hopes for the best, and is redone if that turns out wrong:
-// - If an ingredient runs out on the day, that slot is limited to the batches that it would supply,
-//   and the rest are made earlier. If it runs out again, the slot is closed, to keep this quick.
-// - If it counted on leftovers that inherit too early a date, that date is learned.
-// A slot is limited at most twice, and dates only get earlier, so this ends.
 pub fn plan_all(book: Book, calendar: Calendar, tubs: [Tub], orders: [Order], today: Day) -> Plan {
   claim if succeeds { result.is_for(book, tubs) }
   claim if succeeds {
@@ -77,23 +71,69 @@ pub fn plan_all(book: Book, calendar: Calendar, tubs: [Tub], orders: [Order], to
     }
   }
 
+  plan = search(book, calendar, tubs, orders, today, is_hopeful: false)
+  if not calendar.is_ever_closed() { return plan }
+  search(book, calendar, tubs, orders, today, is_hopeful: true) catch TooLate(_) { plan }
+}
+
+// Returns the component that `plan_all` would be too late for, if any.
+pub fn bottleneck(
+  book: Book,
+  calendar: Calendar,
+  tubs: [Tub],
+  orders: [Order],
+  today: Day,
+) -> Text? {
+  _ = search(book, calendar, tubs, orders, today, is_hopeful: false) catch TooLate(late) {
+    return late.name
+  }
+
+  none
+}
+
+// A draft works down from the desserts, so it decides about a recipe before it has looked at the
+// ingredients. It hopes for the best, and is redone if that turns out wrong:
+// - If an ingredient runs out on the day, that slot is limited to the batches that it would supply,
+//   and the rest are made earlier. If it runs out again, the slot is closed, to keep this quick.
+// - If it counted on leftovers that inherit too early a date, that date is learned.
+// A slot is limited at most twice, and dates only get earlier, so this ends.
+//
+// Around a closure, a mix goes straight to the last day on which it can be made from scratch, where
+// it takes nothing that's scarce. If the search `is_hopeful`, it first tries the later days, which
+// the freezer might supply. That's slower, and can take a tub that something else depends on.
+fn search(
+  book: Book,
+  calendar: Calendar,
+  tubs: [Tub],
+  orders: [Order],
+  today: Day,
+  is_hopeful: Bool,
+) -> Plan {
+  claim if succeeds { result.is_for(book, tubs) }
+  claim if succeeds {
+    every day: Day {
+      every dessert: Text { result.served(day, dessert) == ordered(orders, day, dessert) }
+    }
+  }
+
   is_ever_closed = calendar.is_ever_closed()
-  var limits: Limits = Map(), learned: LearnedDates = Map(), scarce = Map<Text, Text>()
+  scratch = Timing(book, calendar, today)
+  var draft = Draft { today, calendar, is_ever_closed, is_hopeful, scratch }
+  var scarce = Map<Text, Text>()
   loop {
-    draft = Draft { today, calendar, is_ever_closed, limits, learned }
     jobs = draft.finish(book, tubs, orders) catch Stuck(stuck) {
       // If a recipe is stuck after it was moved, the cause is the ingredient that moved it.
       cause: Text = scarce.get(stuck.name) else stuck.name
       Consumer { slot, batches, per_batch } = stuck.consumer else fail TooLate { name: cause }
-      limit = if limits.has(slot) { 0 } else { batches - batches_for(stuck.short, per_batch) }
-      limits[slot] = limit
+      limit = if draft.limits.has(slot) { 0 } else { batches - batches_for(stuck.short, per_batch) }
+      draft.limits[slot] = limit
       scarce[slot.name] = cause
       continue
     }
 
-    known = copy learned
-    plan = carry_out(book, tubs, jobs, edit learned) catch Lack(_) {
-      if learned == known {
+    known = copy draft.learned
+    plan = carry_out(book, tubs, jobs, edit draft.learned) catch Lack(_) {
+      if draft.learned == known {
         panic("a draft works if its tubs last as long as it counted on")
       }
 
@@ -191,14 +231,17 @@ type Draft {
   today: Day,
   calendar: Calendar,
   is_ever_closed: Bool,
-  limits: read Limits,
-  learned: read LearnedDates,
+  is_hopeful: Bool,
+  scratch: Timing,
+  limits: Limits = Map(),
+  learned: LearnedDates = Map(),
   needs: Map<Text, List<Need>> = Map(),
   jobs: List<Job> = [],
 }
   claim every job in @jobs { job is not :serve(_) }
 
-fn Draft.finish(take self, book: Book, tubs: [Tub], orders: [Order]) -> List<Job> {
+// Starts afresh, but for the limits and the learned dates.
+fn Draft.finish(edit self, book: Book, tubs: [Tub], orders: [Order]) -> List<Job> {
   claim if succeeds {
     every day: Day {
       every dessert: Text {
@@ -207,6 +250,8 @@ fn Draft.finish(take self, book: Book, tubs: [Tub], orders: [Order]) -> List<Job
     }
   }
 
+  @needs.clear()
+  @jobs.clear()
   for order in orders {
     for wanted in book.desserts[order.dessert].ingredients_for(order.portions) {
       @add_need(wanted, Use { day: order.day, through: order.day }, none)
@@ -238,10 +283,13 @@ fn Draft.add_need(edit self, wanted: Ingredient, use: Use, consumer: Consumer?) 
 //
 // A closure can strand a need although earlier ones can be mixed, so the stranded ones come first.
 // In a kitchen that never closes, the days' own order does that.
-fn Draft.fit_to_slots(self, recipe: Recipe, needs: [Need]) -> List<Need> {
+fn Draft.fit_to_slots(edit self, recipe: Recipe, needs: [Need]) -> List<Need> {
   var room = Map<Day, Weight>(), fitted = List<Need>()
   for need in reverse needs.sorted_by(each => each.use.day) {
+    span = Span { day: need.use.day, through: need.use.through }
+    sure_day = if @is_ever_closed { @scratch.mix_day(recipe, span) } else { none }
     var rest = copy need
+    if sure_day is some(day) and not @is_hopeful { rest.ready_by = day + recipe.rests }
     while rest.wanted.grams > 0 {
       slot = Slot { name: recipe.name, day: rest.ready_by - recipe.rests }
       if @is_ever_closed and not @is_in_time(recipe, slot.day, need.use) {
@@ -252,7 +300,7 @@ fn Draft.fit_to_slots(self, recipe: Recipe, needs: [Need]) -> List<Need> {
       var grams = rest.wanted.grams
       if not @calendar.is_open(slot.day) {
         grams = 0
-      } else if @limits.get(slot) is some(batches) {
+      } else if sure_day != slot.day and @limits.get(slot) is some(batches) {
         edit left = room.get_or_insert(slot.day, recipe.batch * batches)
         grams = min(grams, left)
         left -= grams
@@ -278,7 +326,7 @@ fn Draft.is_in_time(self, recipe: Recipe, day: Day, use: Use) -> Bool {
 // Meets the needs for one recipe, in order, from the fridge, the freezer and, failing those, a new
 // mix.
 fn Draft.supply(edit self, recipe: Recipe, tubs: [Tub]) {
-  all_needs = @fit_to_slots(recipe, @needs.get(recipe.name) else return)
+  all_needs = @fit_to_slots(recipe, @needs.swap_remove(recipe.name) else return)
   var stock = tubs.filter(tub => tub.name == recipe.name)
   for needs in all_needs.chunks_by(need => (need.is_stranded, need.ready_by)) {
     for thaw in @thaw_what_helps(edit stock, needs, recipe.batch) {

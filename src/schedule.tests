@@ -198,3 +198,10 @@ test "a frozen tub is kept for the day that a closure leaves no other way to sup
   expect work(book_file.parse(shells), nights, [(13, 1, "twist"), (21, 1, "twist")])
     == ["11: 1 dough", "20: thaw #1"]
 }
+
+test "shells are baked after a closure if there's dough in the freezer, and nothing else needs it" {
+  nights = [(9, "{frozen_dough}{closed(15, 19)}"[..])]
+  expect work(book_file.parse(shells), nights, [(21, 1, "tart")]) == ["20: thaw #1", "21: 1 shells"]
+  expect work(book_file.parse(shells), nights, [(21, 1, "tart"), (21, 1, "twist")])
+    == ["12: 1 dough", "14: 1 shells", "20: thaw #1"]
+}
