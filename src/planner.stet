@@ -1,10 +1,11 @@
 // Plans as many of the booked portions as can be ready in time, and reports the rest.
-import ./book { Book, Ingredient }
+import ./book { Book }
 import ./bookings { Order, ordered }
 import ./calendar { Calendar }
 import ./kitchen { Kitchen }
 import ./plan { Plan }
 import ./schedule { TooLate, bottleneck }
+import ./timing { Span, Timing }
 import ./tub { Tub }
 import ./units { Day }
 
@@ -44,7 +45,12 @@ pub fn look_ahead(book: Book, kitchen: Kitchen, today: Day) -> Outlook {
   }
 
   calendar = kitchen.calendar(book)
-  notice = notice_by_dessert(book, kitchen.tubs)
+  var timing = Timing(book, calendar, first_day: 0), horizons = Map<Text, Day>()
+  for name, dessert in book.desserts {
+    horizons[name] = timing.horizon(dessert.ingredients, kitchen.tubs, today + days_shown - 1)
+  }
+
+  is_ever_closed = calendar.is_ever_closed()
   var orders = List<Order>(), shortages = List<Shortage>()
   booked = bookings.orders(kitchen.bookings, book)
   for done, order in booked {
@@ -52,8 +58,10 @@ pub fn look_ahead(book: Book, kitchen: Kitchen, today: Day) -> Outlook {
 
     if not book.desserts.has(order.dessert) {
       shortages.push(Shortage { order, planned: 0, cause: :off_the_menu })
-    } else if order.day - notice[order.dessert] < today + days_shown {
-      orders.push(order)  // A later one can't call for work on any day that's shown.
+    } else if order.day <= horizons[order.dessert]
+        or (is_ever_closed
+          and depends_on_tubs(book, calendar, kitchen.tubs, order, today, edit timing)) {
+      orders.push(order)
     }
   }
 
@@ -97,32 +105,19 @@ spec fn adds_up(orders: [Order], shortages: [Shortage], booked: [Order], today: 
   }
 }
 
-// Returns the most days that can pass between starting work on each dessert and serving it.
-fn notice_by_dessert(book: Book, tubs: [Tub]) -> Map<Text, Int> {
-  claim every _, days in result { days >= 0 }
-
-  var by_recipe = Map<Text, Int>()
-  for name, recipe in book.recipes {
-    invariant every _, notice in by_recipe { notice >= 0 }
-
-    var days = recipe.rests + longest_notice(recipe.ingredients, by_recipe)
-    for tub in tubs {
-      invariant days >= 0
-
-      if tub.state is :frozen(paused) and tub.name == name { days = max(days, paused.wait) }
-    }
-
-    by_recipe[name] = days
-  }
-
-  Map.of(book.desserts.values(), each => (each.name, longest_notice(each.ingredients, by_recipe)))
-}
-
-// What comes from the pantry needs no notice.
-fn longest_notice(ingredients: [Ingredient], by_recipe: Map<Text, Int>) -> Int {
-  claim if (every _, days in by_recipe { days >= 0 }) { result >= 0 }
-
-  ingredients.map(each => by_recipe.get(each.name) else 0).max() else 0
+// A later order calls for no work on a day that's shown. But if a closure keeps it from being made
+// from scratch, and the tubs on record could supply it, they have to be kept for it.
+fn depends_on_tubs(
+  book: Book,
+  calendar: Calendar,
+  tubs: [Tub],
+  order: Order,
+  today: Day,
+  edit timing: Timing,
+) -> Bool {
+  span = Span { day: order.day, through: order.day }
+  not timing.can_have(book.desserts[order.dessert].ingredients, span)
+    and bottleneck(book, calendar, tubs, [Order { ..order, portions: 1 }], today) is none
 }
 
 // Finds by bisection how much of the last order fits beside the others. Returns none if it all

@@ -2,7 +2,7 @@ import random
 import ./book { Ingredient }
 import ./book_file
 import ./cook
-import ./helpers { example_book, january, kitchen_after }
+import ./helpers { closed, example_book, january, kitchen_after }
 import ./ledger { Ledger }
 import ./plan { Step }
 import ./random_kitchen
@@ -87,6 +87,29 @@ test "a booking beyond the week is planned once a frozen tub would have to come 
   expect look_ahead(book, kitchen, january(2)).plan.steps == []
   expect look_ahead(book, kitchen, january(3)).plan.steps.map(step => (step.day, step.task))
     == [(january(9), :thaw(0)), (january(13), :make(1, 1)), (january(14), :serve("cake", 1))]
+}
+
+test "a booking after a long closure is planned once its work falls within the week" {
+  book = book_file.parse(
+    "recipe dough\nbatch 100 g\nrests 10 nights\nkeeps 11 days\n"
+      + "recipe shells\nbatch 100 g\nkeeps 90 days\n100 g dough\n"
+      + "dessert tart\n100 g shells"
+  )
+  kitchen = kitchen_after(book, [(1, "{closed(20, 59)}booked 2027-03-05 1 tart")])
+  expect look_ahead(book, kitchen, january(2)).plan.steps == []
+  expect look_ahead(book, kitchen, january(3)).plan.steps.map(step => (step.day, step.task))
+    == [(january(9), :make(0, 1)), (january(19), :make(1, 1)), (january(64), :serve("tart", 1))]
+}
+
+test "the freezer isn't emptied to save a batch if a booking after a closure depends on it" {
+  book = example_book()
+  lines = "found 1 kg puff pastry, made 2027-01-01, frozen 2027-01-03\n"
+    + "booked 2027-01-06 2 millefeuille\n{closed(30, 39)}"
+  (later, thaw_day) = each(("", 5), ("booked 2027-02-10 2 millefeuille", 40))
+  outlook = look_ahead(book, kitchen_after(book, [(3, lines + later)]), january(4))
+  expect outlook.shortages == []
+  expect outlook.plan.steps.filter(step => step.task is :thaw(_)).map(step => step.day)
+    == [january(thaw_day)]
 }
 
 fn nights_from_scratch(book: Book, ingredients: [Ingredient]) -> Int {

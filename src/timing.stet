@@ -1,6 +1,7 @@
 // Works back from the day that something is needed, around the closed days, with no eye to amounts.
 import ./book { Book, Ingredient, Recipe }
 import ./calendar { Calendar }
+import ./tub { Tub }
 import ./units { Day }
 
 // When something is used, and the day that it has to last through.
@@ -12,6 +13,7 @@ pub type Timing {
   calendar: Calendar,
   first_day: Day,
   mix_days: Map<(Text, Span), Day?> = Map(),
+  start_days: Map<(Text, Span), Day> = Map(),
 }
 
 pub fn Timing.new(book: Book, calendar: Calendar, first_day: Day) -> Timing {
@@ -47,4 +49,48 @@ pub fn Timing.can_have(edit self, ingredients: [Ingredient], span: Span) -> Bool
   }
 
   true
+}
+
+// Returns the last day of service whose work could begin on `latest` or before it.
+pub fn Timing.horizon(edit self, plate: [Ingredient], tubs: [Tub], latest: Day) -> Day {
+  claim result >= latest
+
+  // This takes longer strides until it has gone too far, and then shorter ones.
+  var last = latest, stride = 1
+  while stride > 0 {
+    day = last + stride
+    if @start_day(plate, Span { day, through: day }, tubs) <= latest {
+      last = day
+      stride *= 2
+    } else {
+      stride /= 2
+    }
+  }
+
+  last
+}
+
+// Returns the first day on which a mix or a thaw for these ingredients could fall. What can't be
+// made counts from the last open day that would let it rest. A later span never starts earlier.
+fn Timing.start_day(edit self, ingredients: [Ingredient], span: Span, tubs: [Tub]) -> Day {
+  book = @book
+  var start = span.day
+  for ingredient in ingredients {
+    recipe = book.recipes.get(ingredient.name) else continue
+    if not @start_days.has((recipe.name, span)) {
+      day = @mix_day(recipe, span) else @calendar.last_open(span.day - recipe.rests)
+      var first = @start_day(recipe.ingredients, span.for_ingredients(recipe, day), tubs)
+      for tub in tubs {
+        if tub.state is :frozen(paused) and tub.name == recipe.name {
+          first = min(first, @calendar.last_open(span.day - paused.wait))
+        }
+      }
+
+      @start_days[(recipe.name, span)] = first
+    }
+
+    start = min(start, @start_days[(recipe.name, span)])
+  }
+
+  start
 }
