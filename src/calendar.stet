@@ -1,4 +1,5 @@
 // Which days are open, and how many guests to plan for: the usual week, with each date's own lines.
+import ./book { Book }
 import ./bookings { Booking }
 import ./units { Count, Day }
 import ./usual { Trade, Usual }
@@ -39,4 +40,31 @@ pub fn Calendar.next_open(self, after: Day) -> Day {
 pub fn Calendar.covers(self, day: Day) -> Count {
   booked = @bookings.get(day)?.covers else 0
   if @trade(day) is :covers(expected) { max(expected, booked) } else { booked }
+}
+
+// A dessert's share of the larger of the usual and the booked covers, with its preorders on top.
+pub spec fn Calendar.portions_expected(self, book: Book, day: Day, dessert: Text) -> Int {
+  booking = @bookings.get(day) else Booking {}
+  trade = booking.expected else @usual.on(day)
+  usual = if trade is :covers(count) { count } else { 0 }
+  Booking { ..booking, covers: max(usual, booking.covers) }.portions_of(book, dessert)
+}
+
+pub fn Calendar.portions_booked(self, book: Book, day: Day, dessert: Text) -> Int {
+  claim result == bookings.booked(@bookings, book, day, dessert)
+
+  booking = @bookings.get(day) else return 0
+  sells = book.desserts.get(dessert)?.sells else 0
+  (booking.covers * sells).ceil_div(100) + (booking.preorders.get(dessert) else 0)
+}
+
+// Returns the bookings as they'd be if the guests who are expected on these days had all booked.
+pub fn Calendar.with_usual_trade(self, first: Day, last: Day) -> Map<Day, Booking> {
+  var expected = copy @bookings
+  for day in first..last + 1 {
+    covers = @covers(day)
+    if covers > 0 { expected.get_or_insert(day, Booking {}).covers = covers }
+  }
+
+  expected
 }

@@ -44,8 +44,16 @@ pub fn Kitchen.check_next_day(self, book: Book, day: Day) {
     fail Mistake("the nights up to {date_text(@night)} have been entered already")
   }
 
-  if bookings.orders(@bookings, book).first() is some(skipped) and skipped.day < day {
-    fail Mistake("{date_text(skipped.day)} has bookings, so enter that night first, or cancel them")
+  calendar = @calendar(book)
+  sells_any = book.desserts.any((_, dessert) => dessert.sells > 0)
+  for skipped in @night + 1..day {
+    if @bookings.get(skipped) is some(booking) and not booking.orders(book, skipped).is_empty() {
+      fail Mistake("{date_text(skipped)} has bookings, so enter that night first, or cancel them")
+    }
+
+    if sells_any and calendar.covers(skipped) > 0 {
+      fail Mistake("{date_text(skipped)} has guests expected, so enter that night first")
+    }
   }
 }
 

@@ -137,28 +137,54 @@ pub fn Ledger.pass_night(edit self) {
   for edit jar in @jars { jar.pass_night() }
 }
 
+pub fn Ledger.next_open(self, book: Book) -> Day {
+  var day = @today + 1
+  while not @is_open(book, day) { day += 1 }
+  day
+}
+
+fn Ledger.last_open(self, book: Book, day: Day) -> Day {
+  if @is_open(book, day) { day } else { @last_open(book, day - 1) }
+}
+
+fn Ledger.portions_for(self, book: Book, day: Day, dessert: Str, guests: Int) -> Int {
+  (guests * book.desserts[dessert].sells + 99) / 100 + (@preorders.get((day, dessert)) else 0)
+}
+
+pub fn Ledger.portions_booked(self, book: Book, day: Day, dessert: Str) -> Int {
+  @portions_for(book, day, dessert, @covers.get(day) else 0)
+}
+
 pub fn Ledger.portions_wanted(self, book: Book, day: Day, dessert: Str) -> Int {
-  share = ((@covers.get(day) else 0) * book.desserts[dessert].sells + 99) / 100
-  share + (@preorders.get((day, dessert)) else 0)
+  @portions_for(book, day, dessert, @guests(book, day))
 }
 
 // Returns the portions that the list for `morning` has to plan or report.
 pub fn Ledger.portions_due(self, book: Book, day: Day, dessert: Str, morning: Day) -> Int {
-  is_due = @could_begin_by(morning + 6, book, book.desserts[dessert].ingredients, day)
+  is_due = @could_begin_by(morning + 6, book, book.desserts[dessert].ingredients, day, day)
   if is_due { @portions_wanted(book, day, dessert) } else { 0 }
 }
 
 // Says whether a mix or a thaw for what's needed on `day` could fall on `last_day` or before it.
-fn Ledger.could_begin_by(self, last_day: Day, book: Book, needed: [Ingredient], day: Day) -> Bool {
+fn Ledger.could_begin_by(
+  self,
+  last_day: Day,
+  book: Book,
+  needed: [Ingredient],
+  day: Day,
+  through: Day,
+) -> Bool {
   day <= last_day or needed.any(each => {
     recipe = book.recipes.get(each.name) else return false
     frozen = @jars.filter(jar => jar.name == each.name and jar.history is :frozen)
-    frozen.any(jar => day - jar.nights_to_wait <= last_day)
-      or @could_begin_by(last_day, book, recipe.ingredients, day - recipe.rests)
+    made = @day_to_make(book, recipe, 0, day, through) else @last_open(book, day - recipe.rests)
+    good_on = if recipe.inherits_dates { through } else { made }
+    frozen.any(jar => @last_open(book, day - jar.nights_to_wait) <= last_day)
+      or @could_begin_by(last_day, book, recipe.ingredients, made, good_on)
   })
 }
 
-// Tries every open day from `first` on for each mix, to have these on `day` and good on `through`.
+// Says whether these could be made from `first` on, to be ready on `day` and good on `through`.
 pub fn Ledger.could_make(
   self,
   book: Book,
@@ -169,14 +195,28 @@ pub fn Ledger.could_make(
 ) -> Bool {
   needed.all(each => {
     recipe = book.recipes.get(each.name) else return true
-    for made in reverse first..=day - recipe.rests {
-      if made + recipe.keeps <= through or not @is_open(book, made) { continue }
-      good_on = if recipe.inherits_dates { through } else { made }
-      if @could_make(book, recipe.ingredients, first, made, good_on) { return true }
-    }
-
-    false
+    @day_to_make(book, recipe, first, day, through) is not none
   })
+}
+
+// Tries every open day, from the latest.
+fn Ledger.day_to_make(
+  self,
+  book: Book,
+  recipe: Recipe,
+  first: Day,
+  day: Day,
+  through: Day,
+) -> Day? {
+  for made in reverse first..=day - recipe.rests {
+    if made + recipe.keeps <= through { break }
+    good_on = if recipe.inherits_dates { through } else { made }
+    if @is_open(book, made) and @could_make(book, recipe.ingredients, first, made, good_on) {
+      return made
+    }
+  }
+
+  none
 }
 
 pub fn Ledger.enter(edit self, book: Book, entry: Entry) {

@@ -20,13 +20,15 @@ pub fn list(book: Book, outlook: Outlook) -> Text {
 }
 
 fn shortage_row(shortage: Shortage) -> List<Text> {
-  Shortage { order, planned, cause } = shortage
+  Shortage { order, booked, planned, cause } = shortage
   reason = match cause {
     :too_late(component) => "no more {component} can be ready in time"
     :off_the_menu => "it's no longer in recipes.txt"
   }
 
-  [day_text(order.day), order.dessert, "only {planned} of {order.portions}", reason]
+  var figures = "only {planned} of {order.portions}"
+  if booked < order.portions { figures += " ({booked} booked)" }
+  [day_text(order.day), order.dessert, figures, reason]
 }
 
 fn tub_row(tub: Tub, grams: Weight, remark: Str) -> List<Text> {

@@ -72,17 +72,27 @@ fn Workday.weighed_out(self, step: Step, ingredients: [Ingredient], times: Int) 
 // The figures come from the bookings and the steps. Only the component is the planner's word.
 fn Workday.shortages(self) -> List<Text> {
   var lines = List<Text>()
-  for day in @morning.today..january(32) {
-    for name, _ in @book.desserts {
-      wanted = @morning.portions_due(@book, day, name, @morning.today)
+  for day in @morning.today..january(70) {
+    for name, dessert in @book.desserts {
+      var wanted = @morning.portions_due(@book, day, name, @morning.today)
+      booked = @morning.portions_booked(@book, day, name)
       planned = cook.portions_served(@outlook.plan, day, name)
-      if planned == wanted { continue }
-
       short =
         @outlook.shortages.first_where(each => each.order.day == day and each.order.dessert == name)
+
+      // A later booking may be in the plan too, if it can't be made from scratch.
+      if wanted == 0
+          and (planned > 0 or short is not none)
+          and not @morning.could_make(@book, dessert.ingredients, @morning.today, day, day) {
+        wanted = booked
+      }
+
+      if planned == wanted { continue }
+
       some(:too_late(component)) = short?.cause else panic("the shortage of {name} isn't reported")
       reason = "no more {component} can be ready in time"
-      lines.push("{day_text(day)} {name} only {planned} of {wanted} {reason}")
+      brackets = if booked == wanted { "" } else { " ({booked} booked)" }
+      lines.push("{day_text(day)} {name} only {planned} of {wanted}{brackets} {reason}")
     }
   }
 
@@ -106,7 +116,8 @@ fn Workday.urgent(self, evening: Ledger) -> List<Text> {
   for at, jar in @morning.jars {
     last_day = evening.jars[at].last_day(today)
     has_fresher = usable.any(other => other.name == jar.name and other.last_day(today) > last_day)
-    if not evening.jars[at].is_usable(today) or not (has_fresher or last_day == today) { continue }
+    is_last_chance = last_day < @morning.next_open(@book)
+    if not evening.jars[at].is_usable(today) or not (has_fresher or is_last_chance) { continue }
 
     left = @at_end.jars[at].weight
     spare = if left == 0 { "all spoken for" } else { "{printed(left)} to spare" }
@@ -161,6 +172,25 @@ test "each day's list says just what the cook finds, and its sheet records just 
     is_quiet =
       book.desserts.all((name, _) => morning.portions_wanted(book, morning.today, name) == 0)
     if is_quiet and rng.chance(0.3) { morning.pass_night() }  // The restaurant was closed.
+
+    outlook = planner.look_ahead(book, station.kitchen, morning.today)
+    workday = Workday { book, outlook, morning, at_end: cook.follow(morning, book, outlook.plan) }
+    expect plain_lines(list(book, outlook)) == workday.expected_list()
+
+    station.kitchen = night.enter(station.kitchen, book, sheet.draft(book, outlook))
+    station.ledger = workday.evening()
+    station.expect_agreement()
+  }
+}
+
+test "so does each open day's, in a kitchen with a usual week and closures" {
+  var rng = random.new(each(0..150))
+  var station = random_kitchen.new_trading_station(edit rng)
+  book = station.book
+  for _ in 0..7 {
+    var morning = copy station.ledger
+    for _ in morning.today..station.ledger.next_open(book) { morning.pass_night() }
+    expect station.kitchen.tomorrow(book.usual) == morning.today
 
     outlook = planner.look_ahead(book, station.kitchen, morning.today)
     workday = Workday { book, outlook, morning, at_end: cook.follow(morning, book, outlook.plan) }

@@ -199,6 +199,17 @@ test "a booked night can't be skipped, or what it served would be promised again
   expect tubs_after([(1, booking), (3, ""), (9, "")]) == []
 }
 
+test "nor can a night on which guests who haven't booked would order a dessert" {
+  week = "usual sunday 20 covers\n"
+  book = book_file.parse(week + helpers.example_recipes)
+  expect tubs_after([(1, "booked 2027-01-04 2 covers"), (5, "")], book) fails Mistake {
+    message: "line 1: 2027-01-03 has guests expected, so enter that night first",
+  }
+
+  expect tubs_after([(1, "expect 2027-01-03 {each("closed", "0 covers")}"), (10, "")], book) == []
+  expect tubs_after([(1, ""), (20, "")], book_file.parse(week)) == []
+}
+
 test "a carton's date is followed through subrecipes, a partial freeze, a thaw and a remix" {
   book = book_file.parse("""
     recipe cream

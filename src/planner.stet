@@ -1,4 +1,4 @@
-// Plans as many of the booked portions as can be ready in time, and reports the rest.
+// Plans as many of the expected portions as can be ready in time, and reports the rest.
 import ./book { Book }
 import ./bookings { Order, ordered }
 import ./calendar { Calendar }
@@ -13,8 +13,19 @@ import ./units { Day }
 pub const days_shown = 7
 
 pub type Cause = too_late(component: Text) | off_the_menu
-pub data Shortage { order: Order, planned: Int, cause: Cause }
+
+// `order` has all the portions that are expected, of which some are `booked`.
+pub data Shortage { order: Order, booked: Int, planned: Int, cause: Cause }
 pub data Outlook { today: Day, next_open: Day, plan: Plan, shortages: List<Shortage> }
+
+// An order's place in the plan.
+data Share {
+  order: Order,
+  booked: Int,
+  planned: Int = 0,
+  granted: Int = 0,  // This many of the planned portions can no longer be cut.
+  cause: Cause? = none,
+}
 
 spec fn reported(shortages: [Shortage], day: Day, dessert: Text) -> Int {
   shortages.sum(each => if each.order.day == day and each.order.dessert == dessert {
@@ -30,12 +41,12 @@ pub fn look_ahead(book: Book, kitchen: Kitchen, today: Day) -> Outlook {
     result.today == today and result.plan.is_for(book, kitchen.tubs)
   }
 
-  // Every portion that's booked for a day that's shown is either served or reported as short.
+  // Every portion that's expected on a day that's shown is either served or reported as short.
   claim if succeeds {
     every day in today..today + days_shown {
       every dessert: Text {
         result.plan.served(day, dessert) + reported(result.shortages, day, dessert)
-          == bookings.booked(kitchen.bookings, book, day, dessert)
+          == kitchen.calendar(book).portions_expected(book, day, dessert)
       }
     }
   }
@@ -45,64 +56,64 @@ pub fn look_ahead(book: Book, kitchen: Kitchen, today: Day) -> Outlook {
   }
 
   calendar = kitchen.calendar(book)
-  var timing = Timing(book, calendar, first_day: 0), horizons = Map<Text, Day>()
+  var shares = shares_due(book, calendar, kitchen.tubs, today)
+
+  // The bookings are planned as if there were no other trade, which then gets what's left.
+  for edit share in shares {
+    if book.desserts.has(share.order.dessert) { share.planned = share.booked }
+  }
+
+  var plan = cut_to_fit(book, calendar, kitchen.tubs, edit shares, today)
+  if shares.any(share => share.booked < share.order.portions) {
+    for edit share in shares {
+      share.granted = share.planned
+      share.planned += share.order.portions - share.booked
+    }
+
+    plan = cut_to_fit(book, calendar, kitchen.tubs, edit shares, today)
+  }
+
+  Outlook { today, next_open: calendar.next_open(today), plan, shortages: shortages(shares) }
+}
+
+// Lists the shortages by day, with those of desserts that have left the menu first.
+fn shortages(shares: [Share]) -> List<Shortage> {
+  var found = List<Shortage>()
+  for share in shares {
+    Share { order, booked, planned, .. } = share
+    if planned == order.portions { continue }
+    cause = share.cause else panic("portions are only left out for a cause")
+    found.push(Shortage { order, booked, planned, cause })
+  }
+
+  found.sorted_by(short => (short.order.day, short.cause is not :off_the_menu))
+}
+
+// Returns the orders that the list has to plan or report, by day and then in the menu's order.
+fn shares_due(book: Book, calendar: Calendar, tubs: [Tub], today: Day) -> List<Share> {
+  last_shown = today + days_shown - 1
+  var timing = Timing(book, calendar, first_day: 0), horizons = Map<Text, Day>(), last = last_shown
   for name, dessert in book.desserts {
-    horizons[name] = timing.horizon(dessert.ingredients, kitchen.tubs, today + days_shown - 1)
+    horizons[name] = timing.horizon(dessert.ingredients, tubs, last_shown)
+    last = max(last, horizons[name])
   }
 
   is_ever_closed = calendar.is_ever_closed()
-  var orders = List<Order>(), shortages = List<Shortage>()
-  booked = bookings.orders(kitchen.bookings, book)
-  for done, order in booked {
-    invariant adds_up(orders, shortages, booked[..done], today)
-
+  var shares = List<Share>()
+  for order in bookings.orders(calendar.with_usual_trade(today, last), book) {
+    booked = calendar.portions_booked(book, order.day, order.dessert)
     if not book.desserts.has(order.dessert) {
-      shortages.push(Shortage { order, planned: 0, cause: :off_the_menu })
-    } else if order.day <= horizons[order.dessert]
-        or (is_ever_closed
-          and depends_on_tubs(book, calendar, kitchen.tubs, order, today, edit timing)) {
-      orders.push(order)
+      shares.push(Share { order, booked, cause: :off_the_menu })
+    } else if order.day <= horizons[order.dessert] {
+      shares.push(Share { order, booked })
+    } else if booked > 0
+        and is_ever_closed
+        and depends_on_tubs(book, calendar, tubs, order, today, edit timing) {
+      shares.push(Share { order: Order { ..order, portions: booked }, booked })
     }
   }
 
-  // The first `settled` orders are known to fit together, and have first call on what's scarce.
-  var settled = 0
-  loop {
-    invariant adds_up(orders, shortages, booked, today)
-
-    plan = schedule.plan_all(
-      book,
-      calendar,
-      kitchen.tubs,
-      orders.filter(order => order.portions > 0),
-      today,
-    ) catch TooLate(_) {
-      if find_shortage(book, calendar, kitchen.tubs, orders[..=settled], today) is some(shortage) {
-        orders[settled].portions = shortage.planned
-        shortages.push(shortage)
-      }
-
-      settled += 1
-      continue
-    }
-
-    next_open = calendar.next_open(today)
-    return Outlook {
-      today,
-      next_open,
-      plan,
-      shortages: shortages.sorted_by(shortage => shortage.order.day),
-    }
-  }
-}
-
-spec fn adds_up(orders: [Order], shortages: [Shortage], booked: [Order], today: Day) -> Bool {
-  (every order in orders { order.portions >= 0 }) and every day in today..today + days_shown {
-    every dessert: Text {
-      ordered(orders, day, dessert) + reported(shortages, day, dessert)
-        == ordered(booked, day, dessert)
-    }
-  }
+  shares
 }
 
 // A later order calls for no work on a day that's shown. But if a closure keeps it from being made
@@ -120,27 +131,59 @@ fn depends_on_tubs(
     and bottleneck(book, calendar, tubs, [Order { ..order, portions: 1 }], today) is none
 }
 
-// Finds by bisection how much of the last order fits beside the others. Returns none if it all
-// does.
-fn find_shortage(
+// Cuts the planned portions until they can all be made. Earlier shares have first call.
+fn cut_to_fit(
   book: Book,
   calendar: Calendar,
   tubs: [Tub],
-  orders: [Order],
+  edit shares: [Share],
   today: Day,
-) -> Shortage? {
-  claim if succeeds and result is some(short) {
-    short.order == orders[orders.size - 1] and 0 <= short.planned <= max(short.order.portions, 0)
+) -> Plan {
+  // The first `settled` shares are known to fit together, and beside what the others were granted.
+  var settled = 0
+  loop {
+    return schedule.plan_all(
+      book,
+      calendar,
+      tubs,
+      to_plan(shares, shares.size),
+      today,
+    ) catch TooLate(_) {
+      while not cut_one(book, calendar, tubs, edit shares, settled, today) { settled += 1 }
+      settled += 1
+      continue
+    }
+  }
+}
+
+// Returns what's planned of the first `count` shares, and what was granted of the others.
+fn to_plan(shares: [Share], count: Int) -> List<Order> {
+  var orders = List<Order>()
+  for at, share in shares {
+    portions = if at < count { share.planned } else { share.granted }
+    if portions > 0 { orders.push(Order { ..share.order, portions }) }
   }
 
-  order = orders[orders.size - 1]
-  var trial = copy orders
-  var component = try bottleneck(book, calendar, tubs, trial, today)
-  var fits = 0, too_many = order.portions
+  orders
+}
+
+// Cuts one share to what fits, which is found by bisection. Returns false if it all does.
+fn cut_one(
+  book: Book,
+  calendar: Calendar,
+  tubs: [Tub],
+  edit shares: [Share],
+  at: Size,
+  today: Day,
+) -> Bool {
+  var fits = shares[at].granted, too_many = shares[at].planned
+  if fits == too_many { return false }
+
+  var component = bottleneck(book, calendar, tubs, to_plan(shares, at + 1), today) else return false
   while fits + 1 < too_many {
     portions = (fits + too_many) / 2
-    trial[trial.size - 1].portions = portions
-    if bottleneck(book, calendar, tubs, trial, today) is some(name) {
+    shares[at].planned = portions
+    if bottleneck(book, calendar, tubs, to_plan(shares, at + 1), today) is some(name) {
       too_many = portions
       component = name
     } else {
@@ -148,5 +191,7 @@ fn find_shortage(
     }
   }
 
-  Shortage { order, planned: fits, cause: :too_late(component) }
+  shares[at].planned = fits
+  shares[at].cause = :too_late(component)
+  true
 }

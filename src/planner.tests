@@ -1,6 +1,7 @@
 import random
 import ./book { Ingredient }
 import ./book_file
+import ./bookings { Booking }
 import ./cook
 import ./helpers { closed, example_book, january, kitchen_after }
 import ./ledger { Ledger }
@@ -156,6 +157,39 @@ test "no portion is short if it could be made from scratch on the open days" {
     Order { day, dessert, .. } = short.order
     expect not ledger.could_make(book, book.desserts[dessert].ingredients, today, day, day)
   }
+}
+
+test "the usual trade never costs a booked portion" {
+  var rng = random.new(each(0..400))
+  Station { book, kitchen, ledger } = random_kitchen.new_trading_station(edit rng)
+  today = kitchen.tomorrow(book.usual)
+  busy = look_ahead(book, kitchen, today).plan
+
+  // This is the same kitchen, with nobody expected who hasn't booked.
+  var no_walk_ins = copy kitchen
+  for day in today..today + 120 {
+    if ledger.is_open(book, day) {
+      no_walk_ins.bookings.get_or_insert(day, Booking {}).expected = :covers(0)
+    }
+  }
+
+  for step in look_ahead(book, no_walk_ins, today).plan.steps {
+    :serve(name, portions) = step.task else continue
+    expect cook.portions_served(busy, step.day, name) >= portions
+  }
+}
+
+test "booked portions come first, even on a later day, and a day's dessert has one shortage" {
+  book =
+    book_file.parse("usual sunday 20 covers\nusual monday 20 covers\n{helpers.example_recipes}")
+  kitchen = kitchen_after(example_book(), [
+    (7, "made 350 g puff pastry"),
+    (9, "booked 2027-01-10 5 covers\nbooked 2027-01-11 3 millefeuille"),
+  ])
+  expect look_ahead(book, kitchen, january(10)).shortages
+      .filter(short => short.order.dessert == "millefeuille")
+      .map(short => (short.order.day, short.planned, short.order.portions, short.booked))
+    == [(january(10), 2, 4, 1), (january(11), 3, 7, 3)]
 }
 
 // Shells are baked from dough, and there's no time to make more dough.

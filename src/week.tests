@@ -3,7 +3,7 @@ import ./helpers { example_book, example_recipes, kitchen_after }
 
 test "the week has seven days, and then the later dates that are expected or booked" {
   book = book_file.parse("usual monday closed\nusual tuesday 20 covers\n{example_recipes}")
-  kitchen = kitchen_after(book, [
+  kitchen = kitchen_after(example_book(), [
     (7, "expect 2027-01-10 closed\nexpect 2027-03-01 0 covers\nbooked 2027-01-20 3 lemon tart"),
     (
       8,
