@@ -5,7 +5,7 @@ import server/scenarios {
   write_file,
 }
 import ./book_file
-import ./helpers { example_recipes, january, plain_lines }
+import ./helpers { closed, example_recipes, january, plain_lines }
 import ./ledger { Entry, Jar, Ledger, books_the_same, described }
 import ./random_kitchen
 import ./station { Station, typed_line }
@@ -116,10 +116,12 @@ const freezer_recipes = """
     80 g praline mousse
   """
 
-// Runs a test's commands in a new kitchen, most of whose recipes can be frozen.
-fn with_freezer(scene: fn()) {
-  scenarios.run(main, autostart: false, files: [("recipes.txt", freezer_recipes)], scene)
+fn with_recipes(recipes: Str, scene: fn()) {
+  scenarios.run(main, autostart: false, files: [("recipes.txt", recipes)], scene)
 }
+
+// Runs a test's commands in a new kitchen, most of whose recipes can be frozen.
+fn with_freezer(scene: fn()) { with_recipes(freezer_recipes, scene) }
 
 // Enters a night that has to be accepted.
 fn output_of(entry: Str) -> Text {
@@ -396,6 +398,244 @@ test "'tubs' needs only the usual lines of recipes.txt to be right" with scenari
     expect run_command("tubs") == before
     write_file("recipes.txt", "recipe\nusual sunday shut")
     expect run_command("tubs") == refused("recipes.txt: line 2: expected '40 covers' or 'closed'")
+  })
+}
+
+const usual_recipes = """
+  pantry flour, milk, sugar
+
+  usual monday closed
+  usual tuesday 20 covers
+  usual Saturday 40 covers
+
+  recipe sweet dough
+    batch 500 g
+    rests overnight
+    keeps 4 days
+    freezes 30 days
+    thaws overnight
+    300 g flour
+
+  recipe pastry cream
+    batch 500 g
+    keeps 2 days
+    400 g milk
+
+  recipe jelly
+    batch 400 g
+    rests overnight
+    keeps 2 days
+    100 g sugar
+
+  dessert tart
+    sells 25%
+    50 g sweet dough
+    50 g pastry cream
+
+  dessert trifle
+    100 g jelly
+  """
+
+test "a usual week is planned, listed and kept to" with scenarios {
+  with_recipes(usual_recipes, () => {
+    expect output_of("""
+      night 2027-01-09
+      found 100 g sweet dough, made 2027-01-08
+      booked 2027-01-12 8 covers
+      booked 2027-01-16 48 covers
+      booked 2027-01-16 2 tart
+      expect 2027-01-26 closed
+      expect 2027-02-15 30 covers
+      booked 2027-02-15 3 trifle
+      booked 2027-02-15 1 tart
+      booked 2027-02-17 0 covers
+      """)
+      == """
+        Entered Sat 9 Jan.
+
+        LABEL TONIGHT
+          #1  sweet dough  100 g  made Fri 8 Jan  use by Mon 11 Jan  ready
+
+        MORNING LIST for Sun 10 Jan 2027
+
+        USE FIRST
+          #1  sweet dough  100 g  use by Mon 11 Jan, 100 g to spare
+
+        MAKE, in this order
+          1. sweet dough, 1 batch (500 g): ready Mon 11 Jan, use by Wed 13 Jan
+                300 g  flour
+
+        COMING UP
+          Tue 12 Jan  make 500 g pastry cream
+          Fri 15 Jan  make 1,000 g sweet dough
+          Sat 16 Jan  make 1,000 g pastry cream
+
+        """
+
+    expect run_command("week").stdout == """
+      WEEK from Sun 10 Jan 2027
+        Sun 10 Jan  0 covers (0 booked)
+        Mon 11 Jan  closed
+        Tue 12 Jan  20 covers (8 booked)
+        Wed 13 Jan  0 covers (0 booked)
+        Thu 14 Jan  0 covers (0 booked)
+        Fri 15 Jan  0 covers (0 booked)
+        Sat 16 Jan  48 covers (48 booked), plus 2 tart
+        Tue 26 Jan  closed
+        Mon 15 Feb  30 covers (0 booked), plus 1 tart, 3 trifle
+
+      """
+
+    expect run_command(
+      "night",
+      input: "night 2027-01-10\nmade 1 batch sweet dough\nbooked 2027-01-18 6 tart\n",
+    ) == refused("line 3: 2027-01-18 is closed. To open it, put 'expect 2027-01-18 0 covers' first")
+    expect output_of("""
+      night 2027-01-10
+      made 1 batch sweet dough
+      """)
+      == """
+        Entered Sun 10 Jan.
+
+        LABEL TONIGHT
+          #2  sweet dough  500 g  made Sun 10 Jan  use by Wed 13 Jan  ready
+
+        MORNING LIST for Tue 12 Jan 2027
+
+        DISCARD
+          #1  sweet dough  100 g  its last day was Mon 11 Jan
+
+        MAKE, in this order
+          1. pastry cream, 1 batch (500 g): ready today, use by Wed 13 Jan
+                400 g  milk
+
+        SET ASIDE FOR SERVICE
+          5 tart
+                250 g  sweet dough from #2
+                250 g  pastry cream from today's batch
+
+        COMING UP
+          Fri 15 Jan  make 1,000 g sweet dough
+          Sat 16 Jan  make 1,000 g pastry cream
+          Sun 17 Jan  make 500 g sweet dough
+
+        """
+  })
+}
+
+test "a later booking comes before the usual trade, whose night can't be skipped" with scenarios {
+  recipes = """
+    pantry flour
+
+    usual saturday 40 covers
+
+    recipe puff pastry
+      batch 1 kg
+      rests 2 nights
+      keeps 5 days
+      500 g flour
+
+    dessert millefeuille
+      sells 10%
+      60 g puff pastry
+    """
+  with_recipes(recipes, () => {
+    expect output_of("""
+      night 2027-01-08
+      found 300 g puff pastry, made 2027-01-06
+      booked 2027-01-10 3 millefeuille
+      """)
+      == """
+        Entered Fri 8 Jan.
+
+        LABEL TONIGHT
+          #1  puff pastry  300 g  made Wed 6 Jan  use by Sun 10 Jan  ready
+
+        MORNING LIST for Sat 9 Jan 2027
+
+        SHORT
+          Sat 9 Jan  millefeuille  only 2 of 4 (0 booked)  no more puff pastry can be ready in time
+
+        MAKE, in this order
+          Nothing today.
+
+        SET ASIDE FOR SERVICE
+          2 millefeuille
+                120 g  puff pastry from #1
+
+        COMING UP
+          Thu 14 Jan  make 1,000 g puff pastry
+
+        """
+
+    expect run_command("night", input: "night 2027-01-10\nserved 3 millefeuille\n")
+      == refused("line 1: 2027-01-09 has guests expected, so enter that night first")
+  })
+}
+
+test "a tub is thawed before a closure, and what wouldn't last through it is short" with scenarios {
+  with_recipes(usual_recipes, () => {
+    expect output_of("""
+      night 2027-01-08
+      found 500 g sweet dough, made 2027-01-01, frozen 2027-01-02
+      found 500 g sweet dough, made 2027-01-01, frozen 2027-01-01
+      expect 2027-01-09 0 covers
+      expect 2027-01-10 closed
+      booked 2027-01-12 4 trifle
+      """)
+      == """
+        Entered Fri 8 Jan.
+
+        LABEL TONIGHT
+          #2  sweet dough  500 g  made Fri 1 Jan  use by Sat 30 Jan  frozen
+          #1  sweet dough  500 g  made Fri 1 Jan  use by Sun 31 Jan  frozen
+
+        MORNING LIST for Sat 9 Jan 2027
+
+        SHORT
+          Tue 12 Jan  trifle  only 0 of 4  no more jelly can be ready in time
+
+        THAW
+          #2  sweet dough  500 g  ready Mon 11 Jan, use by Tue 12 Jan
+
+        MAKE, in this order
+          Nothing today.
+
+        COMING UP
+          Tue 12 Jan  make 500 g pastry cream
+          Fri 15 Jan  thaw #1 sweet dough
+
+        """
+  })
+}
+
+test "work is done before a closure that's longer than the list's week" with scenarios {
+  recipes = """
+    pantry oranges
+
+    usual wednesday 20 covers
+
+    recipe candied peel
+      batch 200 g
+      rests 2 nights
+      keeps 21 days
+      150 g oranges
+
+    dessert cassata
+      sells 50%
+      10 g candied peel
+    """
+  with_recipes(recipes, () => {
+    expect output_of("night 2027-01-08\n{closed(10, 19)}") == """
+      Entered Fri 8 Jan.
+
+      MORNING LIST for Sat 9 Jan 2027
+
+      MAKE, in this order
+        1. candied peel, 1 batch (200 g): ready Mon 11 Jan, use by Fri 29 Jan
+              150 g  oranges
+
+      """
   })
 }
 
