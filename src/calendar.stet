@@ -17,6 +17,14 @@ pub fn Calendar.is_ever_closed(self) -> Bool {
   @usual.is_ever_closed() or @bookings.any((_, booking) => booking.expected is some(:closed))
 }
 
+pub fn Calendar.first_closed(self, first: Day, last: Day) -> Day? {
+  for day in first..=last {
+    if not @is_open(day) { return day }
+  }
+
+  none
+}
+
 // Returns `latest` if it's open, and otherwise the last open day before it.
 pub fn Calendar.last_open(self, latest: Day) -> Day {
   claim result <= latest and @is_open(result)

@@ -23,8 +23,8 @@ data Share {
   order: Order,
   booked: Int,
   planned: Int = 0,
-  granted: Int = 0,  // This many of the planned portions can no longer be cut.
-  cause: Cause? = none,
+  granted: Int = 0,      // This many of the planned portions can no longer be cut.
+  cause: Cause? = none,  // Once it has one, it gets no more portions.
 }
 
 spec fn reported(shortages: [Shortage], day: Day, dessert: Text) -> Int {
@@ -60,14 +60,14 @@ pub fn look_ahead(book: Book, kitchen: Kitchen, today: Day) -> Outlook {
 
   // The bookings are planned as if there were no other trade, which then gets what's left.
   for edit share in shares {
-    if book.desserts.has(share.order.dessert) { share.planned = share.booked }
+    if share.cause is none { share.planned = share.booked }
   }
 
   var plan = cut_to_fit(book, calendar, kitchen.tubs, edit shares, today)
   if shares.any(share => share.booked < share.order.portions) {
     for edit share in shares {
       share.granted = share.planned
-      share.planned += share.order.portions - share.booked
+      if share.cause is none { share.planned = share.order.portions }
     }
 
     plan = cut_to_fit(book, calendar, kitchen.tubs, edit shares, today)
@@ -98,37 +98,39 @@ fn shares_due(book: Book, calendar: Calendar, tubs: [Tub], today: Day) -> List<S
     last = max(last, horizons[name])
   }
 
-  is_ever_closed = calendar.is_ever_closed()
-  var shares = List<Share>()
-  for order in bookings.orders(calendar.with_usual_trade(today, last), book) {
+  orders = bookings.orders(calendar.with_usual_trade(today, last), book)
+  closure = calendar.first_closed(today, orders.last()?.day else today)
+  var scratch = Timing(book, calendar, today), shares = List<Share>()
+  for order in orders {
     booked = calendar.portions_booked(book, order.day, order.dessert)
-    if not book.desserts.has(order.dessert) {
+    dessert = book.desserts.get(order.dessert) else {
       shares.push(Share { order, booked, cause: :off_the_menu })
-    } else if order.day <= horizons[order.dessert] {
-      shares.push(Share { order, booked })
-    } else if booked > 0
-        and is_ever_closed
-        and depends_on_tubs(book, calendar, tubs, order, today, edit timing) {
+      continue
+    }
+
+    is_due = order.day <= horizons[order.dessert]
+    if not is_due and booked == 0 { continue }
+
+    needs_tubs = closure is some(day)
+      and day < order.day
+      and not scratch.can_have(dessert.ingredients, Span { day: order.day, through: order.day })
+
+    // A closure can rule out many orders, and it's much quicker to find that out one at a time.
+    lacking = if needs_tubs {
+      bottleneck(book, calendar, tubs, [Order { ..order, portions: 1 }], today)
+    } else {
+      none
+    }
+
+    if is_due {
+      shares.push(Share { order, booked, cause: lacking.map(name => Cause.too_late(name)) })
+    } else if needs_tubs and lacking is none {
+      // It calls for no work yet, but the tubs that it depends on have to be kept for it.
       shares.push(Share { order: Order { ..order, portions: booked }, booked })
     }
   }
 
   shares
-}
-
-// A later order calls for no work on a day that's shown. But if a closure keeps it from being made
-// from scratch, and the tubs on record could supply it, they have to be kept for it.
-fn depends_on_tubs(
-  book: Book,
-  calendar: Calendar,
-  tubs: [Tub],
-  order: Order,
-  today: Day,
-  edit timing: Timing,
-) -> Bool {
-  span = Span { day: order.day, through: order.day }
-  not timing.can_have(book.desserts[order.dessert].ingredients, span)
-    and bottleneck(book, calendar, tubs, [Order { ..order, portions: 1 }], today) is none
 }
 
 // Cuts the planned portions until they can all be made. Earlier shares have first call.
