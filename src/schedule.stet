@@ -12,8 +12,8 @@ import ./units { Day, Grams, Weight }
 // There isn't enough of this component, and more would have had to be started before today.
 pub data TooLate { name: Text }
 
-// A recipe, and a day to make it on.
-data Slot { name: Text, day: Day }
+// A recipe, a day to make it on, and the day that its ingredients have to last through.
+data Slot { name: Text, day: Day, through: Day }
 
 // The most batches that can be made in each slot that's short of an ingredient.
 type Limits = Map<Slot, Int>
@@ -284,14 +284,16 @@ fn Draft.add_need(edit self, wanted: Ingredient, use: Use, consumer: Consumer?) 
 // A closure can strand a need although earlier ones can be mixed, so the stranded ones come first.
 // In a kitchen that never closes, the days' own order does that.
 fn Draft.fit_to_slots(edit self, recipe: Recipe, needs: [Need]) -> List<Need> {
-  var room = Map<Day, Weight>(), fitted = List<Need>()
+  var room = Map<Slot, Weight>(), fitted = List<Need>()
   for need in reverse needs.sorted_by(each => each.use.day) {
-    span = Span { day: need.use.day, through: need.use.through }
-    sure_day = if @is_ever_closed { @scratch.mix_day(recipe, span) } else { none }
     var rest = copy need
-    if sure_day is some(day) and not @is_hopeful { rest.ready_by = day + recipe.rests }
+    span = Span { day: need.use.day, through: need.use.through }
+    if @is_ever_closed and not @is_hopeful and @scratch.mix_day(recipe, span) is some(day) {
+      rest.ready_by = day + recipe.rests
+    }
+
     while rest.wanted.grams > 0 {
-      slot = Slot { name: recipe.name, day: rest.ready_by - recipe.rests }
+      slot = @slot(recipe, rest.ready_by - recipe.rests, need.use)
       if @is_ever_closed and not @is_in_time(recipe, slot.day, need.use) {
         fitted.push(Need { ..rest, ready_by: need.use.day, is_stranded: true })
         break
@@ -300,8 +302,8 @@ fn Draft.fit_to_slots(edit self, recipe: Recipe, needs: [Need]) -> List<Need> {
       var grams = rest.wanted.grams
       if not @calendar.is_open(slot.day) {
         grams = 0
-      } else if sure_day != slot.day and @limits.get(slot) is some(batches) {
-        edit left = room.get_or_insert(slot.day, recipe.batch * batches)
+      } else if @limits.get(slot) is some(batches) {
+        edit left = room.get_or_insert(slot, recipe.batch * batches)
         grams = min(grams, left)
         left -= grams
       }
@@ -316,6 +318,13 @@ fn Draft.fit_to_slots(edit self, recipe: Recipe, needs: [Need]) -> List<Need> {
   }
 
   fitted.reversed().sorted_by(need => (not need.is_stranded, need.ready_by, need.use.day))
+}
+
+// A closure can stop an inheriting mix from lasting for one use, and leave it good for another. So
+// each has its own limit. In a kitchen that never closes, they share one.
+fn Draft.slot(self, recipe: Recipe, day: Day, use: Use) -> Slot {
+  through = if @is_ever_closed and recipe.inherits_dates { use.through } else { day }
+  Slot { name: recipe.name, day, through }
 }
 
 // Says whether `day` is still to come, and a mix from then would last for this use.
@@ -412,7 +421,7 @@ fn Draft.mix(edit self, recipe: Recipe, gap: Shortfall) -> Tub {
   if @learned.get((recipe.name, day, through)) is some(use_by) { made.inherit(use_by) }
 
   ingredient_use = Use { day, through }
-  slot = Slot { name: recipe.name, day }
+  slot = @slot(recipe, day, need.use)
   for at, wanted in recipe.ingredients_for(grams) {
     @add_need(wanted, ingredient_use, Consumer {
       slot,

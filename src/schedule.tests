@@ -205,3 +205,26 @@ test "shells are baked after a closure if there's dough in the freezer, and noth
   expect work(book_file.parse(shells), nights, [(21, 1, "tart"), (21, 1, "twist")])
     == ["12: 1 dough", "14: 1 shells", "20: thaw #1"]
 }
+
+// There's no dough on the 12th, and cream from the 11th wouldn't last until then.
+test "a day that won't do for one use of an inheriting mix is still tried for another" {
+  book = book_file.parse("""
+    recipe dough
+      batch 100 g
+      rests 2 nights
+      keeps 3 days
+    recipe cream
+      batch 100 g
+      keeps 3 days
+      inherits dates
+      100 g dough
+    recipe cake
+      batch 100 g
+      keeps 3 days
+      100 g cream
+    dessert slice
+      100 g cake
+    """)
+  nights = [(9, "made 1 batch dough\n{closed(10, 10)}"[..])]
+  expect work(book, nights, [(12, 1, "slice")]) == ["11: 1 cream", "11: 1 cake"]
+}
