@@ -22,9 +22,13 @@ pub data Outlook { today: Day, next_open: Day, plan: Plan, shortages: List<Short
 data Share {
   order: Order,
   booked: Int,
-  planned: Int = 0,
+  planned: Int,
   granted: Int = 0,      // This many of the planned portions can no longer be cut.
   cause: Cause? = none,  // Once it has one, it gets no more portions.
+}
+
+fn Share.new(order: Order, booked: Int, cause: Cause?) -> Share {
+  Share { order, booked, planned: if cause is none { order.portions } else { 0 }, cause }
 }
 
 spec fn reported(shortages: [Shortage], day: Day, dessert: Text) -> Int {
@@ -57,23 +61,24 @@ pub fn look_ahead(book: Book, kitchen: Kitchen, today: Day) -> Outlook {
 
   calendar = kitchen.calendar(book)
   var shares = shares_due(book, calendar, kitchen.tubs, today)
-
-  // The bookings are planned as if there were no other trade, which then gets what's left.
-  for edit share in shares {
-    if share.cause is none { share.planned = share.booked }
+  if shares.any(share => share.booked < share.planned)
+      and bottleneck(book, calendar, kitchen.tubs, to_plan(shares, shares.size), today)
+        is not none {
+    grant_bookings(book, calendar, kitchen.tubs, edit shares, today)
   }
 
-  var plan = cut_to_fit(book, calendar, kitchen.tubs, edit shares, today)
-  if shares.any(share => share.booked < share.order.portions) {
-    for edit share in shares {
-      share.granted = share.planned
-      if share.cause is none { share.planned = share.order.portions }
-    }
-
-    plan = cut_to_fit(book, calendar, kitchen.tubs, edit shares, today)
-  }
-
+  plan = cut_to_fit(book, calendar, kitchen.tubs, edit shares, today)
   Outlook { today, next_open: calendar.next_open(today), plan, shortages: shortages(shares) }
+}
+
+// Plans the bookings as if there were no other trade, which can then have only what's left.
+fn grant_bookings(book: Book, calendar: Calendar, tubs: [Tub], edit shares: [Share], today: Day) {
+  for edit share in shares { share.planned = min(share.planned, share.booked) }
+  _ = cut_to_fit(book, calendar, tubs, edit shares, today)
+  for edit share in shares {
+    share.granted = share.planned
+    if share.cause is none { share.planned = share.order.portions }
+  }
 }
 
 // Lists the shortages by day, with those of desserts that have left the menu first.
@@ -104,7 +109,7 @@ fn shares_due(book: Book, calendar: Calendar, tubs: [Tub], today: Day) -> List<S
   for order in orders {
     booked = calendar.portions_booked(book, order.day, order.dessert)
     dessert = book.desserts.get(order.dessert) else {
-      shares.push(Share { order, booked, cause: :off_the_menu })
+      shares.push(Share(order, booked, :off_the_menu))
       continue
     }
 
@@ -123,10 +128,10 @@ fn shares_due(book: Book, calendar: Calendar, tubs: [Tub], today: Day) -> List<S
     }
 
     if is_due {
-      shares.push(Share { order, booked, cause: lacking.map(name => Cause.too_late(name)) })
+      shares.push(Share(order, booked, lacking.map(name => Cause.too_late(name))))
     } else if needs_tubs and lacking is none {
       // It calls for no work yet, but the tubs that it depends on have to be kept for it.
-      shares.push(Share { order: Order { ..order, portions: booked }, booked })
+      shares.push(Share(Order { ..order, portions: booked }, booked, none))
     }
   }
 

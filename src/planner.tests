@@ -263,7 +263,12 @@ test "every tub that could reach the plate is counted before a portion is called
 
 test "no batch is made and no tub is thawed for nothing" {
   var rng = random.new(each(0..400))
-  Station { book, kitchen, .. } = random_kitchen.new_station(edit rng)
+  Station { book, kitchen, .. } = if each(false, true) {
+    random_kitchen.new_trading_station(edit rng)
+  } else {
+    random_kitchen.new_station(edit rng)
+  }
+
   plan = look_ahead(book, kitchen, kitchen.night + 1).plan
   for step in plan.steps {
     if step.task is :make(at, _) {

@@ -1,4 +1,6 @@
 import random
+import ./bookings { Order }
+import ./cook
 import ./helpers { example_book, january, kitchen_after }
 import ./night
 import ./random_kitchen
@@ -36,5 +38,27 @@ test "a chef who follows the list can enter each night, and gets no late surpris
     if was_all_planned { expect portions_short(outlook) == 0 }
     was_all_planned = outlook.shortages.all(short => short.order.day == outlook.today)
     kitchen = night.enter(kitchen, book, draft(book, outlook))
+  }
+}
+
+test "with a usual week and closures, what one list plans is still planned by the next" {
+  var rng = random.new(each(0..400))
+  station = random_kitchen.new_trading_station(edit rng)
+  book = station.book
+  var kitchen = station.kitchen
+  var outlook = planner.look_ahead(book, kitchen, kitchen.tomorrow(book.usual))
+  for _ in 0..10 {
+    kitchen = night.enter(kitchen, book, draft(book, outlook))
+    next = planner.look_ahead(book, kitchen, kitchen.tomorrow(book.usual))
+    for short in next.shortages {
+      Order { day, dessert, .. } = short.order
+      expect short.planned >= cook.portions_served(outlook.plan, day, dessert)
+
+      // Nor is anything short that could have been made if it had been seen in time.
+      plate = book.desserts[dessert].ingredients
+      expect not station.ledger.could_make(book, plate, station.kitchen.night + 1, day, day)
+    }
+
+    outlook = next
   }
 }
