@@ -36,6 +36,10 @@ pub spec fn booked(bookings: Map<Day, Booking>, book: Book, day: Day, dessert: T
 // menu come last, so that they can be reported as short.
 pub fn orders(bookings: Map<Day, Booking>, book: Book) -> List<Order> {
   claim every order in result { order.portions > 0 }
+  claim every order in result {
+    bookings.get(order.day) is some(booking) and booking.has_any()
+  }
+
   claim every day: Day {
     every dessert: Text {
       ordered(result, day, dessert) == booked(bookings, book, day, dessert)
@@ -61,6 +65,7 @@ pub fn orders(bookings: Map<Day, Booking>, book: Book) -> List<Order> {
 
 pub fn Booking.orders(self, book: Book, day: Day) -> List<Order> {
   claim every order in result { order.portions > 0 }
+  claim every order in result { order.day == day and @has_any() }
   claim every other: Day {
     every dessert: Text {
       ordered(result, other, dessert) == if other == day { @portions_of(book, dessert) } else { 0 }

@@ -66,10 +66,31 @@ pub fn Calendar.portions_booked(self, book: Book, day: Day, dessert: Text) -> In
   (booking.covers * sells).ceil_div(100) + (booking.preorders.get(dessert) else 0)
 }
 
+pub spec fn Calendar.is_filled_in(self, expected: Map<Day, Booking>, day: Day) -> Bool {
+  booking = expected.get(day) else Booking {}
+  booking.covers == @covers(day)
+    and booking.preorders == (@bookings.get(day) else Booking {}).preorders
+}
+
 // Returns the bookings as they'd be if the guests who are expected on these days had all booked.
 pub fn Calendar.with_usual_trade(self, first: Day, last: Day) -> Map<Day, Booking> {
+  claim every day, booking in result {
+    if booking.has_any() { @is_open(day) }
+  }
+
+  claim every day in first..=last { @is_filled_in(result, day) }
+
   var expected = copy @bookings
   for day in first..last + 1 {
+    invariant every other, booking in expected {
+      if booking.has_any() { @is_open(other) }
+    }
+
+    invariant every other in first..day { @is_filled_in(expected, other) }
+    invariant every other: Day {
+      if other >= day { expected.get(other) == @bookings.get(other) }
+    }
+
     covers = @covers(day)
     if covers > 0 { expected.get_or_insert(day, Booking {}).covers = covers }
   }

@@ -19,15 +19,18 @@ pub data Shortage { order: Order, booked: Int, planned: Int, cause: Cause }
 pub data Outlook { today: Day, next_open: Day, plan: Plan, shortages: List<Shortage> }
 
 // An order's place in the plan.
-data Share {
+type Share {
   order: Order,
   booked: Int,
   planned: Int,
   granted: Int = 0,      // This many of the planned portions can no longer be cut.
   cause: Cause? = none,  // Once it has one, it gets no more portions.
 }
+  claim @booked >= 0 and 0 <= @granted <= @planned <= @order.portions
 
 fn Share.new(order: Order, booked: Int, cause: Cause?) -> Share {
+  proved require booked >= 0 and order.portions >= 0
+
   Share { order, booked, planned: if cause is none { order.portions } else { 0 }, cause }
 }
 
@@ -37,6 +40,26 @@ spec fn reported(shortages: [Shortage], day: Day, dessert: Text) -> Int {
   } else {
     0
   })
+}
+
+spec fn wanted(shares: [Share], day: Day, dessert: Text) -> Int {
+  shares.sum(share => share.order.portions_of(day, dessert))
+}
+
+spec fn placed(shares: [Share], day: Day, dessert: Text) -> Int {
+  shares.sum(share => if share.order.day == day and share.order.dessert == dessert {
+    share.planned
+  } else {
+    0
+  })
+}
+
+spec fn have_same_orders(shares: [Share], others: [Share]) -> Bool {
+  shares.size == others.size and every at, share in shares { share.order == others[at].order }
+}
+
+spec fn are_on_open_days(shares: [Share], calendar: Calendar) -> Bool {
+  every share in shares { calendar.is_open(share.order.day) }
 }
 
 pub fn look_ahead(book: Book, kitchen: Kitchen, today: Day) -> Outlook {
@@ -59,6 +82,11 @@ pub fn look_ahead(book: Book, kitchen: Kitchen, today: Day) -> Outlook {
     every short in result.shortages { 0 <= short.planned <= short.order.portions }
   }
 
+  // Nothing is made, thawed or served on a closed day.
+  claim if succeeds {
+    every step in result.plan.steps { kitchen.calendar(book).is_open(step.day) }
+  }
+
   calendar = kitchen.calendar(book)
   var shares = shares_due(book, calendar, kitchen.tubs, today)
   if shares.any(share => share.booked < share.planned)
@@ -73,6 +101,9 @@ pub fn look_ahead(book: Book, kitchen: Kitchen, today: Day) -> Outlook {
 
 // Plans the bookings as if there were no other trade, which can then have only what's left.
 fn grant_bookings(book: Book, calendar: Calendar, tubs: [Tub], edit shares: [Share], today: Day) {
+  proved require every share in shares { share.granted == 0 }
+  claim if succeeds { have_same_orders(shares, old shares) }
+
   for edit share in shares { share.planned = min(share.planned, share.booked) }
   _ = cut_to_fit(book, calendar, tubs, edit shares, today)
   for edit share in shares {
@@ -83,8 +114,22 @@ fn grant_bookings(book: Book, calendar: Calendar, tubs: [Tub], edit shares: [Sha
 
 // Lists the shortages by day, with those of desserts that have left the menu first.
 fn shortages(shares: [Share]) -> List<Shortage> {
+  claim every short in result { 0 <= short.planned <= short.order.portions }
+  claim every day: Day {
+    every dessert: Text {
+      placed(shares, day, dessert) + reported(result, day, dessert) == wanted(shares, day, dessert)
+    }
+  }
+
   var found = List<Shortage>()
-  for share in shares {
+  for done, share in shares {
+    invariant every day: Day {
+      every dessert: Text {
+        placed(shares[..done], day, dessert) + reported(found, day, dessert)
+          == wanted(shares[..done], day, dessert)
+      }
+    }
+
     Share { order, booked, planned, .. } = share
     if planned == order.portions { continue }
     cause = share.cause else panic("portions are only left out for a cause")
@@ -96,9 +141,23 @@ fn shortages(shares: [Share]) -> List<Shortage> {
 
 // Returns the orders that the list has to plan or report, by day and then in the menu's order.
 fn shares_due(book: Book, calendar: Calendar, tubs: [Tub], today: Day) -> List<Share> {
+  claim if succeeds {
+    are_on_open_days(result, calendar) and every share in result { share.granted == 0 }
+  }
+
+  claim if succeeds {
+    every day in today..today + days_shown {
+      every dessert: Text {
+        wanted(result, day, dessert) == calendar.portions_expected(book, day, dessert)
+      }
+    }
+  }
+
   last_shown = today + days_shown - 1
   var timing = Timing(book, calendar, first_day: 0), horizons = Map<Text, Day>(), last = last_shown
   for name, dessert in book.desserts {
+    invariant last >= last_shown and every _, horizon in horizons { horizon >= last_shown }
+
     horizons[name] = timing.horizon(dessert.ingredients, tubs, last_shown)
     last = max(last, horizons[name])
   }
@@ -106,7 +165,14 @@ fn shares_due(book: Book, calendar: Calendar, tubs: [Tub], today: Day) -> List<S
   orders = bookings.orders(calendar.with_usual_trade(today, last), book)
   closure = calendar.first_closed(today, orders.last()?.day else today)
   var scratch = Timing(book, calendar, today), shares = List<Share>()
-  for order in orders {
+  for done, order in orders {
+    invariant are_on_open_days(shares, calendar) and every share in shares { share.granted == 0 }
+    invariant every day in today..today + days_shown {
+      every name: Text {
+        wanted(shares, day, name) == ordered(orders[..done], day, name)
+      }
+    }
+
     booked = calendar.portions_booked(book, order.day, order.dessert)
     dessert = book.desserts.get(order.dessert) else {
       shares.push(Share(order, booked, :off_the_menu))
@@ -146,6 +212,25 @@ fn cut_to_fit(
   edit shares: [Share],
   today: Day,
 ) -> Plan {
+  claim if succeeds {
+    result.is_for(book, tubs) and have_same_orders(shares, old shares)
+  }
+
+  claim if succeeds {
+    every day: Day {
+      every dessert: Text { result.served(day, dessert) == placed(shares, day, dessert) }
+    }
+  }
+
+  // Nothing that was granted is taken back.
+  claim if succeeds {
+    every at, before in old shares { shares[at].planned >= before.granted }
+  }
+
+  claim if succeeds and are_on_open_days(old shares, calendar) {
+    every step in result.steps { calendar.is_open(step.day) }
+  }
+
   // The first `settled` shares are known to fit together, and beside what the others were granted.
   var settled = 0
   loop {
@@ -165,8 +250,28 @@ fn cut_to_fit(
 
 // Returns what's planned of the first `count` shares, and what was granted of the others.
 fn to_plan(shares: [Share], count: Int) -> List<Order> {
+  claim every order in result {
+    any share in shares { share.order.day == order.day }
+  }
+
+  claim if count == shares.size {
+    every day: Day {
+      every dessert: Text {
+        ordered(result, day, dessert) == placed(shares, day, dessert)
+      }
+    }
+  }
+
   var orders = List<Order>()
   for at, share in shares {
+    invariant if count == shares.size {
+      every day: Day {
+        every dessert: Text {
+          ordered(orders, day, dessert) == placed(shares[..at], day, dessert)
+        }
+      }
+    }
+
     portions = if at < count { share.planned } else { share.granted }
     if portions > 0 { orders.push(Order { ..share.order, portions }) }
   }
@@ -183,6 +288,9 @@ fn cut_one(
   at: Size,
   today: Day,
 ) -> Bool {
+  claim have_same_orders(shares, old shares)
+  claim every other, before in old shares { shares[other].granted == before.granted }
+
   var fits = shares[at].granted, too_many = shares[at].planned
   if fits == too_many { return false }
 

@@ -49,10 +49,27 @@ spec fn serve_the_same(jobs: [Job], others: [Job]) -> Bool {
   }
 }
 
-// The plan has a step for each of the jobs, and serves what they do.
+pub spec fn are_open(orders: [Order], calendar: Calendar) -> Bool {
+  every order in orders { calendar.is_open(order.day) }
+}
+
+spec fn Job.day(self) -> Day {
+  match self {
+    :thaw(_, day) => day
+    :make(mix) => mix.use.day
+    :serve(order) => order.day
+  }
+}
+
+spec fn has_job_on(jobs: [Job], day: Day) -> Bool {
+  any job in jobs { job.day() == day }
+}
+
+// The plan has a step for each of the jobs, on its day, and serves what they do.
 spec fn carries_out(plan: Plan, jobs: [Job]) -> Bool {
   plan.steps.size == jobs.size
     and (every at, job in jobs { (job is :serve(_)) == (plan.steps[at].task is :serve(_, _)) })
+    and (every at, job in jobs { plan.steps[at].day == job.day() })
     and every day: Day {
       every dessert: Text { plan.served(day, dessert) == to_serve(jobs, day, dessert) }
     }
@@ -69,6 +86,10 @@ pub fn plan_all(book: Book, calendar: Calendar, tubs: [Tub], orders: [Order], to
     every day: Day {
       every dessert: Text { result.served(day, dessert) == ordered(orders, day, dessert) }
     }
+  }
+
+  claim if succeeds and are_open(orders, calendar) {
+    every step in result.steps { calendar.is_open(step.day) }
   }
 
   plan = search(book, calendar, tubs, orders, today, is_hopeful: false)
@@ -116,6 +137,10 @@ fn search(
     }
   }
 
+  claim if succeeds and are_open(orders, calendar) {
+    every step in result.steps { calendar.is_open(step.day) }
+  }
+
   is_ever_closed = calendar.is_ever_closed()
   scratch = Timing(book, calendar, today)
   var draft = Draft { today, calendar, is_ever_closed, is_hopeful, scratch }
@@ -155,6 +180,10 @@ fn without_spare_work(book: Book, tubs: [Tub], jobs: [Job], take plan: Plan) -> 
     }
   }
 
+  claim if succeeds {
+    every step in result.steps { has_job_on(jobs, step.day) }
+  }
+
   for at, step in reverse plan.steps {
     is_spare = match step.task {
       :thaw(thawed) => plan.tubs[thawed].grams == plan.filled[thawed]
@@ -180,6 +209,7 @@ fn without_spare_work(book: Book, tubs: [Tub], jobs: [Job], take plan: Plan) -> 
 fn one_less(take jobs: List<Job>, at: Size) -> List<Job> {
   proved require at < jobs.size and jobs[at] is not :serve(_)
   claim serve_the_same(result, old jobs)
+  claim every job in result { has_job_on(old jobs, job.day()) }
 
   if edit jobs[at] is :make(mix) and mix.batches > 1 {
     mix.batches -= 1
@@ -195,6 +225,7 @@ fn holding_dates(book: Book, take jobs: List<Job>, plan: Plan) -> List<Job> {
   claim serve_the_same(result, old jobs)
   claim result.size == (old jobs).size
     and every at, job in old jobs { (job is :serve(_)) == (result[at] is :serve(_)) }
+  claim every at, job in old jobs { result[at].day() == job.day() }
 
   for at, step in plan.steps {
     :make(made, _) = step.task else continue
@@ -239,6 +270,7 @@ type Draft {
   jobs: List<Job> = [],
 }
   claim every job in @jobs { job is not :serve(_) }
+  claim every job in @jobs { @calendar.is_open(job.day()) }
 
 // Starts afresh, but for the limits and the learned dates.
 fn Draft.finish(edit self, book: Book, tubs: [Tub], orders: [Order]) -> List<Job> {
@@ -248,6 +280,10 @@ fn Draft.finish(edit self, book: Book, tubs: [Tub], orders: [Order]) -> List<Job
         to_serve(result, day, dessert) == ordered(orders, day, dessert)
       }
     }
+  }
+
+  claim if succeeds and are_open(orders, @calendar) {
+    every job in result { @calendar.is_open(job.day()) }
   }
 
   @needs.clear()
@@ -374,6 +410,8 @@ data Thaw { at: Size, day: Day, frozen: Tub }
 // Thaws every tub for the first of the needs that it could be ready for, and then puts back, newest
 // first, each that doesn't save a batch. A frozen tub can't be divided, so it's thawed whole.
 fn Draft.thaw_what_helps(self, edit stock: [Tub], needs: [Need], batch: Grams) -> List<Thaw> {
+  claim every thaw in result { @calendar.is_open(thaw.day) }
+
   if shortfall(stock, needs, batch).batches == 0 { return [] }
 
   var possible = List<Thaw>()
@@ -399,6 +437,8 @@ fn Draft.thaw_what_helps(self, edit stock: [Tub], needs: [Need], batch: Grams) -
 
 // Returns the last open day to take a tub out for the first need that it would be good for.
 fn Draft.thaw_day(self, paused: Paused, needs: [Need]) -> Day? {
+  claim if result is some(day) { day >= @today and @calendar.is_open(day) }
+
   for need in needs {
     day = @calendar.last_open(need.use.day - paused.wait)
     if day >= @today and need.use.day <= day + paused.wait + paused.life { return day }
@@ -411,7 +451,7 @@ fn Draft.thaw_day(self, paused: Paused, needs: [Need]) -> Day? {
 fn Draft.mix(edit self, recipe: Recipe, gap: Shortfall) -> Tub {
   Shortfall { batches, need, short } = gap
   day = need.ready_by - recipe.rests
-  if need.is_stranded or not @is_in_time(recipe, day, need.use) {
+  if need.is_stranded or not @calendar.is_open(day) or not @is_in_time(recipe, day, need.use) {
     fail Stuck { name: recipe.name, short, consumer: need.consumer }
   }
 
