@@ -1,8 +1,10 @@
 import random
 import ./book_file
 import ./helpers { example_recipes, january, kitchen_after }
+import ./ledger { Entry, books_the_same }
 import ./night
 import ./random_kitchen
+import ./station { typed_line }
 
 const closed_mondays = "usual monday closed\n{example_recipes}"
 
@@ -57,4 +59,23 @@ test "the open days and their covers agree with the ledger" {
     expect calendar.is_open(day) == station.ledger.is_open(station.book, day)
     expect calendar.covers(day) == station.ledger.guests(station.book, day)
   }
+}
+
+test "an entry's 'booked' and 'expect' lines count in order, and a repeat is refused" {
+  var rng = random.new(each(0..100))
+  var station = random_kitchen.new_trading_station(edit rng)
+  before = copy station.kitchen
+  var entry = station.heading(), accepted = List<Entry>()
+  for _ in 0..30 {
+    drawn = random_kitchen.new_diary_line(january(5), edit rng)
+    typed = "{entry}{typed_line(drawn)}\n"
+    if accepted.any(earlier => books_the_same(earlier, drawn)) or not station.enter(drawn) {
+      expect night.enter(before, station.book, typed, is_more: true) fails _
+    } else {
+      entry = typed
+      accepted.push(drawn)
+    }
+  }
+
+  expect night.enter(before, station.book, entry, is_more: true) == station.kitchen
 }

@@ -42,3 +42,29 @@ done
 grep -q '^MORNING LIST for Fri 15 Jan 2027' list
 grep -q '[0-9]\. soaked fruit, 2 batches' list
 if grep -A 5 '^SHORT' list; then exit 1; fi
+
+# The same kitchen then takes on a usual week, and shuts for twelve days.
+cat >> recipes.txt <<END
+usual monday 250 covers
+usual wednesday 250 covers
+usual friday 300 covers
+usual sunday closed
+END
+
+awk 'BEGIN {
+  print "night 2027-01-14"
+  for (day = 17; day <= 28; day++) print "booked 2027-01-" day " 0 covers\nexpect 2027-01-" day " closed"
+}' > holiday
+
+"$PROGRAM" night --more holiday > list
+grep -q 'Fri 29 Jan .* only 0 of .* (0 booked)' list
+if grep -E '(1[7-9]|2[0-8]) Jan +(make|thaw)' list; then exit 1; fi
+
+for _ in 1 2; do
+  "$PROGRAM" sheet > entry
+  "$PROGRAM" night entry > list
+done
+
+grep -q '^MORNING LIST for Fri 29 Jan 2027' list
+"$PROGRAM" week > week
+grep -q 'Tue 28 Dec  240 covers (240 booked)$' week
