@@ -33,7 +33,7 @@
 - A frozen tub is thawed whole, and only when that saves a batch or a shortage on the day that it's needed. Portions that a closure leaves no other way to make have first call on it.
 - When stock is scarce, all booked portions come before the rest. Within each group, earlier days come first, and then the order of desserts in recipes.txt. Nothing is made for a portion that's short.
 - A dessert's booked portions are its share of the booked covers, and its preorders.
-- The list shows seven days. A later day is planned once its work could begin within them, allowing for closures. A booking that can only be met from the tubs on record is planned however far off it is.
+- The list shows seven days. A later day is planned once its work could begin within them, allowing for closures. A booking that can only be met from the tubs on record is planned, or listed as short, however far off it is.
 - An entry that books a day's covers twice, or one dessert twice for a day, is refused at the later line, even with the same figure or 0. So is one with two `expect` lines for a date.
 - A `booked` line replaces the figure from an earlier entry, also with `--more`, and 0 cancels it. Each dessert's share of the covers is rounded up.
 - An `expect` can be replaced but not removed, except by `undo`. It stands even if recipes.txt changes.

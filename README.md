@@ -11,9 +11,10 @@ Carries a pastry station's creams, doughs and sauces from day to day. Each night
     ../pastry sheet > saturday.txt # draft Saturday's entry, to correct by hand
     ../pastry night saturday.txt
     ../pastry tubs                 # list every tub
+    ../pastry week                 # list what's expected and booked
     ../pastry undo                 # take back the latest entry
 
-[example/saturday.list](example/saturday.list) is that first list. A kitchen is a folder with your `recipes.txt`, beside which the program keeps `kitchen.json`. Run it there, or pass `-k FOLDER`. `night --more` adds to a night that's been entered, as for a late booking. After a closure, `plan DATE` and `sheet DATE` start on the day that you're back.
+[example/saturday.list](example/saturday.list) is that first list. A kitchen is a folder with your `recipes.txt`, beside which the program keeps `kitchen.json`. Run it there, or pass `-k FOLDER`. `night --more` adds to a night that's been entered, as for a late booking. `plan DATE` and `sheet DATE` start on a later open day, if no dessert is expected before it.
 
 It exits with 1 for a mistake in what it read, 2 for a wrong option or a file that it can't reach, and 3 if its output was lost.
 
@@ -33,6 +34,7 @@ See [example/recipes.txt](example/recipes.txt). Weights are in `g` or `kg`, and 
 | `inherits dates` | It expires no later than any tub that went into it |
 | `dessert lemon tart` | Begins a plate |
 | `sells 25%` | The share of guests who order it. Without this, only preorders are planned |
+| `usual tuesday 40 covers`, `usual monday closed` | A weekday's usual trade. Without a line, it's open with 0 covers |
 
 ## A night's entry
 
@@ -49,19 +51,50 @@ See [example/friday.txt](example/friday.txt). It begins with `night 2027-01-08`,
 | `remixed #6 into #10` | The same thing, mixed together under the earlier date |
 | `weighed 450 g in #3` | Corrects a tub's weight |
 | `found 1 kg puff pastry, made 2026-12-20, frozen 2026-12-22` | Adds a tub that wasn't on record. `frozen` is optional |
-| `booked 2027-01-09 36 covers` | The guests expected that day |
+| `booked 2027-01-09 36 covers` | The guests who have booked for that day |
 | `booked 2027-01-09 12 millefeuille` | A preorder, on top of what the covers will order |
+| `expect 2027-02-15 30 covers`, `expect 2027-01-26 closed` | Replaces that date's usual line |
 
-Give one total for a day's covers, and one for each dessert. An entry that books either twice is refused. A later entry replaces the figure.
+Give one total for a day's covers, and one for each dessert. An entry that books either twice, or has two `expect` lines for a date, is refused. A later entry replaces the figure.
+
+## A usual week
+
+Add this to the example's recipes.txt:
+
+    usual monday closed
+    usual tuesday 20 covers
+    usual wednesday 20 covers
+    usual thursday 30 covers
+    usual friday 50 covers
+    usual saturday 60 covers
+    usual sunday 40 covers
+
+After Friday's entry, `pastry week` then prints the next seven days. Any later date that has a booking or an `expect` would follow.
+
+    WEEK from Sat 9 Jan 2027
+      Sat 9 Jan   60 covers (36 booked)
+      Sun 10 Jan  40 covers (20 booked)
+      Mon 11 Jan  closed
+      Tue 12 Jan  20 covers (0 booked)
+      Wed 13 Jan  20 covers (0 booked), plus 12 millefeuille
+      Thu 14 Jan  30 covers (0 booked)
+      Fri 15 Jan  50 covers (0 booked)
+
+An open day is planned for the larger of its usual and its booked covers, with preorders on top. When stock is scarce, all booked portions come first, even those on later days. A shortage such as `only 6 of 12 (8 booked)` counts both kinds.
+
+Nothing is made, taken out of the freezer or served on a closed day, though tubs go on resting, thawing and aging. Its work moves to the latest earlier open day that will do, and if nothing would last, the portions are short. "Tomorrow" is the next open day, and USE FIRST has whatever would expire before the one after it. A closed night needs no entry.
+
+A closed day can't be booked, and a booked day can't be closed by `expect` until its bookings are set to 0. If you close a weekday in recipes.txt, any date that's already booked stays open, with no usual covers.
 
 ## What's proved, and what's only tested
 
-Proved of the plan behind each list, for any recipes, tubs and bookings:
+Proved of the plan behind each list, for any recipes, tubs, bookings and usual week:
 - It starts from the tubs on record. Their ready and use-by dates change only if it thaws them, and any other tub is one that it makes, in whole batches.
 - No step takes from a tub that is frozen, or on a day before its ready date or after its use-by date.
 - Each step takes from tubs exactly what its recipe or its plates call for.
 - What the steps take from a tub, plus what's left, is exactly what it held. So no gram is promised twice.
-- Every portion that's booked for a day that the list shows is either planned or reported as short. That doesn't mean that a shortage couldn't have been avoided: see the last paragraph.
+- No step falls on a closed day. Working out which days are closed is only tested.
+- Every portion that's expected, booked or not, on a day that the list shows is either planned or reported as short. That doesn't mean that a shortage couldn't have been avoided: see the last paragraph.
 
 Proved of a tub's dates, both in a plan and in a night's entry:
 - A tub that's made is ready only after its recipe's rest, and lasts no longer than the recipe keeps. If the recipe inherits dates, the tub expires no later than any tub that was drawn on or named after `from`.
@@ -80,14 +113,16 @@ Only tested, on examples and on hundreds of random kitchens. These are checked a
 - Recipes are read as written. Each kind of line is accepted or refused when it should be, and leaves every tub with the right weight and dates, even after the recipes change.
 - A tub that's `found` frozen has just the dates of one that's `made` and then frozen.
 - Every figure that an entry books is recorded, or the entry is refused at the first line that repeats another.
-- The steps come in a workable order, no batch or thaw goes unused, and no portion is short if there's time to make it from scratch.
+- Each day is open or closed, and has the covers, that its `usual`, `expect` and `booked` lines say.
+- No booked portion is short that the same list would have planned without the usual trade.
+- The steps come in a workable order, no batch or thaw goes unused, and no portion is short if there's time to make it from scratch on the open days.
 - For one order of a dessert whose shells are baked from two tubs of dough, every tub that could reach the plate is counted.
-- A later booking enters the plan just when a mix or a thaw for it could fall within the week.
+- A later day enters the plan just when a mix or a thaw for it could fall within the week. Only a booking that can't be made from scratch comes in sooner.
 - The printed list has the right tub numbers, weights and dates in every section, and DISCARD has just the tubs that can't be used any more. LABEL TONIGHT and `tubs` agree with the ledger too, after saving and loading.
 - The sheet records just what the list said to do. A chef who follows it can enter each night.
 
-Only tested on examples: the wording of refusals, the component that's blamed for a shortage, how columns line up, skipping a booked night, opening an older kitchen.json, undo, and saving a night whole or not at all despite crashes and other runs.
+Only tested on examples: the wording of refusals, the component that's blamed for a shortage, how columns line up, skipping a night, `week`, that work moves no earlier than a closure calls for, keeping a frozen tub for a booking after a closure, opening an older kitchen.json, undo, and saving a night whole or not at all despite crashes and other runs.
 
 Checked on each run: kitchen.json is well formed and has no impossible date or tub number, and each label follows from its tub's dates. Any other plausible wrong value in it isn't noticed.
 
-The schedule is a search by rules of thumb. It doesn't always find the least waste. When it's too late to start from scratch, it can call a portion short that the tubs could have covered. Each list is planned afresh, so that can happen even to a booking that was planned in full the day before, though it doesn't in the tests' kitchens. With 150 recipes and a year of reservations, a list takes under a second, or several if a dessert is short for months.
+The schedule is a search by rules of thumb. It doesn't always find the least waste. When it's too late to start from scratch, it can call a portion short that the tubs could have covered. Each list is planned afresh, so that can happen even to a booking that was planned in full the day before. It doesn't in the tests' kitchens, but a wider run of 12,000 with a usual week found three that lost a planned portion, one of them booked. With 150 recipes and a year of reservations, a list takes under a second, or several if a dessert is short for months, and about ten if a weekly closure leaves most desserts short.
