@@ -1,8 +1,7 @@
 # Notes
 
 ## Open questions for the owner
-1. A date that was booked before recipes.txt closed its weekday "stays open, for its bookings alone". That's taken to mean that it gets no usual covers. Its bookings can still be raised, and the list may put other days' preparation on it. Should it not?
-2. A far booking that a closure makes impossible is only listed as short once its work would have fallen in the list's week. Should it be listed as soon as it's booked?
+1. A tub on the bench is "ready at once", but one that was frozen before it had rested would then break rule 1. So the bench skips only the thawing, and such a tub still waits out its rest. Should the bench let it off that too?
 
 ## Rules that must always hold
 1. Nothing is planned for use before it has rested, while it's frozen, or after it expires.
@@ -15,6 +14,8 @@
 8. The same history gives the same dates, whichever way it's entered.
 9. No work or service is ever planned for a closed day.
 10. The usual trade never costs a booked portion.
+11. The bench never gives a tub a later use-by date than the fridge would.
+12. A kitchen that never uses the bench gets the same answers as if there were no bench.
 
 ## Other rules
 - Time is in whole days. Work happens in the morning and service in the evening, so something with no rest can be served the day it's made.
@@ -26,6 +27,7 @@
 - A remix takes the earlier own last day and the earlier inherited date. A part that's frozen apart takes both along.
 - A tub's clock stops only in the freezer. When it's taken out, its own last day moves later by the nights that it spent there, but never past its freezer date or an inherited date. It's ready once it has thawed and then had the rest that it still needed.
 - A tub that would expire before that can still be entered as frozen. It goes under DISCARD at once, and no plan thaws it.
+- The bench takes any frozen tub, as `thawed` does, even one that has expired. That one stays under DISCARD.
 - A tub can be frozen once, and not if it has expired or would before it has rested. Anything remixed with a thawed tub counts as thawed.
 - `found` dates a tub just as `made` and `froze` would, and refuses one that `froze` would have refused.
 - `new praline` is the latest tub of it that was made that day and isn't in the freezer, whatever has been remixed into it.
@@ -33,11 +35,11 @@
 - A frozen tub is thawed whole, and only when that saves a batch or a shortage on the day that it's needed. Portions that a closure leaves no other way to make have first call on it.
 - When stock is scarce, all booked portions come before the rest. Within each group, earlier days come first, and then the order of desserts in recipes.txt. Nothing is made for a portion that's short.
 - A dessert's booked portions are its share of the booked covers, and its preorders.
-- The list shows seven days. A later day is planned once its work could begin within them, allowing for closures. A booking that can only be met from the tubs on record is planned, or listed as short, however far off it is.
+- The list shows seven days. A later day is planned once its work could begin within them, allowing for closures. A booking that can only be met from the tubs on record is planned, or listed as short, however far off it is. One that a closure rules out is listed as short only once its work would have fallen in the week.
 - An entry that books a day's covers twice, or one dessert twice for a day, is refused at the later line, even with the same figure or 0. So is one with two `expect` lines for a date.
 - A `booked` line replaces the figure from an earlier entry, also with `--more`, and 0 cancels it. Each dessert's share of the covers is rounded up.
 - An `expect` can be replaced but not removed, except by `undo`. It stands even if recipes.txt changes.
-- A date that's open only because it was already booked closes as soon as its last booking is canceled.
+- A date that's open only because it was already booked may take more bookings and other days' work. It closes as soon as its last booking is canceled.
 - `tubs` reads only the `usual` lines of recipes.txt, so it works while the rest has a mistake or the file is missing.
 - `week` prints its figures without commas, as they're typed.
 - A preorder for a dessert that has left recipes.txt is listed as short until it's canceled.
