@@ -713,6 +713,8 @@ test "a file with impossible values is reported" with scenarios {
     (`"last_number":1`, `"last_number":0`),
     (`"fresh"`, `{"frozen":{"wait":-1,"life":0}}`),
     (`"fresh"`, `{"frozen":{"wait":1,"life":-2}}`),
+    (`"fresh"`, `{"frozen":{"wait":1,"life":0,"rest":-1}}`),
+    (`"fresh"`, `{"frozen":{"wait":1,"life":0,"rest":2}}`),
   )
   with_kitchen(() => {
     saved = read_file("kitchen.json") else panic("Thursday was entered")

@@ -92,6 +92,7 @@ fn has_plausible_dates(tub: Tub) -> Bool {
   if tub.state is :frozen(paused) {
     days_left = paused.wait.checked_add(paused.life) else return false
     if not (is_day(paused.wait) and is_day(days_left)) { return false }
+    if paused.rest is some(rest) and not 0 <= rest <= paused.wait { return false }
   }
 
   if tub.inherited is some(date) and not is_day(date) { return false }

@@ -6,7 +6,12 @@ import ./units { Day, Grams }
 
 // The freezer stops a tub's clock. Once it's taken out, it's ready after `wait` nights, and lasts
 // for `life` days after that. It ages as it thaws, so `life` is negative if that takes too long.
-pub data Paused { wait: Int, life: Int }
+pub data Paused {
+  wait: Int,
+  life: Int,
+  rest: Int? = none,  // The nights of `wait` that are rest. An older kitchen.json doesn't say.
+}
+
 pub type State = fresh | frozen(Paused) | thawed
 
 // A tub that's only planned has this number. It gets a real one on the night that it's entered.
@@ -171,6 +176,7 @@ pub fn Tub.freeze(edit self, freezing: Freezing, day: Day) {
   claim if succeeds {
     @state is :frozen(paused)
       and paused.wait == freezing.thaws + max(old @ready - day, 0)
+      and paused.rest == max(old @ready - day, 0)
       and paused.wait + paused.life == old @own_date - day
       and @own_date == day + freezing.keeps - 1
   }
@@ -178,8 +184,9 @@ pub fn Tub.freeze(edit self, freezing: Freezing, day: Day) {
   if @state is not :fresh { fail Mistake("this {@name} has been frozen once already") }
   if @is_lost(day) { fail Mistake("this {@name} is too old to freeze") }
 
-  wait = freezing.thaws + max(@ready - day, 0)
-  @state = :frozen(Paused { wait, life: @own_date - day - wait })
+  rest = max(@ready - day, 0)
+  wait = freezing.thaws + rest
+  @state = :frozen(Paused { wait, life: @own_date - day - wait, rest })
   @own_date = day + freezing.keeps - 1
   @use_by = earlier(@own_date, @inherited)
 }
