@@ -48,6 +48,7 @@ See [example/friday.txt](example/friday.txt). It begins with `night 2027-01-08`,
 | `…, use by 2027-01-10` | After `made` or `found`: it inherits this date, as from a carton of cream |
 | `tossed #3`, `tossed 200 g of #3` | Thrown out |
 | `froze #3`, `froze 200 g of #3`, `thawed #3` | Went into the freezer, or was taken out that day |
+| `thawed #3, on the bench` | Thawed at once, so the lines after it can use it, unless it was frozen before it had rested and still has that to do. Its use-by date is the one that `thawed` gives. The list never asks for this, and reckons on the fridge even for DISCARD |
 | `remixed #6 into #10` | The same thing, mixed together under the earlier date |
 | `weighed 450 g in #3` | Corrects a tub's weight |
 | `found 1 kg puff pastry, made 2026-12-20, frozen 2026-12-22` | Adds a tub that wasn't on record. `frozen` is optional |
@@ -125,4 +126,4 @@ Only tested on examples: the wording of refusals, the component that's blamed fo
 
 Checked on each run: kitchen.json is well formed and has no impossible date or tub number, and each label follows from its tub's dates. Any other plausible wrong value in it isn't noticed.
 
-The schedule is a search by rules of thumb. It doesn't always find the least waste. When it's too late to start from scratch, it can call a portion short that the tubs could have covered. Each list is planned afresh, so that can happen even to a booking that was planned in full the day before. It doesn't in the tests' kitchens, but a wider run of 12,000 with a usual week found three that lost a planned portion, one of them booked. With 150 recipes and a year of reservations, a list takes under a second, or several if a dessert is short for months, and about ten if a weekly closure leaves most desserts short.
+The schedule is a search by rules of thumb. It doesn't always find the least waste. Rarely, it mixes something a day early, so that a booking beyond the week adds a batch to a day that an earlier list showed. When it's too late to start from scratch, it can call a portion short that the tubs could have covered. Each list is planned afresh, so that can happen even to a booking that was planned in full the day before. It doesn't in the tests' kitchens, but a wider run of 12,000 with a usual week found three that lost a planned portion, one of them booked. With 150 recipes and a year of reservations, a list takes under a second, or several if a dessert is short for months, and about ten if a weekly closure leaves most desserts short.

@@ -15,6 +15,7 @@ pub type Entry =
   | tossed(tub: Label, part: Tenths?)
   | froze(tub: Label, part: Tenths?)
   | thawed(tub: Label)
+  | benched(tub: Label)
   | remixed(tub: Label, part: Tenths?, into: Label)
   | weighed(tub: Label, weight: Tenths)
   | found(name: Text, weight: Tenths, made: Day, frozen: Day?, use_by: Day?)
@@ -50,6 +51,7 @@ pub data Jar {
   days_left: Int,          // It counts today.
   inherited: Day? = none,  // Nothing puts off this or the next.
   freezer_date: Day = no_deadline,
+  nights_to_thaw: Int = 0,  // What its recipe gave when it was frozen.
   is_traced: Bool,  // The dates of all that went into it were noted, or something stands for them.
   history: History = :never_frozen,
   is_new: Bool = true,  // It was filled with something made today, whatever has been added since.
@@ -103,6 +105,7 @@ fn Jar.freeze(edit self, recipe: Recipe, today: Day) {
 
   // The nights of thawing aren't rest, but they count against its life like any in the fridge.
   @nights_to_wait = max(@nights_to_wait, 0) + freezing.thaws
+  @nights_to_thaw = freezing.thaws
 }
 
 pub data Ledger {
@@ -228,6 +231,11 @@ pub fn Ledger.enter(edit self, book: Book, entry: Entry) {
     :tossed(tub, part) => _ = @scoop(@find(tub), part)
     :froze(tub, part) => @freeze(book, @find(tub), part)
     :thawed(tub) => @thaw(@find(tub))
+    :benched(tub) => {
+      at = @find(tub)
+      @thaw(at)
+      @jars[at].nights_to_wait -= @jars[at].nights_to_thaw
+    }
     :remixed(tub, part, into) => @remix(book, @find(tub), part, @find(into))
     :weighed(tub, weight) => {
       at = @find(tub)

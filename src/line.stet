@@ -122,10 +122,15 @@ pub fn Line.grams(edit self) -> Grams {
 
 pub fn Line.day(edit self) -> Day { units.parse_day(@scanner.eat_word(date_digits)) }
 
+// Consumes a comma and these words, if both come next.
+pub fn Line.eat_clause(edit self, words: Str) -> Bool {
+  var ahead = copy self
+  if not (ahead.eat_symbol(",") and ahead.eat(words)) { return false }
+  self = ahead
+  true
+}
+
 // Reads a comma, these words and a date, if they come next.
 pub fn Line.day_after(edit self, words: Str) -> Day? {
-  var ahead = copy self
-  if not (ahead.eat_symbol(",") and ahead.eat(words)) { return none }
-  self = ahead
-  @day()
+  if @eat_clause(words) { @day() } else { none }
 }

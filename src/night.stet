@@ -167,12 +167,16 @@ fn freeze(edit tub: Tub, recipe: Recipe, day: Day) {
   tub.freeze(freezing, day)
 }
 
-// thawed #3
+// thawed #3, on the bench
 fn thawed(edit kitchen: Kitchen, edit line: Line) {
   at = read_tub(kitchen, edit line)
   edit tub = kitchen.tubs[at]
   if tub.state is not :frozen(_) { fail Mistake("#{tub.number} isn't frozen") }
-  tub.thaw(kitchen.night)
+  if line.eat_clause("on the bench") {
+    tub.thaw_on_bench(kitchen.night)
+  } else {
+    tub.thaw(kitchen.night)
+  }
 }
 
 // remixed #3 into #7

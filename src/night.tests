@@ -102,6 +102,30 @@ test "part of a batch is frozen, and takes up its life again when it's thawed" {
   ]) == ["#1 sweet dough 500 g 2-4", "#2 sweet dough 300 g 12-13"]
 }
 
+test "the bench saves the nights of thawing, and keeps the fridge's use-by date and the rest" {
+  (frozen, in_fridge, on_bench) =
+    each((1, "13-14", "12-14"), (2, "12-13", "11-13"), (3, "11-12", "10-12"), (5, "11-10", "10-10"))
+  found = "found 1 kg puff pastry, made 2027-01-01, frozen {date_text(january(frozen))}"
+  expect tubs_after([(10, "{found}\nthawed #1")]) == ["#1 puff pastry 1,000 g {in_fridge}"]
+  expect tubs_after([(10, "{found}\nthawed #1, on the bench")])
+    == ["#1 puff pastry 1,000 g {on_bench}"]
+}
+
+test "the bench takes a whole frozen tub and no other words, and doesn't revive one" {
+  frozen = "found 1 kg sweet dough, made 2027-01-01, frozen 2027-01-02"
+  expect refusal("{frozen}\nThawed #3 ,On  the Bench") == "accepted"
+  expect refusal("thawed #1, on the bench") == "line 2: #1 isn't frozen"
+  expect refusal("{frozen}\nthawed 200 g of #3, on the bench").starts_with("line 3: expected a tub")
+  expect refusal("{frozen}\nthawed #3, on the bench now") == "line 3: didn't expect 'now'"
+  for ending in [",", ", in the fridge", ", on the", ", on the benches", "on the bench"] {
+    expect refusal("{frozen}\nthawed #3 {ending}") == "line 3: didn't expect '{ending}'"
+  }
+
+  expect refusal(
+    "{frozen}, use by 2027-01-04\nthawed #3, on the bench\nserved 1 lemon tart, from #3"
+  ) == "line 4: #3 is frozen, resting or expired"
+}
+
 test "a remixed tub has the older date, whichever way it's poured" {
   (entry, expected) = each(
     ("remixed #1 into new pastry cream", "#2 pastry cream 600 g 2-2"),
@@ -164,7 +188,7 @@ test "a history gives the same tub whether it's entered as it happens or found l
   made = "made 1 batch dough{carton}"
   found = "found 100 g dough, made 2027-01-01, frozen {date_text(january(frozen))}{carton}"
   thawed = frozen + 1 + rng.below(9)
-  ending = each("", "thawed #1")
+  ending = each("", "thawed #1", "thawed #1, on the bench")
   as_it_happens = if frozen == 1 {
     tubs_or_refusal(book, [(1, "{made}\nfroze #1"), (thawed, ending)])
   } else {

@@ -179,9 +179,10 @@ pub fn new_entry(station: Station, booked_from: Day, edit rng: Rng) -> Entry {
       freezable = ledger.jars.filter(jar => book.recipes[jar.name].freezing is not none)
       :froze(pick_mostly(freezable, ledger.jars, edit rng), part)
     }
-    11 => :thawed(
-      pick_mostly(ledger.jars.filter(jar => jar.history is :frozen), ledger.jars, edit rng)
-    )
+    11 => {
+      frozen = pick_mostly(ledger.jars.filter(jar => jar.history is :frozen), ledger.jars, edit rng)
+      if part is none { :thawed(frozen) } else { :benched(frozen) }
+    }
     12 | 13 => {
       source = rng.choice(ledger.jars) else return :remixed(tub, part, tub)
       alike = ledger.jars.filter(jar => jar.name == source.name and jar.number != source.number)
@@ -266,7 +267,7 @@ test "the random entries include each kind of line, both accepted and refused" {
     for (entry, is_accepted) in fortnight(edit rng) { seen.increment((kind(entry), is_accepted)) }
   }
 
-  expect seen.size == 2 * 18 and seen.all((_, count) => count >= 5)
+  expect seen.size == 2 * 19 and seen.all((_, count) => count >= 5)
 }
 
 // Returns each line that was tried, and whether it was accepted.
@@ -294,6 +295,7 @@ fn kind(entry: Entry) -> Text {
     :tossed(_, part) => if part is none { "tossed" } else { "tossed part" }
     :froze(_, part) => if part is none { "froze" } else { "froze part" }
     :thawed(_) => "thawed"
+    :benched(_) => "thawed on the bench"
     :remixed(_, part, _) => if part is none { "remixed" } else { "remixed part" }
     :weighed(_, _) => "weighed"
     :found(_, _, _, frozen, _) => if frozen is none { "found" } else { "found frozen" }

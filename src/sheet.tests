@@ -1,4 +1,5 @@
 import random
+import ./book_file
 import ./bookings { Order }
 import ./cook
 import ./helpers { example_book, january, kitchen_after }
@@ -61,4 +62,69 @@ test "with a usual week and closures, what one list plans is still planned by th
 
     outlook = next
   }
+}
+
+// The search mixes a mousse for the 14th a day early, which calls for more base on the 12th.
+test "a booking beyond the week can add to a day that was shown, and is still met" {
+  book = book_file.parse("""
+    recipe cream
+      batch 300 g
+      keeps 2 days
+    recipe base
+      batch 100 g
+      keeps 6 days
+      rests overnight
+    recipe mousse
+      batch 400 g
+      keeps 5 days
+      inherits dates
+      50 g base
+    recipe foam
+      batch 100 g
+      keeps 1 day
+      20 g mousse
+    recipe ganache
+      batch 300 g
+      keeps 6 days
+      rests overnight
+      inherits dates
+      50 g cream
+      60 g base
+    dessert gateau
+      60 g cream
+      10 g base
+      20 g mousse
+      20 g ganache
+    dessert cup
+      20 g cream
+      60 g mousse
+    dessert verrine
+      10 g cream
+      60 g mousse
+      10 g foam
+    """)
+  entry = """
+    made 1 batch base
+    booked 2027-01-07 5 verrine
+    booked 2027-01-09 4 gateau
+    booked 2027-01-10 2 gateau
+    booked 2027-01-10 1 cup
+    booked 2027-01-10 9 verrine
+    booked 2027-01-13 7 gateau
+    booked 2027-01-14 7 cup
+    booked 2027-01-15 4 verrine
+    """
+  var kitchen = kitchen_after(book, [(5, entry)]), batches_of_base = List<Int>()
+  for day in 6..=15 {
+    outlook = planner.look_ahead(book, kitchen, january(day))
+    expect outlook.shortages.is_empty()
+    for step in outlook.plan.steps_on(january(12)) {
+      :make(at, batches) = step.task else continue
+      if outlook.plan.tubs[at].name == "base" { batches_of_base.push(batches) }
+    }
+
+    kitchen = night.enter(kitchen, book, draft(book, outlook))
+  }
+
+  expect batches_of_base[..2] == [1, 2]
 }

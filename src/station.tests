@@ -91,6 +91,7 @@ pub fn typed_line(entry: Entry) -> Text {
     :tossed(tub, part) => "tossed {part_of(tub, part)}"
     :froze(tub, part) => "froze {part_of(tub, part)}"
     :thawed(tub) => "thawed {reference(tub)}"
+    :benched(tub) => "thawed {reference(tub)}, on the bench"
     :remixed(tub, part, into) => "remixed {part_of(tub, part)} into {reference(into)}"
     :weighed(tub, weight) => "weighed {grams(weight)} in {reference(tub)}"
     :found(name, weight, made, frozen, use_by) => {

@@ -214,6 +214,20 @@ pub fn Tub.thaw(edit self, day: Day) {
   }
 }
 
+// The bench saves the nights of thawing, but not any rest that the tub still needs.
+pub fn Tub.thaw_on_bench(edit self, day: Day) {
+  require @state is :frozen(_)
+
+  if @state is :frozen(paused) {
+    rest = paused.rest else @unrecorded_rest(paused)
+    @thaw(day)
+    @ready = day + rest
+  }
+}
+
+// Returns the most rest that a tub from an older kitchen.json could still need.
+fn Tub.unrecorded_rest(self, paused: Paused) -> Int { min(paused.wait, @ready - @made) }
+
 // Only the prover uses this. It follows a tub through the freezer, to claim what the chef relies on
 // without a word about how the clock is paused.
 pub fn through_the_freezer(
