@@ -49,6 +49,7 @@
 - An expired tub stays under DISCARD until it's entered as tossed. An empty tub is forgotten, and its number isn't used again.
 - Changing a recipe doesn't redate the tubs that are already made.
 - If a tub's inherited date isn't known, the date on its label stands for it. That goes for one that was made before its recipe inherited, and for an inheriting one in a kitchen.json from when tubs had one date. A tub that's already frozen in such a file may not age while it thaws.
+- If a tub was frozen before there was a bench, the rest that it still needs there is worked out from its dates and its recipe, so long as two of `keeps`, `freezes` and `thaws` fit them. Otherwise it gets its whole rest again, but is ready no later than from the fridge.
 - A tub of something that has moved to the pantry is no longer drawn on, but passes on its date if it's named after `from`.
 - The last seven entries can be undone.
 - `keeps` and `freezes` have to be given in days. `rests` and `thaws` can be in days or nights.

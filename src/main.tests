@@ -769,6 +769,31 @@ test "tubs saved with one date keep their labels, and those that inherit never o
   })
 }
 
+// This was saved before the bench. #1 had rested when it was frozen, and #2 had a night to go.
+const file_before_the_bench = `{"kitchen":{"night":20826,"last_number":2,"tubs":[`
+  + `{"number":1,"name":"puff pastry","grams":1000.0,"made":20807,"ready":20809,"use_by":20868,`
+  + `"own_date":20868,"is_traced":false,"state":{"frozen":{"wait":1,"life":1}},"stet_version":2},`
+  + `{"number":2,"name":"puff pastry","grams":1000.0,"made":20807,"ready":20809,"use_by":20867,`
+  + `"own_date":20867,"is_traced":false,"state":{"frozen":{"wait":2,"life":1}},"stet_version":2}`
+  + `]},"earlier":[null]}`
+
+test "tubs that were frozen in an older file can go on the bench" with scenarios {
+  with_freezer(() => {
+    write_file("kitchen.json", file_before_the_bench)
+    entry = "night 2027-01-09\nthawed #1, on the bench\nthawed #2, on the bench\n"
+    expect run_command("night", input: "{entry}served 1 millefeuille, from #2")
+      == refused("line 4: #2 is frozen, resting or expired")
+    expect plain_lines(output_of("{entry}served 4 millefeuille"))[2..4] == [
+      "#1 puff pastry 720 g made Sun 20 Dec use by Mon 11 Jan thawed",
+      "#2 puff pastry 1,000 g made Sun 20 Dec use by Tue 12 Jan thawed",
+    ]
+
+    write_file("kitchen.json", one_date_file)
+    expect plain_lines(output_of("night 2027-01-02\nthawed #5, on the bench"))[2]
+      == "#5 puff pastry 1,000 g made Fri 1 Jan use by Thu 7 Jan ready Mon 4 Jan"
+  })
+}
+
 table Concurrent | arguments: Str {
   night          | "night friday"
   more           | "night extra --more"

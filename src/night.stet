@@ -69,7 +69,7 @@ fn apply(edit kitchen: Kitchen, book: Book, edit line: Line, edit figures: Figur
     :served => served(edit kitchen, book, edit line)
     :tossed => tossed(edit kitchen, edit line)
     :froze => froze(edit kitchen, book, edit line)
-    :thawed => thawed(edit kitchen, edit line)
+    :thawed => thawed(edit kitchen, book, edit line)
     :remixed => remixed(edit kitchen, book, edit line)
     :weighed => weighed(edit kitchen, edit line)
     :found => found(edit kitchen, book, edit line)
@@ -168,12 +168,12 @@ fn freeze(edit tub: Tub, recipe: Recipe, day: Day) {
 }
 
 // thawed #3, on the bench
-fn thawed(edit kitchen: Kitchen, edit line: Line) {
+fn thawed(edit kitchen: Kitchen, book: Book, edit line: Line) {
   at = read_tub(kitchen, edit line)
   edit tub = kitchen.tubs[at]
   if tub.state is not :frozen(_) { fail Mistake("#{tub.number} isn't frozen") }
   if line.eat_clause("on the bench") {
-    tub.thaw_on_bench(kitchen.night)
+    tub.thaw_on_bench(book.recipes.get(tub.name), kitchen.night)
   } else {
     tub.thaw(kitchen.night)
   }

@@ -215,18 +215,34 @@ pub fn Tub.thaw(edit self, day: Day) {
 }
 
 // The bench saves the nights of thawing, but not any rest that the tub still needs.
-pub fn Tub.thaw_on_bench(edit self, day: Day) {
+pub fn Tub.thaw_on_bench(edit self, recipe: Recipe?, day: Day) {
   require @state is :frozen(_)
 
   if @state is :frozen(paused) {
-    rest = paused.rest else @unrecorded_rest(paused)
+    rest = paused.rest else @unrecorded_rest(paused, recipe)
     @thaw(day)
     @ready = day + rest
   }
 }
 
-// Returns the most rest that a tub from an older kitchen.json could still need.
-fn Tub.unrecorded_rest(self, paused: Paused) -> Int { min(paused.wait, @ready - @made) }
+// Works out the rest that a tub from an older kitchen.json still needs. Any of its recipe's
+// `freezes`, `keeps` and `thaws` would tell, but they may have changed since, so two have to agree.
+// Otherwise it gets the most that it could need.
+fn Tub.unrecorded_rest(self, paused: Paused, current: Recipe?) -> Int {
+  most = min(paused.wait, @ready - @made)
+  recipe = current else return most
+  freezing = recipe.freezing else return most
+
+  by_freezes = @own_date - freezing.keeps + 1
+  by_keeps = @made + recipe.keeps - 1 - (paused.wait + paused.life)
+  for frozen_on in [by_freezes, by_keeps] {
+    rest = max(@ready - frozen_on, 0)
+    is_confirmed = by_freezes == by_keeps or freezing.thaws + rest == paused.wait
+    if is_confirmed and rest <= most { return rest }
+  }
+
+  most
+}
 
 // Only the prover uses this. It follows a tub through the freezer, to claim what the chef relies on
 // without a word about how the clock is paused.

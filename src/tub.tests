@@ -65,3 +65,37 @@ test "remixing can't get thawed dough back into the freezer" {
   tub.remix(older)
   expect tub.freeze(month, 21) fails Mistake { .. }
 }
+
+// Returns dough that was made on day 10 and frozen, as an older kitchen.json may have it.
+fn frozen_dough(day: Day, is_rest_recorded: Bool) -> Tub {
+  var tub = made(dough, 10)
+  tub.freeze(month, day)
+  :frozen(paused) = tub.state else panic("it was just frozen")
+  if is_rest_recorded {
+    tub
+  } else {
+    Tub { ..tub, state: :frozen(Paused { ..paused, rest: none }) }
+  }
+}
+
+test "the bench knows a tub's rest after any one of its recipe's times has changed" {
+  recipe = match each(0..3) {
+    0 => Recipe { ..dough, keeps: each(2..8), freezing: month }
+    1 => Recipe { ..dough, freezing: Freezing { ..month, keeps: each(26..35) } }
+    else => Recipe { ..dough, freezing: Freezing { ..month, thaws: each(0..4) } }
+  }
+
+  (frozen_on, ready, use_by) = each((10, 21, 23), (11, 20, 22), (13, 20, 20))
+  var tub = frozen_dough(frozen_on, is_rest_recorded: each(true, false))
+  tub.thaw_on_bench(recipe, 20)
+  expect tub.ready == ready and tub.use_by == use_by
+}
+
+test "if the recipe can't tell, only a tub whose rest wasn't recorded has to rest again" {
+  rewritten = Recipe { ..dough, freezing: Freezing { keeps: 60, thaws: 2 } }
+  recipes: List<Recipe?> = [none, dough, rewritten]
+  (is_rest_recorded, ready) = each((true, 20), (false, 21))
+  var tub = frozen_dough(11, is_rest_recorded)
+  tub.thaw_on_bench(each(recipes), 20)
+  expect tub.ready == ready and tub.use_by == 22
+}
