@@ -28,6 +28,7 @@
 - A tub's clock stops only in the freezer. When it's taken out, its own last day moves later by the nights that it spent there, but never past its freezer date or an inherited date. It's ready once it has thawed and then had the rest that it still needed.
 - A tub that would expire before that can still be entered as frozen. It goes under DISCARD at once, and no plan thaws it.
 - The bench takes any frozen tub, as `thawed` does, even one that has expired. That one stays under DISCARD.
+- What's left of a tub from the bench is in that entry's LABEL TONIGHT, even if none of its dates changed.
 - A tub can be frozen once, and not if it has expired or would before it has rested. Anything remixed with a thawed tub counts as thawed.
 - `found` dates a tub just as `made` and `froze` would, and refuses one that `froze` would have refused.
 - `new praline` is the latest tub of it that was made that day and isn't in the freezer, whatever has been remixed into it.

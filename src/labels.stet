@@ -26,13 +26,15 @@ fn condition(tub: Tub, day: Day) -> Text {
   }
 }
 
-// Returns the tubs that are new, or whose dates have changed.
+// Returns the tubs that are new, whose dates have changed, or that have gone on the bench.
 pub fn to_relabel(before: [Tub], after: [Tub]) -> List<Tub> {
   labels = Set.of(before.map(label))
   after.filter(tub => not labels.has(label(tub)))
 }
 
-fn label(tub: Tub) -> (Int, Day, Day, Day) { (tub.number, tub.made, tub.ready, tub.use_by) }
+fn label(tub: Tub) -> (Int, Day, Day, Day, Bool) {
+  (tub.number, tub.made, tub.ready, tub.use_by, tub.was_on_bench)
+}
 
 // Indents the lines under a heading, or returns nothing if there are none.
 pub fn section(heading: Str, body: Str) -> Text {

@@ -54,6 +54,7 @@ pub data Jar {
   nights_to_thaw: Int = 0,  // What its recipe gave when it was frozen.
   is_traced: Bool,  // The dates of all that went into it were noted, or something stands for them.
   history: History = :never_frozen,
+  was_on_bench: Bool = false,
   is_new: Bool = true,  // It was filled with something made today, whatever has been added since.
 }
 
@@ -235,6 +236,7 @@ pub fn Ledger.enter(edit self, book: Book, entry: Entry) {
       at = @find(tub)
       @thaw(at)
       @jars[at].nights_to_wait -= @jars[at].nights_to_thaw
+      @jars[at].was_on_bench = true
     }
     :remixed(tub, part, into) => @remix(book, @find(tub), part, @find(into))
     :weighed(tub, weight) => {

@@ -469,6 +469,17 @@ test "the bench saves a tub that would expire while it thawed in the fridge" wit
   })
 }
 
+test "a tub from the bench is labeled as thawed even if its dates stay the same" with scenarios {
+  with_recipes(bench_recipes, () => {
+    expect output_of("night 2027-01-08\nmade 1 batch puree, use by 2027-01-10\nfroze #1")
+      .contains("made Fri 8 Jan  use by Sun 10 Jan  DISCARD\n")
+    expect run_command("night --more", input: "night 2027-01-08\nthawed #1, on the bench").stdout
+      .contains("LABEL TONIGHT\n  #1  puree  500 g  made Fri 8 Jan  use by Sun 10 Jan  thawed\n")
+    expect run_command("tubs").stdout.ends_with("use by Sun 10 Jan  thawed\n")
+    expect not output_of("night 2027-01-09").contains("LABEL TONIGHT")
+  })
+}
+
 test "an entry that books the same thing twice for a day is refused" with scenarios {
   with_freezer(() => {
     expect run_command("night", input: """
@@ -1023,8 +1034,9 @@ test "a damaged book or entry gives a list or a message, and no panic" (position
   expect not output.is_empty()
 }
 
-// What's written on each tub, by its number: when it was made, is ready and expires.
-type Written = Map<Int, (Day, Day, Day)>
+// What's written on each tub, by its number: when it was made, is ready and expires, and whether it
+// has been on the bench.
+type Written = Map<Int, (Day, Day, Day, Bool)>
 
 // A tub in the freezer keeps the ready date that it had.
 fn rewrite(edit written: Written, ledger: Ledger) {
@@ -1035,7 +1047,7 @@ fn rewrite(edit written: Written, ledger: Ledger) {
       ledger.today + jar.nights_to_wait
     }
 
-    written[jar.number] = (jar.made, ready, jar.last_day(ledger.today))
+    written[jar.number] = (jar.made, ready, jar.last_day(ledger.today), jar.was_on_bench)
   }
 }
 

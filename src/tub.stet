@@ -29,6 +29,7 @@ pub type Tub {
   // This is false if the dates of some tubs that went into it weren't noted in `inherited`.
   pub readonly is_traced: Bool,
   pub readonly state: State,
+  pub readonly was_on_bench: Bool = false,
 }
   // Its label has the earlier of its two dates.
   claim @use_by == if @inherited is some(date) { min(@own_date, date) } else { @own_date }
@@ -222,6 +223,7 @@ pub fn Tub.thaw_on_bench(edit self, recipe: Recipe?, day: Day) {
     rest = paused.rest else @unrecorded_rest(paused, recipe)
     @thaw(day)
     @ready = day + rest
+    @was_on_bench = true
   }
 }
 
