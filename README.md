@@ -90,7 +90,7 @@ A closed day can't be booked, and a booked day can't be closed by `expect` until
 ## What's proved, and what's only tested
 
 Proved of the plan behind each list, for any recipes, tubs, bookings and usual week:
-- It starts from the tubs on record. Their ready and use-by dates change only if it thaws them, and any other tub is one that it makes, in whole batches.
+- It starts from the tubs on record. Their ready and use-by dates change only if it thaws them, always in the fridge, and any other tub is one that it makes, in whole batches.
 - No step takes from a tub that is frozen, or on a day before its ready date or after its use-by date.
 - Each step takes from tubs exactly what its recipe or its plates call for.
 - What the steps take from a tub, plus what's left, is exactly what it held. So no gram is promised twice.
@@ -99,13 +99,14 @@ Proved of the plan behind each list, for any recipes, tubs, bookings and usual w
 
 Proved of a tub's dates, both in a plan and in a night's entry:
 - A tub that's made is ready only after its recipe's rest, and lasts no longer than the recipe keeps. If the recipe inherits dates, the tub expires no later than any tub that was drawn on or named after `from`.
-- A tub that has been frozen is ready only after it has thawed and had the rest that it still needed. It gains no life but its nights in the freezer, so it ages as it thaws, and it never outlasts its freezer date. While it's frozen, it counts as lost just when it would expire before it's ready.
+- A tub that has been frozen is ready only after it has thawed and had the rest that it still needed. It gains no life but its nights in the freezer, so it ages as it thaws, and it never outlasts its freezer date. While it's frozen, it counts as lost just when it would expire before it's ready in the fridge.
 - No line of an entry makes an inherited date later. That date goes with any grams that are frozen apart or remixed, and a remix has the earlier own last day and the earlier inherited date.
 - A tub's use-by date is the earlier of its own last day and any inherited date. While it's frozen, its freezer date stands in for the first. Only the freezer makes its own last day later.
 
 Proved of a night's entry, once its words have been read:
 - Making or serving takes exactly what's called for out of the tubs, and only from those that are good that day. Freezing and remixing neither gain nor lose a gram.
 - It never assumes that a tub went into an inheriting recipe if the mix would then expire before it has rested. You have to name a tub of that ingredient.
+- The bench gives any frozen tub just the use-by date that the fridge would. It saves the nights of thawing, and none of the rest. For a tub that was frozen before the program had a bench, working out that rest is only tested.
 - An entry is for a later night than the last, or with `--more` for the same one.
 
 The proofs stop short of the text that's read, printed and saved. So it's only tested that a line acts on the right tub, amount, day and recipe, that its `use by` date is applied, and that a remix notices a recipe that has been changed to inherit. Nor do they show that a fair entry is accepted, that no work is planned for a day that's past, or that planning always finishes without a panic.

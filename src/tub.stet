@@ -219,12 +219,22 @@ pub fn Tub.thaw(edit self, day: Day) {
 pub fn Tub.thaw_on_bench(edit self, recipe: Recipe?, day: Day) {
   require @state is :frozen(_)
 
+  // The whole tub comes out, with the use-by date that the fridge would have given it.
+  claim @state is :thawed and @grams == old @grams
+  claim @use_by == from_the_fridge(old self, day).use_by
+
   if @state is :frozen(paused) {
     rest = paused.rest else @unrecorded_rest(paused, recipe)
     @thaw(day)
     @ready = day + rest
     @was_on_bench = true
   }
+}
+
+spec fn from_the_fridge(frozen: Tub, day: Day) -> Tub {
+  var tub = frozen
+  if tub.state is :frozen(_) { tub.thaw(day) }
+  tub
 }
 
 // Works out the rest that a tub from an older kitchen.json still needs. Any of its recipe's
@@ -246,6 +256,9 @@ fn Tub.unrecorded_rest(self, paused: Paused, current: Recipe?) -> Int {
   most
 }
 
+// The bench is told the tub's recipe as it is by then, which may be anything.
+pub type ThawingPlace = fridge | bench(recipe: Recipe?)
+
 // Only the prover uses this. It follows a tub through the freezer, to claim what the chef relies on
 // without a word about how the clock is paused.
 pub fn through_the_freezer(
@@ -253,12 +266,14 @@ pub fn through_the_freezer(
   freezing: Freezing,
   frozen_on: Day,
   thawed_on: Day,
+  place: ThawingPlace,
 ) -> Tub {
   spec nights_frozen = thawed_on - frozen_on
+  spec nights_thawing = if place is :fridge { freezing.thaws } else { 0 }
 
   // It isn't ready until it has thawed, and time in the freezer or thawing doesn't count as rest.
   claim if succeeds {
-    result.ready == max(old tub.ready, frozen_on) + nights_frozen + freezing.thaws
+    result.ready == max(old tub.ready, frozen_on) + nights_frozen + nights_thawing
   }
 
   // It gains just its nights in the freezer, and never outlasts its freezer date or an inherited
@@ -269,7 +284,11 @@ pub fn through_the_freezer(
   }
 
   tub.freeze(freezing, frozen_on)
-  tub.thaw(thawed_on)
+  match place {
+    :fridge => tub.thaw(thawed_on)
+    :bench(recipe) => tub.thaw_on_bench(recipe, thawed_on)
+  }
+
   tub
 }
 
@@ -281,15 +300,17 @@ pub fn is_served_after_freezing(
   made_on: Day,
   frozen_on: Day,
   thawed_on: Day,
+  place: ThawingPlace,
   served_on: Day,
 ) -> Bool {
-  // Apart from its nights in the freezer, it's no older than its recipe keeps.
+  // Apart from its nights in the freezer, it's old enough to have rested, and no older than its
+  // recipe keeps.
   claim if succeeds and result {
-    (frozen_on - made_on) + (served_on - thawed_on) < recipe.keeps
+    recipe.rests <= (frozen_on - made_on) + (served_on - thawed_on) < recipe.keeps
   }
 
   made = Tub(unnumbered, recipe, recipe.batch, made_on, [])
-  through_the_freezer(made, freezing, frozen_on, thawed_on).is_usable(served_on)
+  through_the_freezer(made, freezing, frozen_on, thawed_on, place).is_usable(served_on)
 }
 
 // Mixes another tub of the same thing into this one, which takes the worse of each of their dates.
