@@ -95,30 +95,36 @@ Proved of the plan behind each list, for any recipes, tubs, bookings and usual w
 - Each step takes from tubs exactly what its recipe or its plates call for.
 - What the steps take from a tub, plus what's left, is exactly what it held. So no gram is promised twice.
 - No step falls on a closed day. Working out which days are closed is only tested.
-- Every portion that's expected, booked or not, on a day that the list shows is either planned or reported as short. That doesn't mean that a shortage couldn't have been avoided: see the last paragraph.
+- Every portion that's expected in the list's seven days, booked or not, is either planned or reported as short. For later days, that's only tested. A shortage may be needless: see "Where the plan falls short".
 
 Proved of a tub's dates, both in a plan and in a night's entry:
 - A tub that's made is ready only after its recipe's rest, and lasts no longer than the recipe keeps. If the recipe inherits dates, the tub expires no later than any tub that was drawn on or named after `from`.
-- A tub that has been frozen is ready only after it has thawed and had the rest that it still needed. It gains no life but its nights in the freezer, so it ages as it thaws, and it never outlasts its freezer date. While it's frozen, it counts as lost just when it would expire before it's ready in the fridge.
+- A tub that has been frozen is ready only after it has thawed and had the rest that it still needed.
+- A tub gains no life but its nights in the freezer, so it ages as it thaws. It never outlasts its freezer date.
+- A frozen tub counts as lost just when it would expire before it's ready, if thawed in the fridge.
 - No line of an entry makes an inherited date later. That date goes with any grams that are frozen apart or remixed, and a remix has the earlier own last day and the earlier inherited date.
 - A tub's use-by date is the earlier of its own last day and any inherited date. While it's frozen, its freezer date stands in for the first. Only the freezer makes its own last day later.
 
 Proved of a night's entry, once its words have been read:
 - Making or serving takes exactly what's called for out of the tubs, and only from those that are good that day. Freezing and remixing neither gain nor lose a gram.
 - It never assumes that a tub went into an inheriting recipe if the mix would then expire before it has rested. You have to name a tub of that ingredient.
-- The bench gives any frozen tub just the use-by date that the fridge would. It saves the nights of thawing, and none of the rest. For a tub that was frozen before the program had a bench, working out that rest is only tested.
-- An entry is for a later night than the last, or with `--more` for the same one.
+- The bench gives any frozen tub just the use-by date that the fridge would. It skips the nights of thawing, but not any resting that the tub still needs.
+- An entry is never for an earlier night than the last one, and is for the same night only with `--more`. Nothing stops `--more` from recording the same lines twice.
 
-The proofs stop short of the text that's read, printed and saved. So it's only tested that a line acts on the right tub, amount, day and recipe, that its `use by` date is applied, and that a remix notices a recipe that has been changed to inherit. Nor do they show that a fair entry is accepted, that no work is planned for a day that's past, or that planning always finishes without a panic.
+What the proofs leave out:
+- The text that's read, printed and saved. So it's only tested that a line acts on the right tub, amount, day and recipe, that its `use by` date is applied, and that only `on the bench` skips the thawing.
+- Tubs that an older version of the program froze. One may not age as it thaws. On the bench, the resting that it still needs is worked out from its recipe, and can come out too short if that has changed since.
+- That a remix notices a recipe that has been changed to inherit.
+- That a fair entry is accepted, that no work is planned for a day that's past, and that planning always finishes without a panic.
 
 Only tested, on examples and on hundreds of random kitchens. These are checked against a ledger that's kept apart from the program ([src/ledger.tests](src/ledger.tests)), which a model cook works from:
 - Recipes are read as written. Each kind of line is accepted or refused when it should be, and leaves every tub with the right weight and dates, even after the recipes change.
 - A tub that's `found` frozen has just the dates of one that's `made` and then frozen.
 - Every figure that an entry books is recorded, or the entry is refused at the first line that repeats another.
 - Each day is open or closed, and has the covers, that its `usual`, `expect` and `booked` lines say.
-- No booked portion is short that the same list would have planned without the usual trade.
+- No booked portion is short that the same list would have planned without the usual trade. Over several days, the usual trade can still cost one.
 - The steps come in a workable order, no batch or thaw goes unused, and no portion is short if there's time to make it from scratch on the open days.
-- For one order of a dessert whose shells are baked from two tubs of dough, every tub that could reach the plate is counted.
+- For one order of a dessert whose shells are baked from two tubs of dough, every tub that could reach the plate is counted. That's tested only with tubs that divide into whole batches.
 - A later day enters the plan just when a mix or a thaw for it could fall within the week. Only a booking that can't be made from scratch comes in sooner.
 - The printed list has the right tub numbers, weights and dates in every section, and DISCARD has just the tubs that can't be used any more. LABEL TONIGHT and `tubs` agree with the ledger too, after saving and loading.
 - The sheet records just what the list said to do. A chef who follows it can enter each night.
@@ -127,4 +133,10 @@ Only tested on examples: the wording of refusals, the component that's blamed fo
 
 Checked on each run: kitchen.json is well formed and has no impossible date or tub number, and each label follows from its tub's dates. Any other plausible wrong value in it isn't noticed.
 
-The schedule is a search by rules of thumb. It doesn't always find the least waste. Rarely, it mixes something a day early, so that a booking beyond the week adds a batch to a day that an earlier list showed. When it's too late to start from scratch, it can call a portion short that the tubs could have covered. Each list is planned afresh, so that can happen even to a booking that was planned in full the day before. It doesn't in the tests' kitchens, but a wider run of 12,000 with a usual week found three that lost a planned portion, one of them booked. With 150 recipes and a year of reservations, a list takes under a second, or several if a dessert is short for months, and about ten if a weekly closure leaves most desserts short.
+## Where the plan falls short
+
+The schedule is a search by rules of thumb. [REVIEWS.md](REVIEWS.md) has examples of the shortages and the slow list below.
+- When it's too late to start from scratch, it can call portions short that the tubs could have covered, even a whole booking.
+- Each list is planned afresh, so that can happen to a booking that was planned in full the day before. In about one random kitchen in a thousand, a later list dropped portions that an earlier one had planned.
+- It doesn't always find the least waste. Rarely, it mixes something a day early, so that a booking beyond the week adds a batch to a day that an earlier list showed.
+- With 150 recipes and a year of reservations, a list takes under a second, or about ten if a weekly closure leaves most desserts short. Even in a small kitchen, it can take minutes if something that rests for months will run out before more is ready.
