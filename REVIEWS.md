@@ -115,3 +115,136 @@ The entry:
 3. **`--more` can record the same lines twice.** Running one `made 1 batch praline` entry twice with it gives two tubs, without a warning. The refusal of a repeated night suggests `--more`, so a chef who has corrected a file may well do that.
 4. **`--more` also takes a new night.** After example/friday.txt, a late booking that's headed `night 2027-01-09` enters Saturday as a day with no work and no service, and prints Sunday's list. `undo` takes it back. Should it be refused?
 5. **Dates on labels and in `week` have no year.** Bug 2's extract, made on 9 Jan 2027, shows `use by Sun 7 Jan`, which is in 2029. A booking that's mistyped as `2028-01-11` is accepted, and isn't planned for this January.
+
+## 2027-01-09, at f61c6e3
+
+A second look at the same code, where the first didn't go. The numbers go on from those above. Tried through the built program:
+- 27,000 random kitchens of up to 20 recipes, with lives of up to 60 days and holidays of up to 45, each followed by its sheets. None panicked or refused its own sheet. In 23, portions went unserved that could have been made from scratch when the kitchen was first entered.
+- 400,000 single lists. 100,000 of them had up to 45 recipes and holidays of up to 120 days, and none of those took over four seconds.
+- The example's recipes with two or three frozen tubs, against every choice of days to thaw them.
+- 1,100 histories without the bench, with freezing, remixing, changed recipes and `undo`, through this program and the one at 4f3a524. Every answer was the same, as rule 12 asks.
+- Odd names through `sheet | night`, linked folders, correcting an earlier night, 300 runs killed at random, and a save with too little room. kitchen.json was always whole.
+
+I found no wrong date and no lost entry. The three bugs are needless shortages, which README.md admits in general. Bugs 5 and 6 lose booked portions, and 5 and 7 go against something that NOTES.md or README.md says.
+
+### Bug 5. The big frozen tub is thawed for two portions, and a party of 14 gets the small one
+
+With example/recipes.txt as it is:
+
+    night 2027-01-08
+    found 1 kg puff pastry, made 2026-12-20, frozen 2026-12-22
+    found 200 g puff pastry, made 2026-12-28, frozen 2026-12-30
+    expect 2027-01-18 closed
+    expect 2027-01-19 closed
+    expect 2027-01-20 closed
+    booked 2027-01-10 2 millefeuille
+    booked 2027-01-22 14 millefeuille
+
+- Right: thaw #2 on Saturday and #1 on Thu 21 Jan, and serve both bookings. NOTES.md gives first call on a frozen tub to portions that a closure leaves no other way to make. If Saturday's sheet is changed to `thawed #2`, the later lists serve all 16.
+- It did: `Fri 22 Jan  millefeuille  only 2 of 14`, with #1 under THAW on Saturday. A chef who follows the lists uses 140 g of it, discards 860 g on Tuesday, and serves 2 on the 22nd.
+
+### Bug 6. With 199 g of praline a booking is planned in full, and with 200 g not at all
+
+The praline is both on the plate and in the buttercream.
+
+    recipe praline
+      batch 400 g
+      rests 2 nights
+      keeps 21 days
+    recipe buttercream
+      batch 400 g
+      keeps 2 days
+      200 g praline
+    recipe gateau
+      batch 1 kg
+      keeps 3 days
+      400 g buttercream
+    dessert slice
+      80 g gateau
+      15 g praline
+
+The entry:
+
+    night 2027-01-08
+    found 200 g praline, made 2027-01-02
+    found 400 g buttercream, made 2027-01-08
+    booked 2027-01-10 12 slice
+
+- Right: make the gateau on Saturday from #2, and serve all 12 with 180 g of the praline. That's just what it plans if 180 g or 199 g is found. More stock shouldn't mean fewer portions.
+- It did: `only 0 of 12  no more praline can be ready in time`, with no work, and the buttercream as `use by today, 400 g to spare`. Sunday's list discards it. With 379 g of praline, it plans 11.
+
+A chef who books three weeks ahead in an empty kitchen can lose portions like this too:
+
+    recipe custard
+      batch 200 g
+      rests overnight
+      keeps 2 days
+    recipe sponge
+      batch 2 kg
+      rests 2 nights
+      keeps 3 days
+    recipe praline
+      batch 2 kg
+      rests 2 nights
+      keeps 21 days
+    recipe buttercream
+      batch 300 g
+      keeps 3 days
+      150 g custard
+      150 g praline
+    recipe gateau
+      batch 300 g
+      keeps 3 days
+      150 g sponge
+      240 g buttercream
+    dessert slice
+      80 g gateau
+      10 g praline
+    usual wednesday closed
+
+Enter `night 2027-01-08` and `booked 2027-01-29 51 slice`, and then run `pastry sheet | pastry night` for each day.
+
+- Right: 14 batches of gateau on Thu 28 Jan, as Tuesday's list said. If that's entered, all 51 are served.
+- It did: Thursday's list makes 13, and says `only 48 of 51  no more praline can be ready in time`. The fridge then holds 2,200 g of praline, and the 51 plates need 510 g.
+
+### Bug 7. A booking is called short though there are 12 days to make it from scratch
+
+    recipe puree
+      batch 200 g
+      rests overnight
+      keeps 3 days
+    recipe jelly
+      batch 1 kg
+      rests 5 nights
+      keeps 60 days
+      800 g puree
+    recipe mousse
+      batch 1 kg
+      keeps 14 days
+      inherits dates
+      500 g puree
+      800 g jelly
+    dessert verrine
+      20 g mousse
+
+The entry:
+
+    night 2027-01-08
+    made 8 batches puree
+    expect 2027-01-10 closed
+    expect 2027-01-11 closed
+    expect 2027-01-13 closed
+    booked 2027-01-15 6 verrine
+    booked 2027-01-17 6 verrine
+    booked 2027-01-18 4 verrine
+    booked 2027-01-21 2 verrine
+
+- Right: no shortage. Make puree on the 15th and the 20th, jelly on the 16th and mousse on the 21st. README.md lists as tested that "no portion is short if there's time to make it from scratch on the open days".
+- It did: Saturday's list says `Thu 21 Jan  verrine  only 0 of 2  no more puree can be ready in time`. Tuesday's list plans both portions, with nothing else changed, so they're lost only if the chef has turned the guests away by then. It's rare: I saw it in one random kitchen.
+
+### For the owner to decide
+
+6. **Correcting an earlier night can renumber tubs that are already labeled.** Enter example/friday.txt, and then `tossed #8`, the pastry cream, for Saturday. Undo both, add a forgotten `made 1 batch praline` before Friday's `made 1 batch pastry cream`, and enter both again. Now #8 is the fresh praline, so Saturday's entry tosses that, and the cream stays on record as #9. LABEL TONIGHT has the new numbers, but nothing says that they've changed. Should `undo` warn of this?
+7. **Renaming a recipe strands its tubs, without a warning.** After example/friday.txt, change `puff pastry` to `puff dough` throughout recipes.txt. The list says `only 0 of 8` millefeuille, has #1 as `480 g to spare`, and no longer thaws #2. Should it point out tubs that have no recipe?
+8. **recipes.txt can't be a link to a file outside the kitchen's folder**, as for two kitchens with one book. It's refused with `access is denied`, after a long message about package.stet. A link to the whole folder works.
+9. **A dessert whose first word is `cover` can't be preordered.** `booked 2027-01-10 3 cover crop` is refused with `didn't expect 'crop'`.
