@@ -1,7 +1,7 @@
 # Notes
 
 ## Open questions for the owner
-1. A tub on the bench is "ready at once", but one that was frozen before it had rested would then break rule 1. So the bench skips only the thawing, and such a tub still waits out its rest. Should the bench let it off that too?
+None.
 
 ## Rules that must always hold
 1. Nothing is planned for use before it has rested, while it's frozen, or after it expires.
