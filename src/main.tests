@@ -828,6 +828,83 @@ test "work is done before a closure that's longer than the list's week" with sce
   })
 }
 
+test "the small tub is thawed for two portions, and the big one kept for a party" with scenarios {
+  with_recipes(example_recipes, () => {
+    expect output_of("""
+      night 2027-01-08
+      found 1 kg puff pastry, made 2026-12-20, frozen 2026-12-22
+      found 200 g puff pastry, made 2026-12-28, frozen 2026-12-30
+      expect 2027-01-18 closed
+      expect 2027-01-19 closed
+      expect 2027-01-20 closed
+      booked 2027-01-10 2 millefeuille
+      booked 2027-01-22 14 millefeuille
+      """)
+      == """
+        Entered Fri 8 Jan.
+
+        LABEL TONIGHT
+          #1  puff pastry  1,000 g  made Sun 20 Dec  use by Fri 19 Feb  frozen
+          #2  puff pastry    200 g  made Mon 28 Dec  use by Sat 27 Feb  frozen
+
+        MORNING LIST for Sat 9 Jan 2027
+
+        THAW
+          #2  puff pastry  200 g  ready Sun 10 Jan, use by Mon 11 Jan
+
+        MAKE, in this order
+          Nothing today.
+
+        COMING UP
+          Sun 10 Jan  make 400 g praline
+                      make 500 g pastry cream
+                      make 400 g praline diplomat
+                      make 300 g chocolate sauce
+
+        """
+  })
+}
+
+test "the big tub goes to an earlier day that needs it" with scenarios {
+  with_recipes(example_recipes, () => {
+    expect output_of("""
+      night 2027-01-08
+      found 1 kg puff pastry, made 2026-12-20, frozen 2026-12-22
+      found 200 g puff pastry, made 2026-12-28, frozen 2026-12-30
+      expect 2027-01-18 closed
+      expect 2027-01-19 closed
+      expect 2027-01-20 closed
+      booked 2027-01-10 3 millefeuille
+      booked 2027-01-22 14 millefeuille
+      """)
+      == """
+        Entered Fri 8 Jan.
+
+        LABEL TONIGHT
+          #1  puff pastry  1,000 g  made Sun 20 Dec  use by Fri 19 Feb  frozen
+          #2  puff pastry    200 g  made Mon 28 Dec  use by Sat 27 Feb  frozen
+
+        MORNING LIST for Sat 9 Jan 2027
+
+        SHORT
+          Fri 22 Jan  millefeuille  only 2 of 14  no more puff pastry can be ready in time
+
+        THAW
+          #1  puff pastry  1,000 g  ready Sun 10 Jan, use by Mon 11 Jan
+
+        MAKE, in this order
+          Nothing today.
+
+        COMING UP
+          Sun 10 Jan  make 400 g praline
+                      make 500 g pastry cream
+                      make 400 g praline diplomat
+                      make 300 g chocolate sauce
+
+        """
+  })
+}
+
 test "an entry with a mistake in it changes nothing" with scenarios {
   with_kitchen(() => {
     before = read_file("kitchen.json")
