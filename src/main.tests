@@ -905,6 +905,51 @@ test "the big tub goes to an earlier day that needs it" with scenarios {
   })
 }
 
+test "a cream that inherits is made early, with its gateau, before the cherries expire"
+    with scenarios {
+  recipes = """
+    recipe cherries
+      batch 500 g
+      rests 5 nights
+      keeps 7 days
+    recipe cream
+      batch 500 g
+      keeps 3 days
+      inherits dates
+      100 g cherries
+    recipe gateau
+      batch 1 kg
+      rests overnight
+      keeps 4 days
+      500 g cream
+    dessert slice
+      80 g gateau
+    """
+  with_recipes(recipes, () => {
+    expect output_of("""
+      night 2027-01-08
+      found 500 g cherries, made 2027-01-04
+      booked 2027-01-12 12 slice
+      """)
+      == """
+        Entered Fri 8 Jan.
+
+        LABEL TONIGHT
+          #1  cherries  500 g  made Mon 4 Jan  use by Sun 10 Jan  ready
+
+        MORNING LIST for Sat 9 Jan 2027
+
+        MAKE, in this order
+          Nothing today.
+
+        COMING UP
+          Sun 10 Jan  make 500 g cream
+                      make 1,000 g gateau
+
+        """
+  })
+}
+
 test "an entry with a mistake in it changes nothing" with scenarios {
   with_kitchen(() => {
     before = read_file("kitchen.json")
