@@ -950,6 +950,114 @@ test "a cream that inherits is made early, with its gateau, before the cherries 
   })
 }
 
+test "praline that the plates need isn't used up on more buttercream" with scenarios {
+  recipes = """
+    recipe praline
+      batch 400 g
+      rests 2 nights
+      keeps 21 days
+    recipe buttercream
+      batch 400 g
+      keeps 2 days
+      200 g praline
+    recipe gateau
+      batch 1 kg
+      keeps 3 days
+      400 g buttercream
+    dessert slice
+      80 g gateau
+      15 g praline
+    """
+  with_recipes(recipes, () => {
+    expect output_of("""
+      night 2027-01-08
+      found 200 g praline, made 2027-01-02
+      found 400 g buttercream, made 2027-01-08
+      booked 2027-01-10 12 slice
+      """)
+      == """
+        Entered Fri 8 Jan.
+
+        LABEL TONIGHT
+          #2  buttercream  400 g  made Fri 8 Jan  use by Sat 9 Jan   ready
+          #1  praline      200 g  made Sat 2 Jan  use by Fri 22 Jan  ready
+
+        MORNING LIST for Sat 9 Jan 2027
+
+        USE FIRST
+          #2  buttercream  400 g  use by today, all spoken for
+
+        MAKE, in this order
+          1. gateau, 1 batch (1,000 g): ready today, use by Mon 11 Jan
+                400 g  buttercream from #2
+
+        """
+  })
+}
+
+test "the gateau is all made while there's sponge and buttercream for it" with scenarios {
+  recipes = """
+    recipe custard
+      batch 200 g
+      rests overnight
+      keeps 2 days
+    recipe sponge
+      batch 2 kg
+      rests 2 nights
+      keeps 3 days
+    recipe praline
+      batch 2 kg
+      rests 2 nights
+      keeps 21 days
+    recipe buttercream
+      batch 300 g
+      keeps 3 days
+      150 g custard
+      150 g praline
+    recipe gateau
+      batch 300 g
+      keeps 3 days
+      150 g sponge
+      240 g buttercream
+    dessert slice
+      80 g gateau
+      10 g praline
+    usual wednesday closed
+    """
+  with_recipes(recipes, () => {
+    expect output_of("""
+      night 2027-01-26
+      found 200 g praline, made 2027-01-24
+      found 2 kg praline, made 2027-01-26
+      found 4 kg sponge, made 2027-01-26
+      found 3600 g buttercream, made 2027-01-26
+      booked 2027-01-29 51 slice
+      """)
+      == """
+        Entered Tue 26 Jan.
+
+        LABEL TONIGHT
+          #4  buttercream  3,600 g  made Tue 26 Jan  use by Thu 28 Jan  ready
+          #1  praline        200 g  made Sun 24 Jan  use by Sat 13 Feb  ready
+          #2  praline      2,000 g  made Tue 26 Jan  use by Mon 15 Feb  ready
+          #3  sponge       4,000 g  made Tue 26 Jan  use by Thu 28 Jan  ready
+
+        MORNING LIST for Thu 28 Jan 2027
+
+        USE FIRST
+          #3  sponge       4,000 g  use by today, 1,900 g to spare
+          #4  buttercream  3,600 g  use by today, 240 g to spare
+          #1  praline        200 g  use by Sat 13 Feb, all spoken for
+
+        MAKE, in this order
+          1. gateau, 14 batches (4,200 g): ready today, use by Sat 30 Jan
+              2,100 g  sponge from #3
+              3,360 g  buttercream from #4
+
+        """
+  })
+}
+
 test "an entry with a mistake in it changes nothing" with scenarios {
   with_kitchen(() => {
     before = read_file("kitchen.json")
