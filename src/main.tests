@@ -1058,6 +1058,93 @@ test "the gateau is all made while there's sponge and buttercream for it" with s
   })
 }
 
+const shell_recipes = """
+  recipe dough
+    batch 1 kg
+    rests 2 nights
+    keeps 5 days
+    freezes 30 days
+    thaws overnight
+  recipe shells
+    batch 200 g
+    keeps 3 days
+    200 g dough
+  dessert tart
+    20 g shells
+  """
+
+test "shells are baked from the fridge on one day, and from the freezer on the next"
+    with scenarios {
+  with_recipes(shell_recipes, () => {
+    expect output_of("""
+      night 2027-01-08
+      found 300 g dough, made 2027-01-05
+      found 300 g dough, made 2027-01-01, frozen 2027-01-03
+      booked 2027-01-10 20 tart
+      """)
+      == """
+        Entered Fri 8 Jan.
+
+        LABEL TONIGHT
+          #1  dough  300 g  made Tue 5 Jan  use by Sat 9 Jan  ready
+          #2  dough  300 g  made Fri 1 Jan  use by Mon 1 Feb  frozen
+
+        MORNING LIST for Sat 9 Jan 2027
+
+        THAW
+          #2  dough  300 g  ready Sun 10 Jan, use by Mon 11 Jan
+
+        USE FIRST
+          #1  dough  300 g  use by today, 100 g to spare
+
+        MAKE, in this order
+          1. shells, 1 batch (200 g): ready today, use by Mon 11 Jan
+                200 g  dough from #1
+
+        COMING UP
+          Sun 10 Jan  make 200 g shells
+
+        """
+  })
+}
+
+test "a booking that's too large still gets all that both tubs can give" with scenarios {
+  with_recipes(shell_recipes, () => {
+    expect output_of("""
+      night 2027-01-08
+      found 300 g dough, made 2027-01-05
+      found 300 g dough, made 2027-01-01, frozen 2027-01-03
+      booked 2027-01-10 25 tart
+      """)
+      == """
+        Entered Fri 8 Jan.
+
+        LABEL TONIGHT
+          #1  dough  300 g  made Tue 5 Jan  use by Sat 9 Jan  ready
+          #2  dough  300 g  made Fri 1 Jan  use by Mon 1 Feb  frozen
+
+        MORNING LIST for Sat 9 Jan 2027
+
+        SHORT
+          Sun 10 Jan  tart  only 20 of 25  no more dough can be ready in time
+
+        THAW
+          #2  dough  300 g  ready Sun 10 Jan, use by Mon 11 Jan
+
+        USE FIRST
+          #1  dough  300 g  use by today, 100 g to spare
+
+        MAKE, in this order
+          1. shells, 1 batch (200 g): ready today, use by Mon 11 Jan
+                200 g  dough from #1
+
+        COMING UP
+          Sun 10 Jan  make 200 g shells
+
+        """
+  })
+}
+
 test "an entry with a mistake in it changes nothing" with scenarios {
   with_kitchen(() => {
     before = read_file("kitchen.json")
