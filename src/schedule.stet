@@ -12,6 +12,24 @@ import ./units { Day, Grams, Weight }
 // There isn't enough of this component, and more would have had to be started before today.
 pub data TooLate { name: Text }
 
+// `through` is the day that the mix's ingredients have to last through.
+pub data FixedMix { batches: Int, through: Day }
+
+// Thaws and mixes that are already decided, and that supply all that can't be made from scratch.
+pub data FixedWork {
+  thaws: Map<Int, Day> = Map(),  // By the tub's number.
+  mixes: Map<Text, Map<Day, FixedMix>> = Map(),
+}
+
+// A recipe is mixed at most once a day, so that "today's batch" can only mean one tub.
+pub fn FixedWork.add_mix(edit self, name: Str, use: Use, batches: Int) {
+  edit mix = @mixes
+    .get_or_insert(name, Map())
+    .get_or_insert(use.day, FixedMix { batches: 0, through: use.through })
+  mix.batches += batches
+  mix.through = max(mix.through, use.through)
+}
+
 // A recipe, a day to make it on, and the day that its ingredients have to last through.
 data Slot { name: Text, day: Day, through: Day }
 
@@ -24,7 +42,7 @@ data Consumer { slot: Slot, batches: Int, per_batch: Grams }
 data Need {
   wanted: Ingredient,
   use: Use,
-  consumer: Consumer?,  // This is none if it's for service.
+  consumer: Consumer?,  // This is none if it's for service or a fixed mix, which can't move.
   ready_by: Day,  // When a new mix for it would be ready, which is early if slots are full.
   is_stranded: Bool = false,  // No mix will do for it, so it depends on the tubs on record.
 }
@@ -80,7 +98,14 @@ spec fn carries_out(plan: Plan, jobs: [Job]) -> Bool {
 type LearnedDates = Map<(Text, Day, Day), Day>
 
 // Plans every one of the orders in full, starting on the morning of `today`.
-pub fn plan_all(book: Book, calendar: Calendar, tubs: [Tub], orders: [Order], today: Day) -> Plan {
+pub fn plan_all(
+  book: Book,
+  calendar: Calendar,
+  tubs: [Tub],
+  orders: [Order],
+  today: Day,
+  fixed: FixedWork? = none,
+) -> Plan {
   claim if succeeds { result.is_for(book, tubs) }
   claim if succeeds {
     every day: Day {
@@ -92,9 +117,9 @@ pub fn plan_all(book: Book, calendar: Calendar, tubs: [Tub], orders: [Order], to
     every step in result.steps { calendar.is_open(step.day) }
   }
 
-  plan = search(book, calendar, tubs, orders, today, is_hopeful: false)
+  plan = search(book, calendar, tubs, orders, today, fixed, is_hopeful: false)
   if not calendar.is_ever_closed() { return plan }
-  search(book, calendar, tubs, orders, today, is_hopeful: true) catch TooLate(_) { plan }
+  search(book, calendar, tubs, orders, today, fixed, is_hopeful: true) catch TooLate(_) { plan }
 }
 
 // Returns the component that `plan_all` would be too late for, if any.
@@ -105,7 +130,7 @@ pub fn bottleneck(
   orders: [Order],
   today: Day,
 ) -> Text? {
-  _ = search(book, calendar, tubs, orders, today, is_hopeful: false) catch TooLate(late) {
+  _ = search(book, calendar, tubs, orders, today, none, is_hopeful: false) catch TooLate(late) {
     return late.name
   }
 
@@ -128,6 +153,7 @@ fn search(
   tubs: [Tub],
   orders: [Order],
   today: Day,
+  fixed: FixedWork?,
   is_hopeful: Bool,
 ) -> Plan {
   claim if succeeds { result.is_for(book, tubs) }
@@ -143,7 +169,7 @@ fn search(
 
   is_ever_closed = calendar.is_ever_closed()
   scratch = Timing(book, calendar, today)
-  var draft = Draft { today, calendar, is_ever_closed, is_hopeful, scratch }
+  var draft = Draft { today, calendar, is_ever_closed, is_hopeful, scratch, fixed }
   var scarce = Map<Text, Text>()
   loop {
     jobs = draft.finish(book, tubs, orders) catch Stuck(stuck) {
@@ -264,6 +290,7 @@ type Draft {
   is_ever_closed: Bool,
   is_hopeful: Bool,
   scratch: Timing,
+  fixed: FixedWork?,
   limits: Limits = Map(),
   learned: LearnedDates = Map(),
   needs: Map<Text, List<Need>> = Map(),
@@ -310,7 +337,11 @@ fn Job.time(self) -> (Day, Int) {
 }
 
 fn Draft.add_need(edit self, wanted: Ingredient, use: Use, consumer: Consumer?) {
-  @needs.get_or_insert(wanted.name, []).push(Need { wanted, use, consumer, ready_by: use.day })
+  is_stranded = @fixed is not none
+    and consumer is none
+    and not @scratch.can_have([wanted], Span { day: use.day, through: use.through })
+  need = Need { wanted, use, consumer, ready_by: use.day, is_stranded }
+  @needs.get_or_insert(need.wanted.name, []).push(need)
 }
 
 // Passes whatever a closed or limited slot has no room for to the slot before it, and returns the
@@ -322,6 +353,11 @@ fn Draft.add_need(edit self, wanted: Ingredient, use: Use, consumer: Consumer?) 
 fn Draft.fit_to_slots(edit self, recipe: Recipe, needs: [Need]) -> List<Need> {
   var room = Map<Slot, Weight>(), fitted = List<Need>()
   for need in reverse needs.sorted_by(each => each.use.day) {
+    if need.is_stranded {
+      fitted.push(need)
+      continue
+    }
+
     var rest = copy need
     span = Span { day: need.use.day, through: need.use.through }
     if @is_ever_closed and not @is_hopeful and @scratch.mix_day(recipe, span) is some(day) {
@@ -336,7 +372,7 @@ fn Draft.fit_to_slots(edit self, recipe: Recipe, needs: [Need]) -> List<Need> {
       }
 
       var grams = rest.wanted.grams
-      if not @calendar.is_open(slot.day) {
+      if not @calendar.is_open(slot.day) or @is_fixed(slot) {
         grams = 0
       } else if @limits.get(slot) is some(batches) {
         edit left = room.get_or_insert(slot, recipe.batch * batches)
@@ -363,6 +399,10 @@ fn Draft.slot(self, recipe: Recipe, day: Day, use: Use) -> Slot {
   Slot { name: recipe.name, day, through }
 }
 
+fn Draft.is_fixed(self, slot: Slot) -> Bool {
+  @fixed is some(fixed) and fixed.mixes.get(slot.name) is some(mixes) and mixes.has(slot.day)
+}
+
 // Says whether `day` is still to come, and a mix from then would last for this use.
 fn Draft.is_in_time(self, recipe: Recipe, day: Day, use: Use) -> Bool {
   day >= @today and use.through < day + recipe.keeps
@@ -373,16 +413,37 @@ fn Draft.is_in_time(self, recipe: Recipe, day: Day, use: Use) -> Bool {
 fn Draft.supply(edit self, recipe: Recipe, tubs: [Tub]) {
   all_needs = @fit_to_slots(recipe, @needs.swap_remove(recipe.name) else return)
   var stock = tubs.filter(tub => tub.name == recipe.name)
+  @do_fixed_work(recipe, tubs, edit stock)
   for needs in all_needs.chunks_by(need => (need.is_stranded, need.ready_by)) {
     for thaw in @thaw_what_helps(edit stock, needs, recipe.batch) {
-      at = tubs.find_where(tub => tub.number == thaw.frozen.number)
-        else panic("only the kitchen's own tubs are frozen")
-      @jobs.push(:thaw(at, thaw.day))
+      @jobs.push(:thaw(position(tubs, thaw.frozen), thaw.day))
     }
 
     gap = shortfall(stock, needs, recipe.batch)
     if gap.batches > 0 { stock.push(@mix(recipe, gap)) }
     for need in needs { _ = shelf.draw(edit stock, need.wanted, need.use) }
+  }
+}
+
+fn position(tubs: [Tub], frozen: Tub) -> Size {
+  tubs.find_where(tub => tub.number == frozen.number)
+    else panic("only the kitchen's own tubs are frozen")
+}
+
+fn Draft.do_fixed_work(edit self, recipe: Recipe, tubs: [Tub], edit stock: List<Tub>) {
+  fixed = @fixed else return
+  thaws = stock.filter_map(tub => (tub, try fixed.thaws.get(tub.number)))
+  mixes = fixed.mixes.get(recipe.name) else Map()
+
+  for (frozen, day) in reverse thaws.sorted_by(thaw => thaw.0.use_by) {
+    if not @calendar.is_open(day) { panic("work is only fixed for open days") }
+    stock[position(stock, frozen)].thaw(day)
+    @jobs.push(:thaw(position(tubs, frozen), day))
+  }
+
+  for day, mix in mixes {
+    if not @calendar.is_open(day) { panic("work is only fixed for open days") }
+    stock.push(@add_mix(recipe, mix.batches, Use { day, through: mix.through }, none))
   }
 }
 
@@ -455,23 +516,24 @@ fn Draft.mix(edit self, recipe: Recipe, gap: Shortfall) -> Tub {
     fail Stuck { name: recipe.name, short, consumer: need.consumer }
   }
 
-  grams = units.scale(recipe.batch, batches)
-  var made = Tub(tub.unnumbered, recipe, grams, day, [])
   through = if recipe.inherits_dates { need.use.through } else { day }
-  if @learned.get((recipe.name, day, through)) is some(use_by) { made.inherit(use_by) }
+  @add_mix(recipe, batches, Use { day, through }, @slot(recipe, day, need.use))
+}
 
-  ingredient_use = Use { day, through }
-  slot = @slot(recipe, day, need.use)
+// `use` says which ingredients will do. A fixed mix has no slot.
+fn Draft.add_mix(edit self, recipe: Recipe, batches: Int, use: Use, slot: Slot?) -> Tub {
+  proved require @calendar.is_open(use.day)
+
+  grams = units.scale(recipe.batch, batches)
+  var made = Tub(tub.unnumbered, recipe, grams, use.day, [])
+  if @learned.get((recipe.name, use.day, use.through)) is some(use_by) { made.inherit(use_by) }
+
   for at, wanted in recipe.ingredients_for(grams) {
-    @add_need(wanted, ingredient_use, Consumer {
-      slot,
-      batches,
-      per_batch: recipe.ingredients[at].grams,
-    })
+    per_batch = recipe.ingredients[at].grams
+    @add_need(wanted, use, slot.map(its_slot => Consumer { slot: its_slot, batches, per_batch }))
   }
 
-  mix = Mix { name: recipe.name, batches, use: ingredient_use, counted_on: made.use_by }
-  @jobs.push(:make(mix))
+  @jobs.push(:make(Mix { name: recipe.name, batches, use, counted_on: made.use_by }))
   made
 }
 

@@ -2,10 +2,15 @@ import ./book_file
 import ./helpers { closed, example_book, january, kitchen_after }
 
 // Plans from the morning of the 10th, and shows what's thawed and made on each day of January.
-fn work(book: Book, nights: [(Int, Str)], orders: [(Int, Int, Str)]) -> List<Text> {
+fn work(
+  book: Book,
+  nights: [(Int, Str)],
+  orders: [(Int, Int, Str)],
+  fixed: FixedWork? = none,
+) -> List<Text> {
   wanted = orders.map(((day, portions, dessert)) => Order { day: january(day), dessert, portions })
   kitchen = kitchen_after(book, nights)
-  plan = plan_all(book, kitchen.calendar(book), kitchen.tubs, wanted, january(10))
+  plan = plan_all(book, kitchen.calendar(book), kitchen.tubs, wanted, january(10), fixed)
   var lines = List<Text>()
   for step in plan.steps {
     day = step.day - january(0)
@@ -227,4 +232,17 @@ test "a day that won't do for one use of an inheriting mix is still tried for an
     """)
   nights = [(9, "made 1 batch dough\n{closed(10, 10)}"[..])]
   expect work(book, nights, [(12, 1, "slice")]) == ["11: 1 cream", "11: 1 cake"]
+}
+
+test "fixed work supplies what can't be made from scratch, and the rest is planned around it" {
+  book = book_file.parse(shells)
+  nights = [(9, "{frozen_dough}found 100 g dough, made 2027-01-07"[..])]
+  orders = [(11, 2, "tart"), (13, 1, "tart")]
+  var fixed = FixedWork { thaws: Map.of_pairs([(1, january(10))]) }
+  fixed.add_mix("shells", Use { day: january(10), through: january(10) }, 1)
+  expect work(book, nights, orders, fixed) fails TooLate { name: "shells" }
+
+  fixed.add_mix("shells", Use { day: january(11), through: january(11) }, 1)
+  expect work(book, nights, orders, fixed)
+    == ["10: thaw #1", "10: 1 shells", "11: 1 dough", "11: 1 shells", "13: 1 shells"]
 }
