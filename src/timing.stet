@@ -37,7 +37,7 @@ pub fn Timing.mix_day(edit self, recipe: Recipe, span: Span) -> Day? {
   found
 }
 
-fn Span.for_ingredients(self, recipe: Recipe, mix_day: Day) -> Span {
+pub fn Span.for_ingredients(self, recipe: Recipe, mix_day: Day) -> Span {
   Span { day: mix_day, through: if recipe.inherits_dates { @through } else { mix_day } }
 }
 

@@ -1,0 +1,119 @@
+// Traces the ways in which the tubs could reach a plate that can't be made from scratch. A need is
+// *scarce* if nothing that's started from today on can meet it without those tubs.
+import ./book { Book, Ingredient, Recipe }
+import ./bookings { Order }
+import ./calendar { Calendar }
+import ./shelf { Use }
+import ./timing { Span, Timing }
+import ./tub { Tub }
+import ./units { Day, Weight }
+
+// `span` is the day of the mix, and the day that its ingredients have to last through.
+pub data PossibleMix { span: Span, most_batches: F64 }
+
+// The figures are upper limits, since they let every use have all of every tub.
+data Ways { mixes: List<PossibleMix>, most_tenths: F64 }
+
+pub type Reach {
+  pub readonly book: read Book,
+  pub readonly calendar: Calendar,
+  pub readonly today: Day,
+  stock: Map<Text, List<Tub>>,
+  scratch: Timing,
+  ways: Map<(Text, Span), Ways> = Map(),
+}
+
+pub fn Reach.new(book: Book, calendar: Calendar, tubs: [Tub], today: Day) -> Reach {
+  stock = tubs.group_by(tub => tub.name)
+  Reach { book, calendar, today, stock, scratch: Timing(book, calendar, today) }
+}
+
+pub fn service(order: Order) -> Span { Span { day: order.day, through: order.day } }
+
+pub fn tenths(grams: Weight) -> F64 { F64(grams.units) }
+
+pub fn Reach.tubs_of(self, name: Str) -> List<Tub> { @stock.get(name) else [] }
+
+pub fn Reach.scarce(edit self, ingredients: [Ingredient], span: Span) -> List<Ingredient> {
+  ingredients.filter(each => not @scratch.can_have([each], span))
+}
+
+// Returns the last open day to take a frozen tub out, if it would then do for this span.
+pub fn Reach.thaw_day(self, frozen: Tub, span: Span) -> Day? {
+  :frozen(paused) = frozen.state else return none
+  day = @calendar.last_open(span.day - paused.wait)
+  var thawed = copy frozen
+  thawed.thaw(day)
+  if day >= @today and thawed.use_by >= span.through { day } else { none }
+}
+
+// Returns the mixes that would do for a scarce need, and that might have a batch's ingredients.
+pub fn Reach.mixes(edit self, recipe: Recipe, span: Span) -> List<PossibleMix> {
+  @trace_ways(recipe, span).mixes
+}
+
+// No plan can serve more of the order than this.
+pub fn Reach.most_portions(edit self, order: Order) -> F64 {
+  book = @book
+  @most_times(book.desserts[order.dessert].ingredients, service(order))
+}
+
+fn Reach.most_times(edit self, ingredients: [Ingredient], span: Span) -> F64 {
+  book = @book
+  var most = F64.infinity()
+  for each in @scarce(ingredients, span) {
+    available = @trace_ways(book.recipes[each.name], span).most_tenths
+    most = min(most, (available / tenths(each.grams)).floor())
+    if most == 0.0 { break }
+  }
+
+  most
+}
+
+fn Reach.trace_ways(edit self, recipe: Recipe, span: Span) -> edit Ways {
+  key = (recipe.name, span)
+  if @ways.has(key) { return @ways[key] }
+
+  var ways = Ways { mixes: [], most_tenths: 0.0 }
+  for tub in @tubs_of(recipe.name) {
+    if Use { day: span.day, through: span.through }.accepts(tub)
+        or @thaw_day(tub, span) is not none {
+      ways.most_tenths += tenths(tub.grams)
+    }
+  }
+
+  for day in max(@today, span.through - recipe.keeps + 1)..=span.day - recipe.rests {
+    if not @calendar.is_open(day) { continue }
+    mix_span = span.for_ingredients(recipe, day)
+    most_batches = @most_times(recipe.ingredients, mix_span)
+    if most_batches == 0.0 { continue }
+    ways.mixes.push(PossibleMix { span: mix_span, most_batches })
+    ways.most_tenths += most_batches * tenths(recipe.batch)
+  }
+
+  @ways[key] = ways
+  @ways[key]
+}
+
+// Names the components that the order may have to compete for.
+pub fn Reach.scarce_components(edit self, order: Order) -> Set<Text> {
+  book = @book
+  var needs = Set<(Text, Span)>()
+  @add_scarce_needs(book.desserts[order.dessert].ingredients, service(order), edit needs)
+  Set.of(needs.map(need => need.0))
+}
+
+fn Reach.add_scarce_needs(
+  edit self,
+  ingredients: [Ingredient],
+  span: Span,
+  edit needs: Set<(Text, Span)>,
+) {
+  book = @book
+  for each in @scarce(ingredients, span) {
+    if needs.has((each.name, span)) { continue }
+    needs.add((each.name, span))
+    recipe = book.recipes[each.name]
+    for mix in @mixes(recipe, span) { @add_scarce_needs(recipe.ingredients, mix.span, edit needs) }
+  }
+}
