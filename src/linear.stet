@@ -41,8 +41,9 @@ pub fn Problem.exactly(edit self, take terms: List<Term>, total: F64) {
 
 pub type Goal = any | cheapest
 
-// `values` is none if no answer was found. If the search `is_complete`, there is no better answer.
-pub data Outcome { values: List<F64>?, is_complete: Bool }
+// `values` has each count, with 0 for the amounts, or is none if no answer was found. If the search
+// `is_complete`, there is no better answer.
+pub data Outcome { values: List<Int>?, is_complete: Bool }
 
 // Branch and bound, over the dual simplex method. Each limit's sum is one more unknown, and the
 // table gives one unknown for each row as a weighted sum of those for the columns. The columns'
@@ -89,9 +90,9 @@ pub fn Solver.solve(edit self, goal: Goal, allowance: Int) -> Outcome {
   outcome
 }
 
-fn Solver.cost(self, values: [F64]) -> F64 {
+fn Solver.cost(self, value_of: fn(Size) -> F64) -> F64 {
   var total = 0.0
-  for at, unknown in @unknowns { total += unknown.cost * values[at] }
+  for at, unknown in @unknowns { total += unknown.cost * value_of(at) }
   total
 }
 
@@ -108,10 +109,12 @@ fn Solver.branch(edit self, goal: Goal, deadline: Int, edit outcome: Outcome) {
   }
 
   // Costs are whole numbers, so a better answer saves at least 1.
-  if outcome.values is some(best) and @cost(@values) > @cost(best) - 0.5 { return }
+  if outcome.values is some(best) and @cost(at => @values[at]) > @cost(at => F64(best[at])) - 0.5 {
+    return
+  }
 
   at = @first_fraction() else {
-    outcome.values = @values.map(value => value.round())
+    outcome.values = List.filled_by(@values.size, at => @count(at))
     return
   }
 
@@ -123,6 +126,11 @@ fn Solver.branch(edit self, goal: Goal, deadline: Int, edit outcome: Outcome) {
   }
 
   @unknowns[at] = range
+}
+
+fn Solver.count(self, at: Size) -> Int {
+  if not @unknowns[at].is_whole { return 0 }
+  @values[at].round().to_int() else panic("a count is within its range")
 }
 
 fn Solver.first_fraction(self) -> Size? {

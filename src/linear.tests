@@ -39,7 +39,7 @@ test "it finds the cheapest of all the choices, each time that a count is fixed 
     for goal in Goal.all {
       Outcome { values, is_complete } = solver.solve(goal, plenty)
       expect is_complete and (values is none) == allowed.is_empty()
-      found = values else continue
+      found = (values else continue).map(count => F64(count))
       expect allowed.any(counts => counts[..] == found[..4])
       if goal is :cheapest {
         expect allowed.all(counts => weighted(costs, found) <= weighted(costs, counts))
