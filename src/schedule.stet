@@ -537,7 +537,7 @@ fn Draft.add_mix(edit self, recipe: Recipe, batches: Int, use: Use, slot: Slot?)
   made
 }
 
-fn batches_for(needed: Weight, batch: Grams) -> Int {
+pub fn batches_for(needed: Weight, batch: Grams) -> Int {
   require needed >= 0 and batch > 0
 
   // That's enough, and one fewer wouldn't be.

@@ -1,0 +1,39 @@
+import ./book_file
+import ./helpers { january, kitchen_after }
+import ./schedule { FixedMix }
+
+test "the other orders keep just the batches and thaws that they can't do without" {
+  book = book_file.parse("""
+    recipe dough
+      batch 1 kg
+      rests 4 nights
+      keeps 7 days
+      freezes 30 days
+      thaws overnight
+    recipe shells
+      batch 200 g
+      keeps 2 days
+      200 g dough
+    dessert tart
+      20 g shells
+    """)
+  kitchen = kitchen_after(book, [(8, "found 900 g dough, made 2027-01-01, frozen 2027-01-05")])
+  calendar = kitchen.calendar(book)
+  soon = Order { day: january(11), dessert: "tart", portions: 25 }
+  later = Order { day: january(13), dessert: "tart", portions: 5 }
+  plan = schedule.plan_all(book, calendar, kitchen.tubs, [soon, later], january(9))
+  var reach = Reach(book, calendar, kitchen.tubs, january(9))
+
+  // The later order can be made from scratch, so nothing is kept for it.
+  expect release(edit reach, kitchen.tubs, plan, [soon])
+    == Released { work: FixedWork {}, spare: kitchen.tubs }
+
+  Released { work, spare } =
+    release(edit reach, kitchen.tubs, plan, [Order { ..soon, portions: 10 }])
+  expect work.thaws == Map.of_pairs([(1, january(10))])
+  expect work.mixes.keys() == ["shells"]
+  expect work.mixes["shells"]
+    == Map.of_pairs([(january(11), FixedMix { batches: 2, through: january(11) })])
+  expect spare.map(tub => (tub.name, tub.grams.units, tub.ready))
+    == [("dough", 5000, january(11)), ("shells", 1000, january(11))]
+}
