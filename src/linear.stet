@@ -39,6 +39,10 @@ pub fn Problem.exactly(edit self, take terms: List<Term>, total: F64) {
   @limits.push(Limit { terms, low: total, high: total })
 }
 
+pub fn Problem.size(self) -> Int { @unknowns.size + @limits.size }
+
+pub fn Problem.effort_to_start(self) -> Int { @unknowns.size * @limits.size }
+
 pub type Goal = any | cheapest
 
 // `values` has each count, with 0 for the amounts, or is none if no answer was found. If the search
@@ -71,7 +75,7 @@ pub fn Solver.new(problem: Problem) -> Solver {
     values: List.filled(unknowns.size + limits.size, 0.0),
     rows: List.filled_by(limits.size, row => unknowns.size + row),
     columns: List.filled_by(unknowns.size, column => column),
-    effort: cells.size,
+    effort: problem.effort_to_start(),
     cells,
     // Slightly uneven prices keep the method from going round in circles among equal answers.
     prices: List.filled_by(unknowns.size, at => unknowns[at].cost + tolerance * F64(50 + at % 47)),

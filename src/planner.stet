@@ -4,6 +4,7 @@ import ./bookings { Order, ordered }
 import ./calendar { Calendar }
 import ./kitchen { Kitchen }
 import ./plan { Plan }
+import ./rescue { Request, Rescue }
 import ./schedule { TooLate, bottleneck }
 import ./timing { Span, Timing }
 import ./tub { Tub }
@@ -95,7 +96,8 @@ pub fn look_ahead(book: Book, kitchen: Kitchen, today: Day) -> Outlook {
     grant_bookings(book, calendar, kitchen.tubs, edit shares, today)
   }
 
-  plan = cut_to_fit(book, calendar, kitchen.tubs, edit shares, today)
+  first_plan = cut_to_fit(book, calendar, kitchen.tubs, edit shares, today)
+  plan = rescue_shortages(book, calendar, kitchen.tubs, edit shares, first_plan, today)
   Outlook { today, next_open: calendar.next_open(today), plan, shortages: shortages(shares) }
 }
 
@@ -309,4 +311,115 @@ fn cut_one(
   shares[at].planned = fits
   shares[at].cause = :too_late(component)
   true
+}
+
+// A booked portion is only lost if a booking that comes before it has gained one.
+spec fn is_fair_change(before: [Share], after: [Share]) -> Bool {
+  after.size == before.size and every at, share in before {
+    if after[at].planned < min(share.planned, share.booked) {
+      any earlier in 0..at {
+        before[earlier].planned < min(after[earlier].planned, before[earlier].booked)
+      }
+    }
+  }
+}
+
+// Gives each shortage in turn, the booked ones first, whatever more an exact search can find for
+// it.
+fn rescue_shortages(
+  book: Book,
+  calendar: Calendar,
+  tubs: [Tub],
+  edit shares: [Share],
+  take plan: Plan,
+  today: Day,
+) -> Plan {
+  proved require plan.is_for(book, tubs) and serves(plan, shares, calendar)
+  claim if succeeds {
+    result.is_for(book, tubs) and serves(result, shares, calendar)
+  }
+
+  claim if succeeds {
+    have_same_orders(shares, old shares) and is_fair_change(old shares, shares)
+  }
+
+  before = copy shares
+  var rescue = Rescue(book, calendar, tubs, today), requests = requests_of(shares)
+  for at in 0..requests.size {
+    proposal = rescue.propose(plan, requests, at) else continue
+    changed = with_portions(before, proposal.planned)
+    orders = to_plan(changed, changed.size)
+    plan = schedule.plan_all(book, calendar, tubs, orders, today, proposal.work) catch TooLate(_) {
+      continue
+    }
+
+    cause = copy shares[at % shares.size].cause
+    for position, edit share in shares {
+      if share.planned == changed[position].planned { continue }
+      share = Share {
+        ..changed[position],
+        cause: lack(book, calendar, plan, share.order, today) else cause,
+      }
+    }
+
+    requests = requests_of(shares)
+  }
+
+  plan
+}
+
+// Returns what's lacking for one more portion, from what the plan leaves.
+fn lack(book: Book, calendar: Calendar, plan: Plan, order: Order, today: Day) -> Cause? {
+  :too_late(try bottleneck(book, calendar, plan.tubs, [Order { ..order, portions: 1 }], today))
+}
+
+spec fn serves(plan: Plan, shares: [Share], calendar: Calendar) -> Bool {
+  are_on_open_days(shares, calendar)
+    and (every step in plan.steps { calendar.is_open(step.day) })
+    and every day: Day {
+      every dessert: Text { plan.served(day, dessert) == placed(shares, day, dessert) }
+    }
+}
+
+// Returns a request for each share's booked portions, and then one for the rest of each.
+fn requests_of(shares: [Share]) -> List<Request> {
+  var booked = List<Request>(), others = List<Request>()
+  for share in shares {
+    Share { order, planned, .. } = share
+    lacking: Text? = if share.cause is some(:too_late(name)) { name } else { none }
+    booked.push(Request {
+      order: Order { ..order, portions: share.booked },
+      planned: min(planned, share.booked),
+      is_booked: true,
+      lacking: if planned < share.booked { lacking } else { none },
+    })
+
+    others.push(Request {
+      order: Order { ..order, portions: order.portions - share.booked },
+      planned: max(planned - share.booked, 0),
+      is_booked: false,
+      lacking: if share.booked <= planned < order.portions { lacking } else { none },
+    })
+  }
+
+  booked + others
+}
+
+// Gives the shares what's `planned` for their requests.
+fn with_portions(before: [Share], planned: [Int]) -> List<Share> {
+  claim have_same_orders(result, before) and is_fair_change(before, result)
+
+  var shares = List<Share>(), has_gained = false
+  for at, share in before {
+    portions = planned[at] + planned[before.size + at]
+    if not 0 <= portions <= share.order.portions { panic("no request gets more than it wants") }
+    if portions < min(share.planned, share.booked) and not has_gained {
+      panic("a booked portion only gives way to an earlier one")
+    }
+
+    if share.planned < min(portions, share.booked) { has_gained = true }
+    shares.push(Share { ..share, planned: portions, granted: 0 })
+  }
+
+  shares
 }
