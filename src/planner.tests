@@ -8,6 +8,7 @@ import ./ledger { Ledger }
 import ./plan { Step }
 import ./random_kitchen
 import ./night
+import ./sheet
 import ./station { Station }
 
 test "what can't be ready is reported, and nothing is made for those portions" {
@@ -296,4 +297,51 @@ test "planning the later bookings too wouldn't change the week that's shown" {
   orders.retain(order => order.portions > 0)
   whole = schedule.plan_all(book, kitchen.calendar(book), kitchen.tubs, orders, today)
   expect work_before(today + 7, outlook.plan) == work_before(today + 7, whole)
+}
+
+// Enters each day's sheet up to the `last`, and returns what was served on that day.
+fn served_after_following(recipes: Str, first: Int, lines: Str, last: Int, dessert: Str) -> Int {
+  book = book_file.parse(recipes)
+  var kitchen = night.enter(none, book, "night {units.date_text(january(first))}\n{lines}")
+  loop {
+    outlook = look_ahead(book, kitchen, kitchen.tomorrow(book.usual))
+    if outlook.today == january(last) {
+      return cook.portions_served(outlook.plan, outlook.today, dessert)
+    }
+
+    kitchen = night.enter(kitchen, book, sheet.draft(book, outlook))
+  }
+}
+
+test "a booking made in good time is served by a chef who follows the lists around a closure" {
+  recipes = "recipe cherries\nbatch 500 g\nrests 5 nights\nkeeps 7 days\n"
+    + "recipe cream\nbatch 500 g\nkeeps 3 days\ninherits dates\n100 g cherries\n"
+    + "recipe gateau\nbatch 1 kg\nrests overnight\nkeeps 4 days\n500 g cream\n"
+    + "dessert slice\n80 g gateau"
+  lines = "{closed(5, 6)}booked 2027-01-12 12 slice"
+  expect served_after_following(recipes, 1, lines, 12, "slice") == 12
+}
+
+test "a walk-in doesn't cost a booking the dough that's both on its plate and in its crumble" {
+  recipes =
+    "recipe dough\nbatch 1 kg\nrests 2 nights\nkeeps 3 days\nfreezes 30 days\nthaws 0 nights\n"
+      + "recipe crumble\nbatch 200 g\nkeeps 14 days\n200 g dough\n"
+      + "dessert tart\nsells 10%\n50 g crumble\n50 g dough\nusual tuesday closed\n"
+      + each("", "usual friday 10 covers")
+  lines = "found 150 g dough, made 2027-01-06, frozen 2027-01-07\n"
+    + "booked 2027-01-17 1 tart\nbooked 2027-01-21 14 tart"
+  expect served_after_following(recipes, 8, lines, 21, "tart") == 3
+}
+
+test "a booking that can be made from scratch isn't short for sharing a mix with one that can't" {
+  book = book_file.parse(
+    "recipe puree\nbatch 200 g\nrests overnight\nkeeps 3 days\n"
+      + "recipe jelly\nbatch 1 kg\nrests 5 nights\nkeeps 60 days\n800 g puree\n"
+      + "recipe mousse\nbatch 1 kg\nkeeps 14 days\ninherits dates\n500 g puree\n800 g jelly\n"
+      + "dessert verrine\n20 g mousse"
+  )
+  lines = "made 8 batches puree\n{closed(10, 11)}{closed(13, 13)}"
+    + "booked 2027-01-15 6 verrine\nbooked 2027-01-17 6 verrine\n"
+    + "booked 2027-01-18 4 verrine\nbooked 2027-01-21 2 verrine"
+  expect look_ahead(book, kitchen_after(book, [(8, lines)]), january(9)).shortages == []
 }
