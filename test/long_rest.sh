@@ -45,3 +45,45 @@ served 6 millefeuille
 served 9 lemon tart
 served 1 tart 0
 END
+
+# However the kitchen comes to be out of extract, the list is quick, and warns of at least 30
+# days, up to the day before more is ready.
+expect_warnings() {
+  rm kitchen.json
+  pastry night > list
+  awk -v last="$1" '/tart 0 .* no more vanilla extract/ { day = $2 " " $3; count++ }
+    END { exit !(day == last && count >= 30) }' list || { echo "no warnings up to $1"; exit 1; }
+}
+
+# Books covers on every so many of the year's days, apart from its Mondays.
+write_bookings() {
+  awk -v step="$1" 'BEGIN {
+    split("31 28 31 30 31 30 31 31 30 31 30 31", days)
+    for (month = 1; month <= 12; month++) for (day = 1; day <= days[month]; day++)
+      if (++n > 14 && n % 7 != 4 && n % step == 0) printf "booked 2027-%02d-%02d 15 covers\n", month, day
+  }'
+}
+
+old_stock='vanilla extract, made 2026-01-01'
+
+write_recipes 365 8 > recipes.txt
+write_friday "found 4000 g $old_stock" | expect_warnings '8 Jan'
+
+write_recipes 180 24 > recipes.txt
+write_friday "found 5000 g $old_stock" | expect_warnings '7 Jul'
+
+write_recipes 180 8 > recipes.txt
+write_friday "found 100 g $old_stock" | expect_warnings '7 Jul'
+write_friday 'found 5000 g vanilla extract, made 2025-05-01' | expect_warnings '7 Jul'
+for step in 1 7; do
+  { write_friday "found 2000 g $old_stock"; write_bookings $step; } | expect_warnings '7 Jul'
+done
+
+# The kitchen never closes.
+write_recipes 180 8 | sed 's/monday closed/monday 20 covers/' > recipes.txt
+write_friday "found 2000 g $old_stock" | expect_warnings '7 Jul'
+
+# The extract goes in by way of a syrup, which could be made on any of many days.
+write_recipes 180 8 | sed 's/^5 g vanilla extract/20 g syrup/' > recipes.txt
+printf 'recipe syrup\nbatch 400 g\nkeeps 60 days\n100 g vanilla extract\n' >> recipes.txt
+write_friday "found 2000 g $old_stock\nmade 1 batch syrup" | expect_warnings '7 Jul'
