@@ -415,6 +415,11 @@ fn Draft.supply(edit self, recipe: Recipe, tubs: [Tub]) {
   var stock = tubs.filter(tub => tub.name == recipe.name)
   @do_fixed_work(recipe, tubs, edit stock)
   for needs in all_needs.chunks_by(need => (need.is_stranded, need.ready_by)) {
+    // Months of orders would otherwise leave hundreds of spent tubs to look through.
+    if not needs[0].is_stranded {
+      stock.retain(tub => tub.grams > 0 and tub.use_by >= needs[0].ready_by)
+    }
+
     for thaw in @thaw_what_helps(edit stock, needs, recipe.batch) {
       @jobs.push(:thaw(position(tubs, thaw.frozen), thaw.day))
     }
@@ -473,7 +478,9 @@ data Thaw { at: Size, day: Day, frozen: Tub }
 fn Draft.thaw_what_helps(self, edit stock: [Tub], needs: [Need], batch: Grams) -> List<Thaw> {
   claim every thaw in result { @calendar.is_open(thaw.day) }
 
-  if shortfall(stock, needs, batch).batches == 0 { return [] }
+  if stock.all(tub => tub.state is not :frozen(_)) or shortfall(stock, needs, batch).batches == 0 {
+    return []
+  }
 
   var possible = List<Thaw>()
   for at, edit tub in stock {
