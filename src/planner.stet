@@ -5,7 +5,7 @@ import ./calendar { Calendar }
 import ./kitchen { Kitchen }
 import ./plan { Plan }
 import ./rescue { Request, Rescue }
-import ./schedule { TooLate, bottleneck }
+import ./schedule { TooLate, Trials, bottleneck }
 import ./timing { Span, Timing }
 import ./tub { Tub }
 import ./units { Day }
@@ -90,24 +90,33 @@ pub fn look_ahead(book: Book, kitchen: Kitchen, today: Day) -> Outlook {
 
   calendar = kitchen.calendar(book)
   var shares = shares_due(book, calendar, kitchen.tubs, today)
-  if shares.any(share => share.booked < share.planned)
-      and bottleneck(book, calendar, kitchen.tubs, to_plan(shares, shares.size), today)
-        is not none {
-    grant_bookings(book, calendar, kitchen.tubs, edit shares, today)
+  var trials = Trials(book, calendar, kitchen.tubs, today)
+  if trials.bottleneck(to_plan(shares, shares.size), today) is not none {
+    if shares.any(share => share.booked < share.planned) {
+      grant_bookings(edit trials, edit shares)
+    }
+
+    cut_to_fit(edit trials, edit shares)
   }
 
-  first_plan = cut_to_fit(book, calendar, kitchen.tubs, edit shares, today)
+  orders = to_plan(shares, shares.size)
+  first_plan = schedule.plan_all(
+    book, calendar, kitchen.tubs, orders, today, none, trials.lessons,
+  ) catch TooLate(_) {
+    panic("these are the orders of the last trial that succeeded")
+  }
+
   plan = rescue_shortages(book, calendar, kitchen.tubs, edit shares, first_plan, today)
   Outlook { today, next_open: calendar.next_open(today), plan, shortages: shortages(shares) }
 }
 
 // Plans the bookings as if there were no other trade, which can then have only what's left.
-fn grant_bookings(book: Book, calendar: Calendar, tubs: [Tub], edit shares: [Share], today: Day) {
+fn grant_bookings(edit trials: Trials, edit shares: [Share]) {
   proved require every share in shares { share.granted == 0 }
   claim if succeeds { have_same_orders(shares, old shares) }
 
   for edit share in shares { share.planned = min(share.planned, share.booked) }
-  _ = cut_to_fit(book, calendar, tubs, edit shares, today)
+  cut_to_fit(edit trials, edit shares)
   for edit share in shares {
     share.granted = share.planned
     if share.cause is none { share.planned = share.order.portions }
@@ -207,46 +216,38 @@ fn shares_due(book: Book, calendar: Calendar, tubs: [Tub], today: Day) -> List<S
 }
 
 // Cuts the planned portions until they can all be made. Earlier shares have first call.
-fn cut_to_fit(
-  book: Book,
-  calendar: Calendar,
-  tubs: [Tub],
-  edit shares: [Share],
-  today: Day,
-) -> Plan {
-  claim if succeeds {
-    result.is_for(book, tubs) and have_same_orders(shares, old shares)
-  }
-
-  claim if succeeds {
-    every day: Day {
-      every dessert: Text { result.served(day, dessert) == placed(shares, day, dessert) }
-    }
-  }
+fn cut_to_fit(edit trials: Trials, edit shares: [Share]) {
+  claim if succeeds { have_same_orders(shares, old shares) }
 
   // Nothing that was granted is taken back.
   claim if succeeds {
     every at, before in old shares { shares[at].planned >= before.granted }
   }
 
-  claim if succeeds and are_on_open_days(old shares, calendar) {
-    every step in result.steps { calendar.is_open(step.day) }
-  }
-
   // The first `settled` shares are known to fit together, and beside what the others were granted.
-  var settled = 0
-  loop {
-    return schedule.plan_all(
-      book,
-      calendar,
-      tubs,
-      to_plan(shares, shares.size),
-      today,
-    ) catch TooLate(_) {
-      while not cut_one(book, calendar, tubs, edit shares, settled, today) { settled += 1 }
+  // All the rest are tried at once, and failing that, in strides that grow until they go too far.
+  var settled = 0, stride: Int? = none
+  while settled < shares.size {
+    if shares[settled].planned == shares[settled].granted {
       settled += 1
       continue
     }
+
+    count = min(settled + (stride else shares.size), shares.size)
+    component = trials.bottleneck(to_plan(shares, count), shares[settled].order.day) else {
+      stride = 2 * (count - settled)
+      settled = count
+      continue
+    }
+
+    if count > settled + 1 {
+      stride = if stride is none { 1 } else { (count - settled) / 2 }
+      continue
+    }
+
+    cut_one(edit trials, edit shares, settled, component)
+    settled += 1
+    stride = none
   }
 }
 
@@ -281,26 +282,17 @@ fn to_plan(shares: [Share], count: Int) -> List<Order> {
   orders
 }
 
-// Cuts one share to what fits, which is found by bisection. Returns false if it all does.
-fn cut_one(
-  book: Book,
-  calendar: Calendar,
-  tubs: [Tub],
-  edit shares: [Share],
-  at: Size,
-  today: Day,
-) -> Bool {
+// Cuts one share, which is too much for the `lacking` component, to what fits. That's found by
+// bisection.
+fn cut_one(edit trials: Trials, edit shares: [Share], at: Size, lacking: Text) {
   claim have_same_orders(shares, old shares)
   claim every other, before in old shares { shares[other].granted == before.granted }
 
-  var fits = shares[at].granted, too_many = shares[at].planned
-  if fits == too_many { return false }
-
-  var component = bottleneck(book, calendar, tubs, to_plan(shares, at + 1), today) else return false
+  var fits = shares[at].granted, too_many = shares[at].planned, component = lacking
   while fits + 1 < too_many {
     portions = (fits + too_many) / 2
     shares[at].planned = portions
-    if bottleneck(book, calendar, tubs, to_plan(shares, at + 1), today) is some(name) {
+    if trials.bottleneck(to_plan(shares, at + 1), shares[at].order.day) is some(name) {
       too_many = portions
       component = name
     } else {
@@ -310,7 +302,6 @@ fn cut_one(
 
   shares[at].planned = fits
   shares[at].cause = :too_late(component)
-  true
 }
 
 // A booked portion is only lost if a booking that comes before it has gained one.

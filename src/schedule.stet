@@ -97,6 +97,18 @@ spec fn carries_out(plan: Plan, jobs: [Job]) -> Bool {
 // its ingredients had to last through.
 type LearnedDates = Map<(Text, Day, Day), Day>
 
+// What a search had found out by its last draft. With these, it would get there in one.
+pub type Lessons { limits: Limits = Map(), dates: LearnedDates = Map() }
+
+pub fn Lessons.new() -> Lessons { Lessons {} }
+
+fn Lessons.before(self, day: Day) -> Lessons {
+  Lessons {
+    limits: @limits.filter((slot, _) => slot.day < day),
+    dates: @dates.filter(((_, made, _), _) => made < day),
+  }
+}
+
 // Plans every one of the orders in full, starting on the morning of `today`.
 pub fn plan_all(
   book: Book,
@@ -105,6 +117,7 @@ pub fn plan_all(
   orders: [Order],
   today: Day,
   fixed: FixedWork? = none,
+  take lessons: Lessons = Lessons(),
 ) -> Plan {
   claim if succeeds { result.is_for(book, tubs) }
   claim if succeeds {
@@ -117,9 +130,22 @@ pub fn plan_all(
     every step in result.steps { calendar.is_open(step.day) }
   }
 
-  plan = search(book, calendar, tubs, orders, today, fixed, is_hopeful: false)
+  plan = search(book, calendar, tubs, orders, today, fixed, edit lessons, is_hopeful: false)
   if not calendar.is_ever_closed() { return plan }
-  search(book, calendar, tubs, orders, today, fixed, is_hopeful: true) catch TooLate(_) { plan }
+
+  var afresh = Lessons()
+  search(
+    book,
+    calendar,
+    tubs,
+    orders,
+    today,
+    fixed,
+    edit afresh,
+    is_hopeful: true,
+  ) catch TooLate(_) {
+    plan
+  }
 }
 
 // Returns the component that `plan_all` would be too late for, if any.
@@ -130,10 +156,44 @@ pub fn bottleneck(
   orders: [Order],
   today: Day,
 ) -> Text? {
-  _ = search(book, calendar, tubs, orders, today, none, is_hopeful: false) catch TooLate(late) {
+  var trials = Trials(book, calendar, tubs, today)
+  trials.bottleneck(orders, first_change: today)
+}
+
+// An order is taken to have no bearing on the work from more than this many days before it.
+pub const days_affected = 14
+
+// Tries one set of orders after another. A search over months is redrafted for most of its weeks,
+// so each starts from what the last one that succeeded had learned about the days they share.
+pub type Trials {
+  book: read Book,
+  calendar: Calendar,
+  tubs: [Tub],
+  today: Day,
+  pub readonly lessons: Lessons = Lessons(),
+}
+
+pub fn Trials.new(book: Book, calendar: Calendar, tubs: [Tub], today: Day) -> Trials {
+  Trials { book, calendar, tubs, today }
+}
+
+// The orders before `first_change` have to be those of the last trial that succeeded.
+pub fn Trials.bottleneck(edit self, orders: [Order], first_change: Day) -> Text? {
+  var lessons = @lessons.before(first_change - days_affected)
+  _ = search(
+    @book,
+    @calendar,
+    @tubs,
+    orders,
+    @today,
+    none,
+    edit lessons,
+    is_hopeful: false,
+  ) catch TooLate(late) {
     return late.name
   }
 
+  @lessons = lessons
   none
 }
 
@@ -154,6 +214,7 @@ fn search(
   orders: [Order],
   today: Day,
   fixed: FixedWork?,
+  edit lessons: Lessons,
   is_hopeful: Bool,
 ) -> Plan {
   claim if succeeds { result.is_for(book, tubs) }
@@ -170,6 +231,8 @@ fn search(
   is_ever_closed = calendar.is_ever_closed()
   scratch = Timing(book, calendar, today)
   var draft = Draft { today, calendar, is_ever_closed, is_hopeful, scratch, fixed }
+  draft.limits = lessons.limits
+  draft.learned = lessons.dates
   var scarce = Map<Text, Text>()
   loop {
     jobs = draft.finish(book, tubs, orders) catch Stuck(stuck) {
@@ -191,6 +254,7 @@ fn search(
       continue
     }
 
+    lessons = Lessons { limits: draft.limits, dates: known }
     return without_spare_work(book, tubs, jobs, plan)
   }
 }
