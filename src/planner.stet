@@ -246,6 +246,7 @@ fn cut_to_fit(edit trials: Trials, edit shares: [Share]) {
     }
 
     cut_one(edit trials, edit shares, settled, component)
+    cut_ahead(trials, edit shares, settled)
     settled += 1
     stride = none
   }
@@ -285,8 +286,7 @@ fn to_plan(shares: [Share], count: Int) -> List<Order> {
 // Cuts one share, which is too much for the `lacking` component, to what fits. That's found by
 // bisection.
 fn cut_one(edit trials: Trials, edit shares: [Share], at: Size, lacking: Text) {
-  claim have_same_orders(shares, old shares)
-  claim every other, before in old shares { shares[other].granted == before.granted }
+  claim only_cuts(old shares, shares)
 
   var fits = shares[at].granted, too_many = shares[at].planned, component = lacking
   while fits + 1 < too_many {
@@ -302,6 +302,70 @@ fn cut_one(edit trials: Trials, edit shares: [Share], at: Size, lacking: Text) {
 
   shares[at].planned = fits
   shares[at].cause = :too_late(component)
+}
+
+// Trials with this many orders in all take about a second.
+const many_orders = 30_000
+
+// Something that has run out may stay out for months, and trials for each of those days would take
+// minutes. So if the share `at` got nothing more, later ones are cut by what the others leave over.
+fn cut_ahead(trials: Trials, edit shares: [Share], at: Size) {
+  claim if succeeds { only_cuts(old shares, shares) }
+
+  Share { order, planned, granted, cause, .. } = copy shares[at]
+  some(:too_late(component)) = cause else return
+  if planned > granted { return }
+
+  // A walk-in may be served by moving the work for a later booking, which only a trial would find.
+  if shares[at..].any(share => share.granted > 0 and share.order.day > order.day) {
+    if trials.orders_tried > many_orders { cut_to_leftovers(trials, edit shares, at, component) }
+  } else if order.day >= trials.today + schedule.days_affected {
+    cut_repeats(trials, edit shares, at, component)
+  }
+}
+
+spec fn only_cuts(before: [Share], after: [Share]) -> Bool {
+  have_same_orders(after, before)
+    and every at, share in before { after[at].granted == share.granted }
+}
+
+// Cuts the dessert's later shares, if what's left over lacks the component for even one portion.
+fn cut_repeats(trials: Trials, edit shares: [Share], at: Size, component: Text) {
+  claim if succeeds { only_cuts(old shares, shares) }
+
+  dessert = copy shares[at].order.dessert
+  for later in at + 1..shares.size {
+    edit share = shares[later]
+    if share.order.dessert != dessert or share.planned == share.granted { continue }
+    one = Order { ..share.order, portions: 1 }
+    if bottleneck(trials.book, trials.calendar, trials.leftovers, [one], trials.today)
+        == component {
+      share.planned = share.granted
+      share.cause = :too_late(component)
+    }
+  }
+}
+
+// Serves the later shares in turn from what's left over, and cuts those that lack the component.
+fn cut_to_leftovers(trials: Trials, edit shares: [Share], at: Size, component: Text) {
+  claim if succeeds { only_cuts(old shares, shares) }
+
+  var leftovers = copy trials.leftovers
+  for later in at + 1..shares.size {
+    edit share = shares[later]
+    if share.planned == share.granted { continue }
+    extra = Order { ..share.order, portions: share.planned - share.granted }
+    tubs = leftovers.filter(tub => tub.use_by + schedule.days_affected >= extra.day)
+    var alone = Trials(trials.book, trials.calendar, tubs, trials.today)
+    if alone.bottleneck([extra], extra.day) == component {
+      var served = [Share(extra, 0, none)]
+      cut_one(edit alone, edit served, 0, component)
+      share.planned = share.granted + served[0].planned
+      share.cause = :too_late(component)
+    }
+
+    leftovers = alone.leftovers
+  }
 }
 
 // A booked portion is only lost if a booking that comes before it has gained one.

@@ -166,21 +166,24 @@ pub const days_affected = 14
 // Tries one set of orders after another. A search over months is redrafted for most of its weeks,
 // so each starts from what the last one that succeeded had learned about the days they share.
 pub type Trials {
-  book: read Book,
-  calendar: Calendar,
+  pub readonly book: read Book,
+  pub readonly calendar: Calendar,
   tubs: [Tub],
-  today: Day,
+  pub readonly today: Day,
   pub readonly lessons: Lessons = Lessons(),
+  pub readonly leftovers: List<Tub>,
+  pub readonly orders_tried: Int = 0,
 }
 
 pub fn Trials.new(book: Book, calendar: Calendar, tubs: [Tub], today: Day) -> Trials {
-  Trials { book, calendar, tubs, today }
+  Trials { book, calendar, tubs, today, leftovers: tubs }
 }
 
 // The orders before `first_change` have to be those of the last trial that succeeded.
 pub fn Trials.bottleneck(edit self, orders: [Order], first_change: Day) -> Text? {
+  @orders_tried += orders.size
   var lessons = @lessons.before(first_change - days_affected)
-  _ = search(
+  plan = search(
     @book,
     @calendar,
     @tubs,
@@ -194,6 +197,7 @@ pub fn Trials.bottleneck(edit self, orders: [Order], first_change: Day) -> Text?
   }
 
   @lessons = lessons
+  @leftovers = plan.tubs.filter(tub => tub.grams > 0)
   none
 }
 
