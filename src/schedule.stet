@@ -237,12 +237,15 @@ fn search(
   var draft = Draft { today, calendar, is_ever_closed, is_hopeful, scratch, fixed }
   draft.limits = lessons.limits
   draft.learned = lessons.dates
-  var scarce = Map<Text, Text>()
+  var scarce = Map<Text, Text>(), long_shots = 0
   loop {
     jobs = draft.finish(book, tubs, orders) catch Stuck(stuck) {
       // If a recipe is stuck after it was moved, the cause is the ingredient that moved it.
       cause: Text = scarce.get(stuck.name) else stuck.name
       Consumer { slot, batches, per_batch } = stuck.consumer else fail TooLate { name: cause }
+      if not is_hopeful and is_long_shot(tubs, stuck.name, slot, today) { long_shots += 1 }
+      if long_shots > 16 and long_shots * orders.size > 10_000 { fail TooLate { name: cause } }
+
       limit = if draft.limits.has(slot) { 0 } else { batches - batches_for(stuck.short, per_batch) }
       draft.limits[slot] = limit
       scarce[slot.name] = cause
@@ -261,6 +264,13 @@ fn search(
     lessons = Lessons { limits: draft.limits, dates: known }
     return without_spare_work(book, tubs, jobs, plan)
   }
+}
+
+// If tubs that are still good have been used up, mixing earlier seldom helps. With months of orders
+// it takes minutes to try every day, so a search gives up after some of those.
+fn is_long_shot(tubs: [Tub], lacking: Str, slot: Slot, today: Day) -> Bool {
+  slot.day >= today + days_affected
+    and tubs.any(tub => tub.name == lacking and tub.use_by >= slot.through)
 }
 
 // A redone draft may share out the tubs differently, so that one lasts longer than was learned, and
