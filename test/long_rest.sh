@@ -51,7 +51,7 @@ END
 expect_warnings() {
   rm kitchen.json
   pastry night > list
-  awk -v last="$1" '/tart 0 .* no more vanilla extract/ { day = $2 " " $3; count++ }
+  awk -v last="$1" '/tart 7 .* no more vanilla extract/ { day = $2 " " $3; count++ }
     END { exit !(day == last && count >= 30) }' list || { echo "no warnings up to $1"; exit 1; }
 }
 
@@ -60,7 +60,7 @@ write_bookings() {
   awk -v step="$1" 'BEGIN {
     split("31 28 31 30 31 30 31 31 30 31 30 31", days)
     for (month = 1; month <= 12; month++) for (day = 1; day <= days[month]; day++)
-      if (++n > 14 && n % 7 != 4 && n % step == 0) printf "booked 2027-%02d-%02d 15 covers\n", month, day
+      if (++n > 14 && n % 7 != 4 && n % step == 0) printf "booked 2027-%02d-%02d 10 covers\n", month, day
   }'
 }
 
