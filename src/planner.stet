@@ -305,7 +305,7 @@ fn cut_one(edit trials: Trials, edit shares: [Share], at: Size, lacking: Text) {
 }
 
 // Trials with this many orders in all take about a second.
-const many_orders = 30_000
+const many_tried = 30_000
 
 // Something that has run out may stay out for months, and trials for each of those days would take
 // minutes. So if the share `at` got nothing more, later ones are cut by what the others leave over.
@@ -314,11 +314,12 @@ fn cut_ahead(trials: Trials, edit shares: [Share], at: Size) {
 
   Share { order, planned, granted, cause, .. } = copy shares[at]
   some(:too_late(component)) = cause else return
-  if planned > granted { return }
+  if planned > granted or shares.size <= schedule.many_orders { return }
+  if not schedule.takes_weeks(trials.book.recipes[component]) { return }
 
   // A walk-in may be served by moving the work for a later booking, which only a trial would find.
   if shares[at..].any(share => share.granted > 0 and share.order.day > order.day) {
-    if trials.orders_tried > many_orders { cut_to_leftovers(trials, edit shares, at, component) }
+    if trials.orders_tried > many_tried { cut_to_leftovers(trials, edit shares, at, component) }
   } else if order.day >= trials.today + schedule.days_affected {
     cut_repeats(trials, edit shares, at, component)
   }

@@ -98,13 +98,19 @@ spec fn carries_out(plan: Plan, jobs: [Job]) -> Bool {
 type LearnedDates = Map<(Text, Day, Day), Day>
 
 // What a search had found out by its last draft. With these, it would get there in one.
-pub type Lessons { limits: Limits = Map(), dates: LearnedDates = Map() }
+pub type Lessons {
+  limits: Limits = Map(),
+  causes: Map<Text, Text> = Map(),  // The ingredient that each limited recipe was short of.
+  dates: LearnedDates = Map(),
+}
 
 pub fn Lessons.new() -> Lessons { Lessons {} }
 
 fn Lessons.before(self, day: Day) -> Lessons {
+  limits = @limits.filter((slot, _) => slot.day < day)
   Lessons {
-    limits: @limits.filter((slot, _) => slot.day < day),
+    causes: @causes.filter((name, _) => limits.any((slot, _) => slot.name == name)),
+    limits,
     dates: @dates.filter(((_, made, _), _) => made < day),
   }
 }
@@ -160,8 +166,13 @@ pub fn bottleneck(
   trials.bottleneck(orders, first_change: today)
 }
 
-// An order is taken to have no bearing on the work from more than this many days before it.
+// Shortcuts are only taken with more orders than this, since they can change a plan a little.
+pub const many_orders = 300
+
+// The shortcuts take an order to have no bearing on work from more than this many days before it.
 pub const days_affected = 14
+
+pub fn takes_weeks(recipe: Recipe) -> Bool { recipe.rests > days_affected }
 
 // Tries one set of orders after another. A search over months is redrafted for most of its weeks,
 // so each starts from what the last one that succeeded had learned about the days they share.
@@ -182,7 +193,12 @@ pub fn Trials.new(book: Book, calendar: Calendar, tubs: [Tub], today: Day) -> Tr
 // The orders before `first_change` have to be those of the last trial that succeeded.
 pub fn Trials.bottleneck(edit self, orders: [Order], first_change: Day) -> Text? {
   @orders_tried += orders.size
-  var lessons = @lessons.before(first_change - days_affected)
+  var lessons = if orders.size > many_orders {
+    @lessons.before(first_change - days_affected)
+  } else {
+    Lessons()
+  }
+
   plan = search(
     @book,
     @calendar,
@@ -237,14 +253,17 @@ fn search(
   var draft = Draft { today, calendar, is_ever_closed, is_hopeful, scratch, fixed }
   draft.limits = lessons.limits
   draft.learned = lessons.dates
-  var scarce = Map<Text, Text>(), long_shots = 0
+  var scarce = copy lessons.causes, long_shots = 0
   loop {
     jobs = draft.finish(book, tubs, orders) catch Stuck(stuck) {
       // If a recipe is stuck after it was moved, the cause is the ingredient that moved it.
       cause: Text = scarce.get(stuck.name) else stuck.name
       Consumer { slot, batches, per_batch } = stuck.consumer else fail TooLate { name: cause }
-      if not is_hopeful and is_long_shot(tubs, stuck.name, slot, today) { long_shots += 1 }
-      if long_shots > 16 and long_shots * orders.size > 10_000 { fail TooLate { name: cause } }
+      if not is_hopeful and is_long_shot(tubs, book.recipes[stuck.name], slot, today) {
+        long_shots += 1
+      }
+
+      if long_shots > 16 and orders.size > many_orders { fail TooLate { name: cause } }
 
       limit = if draft.limits.has(slot) { 0 } else { batches - batches_for(stuck.short, per_batch) }
       draft.limits[slot] = limit
@@ -261,16 +280,17 @@ fn search(
       continue
     }
 
-    lessons = Lessons { limits: draft.limits, dates: known }
+    lessons = Lessons { limits: draft.limits, causes: scarce, dates: known }
     return without_spare_work(book, tubs, jobs, plan)
   }
 }
 
 // If tubs that are still good have been used up, mixing earlier seldom helps. With months of orders
 // it takes minutes to try every day, so a search gives up after some of those.
-fn is_long_shot(tubs: [Tub], lacking: Str, slot: Slot, today: Day) -> Bool {
-  slot.day >= today + days_affected
-    and tubs.any(tub => tub.name == lacking and tub.use_by >= slot.through)
+fn is_long_shot(tubs: [Tub], lacking: Recipe, slot: Slot, today: Day) -> Bool {
+  takes_weeks(lacking)
+    and slot.day >= today + days_affected
+    and tubs.any(tub => tub.name == lacking.name and tub.use_by >= slot.through)
 }
 
 // A redone draft may share out the tubs differently, so that one lasts longer than was learned, and
