@@ -59,6 +59,13 @@ spec fn have_same_orders(shares: [Share], others: [Share]) -> Bool {
   shares.size == others.size and every at, share in shares { share.order == others[at].order }
 }
 
+proof fn want_the_same(shares: [Share], others: [Share]) {
+  require have_same_orders(shares, others)
+  claim every day: Day {
+    every dessert: Text { wanted(shares, day, dessert) == wanted(others, day, dessert) }
+  }
+}
+
 spec fn are_on_open_days(shares: [Share], calendar: Calendar) -> Bool {
   every share in shares { calendar.is_open(share.order.day) }
 }
@@ -90,7 +97,29 @@ pub fn look_ahead(book: Book, kitchen: Kitchen, today: Day) -> Outlook {
 
   calendar = kitchen.calendar(book)
   var shares = shares_due(book, calendar, kitchen.tubs, today)
-  var trials = Trials(book, calendar, kitchen.tubs, today)
+  spec due = shares
+  first_plan = plan_what_fits(book, calendar, kitchen.tubs, edit shares, today)
+  plan = rescue_shortages(book, calendar, kitchen.tubs, edit shares, first_plan, today)
+  proof want_the_same(shares, due)
+  Outlook { today, next_open: calendar.next_open(today), plan, shortages: shortages(shares) }
+}
+
+// Plans as much of the shares as the rules of thumb can fit in.
+fn plan_what_fits(
+  book: Book,
+  calendar: Calendar,
+  tubs: [Tub],
+  edit shares: [Share],
+  today: Day,
+) -> Plan {
+  proved require are_on_open_days(shares, calendar) and every share in shares { share.granted == 0 }
+  claim if succeeds {
+    result.is_for(book, tubs) and serves(result, shares, calendar)
+  }
+
+  claim if succeeds { have_same_orders(shares, old shares) }
+
+  var trials = Trials(book, calendar, tubs, today)
   if trials.bottleneck(to_plan(shares, shares.size), today) is not none {
     if shares.any(share => share.booked < share.planned) {
       grant_bookings(edit trials, edit shares)
@@ -100,14 +129,9 @@ pub fn look_ahead(book: Book, kitchen: Kitchen, today: Day) -> Outlook {
   }
 
   orders = to_plan(shares, shares.size)
-  first_plan = schedule.plan_all(
-    book, calendar, kitchen.tubs, orders, today, none, trials.lessons,
-  ) catch TooLate(_) {
+  schedule.plan_all(book, calendar, tubs, orders, today, none, trials.lessons) catch TooLate(_) {
     panic("these are the orders of the last trial that succeeded")
   }
-
-  plan = rescue_shortages(book, calendar, kitchen.tubs, edit shares, first_plan, today)
-  Outlook { today, next_open: calendar.next_open(today), plan, shortages: shortages(shares) }
 }
 
 // Plans the bookings as if there were no other trade, which can then have only what's left.
@@ -386,7 +410,7 @@ fn rescue_shortages(
   book: Book,
   calendar: Calendar,
   tubs: [Tub],
-  edit shares: [Share],
+  edit shares: List<Share>,
   take plan: Plan,
   today: Day,
 ) -> Plan {
@@ -402,31 +426,30 @@ fn rescue_shortages(
   before = copy shares
   var rescue = Rescue(book, calendar, tubs, today), requests = requests_of(shares)
   for at in 0..requests.size {
+    invariant plan.is_for(book, tubs) and serves(plan, shares, calendar)
+    invariant have_same_orders(shares, before) and is_fair_change(before, shares)
+
     proposal = rescue.propose(plan, requests, at) else continue
-    changed = with_portions(before, proposal.planned)
+    changed = with_portions(before, proposal.planned, shares[at % shares.size].cause)
     orders = to_plan(changed, changed.size)
     plan = schedule.plan_all(book, calendar, tubs, orders, today, proposal.work) catch TooLate(_) {
       continue
     }
 
-    cause = copy shares[at % shares.size].cause
-    for position, edit share in shares {
-      if share.planned == changed[position].planned { continue }
-      share = Share {
-        ..changed[position],
-        cause: lack(book, calendar, plan, share.order, today) else cause,
-      }
-    }
-
+    shares = changed
     requests = requests_of(shares)
   }
 
-  plan
-}
+  // What's lacking for one more portion may now be something else.
+  for at, edit share in shares {
+    if share.planned == before[at].planned { continue }
+    one = Order { ..share.order, portions: 1 }
+    if bottleneck(book, calendar, plan.tubs, [one], today) is some(name) {
+      share.cause = :too_late(name)
+    }
+  }
 
-// Returns what's lacking for one more portion, from what the plan leaves.
-fn lack(book: Book, calendar: Calendar, plan: Plan, order: Order, today: Day) -> Cause? {
-  :too_late(try bottleneck(book, calendar, plan.tubs, [Order { ..order, portions: 1 }], today))
+  plan
 }
 
 spec fn serves(plan: Plan, shares: [Share], calendar: Calendar) -> Bool {
@@ -461,20 +484,38 @@ fn requests_of(shares: [Share]) -> List<Request> {
   booked + others
 }
 
-// Gives the shares what's `planned` for their requests.
-fn with_portions(before: [Share], planned: [Int]) -> List<Share> {
+// Gives the shares what's `planned` for their requests. Any that's newly short has this `cause`.
+fn with_portions(before: [Share], planned: [Int], cause: Cause?) -> List<Share> {
   claim have_same_orders(result, before) and is_fair_change(before, result)
 
   var shares = List<Share>(), has_gained = false
+  spec var gainer = 0
   for at, share in before {
+    invariant shares.size == at and every done, each in shares { each.order == before[done].order }
+    invariant if has_gained {
+      0 <= gainer < at
+        and before[gainer].planned < min(shares[gainer].planned, before[gainer].booked)
+    }
+
+    invariant every done, each in shares {
+      if each.planned < min(before[done].planned, before[done].booked) {
+        has_gained and gainer < done
+      }
+    }
+
     portions = planned[at] + planned[before.size + at]
     if not 0 <= portions <= share.order.portions { panic("no request gets more than it wants") }
     if portions < min(share.planned, share.booked) and not has_gained {
       panic("a booked portion only gives way to an earlier one")
     }
 
-    if share.planned < min(portions, share.booked) { has_gained = true }
-    shares.push(Share { ..share, planned: portions, granted: 0 })
+    if not has_gained and share.planned < min(portions, share.booked) {
+      has_gained = true
+      spec gainer = at
+    }
+
+    its_cause = if portions < share.order.portions { share.cause else cause } else { none }
+    shares.push(Share { ..share, planned: portions, granted: 0, cause: its_cause })
   }
 
   shares
