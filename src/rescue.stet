@@ -14,7 +14,12 @@ import ./units { Day }
 
 // An exact search can take any length of time, so one list gets this much of the solver's effort,
 // which is a fraction of a second. It's counted and not timed, so that a list is always the same.
-const effort_per_list = 200_000_000
+const effort_per_list = 150_000_000
+
+// Once that's spent, each shortage still gets one small try, up to this much more in all. So a
+// large kitchen's hard shortages don't keep an easy one from being mended.
+const overdraft = 200_000_000
+const effort_per_small_try = 1_000_000
 
 // What it costs, in the same units, to go over a request, a plan's step or a problem's unknown.
 const effort_per_item = 500
@@ -41,7 +46,7 @@ pub fn Rescue.new(book: Book, calendar: Calendar, tubs: [Tub], today: Day) -> Re
 pub fn Rescue.propose(edit self, plan: Plan, requests: [Request], at: Size) -> Proposal? {
   request = requests[at]
   lacking = try request.lacking
-  if @effort_left <= 0 or @reach.most_portions(request.order) <= F64(request.planned) {
+  if @effort_left <= -overdraft or @reach.most_portions(request.order) <= F64(request.planned) {
     return none
   }
 
@@ -56,12 +61,14 @@ pub fn Rescue.propose(edit self, plan: Plan, requests: [Request], at: Size) -> P
   rivals = @rivals(requests, at, lacking)
   var best: Proposal? = none, count = 8
   loop {
+    effort_before = @effort_left
     group = (rivals.first_items(count) + [at]).sorted()
     if @replan(plan, requests, group, at, reserve) is some(found) {
       if found.planned > (best?.planned else []) { best = found }
     }
 
-    if count >= rivals.size or @effort_left <= reserve { return best }
+    can_afford_more = @effort_left - reserve > 2 * (effort_before - @effort_left)
+    if count >= rivals.size or not can_afford_more { return best }
     count *= 4
   }
 }
@@ -105,13 +112,10 @@ fn Rescue.replan(
   var reach = Reach(@reach.book, @reach.calendar, spare, @reach.today)
   choices = Choices(edit reach, members.map(member => member.order))
   @effort_left -= effort_per_item * (plan.steps.size + 4 * choices.problem.size())
-  if choices.problem.effort_to_start() > (@effort_left - reserve) / 2 { return none }
+  allowance = max(@effort_left - reserve, effort_per_small_try)
+  if choices.problem.effort_to_start() > allowance / 2 { return none }
 
-  var search = Search {
-    solver: Solver(choices.problem),
-    unknowns: choices.portions,
-    allowance: @effort_left - reserve,
-  }
+  var search = Search { solver: Solver(choices.problem), unknowns: choices.portions, allowance }
 
   is_better = search.share_out(members, group.count(member => member < at))
   @effort_left -= search.solver.effort

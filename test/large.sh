@@ -18,10 +18,14 @@ awk 'BEGIN {
     print "dessert d" d "\nsells " 3 + d % 5 "%"
     for (part = 0; part < 6; part++) print "30 g r" (d * 5 + part * 27) % 150
   }
+  print "recipe dough\nbatch 1 kg\nrests 7 nights\nkeeps 9 days\nfreezes 30 days\nthaws overnight"
+  print "recipe shells\nbatch 200 g\nkeeps 5 days\n200 g dough\ndessert tart\n20 g shells"
 }' > recipes.txt
 
 awk 'BEGIN {
   print "night 2026-12-31\nbooked 2027-04-15 30 fruit cake"
+  print "found 300 g dough, made 2026-12-24\nfound 300 g dough, made 2026-12-19, frozen 2026-12-23"
+  print "booked 2027-01-05 20 tart"
   for (r = 0; r < 150; r++) {
     print "found 300 g r" r ", made 2026-12-31, use by 2027-01-03"
     if (r % 4 == 0) for (n = 0; n < 10; n++) print "found 200 g r" r ", made 2026-12-29, frozen 2026-12-30"
@@ -32,6 +36,9 @@ awk 'BEGIN {
 
 "$PROGRAM" night first > list
 grep -q '^SHORT' list
+
+# The tarts need the exact search, and get it though all the other shortages come before them.
+if grep 'tart .* only' list; then exit 1; fi
 
 for _ in $(seq 14); do
   "$PROGRAM" sheet > entry
