@@ -228,11 +228,10 @@ fn could_reach_the_plate(morning: Ledger, book: Book, at: Size, service: Day) ->
   false
 }
 
-// With a third tub of dough, the search can miss a portion (see README.md).
 test "every tub that could reach the plate is counted before a portion is called short" {
   var rng = random.new(each(0..2000))
   var station = Station(tart_book(edit rng), january(9))
-  for name in ["dough", "dough", "shells", "shells", "shells"] {
+  for name in ["dough", "dough", "dough", "dough", "shells", "shells", "shells"] {
     made = january(9) - rng.below(station.book.recipes[name].keeps)
     frozen: Day? = if rng.chance(0.4) { min(made + rng.below(9), january(9)) } else { none }
     use_by: Day? = if station.book.recipes[name].inherits_dates {

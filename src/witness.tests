@@ -8,6 +8,7 @@ import ./cook
 import ./helpers { january }
 import ./ledger { Entry, Ledger }
 import ./planner { Outlook }
+import ./schedule
 import ./station { Station, trade_text }
 import ./units { Day }
 import ./usual { Weekday }
@@ -52,7 +53,7 @@ fn new_ingredients(choices: Int, step: Int, edit rng: Rng) -> Text {
 }
 
 // Returns a kitchen on the night of January 20, and its bookings in the order that they have call.
-pub fn booked_station(edit rng: Rng) -> (Station, List<Order>) {
+fn booked_station(edit rng: Rng) -> (Station, List<Order>) {
   var station = Station(new_book(edit rng), january(20))
   for _ in 0..3 + rng.below(6) { _ = station.enter(new_tub(station.book, edit rng)) }
   for _ in 0..rng.below(3) {
@@ -147,4 +148,27 @@ test "no booked portion is short if a cook could serve it, and all that come bef
   for _ in 0..40 {
     expect on_the_list >= improvise(ledger, book, orders, edit rng)
   }
+}
+
+// The search in strides and the exact search both build on this plain way to share things out.
+test "no booked portion is lost that the rules of thumb would fit in, one order at a time" {
+  var rng = random.new(each(0..600))
+  (Station { book, kitchen, .. }, orders) = booked_station(edit rng)
+  today = kitchen.tomorrow(book.usual)
+  var fitted = List<Order>()
+  for order in orders {
+    fitted.push(order)
+    while schedule.bottleneck(
+      book,
+      kitchen.calendar(book),
+      kitchen.tubs,
+      fitted.filter(each => each.portions > 0),
+      today,
+    ) is not none {
+      fitted[fitted.size - 1].portions -= 1
+    }
+  }
+
+  outlook = planner.look_ahead(book, kitchen, today)
+  expect orders.map(order => planned(outlook, order)) >= fitted.map(order => order.portions)
 }
