@@ -5,6 +5,9 @@
 const tolerance = 0.000_000_1
 const negligible = 0.000_000_000_01
 
+// Large counts can be narrowed by one at a time, which would otherwise overflow the stack.
+const max_depth = 2000
+
 pub data Term { unknown: Size, factor: F64 }
 
 data Unknown { low: F64, high: F64, cost: F64 = 0.0, is_whole: Bool = false }
@@ -90,7 +93,7 @@ pub fn Solver.fix(edit self, unknown: Size, value: Int) {
 // Stops with the best answer so far once it has spent its `allowance` of effort.
 pub fn Solver.solve(edit self, goal: Goal, allowance: Int) -> Outcome {
   var outcome = Outcome { values: none, is_complete: true }
-  @branch(goal, @effort + allowance, edit outcome)
+  @branch(goal, @effort + allowance, 0, edit outcome)
   outcome
 }
 
@@ -100,13 +103,13 @@ fn Solver.cost(self, value_of: fn(Size) -> F64) -> F64 {
   total
 }
 
-fn Solver.branch(edit self, goal: Goal, deadline: Int, edit outcome: Outcome) {
+fn Solver.branch(edit self, goal: Goal, deadline: Int, depth: Int, edit outcome: Outcome) {
   if goal is :any and outcome.values is not none { return }
 
-  match @relax(deadline) {
+  match if depth < max_depth { @relax(deadline) } else { Relaxed.given_up } {
     :met => {}
     :impossible => return
-    :out_of_time => {
+    :given_up => {
       outcome.is_complete = false
       return
     }
@@ -126,7 +129,7 @@ fn Solver.branch(edit self, goal: Goal, deadline: Int, edit outcome: Outcome) {
   below = @values[at].floor()
   for half in [Unknown { ..range, low: below + 1.0 }, Unknown { ..range, high: below }] {
     @unknowns[at] = half
-    @branch(goal, deadline, edit outcome)
+    @branch(goal, deadline, depth + 1, edit outcome)
   }
 
   @unknowns[at] = range
@@ -147,7 +150,7 @@ fn Solver.first_fraction(self) -> Size? {
   none
 }
 
-type Relaxed = met | impossible | out_of_time
+type Relaxed = met | impossible | given_up
 
 // Finds the cheapest values that are all in range, whether or not they're whole.
 fn Solver.relax(edit self, deadline: Int) -> Relaxed {
@@ -166,7 +169,7 @@ fn Solver.relax(edit self, deadline: Int) -> Relaxed {
     @pivot(row, column)
   }
 
-  :out_of_time
+  :given_up
 }
 
 // Changes a column's unknown, and with it those of the rows.

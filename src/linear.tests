@@ -63,3 +63,11 @@ test "it says when it has run out of effort, and can still be used" {
   solver.fix(odd.unknown, 1)
   expect solver.solve(:any, 100_000).values is not none
 }
+
+test "it gives up on a search that only narrows large counts by one at a time" {
+  var problem = Problem()
+  terms = [2.0, -2.0].map(factor => Term { unknown: problem.count(1_000_000.0), factor })
+  problem.exactly(terms, 1.0)
+  var solver = Solver(problem)
+  expect solver.solve(:any, plenty) == Outcome { values: none, is_complete: false }
+}
