@@ -28,7 +28,7 @@ pub fn Reach.new(book: Book, calendar: Calendar, tubs: [Tub], today: Day) -> Rea
   Reach { book, calendar, today, stock, scratch: Timing(book, calendar, today) }
 }
 
-pub fn service(order: Order) -> Span { Span { day: order.day, through: order.day } }
+fn service(order: Order) -> Span { Span { day: order.day, through: order.day } }
 
 pub fn tenths(grams: Weight) -> F64 { F64(grams.units) }
 
@@ -95,25 +95,17 @@ fn Reach.trace_ways(edit self, recipe: Recipe, span: Span) -> edit Ways {
   @ways[key]
 }
 
-// Names the components that the order may have to compete for.
+// Names what the order may have to compete for: its scarce components, and all that goes into them.
 pub fn Reach.scarce_components(edit self, order: Order) -> Set<Text> {
   book = @book
-  var needs = Set<(Text, Span)>()
-  @add_scarce_needs(book.desserts[order.dessert].ingredients, service(order), edit needs)
-  Set.of(needs.map(need => need.0))
-}
-
-fn Reach.add_scarce_needs(
-  edit self,
-  ingredients: [Ingredient],
-  span: Span,
-  edit needs: Set<(Text, Span)>,
-) {
-  book = @book
-  for each in @scarce(ingredients, span) {
-    if needs.has((each.name, span)) { continue }
-    needs.add((each.name, span))
-    recipe = book.recipes[each.name]
-    for mix in @mixes(recipe, span) { @add_scarce_needs(recipe.ingredients, mix.span, edit needs) }
+  var names = Set<Text>()
+  var waiting = @scarce(book.desserts[order.dessert].ingredients, service(order))
+  while waiting.pop() is some(ingredient) {
+    recipe = book.recipes.get(ingredient.name) else continue
+    if names.has(recipe.name) { continue }
+    names.add(recipe.name)
+    waiting.extend(recipe.ingredients)
   }
+
+  names
 }
