@@ -344,3 +344,36 @@ test "a booking that can be made from scratch isn't short for sharing a mix with
     + "booked 2027-01-18 4 verrine\nbooked 2027-01-21 2 verrine"
   expect look_ahead(book, kitchen_after(book, [(8, lines)]), january(9)).shortages == []
 }
+
+test "thousands of spare batches of something tiny are dropped without overflowing the stack" {
+  book = book_file.parse(
+    "recipe base\nbatch 100 kg\nrests 8 nights\nkeeps 10 days\nfreezes 56 days\nthaws 0 nights\n"
+      + "recipe drop\nbatch 0.4 g\nrests overnight\nkeeps 5 days\n80 g base\n"
+      + "recipe syrup\nbatch 400 g\nkeeps 4 days\n40 g drop\n"
+      + "recipe block\nbatch 200 kg\nkeeps 46 days\nfreezes 57 days\nthaws overnight\n120 kg base\n"
+      + "dessert slab\nsells 30%\n70 kg block\n10 g base\n60 g syrup\n"
+      + "recipe jelly\nbatch 18850 g\nkeeps 3 days\ninherits dates\n4524 g drop\n40 g syrup\n"
+      + "dessert cup\nsells 8%\n80 g jelly\n0.4 g base\n"
+      + "usual monday 21 covers\nusual wednesday 3 covers\nusual thursday 7 covers\n"
+      + "usual sunday 16 covers"
+  )
+  kitchen = night.enter(none, book, """
+    night 2027-01-08
+    found 150 g base, made 2027-01-01, frozen 2027-01-08
+    found 115000 kg base, made 2027-01-02
+    booked 2027-01-12 40000 cup
+    booked 2027-01-15 21 cup
+    booked 2027-01-17 12 cup
+    booked 2027-01-18 25 cup
+    booked 2027-01-19 10 covers
+    booked 2027-01-22 15 cup
+    booked 2027-01-25 26 covers
+    booked 2027-01-26 7 slab
+    booked 2027-01-26 1 cup
+    """)
+  plan = look_ahead(book, kitchen, january(9)).plan
+  for step in plan.steps {
+    :make(at, _) = step.task else continue
+    expect plan.tubs[at].grams < book.recipes[plan.tubs[at].name].batch
+  }
+}

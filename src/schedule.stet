@@ -309,17 +309,18 @@ fn without_spare_work(book: Book, tubs: [Tub], jobs: [Job], take plan: Plan) -> 
   }
 
   for at, step in reverse plan.steps {
-    is_spare = match step.task {
-      :thaw(thawed) => plan.tubs[thawed].grams == plan.filled[thawed]
-      :make(made, _) => plan.tubs[made].grams >= book.recipes[plan.tubs[made].name].batch
-      :serve(_, _) => false
+    spare = match step.task {
+      :thaw(thawed) => if plan.tubs[thawed].grams == plan.filled[thawed] { 1 } else { 0 }
+      :make(made, _) => plan.tubs[made].grams.units / book.recipes[plan.tubs[made].name].batch.units
+      :serve(_, _) => 0
     }
 
-    if not is_spare { continue }
+    if spare == 0 { continue }
 
     // Doing less can free an older tub, and a mix that inherits its date may then expire too soon.
     for candidate in [copy jobs, holding_dates(book, copy jobs, plan)] {
-      fewer = one_less(candidate, at)
+      // Batches go one at a time, unless there are so many that the stack would overflow.
+      fewer = with_less(candidate, at, 1 + spare / 100)
       var unused: LearnedDates = Map()
       smaller = carry_out(book, tubs, fewer, edit unused) catch Lack(_) { continue }
       return without_spare_work(book, tubs, fewer, smaller)
@@ -329,14 +330,14 @@ fn without_spare_work(book: Book, tubs: [Tub], jobs: [Job], take plan: Plan) -> 
   plan
 }
 
-// Takes a batch off the job at this position, or drops the job if that's all there is to it.
-fn one_less(take jobs: List<Job>, at: Size) -> List<Job> {
+// Takes batches off the job at this position, or drops the job if that's all there is to it.
+fn with_less(take jobs: List<Job>, at: Size, batches: Int) -> List<Job> {
   proved require at < jobs.size and jobs[at] is not :serve(_)
   claim serve_the_same(result, old jobs)
   claim every job in result { has_job_on(old jobs, job.day()) }
 
-  if edit jobs[at] is :make(mix) and mix.batches > 1 {
-    mix.batches -= 1
+  if edit jobs[at] is :make(mix) and mix.batches > batches {
+    mix.batches -= batches
   } else {
     _ = jobs.remove(at)
   }
