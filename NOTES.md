@@ -16,6 +16,7 @@ None.
 10. The usual trade never costs a booked portion.
 11. The bench never gives a tub a later use-by date than the fridge would.
 12. A kitchen that never uses the bench gets the same answers as if there were no bench.
+13. A booked portion that the rules of thumb plan only becomes short to serve one that comes before it.
 
 ## Other rules
 - Time is in whole days. Work happens in the morning and service in the evening, so something with no rest can be served the day it's made.
@@ -27,14 +28,16 @@ None.
 - A remix takes the earlier own last day and the earlier inherited date. A part that's frozen apart takes both along.
 - A tub's clock stops only in the freezer. When it's taken out, its own last day moves later by the nights that it spent there, but never past its freezer date or an inherited date. It's ready once it has thawed and then had the rest that it still needed.
 - A tub that would expire before that can still be entered as frozen. It goes under DISCARD at once, and no plan thaws it.
+- The bench skips only the thawing. A tub that was frozen before it had rested still waits out its rest.
 - The bench takes any frozen tub, as `thawed` does, even one that has expired. That one stays under DISCARD.
 - What's left of a tub from the bench is in that entry's LABEL TONIGHT, even if none of its dates changed.
 - A tub can be frozen once, and not if it has expired or would before it has rested. Anything remixed with a thawed tub counts as thawed.
 - `found` dates a tub just as `made` and `froze` would, and refuses one that `froze` would have refused.
 - `new praline` is the latest tub of it that was made that day and isn't in the freezer, whatever has been remixed into it.
-- Things are made as late as they can be, and earlier only if that day is closed, or an ingredient runs out or can't be had on it. Then some of the batches may be made on one day and some on another.
-- A frozen tub is thawed whole, and only when that saves a batch or a shortage on the day that it's needed. Portions that a closure leaves no other way to make have first call on it.
+- Things are made as late as they can be, and earlier only if that day is closed, an ingredient runs out or can't be had on it, or that saves a shortage. Then some of the batches may be made on one day and some on another.
+- A frozen tub is thawed whole, and only when that saves a batch or a shortage on the day that it's needed. Portions that a closure leaves no other way to make have first call on it. The oldest that will do is thawed, unless another choice saves a shortage.
 - When stock is scarce, all booked portions come before the rest. Within each group, earlier days come first, and then the order of desserts in recipes.txt. Nothing is made for a portion that's short.
+- The exact search only changes a list in which something is short, and only to serve more of it. If it changes a shortage's figure, the list blames what's lacking for one more portion.
 - A dessert's booked portions are its share of the booked covers, and its preorders.
 - The list shows seven days. A later day is planned once its work could begin within them, allowing for closures. A booking that can only be met from the tubs on record is planned, or listed as short, however far off it is. One that a closure rules out is listed as short only once its work would have fallen in the week.
 - An entry that books a day's covers twice, or one dessert twice for a day, is refused at the later line, even with the same figure or 0. So is one with two `expect` lines for a date.

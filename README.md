@@ -124,19 +124,26 @@ Only tested, on examples and on hundreds of random kitchens. These are checked a
 - Each day is open or closed, and has the covers, that its `usual`, `expect` and `booked` lines say.
 - No booked portion is short that the same list would have planned without the usual trade. Over several days, the usual trade can still cost one.
 - The steps come in a workable order, no batch or thaw goes unused, and no portion is short if there's time to make it from scratch on the open days.
-- For one order of a dessert whose shells are baked from two tubs of dough, every tub that could reach the plate is counted. That's tested only with tubs that divide into whole batches.
+- In kitchens of up to five recipes and eight days of bookings, no booked portion is short if a cook who works at random could serve it and all that come before it ([src/witness.tests](src/witness.tests)). Nor is one that the rules of thumb would fit in, one order at a time.
+- For one order of a dessert whose shells are baked from up to four tubs of dough, every tub that could reach the plate is counted. That's tested only with tubs that divide into whole batches.
 - A later day enters the plan just when a mix or a thaw for it could fall within the week. Only a booking that can't be made from scratch comes in sooner.
 - The printed list has the right tub numbers, weights and dates in every section, and DISCARD has just the tubs that can't be used any more. LABEL TONIGHT and `tubs` agree with the ledger too, after saving and loading.
 - The sheet records just what the list said to do. A chef who follows it can enter each night.
 
-Only tested on examples: the wording of refusals, the component that's blamed for a shortage, how columns line up, skipping a night, `week`, that work moves no earlier than a closure calls for, keeping a frozen tub for a booking after a closure, opening an older kitchen.json, undo, and saving a night whole or not at all despite crashes and other runs.
+Only tested on examples: the wording of refusals, the component that's blamed for a shortage, how columns line up, skipping a night, `week`, that work moves no earlier than a closure calls for, keeping a frozen tub for a booking after a closure, how long a list takes, the shortcuts for months of orders, opening an older kitchen.json, undo, and saving a night whole or not at all despite crashes and other runs.
 
-Checked on each run: kitchen.json is well formed and has no impossible date or tub number, and each label follows from its tub's dates. Any other plausible wrong value in it isn't noticed.
+Checked on each run: kitchen.json is well formed and has no impossible date or tub number, and each label follows from its tub's dates. Any other plausible wrong value in it isn't noticed. And the exact search takes a booked portion away only if a booking that comes before it gains one.
 
 ## Where the plan falls short
 
-The schedule is a search by rules of thumb. [REVIEWS.md](REVIEWS.md) has examples of the shortages and the slow list below.
-- When it's too late to start from scratch, it can call portions short that the tubs could have covered, even a whole booking.
-- Each list is planned afresh, so that can happen to a booking that was planned in full the day before. In about one random kitchen in a thousand, a later list dropped portions that an earlier one had planned.
+The schedule comes from rules of thumb. If they leave portions short, an exact search plans each shortage again with the orders that compete for its tubs, and weighs every day to thaw each tub and every number of batches on each day. A shortage can still be needless where these limits stop it:
+- The exact search has a fixed amount of work for each list, about a third of a second, and booked portions have first call on it. It starts with the eight closest rivals, and takes in more while it can afford to. So it can miss a plan that moves dozens of orders, or that shares out a dozen frozen tubs almost to the gram. With a hundred shortages or more, it may not get to the last ones.
+- A recipe is mixed at most once a day, so that "today's batch" is one tub. If it inherits dates, that mix has to last for all its uses.
+- The plan never freezes or remixes a tub, or thaws one on the bench.
+- Tubs aren't kept for a booking whose work is beyond the week, if the rules of thumb can't make even one portion of it.
+- With over 300 orders to plan, as when something rests for months, an order isn't weighed against work from more than two weeks before it. If something that rests for over two weeks runs out, later orders are mostly judged by what the others leave over. Then the usual trade may go short on the day before a booking, though that booking's batch could have been made a day early, and its leftovers go to the next day's usual trade.
+
+Also:
+- Each list is planned afresh, so a booking that was planned in full can meet one of those limits on a later day.
 - It doesn't always find the least waste. Rarely, it mixes something a day early, so that a booking beyond the week adds a batch to a day that an earlier list showed.
-- With 150 recipes and a year of reservations, a list takes under a second, or about ten if a weekly closure leaves most desserts short. Even in a small kitchen, it can take minutes if something that rests for months will run out before more is ready.
+- With 150 recipes and a year of reservations, a list takes about a second or less, or about five if a weekly closure leaves most desserts short. If something that rests for six months will run out before more is ready, it takes about one, or up to five with bookings on every day or a much longer menu.
