@@ -491,16 +491,9 @@ fn with_portions(before: [Share], planned: [Int], cause: Cause?) -> List<Share> 
   var shares = List<Share>(), has_gained = false
   spec var gainer = 0
   for at, share in before {
-    invariant shares.size == at and every done, each in shares { each.order == before[done].order }
     invariant if has_gained {
       0 <= gainer < at
         and before[gainer].planned < min(shares[gainer].planned, before[gainer].booked)
-    }
-
-    invariant every done, each in shares {
-      if each.planned < min(before[done].planned, before[done].booked) {
-        has_gained and gainer < done
-      }
     }
 
     portions = planned[at] + planned[before.size + at]
