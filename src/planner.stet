@@ -239,6 +239,9 @@ fn shares_due(book: Book, calendar: Calendar, tubs: [Tub], today: Day) -> List<S
   shares
 }
 
+// About how much of the trials' effort takes a second.
+const effort_per_second = 500_000
+
 // Cuts the planned portions until they can all be made. Earlier shares have first call.
 fn cut_to_fit(edit trials: Trials, edit shares: [Share]) {
   claim if succeeds { have_same_orders(shares, old shares) }
@@ -250,7 +253,7 @@ fn cut_to_fit(edit trials: Trials, edit shares: [Share]) {
 
   // The first `settled` shares are known to fit together, and beside what the others were granted.
   // All the rest are tried at once, and failing that, in strides that grow until they go too far.
-  var settled = 0, stride: Int? = none
+  var settled = 0, stride: Int? = none, effort_at_last_cut = trials.effort
   while settled < shares.size {
     if shares[settled].planned == shares[settled].granted {
       settled += 1
@@ -270,7 +273,11 @@ fn cut_to_fit(edit trials: Trials, edit shares: [Share]) {
     }
 
     cut_one(edit trials, edit shares, settled, component)
-    cut_ahead(trials, edit shares, settled)
+    if (trials.effort - effort_at_last_cut) * (shares.size - settled) > 3 * effort_per_second {
+      cut_ahead(trials, edit shares, settled)
+    }
+
+    effort_at_last_cut = trials.effort
     settled += 1
     stride = none
   }
@@ -328,10 +335,7 @@ fn cut_one(edit trials: Trials, edit shares: [Share], at: Size, lacking: Text) {
   shares[at].cause = :too_late(component)
 }
 
-// Trials with this many orders in all take about a second.
-const many_tried = 30_000
-
-// Something that has run out may stay out for months, and trials for each of those days would take
+// Something that has run out may stay out for months, and trials for each of those days could take
 // minutes. So if the share `at` got nothing more, later ones are cut by what the others leave over.
 fn cut_ahead(trials: Trials, edit shares: [Share], at: Size) {
   claim if succeeds { only_cuts(old shares, shares) }
@@ -343,7 +347,7 @@ fn cut_ahead(trials: Trials, edit shares: [Share], at: Size) {
 
   // A walk-in may be served by moving the work for a later booking, which only a trial would find.
   if shares[at..].any(share => share.granted > 0 and share.order.day > order.day) {
-    if trials.orders_tried > many_tried { cut_to_leftovers(trials, edit shares, at, component) }
+    if trials.effort > effort_per_second { cut_to_leftovers(trials, edit shares, at, component) }
   } else if order.day >= trials.today + schedule.days_affected {
     cut_repeats(trials, edit shares, at, component)
   }

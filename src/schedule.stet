@@ -102,6 +102,7 @@ pub type Lessons {
   limits: Limits = Map(),
   causes: Map<Text, Text> = Map(),  // The ingredient that each limited recipe was short of.
   dates: LearnedDates = Map(),
+  drafts: Int = 0,  // How many it took, even if it failed.
 }
 
 pub fn Lessons.new() -> Lessons { Lessons {} }
@@ -183,7 +184,7 @@ pub type Trials {
   pub readonly today: Day,
   pub readonly lessons: Lessons = Lessons(),
   pub readonly leftovers: List<Tub>,
-  pub readonly orders_tried: Int = 0,
+  pub readonly effort: Int = 0,  // The orders in all of the drafts.
 }
 
 pub fn Trials.new(book: Book, calendar: Calendar, tubs: [Tub], today: Day) -> Trials {
@@ -192,7 +193,6 @@ pub fn Trials.new(book: Book, calendar: Calendar, tubs: [Tub], today: Day) -> Tr
 
 // The orders before `first_change` have to be those of the last trial that succeeded.
 pub fn Trials.bottleneck(edit self, orders: [Order], first_change: Day) -> Text? {
-  @orders_tried += orders.size
   var lessons = if orders.size > many_orders {
     @lessons.before(first_change - days_affected)
   } else {
@@ -209,9 +209,11 @@ pub fn Trials.bottleneck(edit self, orders: [Order], first_change: Day) -> Text?
     edit lessons,
     is_hopeful: false,
   ) catch TooLate(late) {
+    @effort += lessons.drafts * orders.size
     return late.name
   }
 
+  @effort += lessons.drafts * orders.size
   @lessons = lessons
   @leftovers = plan.tubs.filter(tub => tub.grams > 0)
   none
@@ -255,6 +257,7 @@ fn search(
   draft.learned = lessons.dates
   var scarce = copy lessons.causes, long_shots = 0
   loop {
+    lessons.drafts += 1
     jobs = draft.finish(book, tubs, orders) catch Stuck(stuck) {
       // If a recipe is stuck after it was moved, the cause is the ingredient that moved it.
       cause: Text = scarce.get(stuck.name) else stuck.name
@@ -280,7 +283,7 @@ fn search(
       continue
     }
 
-    lessons = Lessons { limits: draft.limits, causes: scarce, dates: known }
+    lessons = Lessons { ..lessons, limits: draft.limits, causes: scarce, dates: known }
     return without_spare_work(book, tubs, jobs, plan)
   }
 }
