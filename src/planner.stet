@@ -362,16 +362,24 @@ spec fn only_cuts(before: [Share], after: [Share]) -> Bool {
 fn cut_repeats(trials: Trials, edit shares: [Share], at: Size, component: Text) {
   claim if succeeds { only_cuts(old shares, shares) }
 
-  dessert = copy shares[at].order.dessert
+  Order { day, dessert, .. } = copy shares[at].order
   for later in at + 1..shares.size {
-    edit share = shares[later]
+    share = copy shares[later]
     if share.order.dessert != dessert or share.planned == share.granted { continue }
     one = Order { ..share.order, portions: 1 }
     if bottleneck(trials.book, trials.calendar, trials.leftovers, [one], trials.today)
-        == component {
-      share.planned = share.granted
-      share.cause = :too_late(component)
+        != component {
+      continue
     }
+
+    // Soon after it has run out, the last mixes might be shifted to serve a booking too.
+    if share.granted < share.booked and one.day <= day + 7 {
+      var aside = copy trials
+      if aside.bottleneck(to_plan(shares, at + 1) + [one], one.day) is none { continue }
+    }
+
+    shares[later].planned = share.granted
+    shares[later].cause = :too_late(component)
   }
 }
 
