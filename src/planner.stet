@@ -363,6 +363,8 @@ fn cut_repeats(trials: Trials, edit shares: [Share], at: Size, component: Text) 
   claim if succeeds { only_cuts(old shares, shares) }
 
   Order { day, dessert, .. } = copy shares[at].order
+  plate = trials.book.desserts[dessert].ingredients
+  var scratch = Timing(trials.book, trials.calendar, trials.today), tried = Set<List<Bool>>()
   for later in at + 1..shares.size {
     share = copy shares[later]
     if share.order.dessert != dessert or share.planned == share.granted { continue }
@@ -372,10 +374,14 @@ fn cut_repeats(trials: Trials, edit shares: [Share], at: Size, component: Text) 
       continue
     }
 
-    // Soon after it has run out, the last mixes might be shifted to serve a booking too.
-    if share.granted < share.booked and one.day <= day + 7 {
+    // Earlier work might be shifted to serve a booking soon after, or one with more of its plate to
+    // be had from scratch. So those get a trial.
+    span = Span { day: one.day, through: one.day }
+    from_scratch = plate.map(ingredient => scratch.can_have([ingredient], span))
+    if share.granted < share.booked and (one.day <= day + 7 or not tried.has(from_scratch)) {
       var aside = copy trials
       if aside.bottleneck(to_plan(shares, at + 1) + [one], one.day) is none { continue }
+      tried.add(from_scratch)
     }
 
     shares[later].planned = share.granted
