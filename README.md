@@ -141,9 +141,9 @@ The schedule comes from rules of thumb. If they leave portions short, an exact s
 - A recipe is mixed at most once a day, so that "today's batch" is one tub. If it inherits dates, that mix has to last for all its uses.
 - The plan never freezes or remixes a tub, or thaws one on the bench.
 - Tubs aren't kept for a booking whose work is beyond the week, if the rules of thumb can't make even one portion of it.
-- With over 300 orders to plan, as when something rests for months, an order isn't weighed against work from more than two weeks before it. If something that rests for over two weeks runs out, later orders are mostly judged by what the others leave over. Then the usual trade may go short on the day before a booking, though that booking's batch could have been made a day early, and its leftovers go to the next day's usual trade.
+- With over 300 orders to plan, as when something rests for months, an order isn't weighed against work from more than two weeks before it. If something that rests for over two weeks runs out, and trying every later order would take seconds, most are judged by what the others leave over. Then the usual trade may go short on the day before a booking, though that booking's batch could have been made a day early, and its leftovers go to the next day's usual trade.
 
 Also:
 - Each list is planned afresh, so a booking that was planned in full can meet one of those limits on a later day.
 - It doesn't always find the least waste. Rarely, it mixes something a day early, so that a booking beyond the week adds a batch to a day that an earlier list showed.
-- With 150 recipes and a year of reservations, a list takes about a second or less, or about five if a weekly closure leaves most desserts short. If something that rests for six months will run out before more is ready, it takes about one, or up to five with bookings on every day or a much longer menu.
+- With 150 recipes and a year of reservations, a list takes about a second or less, or about five if a weekly closure leaves most desserts short. If something that rests for six months will run out before more is ready, it takes about one, or several with bookings on every day or a much longer menu.
