@@ -321,6 +321,9 @@ fn cut_one(edit trials: Trials, edit shares: [Share], at: Size, lacking: Text) {
 
   var fits = shares[at].granted, too_many = shares[at].planned, component = lacking
   while fits + 1 < too_many {
+    // This keeps the proof quick.
+    invariant shares[at].granted <= fits <= too_many <= shares[at].order.portions
+
     portions = (fits + too_many) / 2
     shares[at].planned = portions
     if trials.bottleneck(to_plan(shares, at + 1), shares[at].order.day) is some(name) {
