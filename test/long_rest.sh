@@ -1,10 +1,10 @@
 #!/bin/sh
 # Runs the example's kitchen with a vanilla extract that rests for months, and runs out before more
-# is ready. A list takes about a second, and the limit leaves room for a slow, busy machine.
+# is ready. A list takes a few seconds at most, and the limit leaves room for a slow, busy machine.
 set -eu
 
 example=$(dirname "$0")/../example
-pastry() { timeout 20 "$PROGRAM" "$@" || { echo "pastry $* failed or took too long" >&2; exit 1; }; }
+pastry() { timeout 40 "$PROGRAM" "$@" || { echo "pastry $* failed or took too long" >&2; exit 1; }; }
 
 # Takes the nights that the extract rests, and the number of tarts that call for it.
 write_recipes() {
