@@ -12,7 +12,7 @@ import ./station { Station, typed_line }
 import ./units { Day }
 
 // Runs a test's commands in a kitchen where Thursday has been entered.
-fn with_kitchen(scene: fn()) {
+pub fn with_kitchen(scene: fn()) {
   scenarios.run(
     main,
     autostart: false,
@@ -28,7 +28,7 @@ fn with_kitchen(scene: fn()) {
   )
 }
 
-fn refused(message: Str) -> CommandResult {
+pub fn refused(message: Str) -> CommandResult {
   CommandResult { exit_code: 1, stderr: "pastry: {message}\n" }
 }
 
@@ -116,7 +116,7 @@ const freezer_recipes = """
     80 g praline mousse
   """
 
-fn with_recipes(recipes: Str, scene: fn()) {
+pub fn with_recipes(recipes: Str, scene: fn()) {
   scenarios.run(main, autostart: false, files: [("recipes.txt", recipes)], scene)
 }
 
@@ -124,7 +124,7 @@ fn with_recipes(recipes: Str, scene: fn()) {
 fn with_freezer(scene: fn()) { with_recipes(freezer_recipes, scene) }
 
 // Enters a night that has to be accepted.
-fn output_of(entry: Str) -> Text {
+pub fn output_of(entry: Str) -> Text {
   outcome = run_command("night", input: entry)
   expect outcome.exit_code == 0 and outcome.stderr == ""
   outcome.stdout
@@ -1127,6 +1127,44 @@ test "a booking that's too large still gets all that both tubs can give" with sc
 
         SHORT
           Sun 10 Jan  tart  only 20 of 25  no more dough can be ready in time
+
+        THAW
+          #2  dough  300 g  ready Sun 10 Jan, use by Mon 11 Jan
+
+        USE FIRST
+          #1  dough  300 g  use by today, 100 g to spare
+
+        MAKE, in this order
+          1. shells, 1 batch (200 g): ready today, use by Mon 11 Jan
+                200 g  dough from #1
+
+        COMING UP
+          Sun 10 Jan  make 200 g shells
+
+        """
+  })
+}
+
+test "both tubs are shared between a booking and the walk-ins" with scenarios {
+  with_recipes(shell_recipes.replace("dessert tart", "dessert tart\nsells 25%"), () => {
+    expect output_of("""
+      night 2027-01-08
+      found 300 g dough, made 2027-01-05
+      found 300 g dough, made 2027-01-01, frozen 2027-01-03
+      expect 2027-01-10 100 covers
+      booked 2027-01-10 5 tart
+      """)
+      == """
+        Entered Fri 8 Jan.
+
+        LABEL TONIGHT
+          #1  dough  300 g  made Tue 5 Jan  use by Sat 9 Jan  ready
+          #2  dough  300 g  made Fri 1 Jan  use by Mon 1 Feb  frozen
+
+        MORNING LIST for Sat 9 Jan 2027
+
+        SHORT
+          Sun 10 Jan  tart  only 20 of 30 (5 booked)  no more dough can be ready in time
 
         THAW
           #2  dough  300 g  ready Sun 10 Jan, use by Mon 11 Jan
