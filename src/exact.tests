@@ -1,14 +1,33 @@
-import ./book_file
+import ./books { Tarts }
 import ./helpers { january, kitchen_after }
 import ./linear { Solver }
 
+// No more dough can be ready for any of these tests' orders.
+const tarts = Tarts {
+  dough_rests: 7,
+  dough_keeps: 10,
+  shells_keep: 5,
+  more: """
+    dessert twist
+      100 g dough
+    recipe roll
+      batch 100 g
+      rests overnight
+      keeps 5 days
+      inherits dates
+      100 g dough
+    dessert roulade
+      100 g roll
+    """,
+}
+
 // Returns the cheapest work for the orders, from the morning of the 9th, if there's any that will
 // do.
-fn work(recipes: Str, lines: Str, orders: [(Int, Int)]) -> List<Text>? {
-  book = book_file.parse(recipes)
+fn work(dessert: Str, lines: Str, orders: [(Int, Int)]) -> List<Text>? {
+  book = tarts.book()
   kitchen = kitchen_after(book, [(8, lines)])
   var reach = Reach(book, kitchen.calendar(book), kitchen.tubs, january(9))
-  wanted = orders.map(((day, portions)) => Order { day: january(day), dessert: "plate", portions })
+  wanted = orders.map(((day, portions)) => Order { day: january(day), dessert, portions })
   choices = Choices(edit reach, wanted)
   var solver = Solver(choices.problem), fixed = FixedWork {}
   for at, order in wanted { solver.fix(choices.portions[at], order.portions) }
@@ -24,38 +43,29 @@ fn work(recipes: Str, lines: Str, orders: [(Int, Int)]) -> List<Text>? {
   steps.sorted()
 }
 
-const dough =
-  "recipe dough\nbatch 1 kg\nrests 7 nights\nkeeps 10 days\nfreezes 30 days\nthaws overnight\n"
-
 fn frozen(grams: Int, day: Int) -> Text {
   "found {grams} g dough, made 2026-12-{20 + day}, frozen 2026-12-{27 + day}\n"
 }
 
 test "frozen tubs are shared out whole, and the older goes first if either will do" {
-  recipes = dough + "dessert plate\n100 g dough"
   tubs = frozen(1000, 1) + frozen(200, 3) + frozen(200, 2)
-  expect work(recipes, tubs, [(11, 2), (15, 10)]) == ["10: thaw #3", "14: thaw #1"]
-  expect work(recipes, tubs, [(11, 4), (15, 10)]) == ["10: thaw #2", "10: thaw #3", "14: thaw #1"]
-  expect work(recipes, tubs, [(11, 5), (15, 5)]) is none
-  expect work(recipes, frozen(200, 1).repeat(3), [(11, 3), (15, 2)])
+  expect work("twist", tubs, [(11, 2), (15, 10)]) == ["10: thaw #3", "14: thaw #1"]
+  expect work("twist", tubs, [(11, 4), (15, 10)]) == ["10: thaw #2", "10: thaw #3", "14: thaw #1"]
+  expect work("twist", tubs, [(11, 5), (15, 5)]) is none
+  expect work("twist", frozen(200, 1).repeat(3), [(11, 3), (15, 2)])
     == ["10: thaw #1", "10: thaw #2", "14: thaw #3"]
 }
 
 test "batches are whole, and as late as their ingredients allow" {
-  recipes =
-    dough + "recipe shells\nbatch 200 g\nkeeps 5 days\n200 g dough\ndessert plate\n20 g shells"
   tubs = "found 300 g dough, made 2027-01-01\nfound 300 g dough, made 2027-01-04"
-  expect work(recipes, tubs, [(12, 10)]) == ["12: 1 shells"]
-  expect work(recipes, tubs, [(12, 20)]) == ["10: 1 shells", "12: 1 shells"]
-  expect work(recipes, tubs, [(12, 21)]) is none
+  expect work("tart", tubs, [(12, 10)]) == ["12: 1 shells"]
+  expect work("tart", tubs, [(12, 20)]) == ["10: 1 shells", "12: 1 shells"]
+  expect work("tart", tubs, [(12, 21)]) is none
 }
 
 test "a day has one mix of a recipe that inherits, which has to last for all its uses" {
-  recipes = dough
-    + "recipe roll\nbatch 100 g\nrests overnight\nkeeps 5 days\ninherits dates\n100 g dough\n"
-    + "dessert plate\n100 g roll"
   tubs = "found 100 g dough, made 2027-01-01\nfound 100 g dough, made 2027-01-02"
-  expect work(recipes, tubs, [(10, 2)]) == ["9: 2 roll"]
-  expect work(recipes, tubs, [(10, 1), (11, 1)]) == ["10: 1 roll", "9: 1 roll"]
-  expect work(recipes, tubs + "\nexpect 2027-01-10 closed", [(10, 1), (11, 1)]) is none
+  expect work("roulade", tubs, [(10, 2)]) == ["9: 2 roll"]
+  expect work("roulade", tubs, [(10, 1), (11, 1)]) == ["10: 1 roll", "9: 1 roll"]
+  expect work("roulade", tubs + "\nexpect 2027-01-10 closed", [(10, 1), (11, 1)]) is none
 }

@@ -5,6 +5,7 @@ import server/scenarios {
   write_file,
 }
 import ./book_file
+import ./books { Tarts, cherry_recipes }
 import ./helpers { closed, example_recipes, january, plain_lines }
 import ./ledger { Entry, Jar, Ledger, books_the_same, described }
 import ./random_kitchen
@@ -907,25 +908,7 @@ test "the big tub goes to an earlier day that needs it" with scenarios {
 
 test "a cream that inherits is made early, with its gateau, before the cherries expire"
     with scenarios {
-  recipes = """
-    recipe cherries
-      batch 500 g
-      rests 5 nights
-      keeps 7 days
-    recipe cream
-      batch 500 g
-      keeps 3 days
-      inherits dates
-      100 g cherries
-    recipe gateau
-      batch 1 kg
-      rests overnight
-      keeps 4 days
-      500 g cream
-    dessert slice
-      80 g gateau
-    """
-  with_recipes(recipes, () => {
+  with_recipes(cherry_recipes, () => {
     expect output_of("""
       night 2027-01-08
       found 500 g cherries, made 2027-01-04
@@ -1058,24 +1041,9 @@ test "the gateau is all made while there's sponge and buttercream for it" with s
   })
 }
 
-const shell_recipes = """
-  recipe dough
-    batch 1 kg
-    rests 2 nights
-    keeps 5 days
-    freezes 30 days
-    thaws overnight
-  recipe shells
-    batch 200 g
-    keeps 3 days
-    200 g dough
-  dessert tart
-    20 g shells
-  """
-
 test "shells are baked from the fridge on one day, and from the freezer on the next"
     with scenarios {
-  with_recipes(shell_recipes, () => {
+  with_recipes(Tarts {}.recipes(), () => {
     expect output_of("""
       night 2027-01-08
       found 300 g dough, made 2027-01-05
@@ -1109,7 +1077,7 @@ test "shells are baked from the fridge on one day, and from the freezer on the n
 }
 
 test "a booking that's too large still gets all that both tubs can give" with scenarios {
-  with_recipes(shell_recipes, () => {
+  with_recipes(Tarts {}.recipes(), () => {
     expect output_of("""
       night 2027-01-08
       found 300 g dough, made 2027-01-05
@@ -1146,7 +1114,7 @@ test "a booking that's too large still gets all that both tubs can give" with sc
 }
 
 test "both tubs are shared between a booking and the walk-ins" with scenarios {
-  with_recipes(shell_recipes.replace("dessert tart", "dessert tart\nsells 25%"), () => {
+  with_recipes(Tarts { more: "sells 25%" }.recipes(), () => {
     expect output_of("""
       night 2027-01-08
       found 300 g dough, made 2027-01-05

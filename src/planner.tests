@@ -2,6 +2,7 @@ import random
 import ./book { Ingredient }
 import ./book_file
 import ./bookings { Booking }
+import ./books { Tarts, cherry_recipes }
 import ./cook
 import ./helpers { closed, example_book, january, kitchen_after }
 import ./ledger { Ledger }
@@ -32,14 +33,13 @@ test "what can't be ready is reported, and nothing is made for those portions" {
   })
 }
 
+// A batch of dough is good for one day, and is enough for ten tarts.
+const fleeting_dough = Tarts { dough_batch: 200, dough_keeps: 3 }
+
 test "shells from the freezer still count when more are baked early" {
-  book = book_file.parse(
-    "recipe dough\nbatch 500 g\nrests 2 nights\nkeeps 3 days\n"
-      + "recipe shells\nbatch 500 g\nkeeps 3 days\nfreezes 30 days\nthaws overnight\n500 g dough\n"
-      + "dessert tart\n50 g shells"
-  )
+  book = fleeting_dough.book()
   kitchen = kitchen_after(book, [
-    (5, "found 500 g shells, made 2027-01-05\nfroze #1"),
+    (5, "found 200 g shells, made 2027-01-05\nfroze #1"),
     (8, "made 1 batch dough\nbooked 2027-01-11 20 tart"),
   ])
   outlook = look_ahead(book, kitchen, january(10))
@@ -48,11 +48,7 @@ test "shells from the freezer still count when more are baked early" {
 }
 
 test "shells are baked on two days if each day has dough for only some of them" {
-  book = book_file.parse(
-    "recipe dough\nbatch 500 g\nrests 2 nights\nkeeps 3 days\n"
-      + "recipe shells\nbatch 500 g\nkeeps 3 days\n500 g dough\n"
-      + "dessert tart\n50 g shells"
-  )
+  book = fleeting_dough.book()
   kitchen = kitchen_after(book, [
     (8, "made 1 batch dough"),
     (9, "made 1 batch dough\nbooked 2027-01-11 20 tart"),
@@ -92,11 +88,7 @@ test "a booking beyond the week is planned once a frozen tub would have to come 
 }
 
 test "a booking after a long closure is planned once its work falls within the week" {
-  book = book_file.parse(
-    "recipe dough\nbatch 100 g\nrests 10 nights\nkeeps 11 days\n"
-      + "recipe shells\nbatch 100 g\nkeeps 90 days\n100 g dough\n"
-      + "dessert tart\n100 g shells"
-  )
+  book = Tarts { dough_rests: 10, dough_keeps: 11, shells_keep: 90 }.book()
   kitchen = kitchen_after(book, [(1, "{closed(20, 59)}booked 2027-03-05 1 tart")])
   expect look_ahead(book, kitchen, january(2)).plan.steps == []
   expect look_ahead(book, kitchen, january(3)).plan.steps.map(step => (step.day, step.task))
@@ -193,16 +185,23 @@ test "booked portions come first, even on a later day, and a day's dessert has o
     == [(january(10), 2, 4, 1), (january(11), 3, 7, 3)]
 }
 
-// Shells are baked from dough, and there's no time to make more dough.
+// There's no time to make more dough, and each 100 g of it makes one tart.
 fn tart_book(edit rng: random.Rng) -> Book {
-  freezer = "freezes {3 + rng.below(9)} days\nthaws {rng.below(3)} nights\n"
-  rests = rng.below(3)
-  book_file.parse(
-    "recipe dough\nbatch 100 g\nrests 6 nights\nkeeps {9 + rng.below(2)} days\n{freezer}"
-      + "recipe shells\nbatch 100 g\nrests {rests} nights\nkeeps {rests + 1 + rng.below(5)} days\n"
-      + "{freezer}100 g dough\n{if rng.chance(0.2) { "inherits dates" } else { "" }}\n"
-      + "dessert tart\n100 g shells"
-  )
+  freezes = 3 + rng.below(9)
+  thaws = rng.below(3)
+  shells_rest = rng.below(3)
+  Tarts {
+    dough_batch: 100,
+    dough_rests: 6,
+    dough_keeps: 9 + rng.below(2),
+    shells_batch: 100,
+    shells_rest,
+    shells_keep: shells_rest + 1 + rng.below(5),
+    shells_inherit: rng.chance(0.2),
+    freezes,
+    thaws,
+    portion: 100,
+  }.book()
 }
 
 // Tries thawing the jar on each day, and baking it on each day if it's dough.
@@ -313,12 +312,8 @@ fn served_after_following(recipes: Str, first: Int, lines: Str, last: Int, desse
 }
 
 test "a booking made in good time is served by a chef who follows the lists around a closure" {
-  recipes = "recipe cherries\nbatch 500 g\nrests 5 nights\nkeeps 7 days\n"
-    + "recipe cream\nbatch 500 g\nkeeps 3 days\ninherits dates\n100 g cherries\n"
-    + "recipe gateau\nbatch 1 kg\nrests overnight\nkeeps 4 days\n500 g cream\n"
-    + "dessert slice\n80 g gateau"
   lines = "{closed(5, 6)}booked 2027-01-12 12 slice"
-  expect served_after_following(recipes, 1, lines, 12, "slice") == 12
+  expect served_after_following(cherry_recipes, 1, lines, 12, "slice") == 12
 }
 
 test "a walk-in doesn't cost a booking the dough that's both on its plate and in its crumble" {

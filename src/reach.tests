@@ -1,27 +1,16 @@
-import ./book_file
+import ./books { Tarts }
 import ./helpers { closed, january, kitchen_after }
 
-const tarts = """
-  recipe dough
-    batch 1 kg
-    rests 4 nights
-    keeps 7 days
-    freezes 30 days
-    thaws overnight
-  recipe shells
-    batch 200 g
-    keeps 2 days
-    200 g dough
-  recipe glaze
-    batch 100 g
-    keeps 2 days
-  dessert tart
-    20 g shells
-    5 g glaze
-  """
+// Dough that's started today is ready in four days. The glaze can always be made from scratch.
+const tarts = Tarts {
+  dough_rests: 4,
+  dough_keeps: 7,
+  shells_keep: 2,
+  more: "5 g glaze\nrecipe glaze\nbatch 100 g\nkeeps 2 days",
+}
 
 test "the tubs are traced to the plate, through the freezer and around closed days" {
-  book = book_file.parse(tarts)
+  book = tarts.book()
   fridge = "found 300 g dough, made 2027-01-03\n"
   freezer = "found 500 g dough, made 2027-01-01, frozen 2027-01-05\n"
   (lines, day, portions) = each(
@@ -37,7 +26,7 @@ test "the tubs are traced to the plate, through the freezer and around closed da
 }
 
 test "only what can't be made from scratch is scarce" {
-  book = book_file.parse(tarts)
+  book = tarts.book()
   kitchen = kitchen_after(book, [(8, "found 300 g dough, made 2027-01-03")])
   var reach = Reach(book, kitchen.calendar(book), kitchen.tubs, january(9))
   order = Order { day: january(10), dessert: "tart", portions: 1 }

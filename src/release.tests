@@ -1,22 +1,9 @@
-import ./book_file
+import ./books { Tarts }
 import ./helpers { january, kitchen_after }
 import ./schedule { FixedMix }
 
 test "the other orders keep just the batches and thaws that they can't do without" {
-  book = book_file.parse("""
-    recipe dough
-      batch 1 kg
-      rests 4 nights
-      keeps 7 days
-      freezes 30 days
-      thaws overnight
-    recipe shells
-      batch 200 g
-      keeps 2 days
-      200 g dough
-    dessert tart
-      20 g shells
-    """)
+  book = Tarts { dough_rests: 4, dough_keeps: 7, shells_keep: 2 }.book()
   kitchen = kitchen_after(book, [(8, "found 900 g dough, made 2027-01-01, frozen 2027-01-05")])
   calendar = kitchen.calendar(book)
   soon = Order { day: january(11), dessert: "tart", portions: 25 }

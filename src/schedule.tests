@@ -1,4 +1,5 @@
 import ./book_file
+import ./books { Tarts }
 import ./helpers { closed, example_book, january, kitchen_after }
 
 // Plans from the morning of the 10th, and shows what's thawed and made on each day of January.
@@ -108,18 +109,7 @@ test "cream on its last day doesn't go into tomorrow's cake, even by way of a mo
 }
 
 test "shells are baked early if the dough won't last, and more can't rest in time" {
-  book = book_file.parse("""
-    recipe dough
-      batch 500 g
-      rests 4 nights
-      keeps 5 days
-    recipe shells
-      batch 100 g
-      keeps 3 days
-      100 g dough
-    dessert tart
-      20 g shells
-    """)
+  book = Tarts { dough_rests: 4, shells_batch: 100 }.book()
   nights = [(6, "made 1 batch dough")]
   expect work(book, nights, [(12, 5, "tart")]) == ["10: 1 shells"]
   expect work(book, nights, [(10, 5, "tart"), (11, 5, "tart")]) == ["10: 2 shells"]
@@ -167,47 +157,40 @@ test "work moves to the latest open day that will do, and shares that day's batc
   }
 }
 
-const shells = """
-  recipe dough
-    batch 100 g
-    rests 2 nights
-    keeps 4 days
-    freezes 30 days
-    thaws overnight
-  recipe shells
-    batch 100 g
-    keeps 20 days
-    100 g dough
-  dessert tart
-    100 g shells
-  dessert twist
-    100 g dough
-  """
+// A tart or a twist takes a whole batch of dough, and shells outlast a closure that dough doesn't.
+const tarts = Tarts {
+  dough_batch: 100,
+  dough_keeps: 4,
+  shells_batch: 100,
+  shells_keep: 20,
+  portion: 100,
+  more: "dessert twist\n100 g dough",
+}
 
 const frozen_dough = "found 100 g dough, made 2027-01-01, frozen 2027-01-03\n"
 
 test "shells are baked before a closure if their dough wouldn't last through it" {
-  expect work(book_file.parse(shells), [(9, closed(15, 19))], [(20, 1, "tart")])
+  expect work(tarts.book(), [(9, closed(15, 19))], [(20, 1, "tart")])
     == ["12: 1 dough", "14: 1 shells"]
 }
 
 test "a tub comes out of the freezer on an open day, unless it then wouldn't last" {
-  book = book_file.parse(shells.replace("keeps 4 days", "keeps 5 days"))
+  book = Tarts { ..tarts, dough_keeps: 5 }.book()
   expect work(book, [(9, frozen_dough + closed(14, 14))], [(15, 1, "twist")]) == ["13: thaw #1"]
   expect work(book, [(9, frozen_dough + closed(13, 14))], [(15, 1, "twist")]) == ["12: 1 dough"]
 }
 
 test "a frozen tub is kept for the day that a closure leaves no other way to supply" {
   nights = [(9, "{frozen_dough}{closed(15, 19)}"[..])]
-  expect work(book_file.parse(shells), nights, [(13, 1, "twist")]) == ["12: thaw #1"]
-  expect work(book_file.parse(shells), nights, [(13, 1, "twist"), (21, 1, "twist")])
+  expect work(tarts.book(), nights, [(13, 1, "twist")]) == ["12: thaw #1"]
+  expect work(tarts.book(), nights, [(13, 1, "twist"), (21, 1, "twist")])
     == ["11: 1 dough", "20: thaw #1"]
 }
 
 test "shells are baked after a closure if there's dough in the freezer, and nothing else needs it" {
   nights = [(9, "{frozen_dough}{closed(15, 19)}"[..])]
-  expect work(book_file.parse(shells), nights, [(21, 1, "tart")]) == ["20: thaw #1", "21: 1 shells"]
-  expect work(book_file.parse(shells), nights, [(21, 1, "tart"), (21, 1, "twist")])
+  expect work(tarts.book(), nights, [(21, 1, "tart")]) == ["20: thaw #1", "21: 1 shells"]
+  expect work(tarts.book(), nights, [(21, 1, "tart"), (21, 1, "twist")])
     == ["12: 1 dough", "14: 1 shells", "20: thaw #1"]
 }
 
@@ -235,7 +218,7 @@ test "a day that won't do for one use of an inheriting mix is still tried for an
 }
 
 test "fixed work supplies what can't be made from scratch, and the rest is planned around it" {
-  book = book_file.parse(shells)
+  book = tarts.book()
   nights = [(9, "{frozen_dough}found 100 g dough, made 2027-01-07"[..])]
   orders = [(11, 2, "tart"), (13, 1, "tart")]
   var fixed = FixedWork { thaws: Map.of_pairs([(1, january(10))]) }
