@@ -62,3 +62,55 @@ pub const cherry_recipes = """
   dessert slice
     80 g gateau
   """
+
+// Most of these can be frozen. The pastry cream takes longer to thaw than it keeps.
+pub const freezer_recipes = """
+  pantry butter, cream, flour, hazelnuts, milk
+
+  recipe puff pastry
+    batch 1 kg
+    rests 2 nights
+    keeps 5 days
+    freezes 60 days
+    thaws overnight
+    500 g flour
+
+  recipe sweet dough
+    batch 800 g
+    rests overnight
+    keeps 4 days
+    freezes 30 days
+    thaws overnight
+    380 g flour
+
+  recipe pastry cream
+    batch 500 g
+    keeps 2 days
+    freezes 30 days
+    thaws 3 nights
+    330 g milk
+
+  recipe praline
+    batch 400 g
+    keeps 21 days
+    240 g hazelnuts
+
+  recipe praline mousse
+    batch 400 g
+    keeps 3 days
+    inherits dates
+    freezes 30 days
+    thaws overnight
+    100 g praline
+    300 g cream
+
+  dessert millefeuille
+    70 g puff pastry
+
+  dessert tart
+    sells 25%
+    45 g sweet dough
+
+  dessert mousse cup
+    80 g praline mousse
+  """
