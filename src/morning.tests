@@ -7,6 +7,7 @@ import ./ledger { Jar, Ledger, described, printed }
 import ./night
 import ./random_kitchen
 import ./sheet
+import ./station { Station }
 
 // A day's work, with the ledger as it stands in the morning and after the plan's last step.
 data Workday { book: Book, outlook: Outlook, morning: Ledger, at_end: Ledger }
@@ -162,6 +163,18 @@ fn Workday.evening(self) -> Ledger {
   ledger
 }
 
+// Checks the list for the `morning`, and then enters its sheet and checks what that recorded.
+fn work_a_day(edit station: Station, morning: Ledger) {
+  book = station.book
+  outlook = planner.look_ahead(book, station.kitchen, morning.today)
+  workday = Workday { book, outlook, morning, at_end: cook.follow(morning, book, outlook.plan) }
+  expect plain_lines(list(book, outlook)) == workday.expected_list()
+
+  station.kitchen = night.enter(station.kitchen, book, sheet.draft(book, outlook))
+  station.ledger = workday.evening()
+  station.expect_agreement()
+}
+
 test "each day's list says just what the cook finds, and its sheet records just what was done" {
   var rng = random.new(each(0..300))
   var station = random_kitchen.new_station(edit rng)
@@ -172,14 +185,7 @@ test "each day's list says just what the cook finds, and its sheet records just 
     is_quiet =
       book.desserts.all((name, _) => morning.portions_wanted(book, morning.today, name) == 0)
     if is_quiet and rng.chance(0.3) { morning.pass_night() }  // The restaurant was closed.
-
-    outlook = planner.look_ahead(book, station.kitchen, morning.today)
-    workday = Workday { book, outlook, morning, at_end: cook.follow(morning, book, outlook.plan) }
-    expect plain_lines(list(book, outlook)) == workday.expected_list()
-
-    station.kitchen = night.enter(station.kitchen, book, sheet.draft(book, outlook))
-    station.ledger = workday.evening()
-    station.expect_agreement()
+    work_a_day(edit station, morning)
   }
 }
 
@@ -191,14 +197,7 @@ test "so does each open day's, in a kitchen with a usual week and closures" {
     var morning = copy station.ledger
     for _ in morning.today..station.ledger.next_open(book) { morning.pass_night() }
     expect station.kitchen.tomorrow(book.usual) == morning.today
-
-    outlook = planner.look_ahead(book, station.kitchen, morning.today)
-    workday = Workday { book, outlook, morning, at_end: cook.follow(morning, book, outlook.plan) }
-    expect plain_lines(list(book, outlook)) == workday.expected_list()
-
-    station.kitchen = night.enter(station.kitchen, book, sheet.draft(book, outlook))
-    station.ledger = workday.evening()
-    station.expect_agreement()
+    work_a_day(edit station, morning)
   }
 }
 
