@@ -1,4 +1,7 @@
-// A dated tub. Only this module can set or change a tub's dates.
+// A dated tub. Only this module can set or change a tub's dates. Its one part, tub_saved.stet,
+// reads the tubs in older files, and freezer_claims.stet follows a tub through the freezer.
+part tub_saved
+
 import json { Json }
 import ./book { Freezing, Recipe }
 import ./mistake { Mistake }
@@ -41,39 +44,6 @@ pub type Tub {
   claim every method {
     if @state is not :frozen(_) { @own_date <= old @own_date }
   }
-
-pub Tub is Json {
-  version = 2
-
-  // A tub used to have one date, which stands for both.
-  fn upgrade(take old: TubV1) -> Tub {
-    Tub {
-      number: old.number,
-      name: old.name,
-      grams: old.grams,
-      made: old.made,
-      ready: old.ready,
-      use_by: old.use_by,
-      own_date: old.use_by,
-      inherited: if old.is_date_inherited { old.use_by } else { none },
-      is_traced: old.is_date_inherited,
-      state: old.state,
-    }
-  }
-}
-
-data TubV1 {
-  number: Int,
-  name: Text,
-  grams: Grams,
-  made: Day,
-  ready: Day,
-  use_by: Day,
-  is_date_inherited: Bool,
-  state: State,
-}
-
-pub TubV1 is Json
 
 // It has inherited this date or an earlier one, and so can never outlast it.
 pub spec fn Tub.is_bound_by(self, date: Day) -> Bool {
@@ -235,82 +205,6 @@ spec fn from_the_fridge(frozen: Tub, day: Day) -> Tub {
   var tub = frozen
   if tub.state is :frozen(_) { tub.thaw(day) }
   tub
-}
-
-// Works out the rest that a tub from an older kitchen.json still needs. Any of its recipe's
-// `freezes`, `keeps` and `thaws` would tell, but they may have changed since, so two have to agree.
-// Otherwise it gets the most that it could need.
-fn Tub.unrecorded_rest(self, paused: Paused, current: Recipe?) -> Int {
-  most = min(paused.wait, @ready - @made)
-  recipe = current else return most
-  freezing = recipe.freezing else return most
-
-  by_freezes = @own_date - freezing.keeps + 1
-  by_keeps = @made + recipe.keeps - 1 - (paused.wait + paused.life)
-  for frozen_on in [by_freezes, by_keeps] {
-    rest = max(@ready - frozen_on, 0)
-    is_confirmed = by_freezes == by_keeps or freezing.thaws + rest == paused.wait
-    if is_confirmed and rest <= most { return rest }
-  }
-
-  most
-}
-
-// The bench is told the tub's recipe as it is by then, which may be anything.
-pub type ThawingPlace = fridge | bench(recipe: Recipe?)
-
-// Only the prover uses this. It follows a tub through the freezer, to claim what the chef relies on
-// without a word about how the clock is paused.
-pub fn through_the_freezer(
-  take tub: Tub,
-  freezing: Freezing,
-  frozen_on: Day,
-  thawed_on: Day,
-  place: ThawingPlace,
-) -> Tub {
-  spec nights_frozen = thawed_on - frozen_on
-  spec nights_thawing = if place is :fridge { freezing.thaws } else { 0 }
-
-  // It isn't ready until it has thawed, and time in the freezer or thawing doesn't count as rest.
-  claim if succeeds {
-    result.ready == max(old tub.ready, frozen_on) + nights_frozen + nights_thawing
-  }
-
-  // It gains just its nights in the freezer, and never outlasts its freezer date or an inherited
-  // date.
-  claim if succeeds {
-    latest = min(old tub.own_date + nights_frozen, frozen_on + freezing.keeps - 1)
-    result.use_by == if old tub.inherited is some(date) { min(latest, date) } else { latest }
-  }
-
-  tub.freeze(freezing, frozen_on)
-  match place {
-    :fridge => tub.thaw(thawed_on)
-    :bench(recipe) => tub.thaw_on_bench(recipe, thawed_on)
-  }
-
-  tub
-}
-
-// Only the prover uses this too. It follows a batch from the bowl to the plate, by way of the
-// freezer, and says whether it may be served.
-pub fn is_served_after_freezing(
-  recipe: Recipe,
-  freezing: Freezing,
-  made_on: Day,
-  frozen_on: Day,
-  thawed_on: Day,
-  place: ThawingPlace,
-  served_on: Day,
-) -> Bool {
-  // Apart from its nights in the freezer, it's old enough to have rested, and no older than its
-  // recipe keeps.
-  claim if succeeds and result {
-    recipe.rests <= (frozen_on - made_on) + (served_on - thawed_on) < recipe.keeps
-  }
-
-  made = Tub(unnumbered, recipe, recipe.batch, made_on, [])
-  through_the_freezer(made, freezing, frozen_on, thawed_on, place).is_usable(served_on)
 }
 
 // Mixes another tub of the same thing into this one, which takes the worse of each of their dates.
