@@ -5,8 +5,7 @@ import ./bookings { Order }
 import ./linear { Problem, Term }
 import ./reach { Reach, tenths }
 import ./schedule { FixedWork }
-import ./shelf { Use }
-import ./timing { Span }
+import ./span { Span }
 import ./tub { Tub }
 import ./units { Day }
 
@@ -45,7 +44,7 @@ pub fn Choices.new(edit reach: Reach, orders: [Order]) -> Choices {
     unknown = choices.problem.count(F64(order.portions))
     choices.portions.push(unknown)
     plate = book.desserts[order.dessert].ingredients
-    choices.call_for(edit reach, plate, Span { day: order.day, through: order.day }, unknown)
+    choices.call_for(edit reach, plate, Span.on(order.day), unknown)
   }
 
   for recipe in reverse book.recipes.values() { choices.supply(edit reach, recipe) }
@@ -183,8 +182,7 @@ fn Choices.allow_one_mix_a_day(edit self) {
 // Adds the thaws and mixes that an answer to the problem stands for.
 pub fn Choices.add_work(self, answer: [Int], edit work: FixedWork) {
   for MixChoice { name, span, unknown } in @mixes {
-    use = Use { day: span.day, through: span.through }
-    if answer[unknown] > 0 { work.add_mix(name, use, answer[unknown]) }
+    if answer[unknown] > 0 { work.add_mix(name, span, answer[unknown]) }
   }
 
   for ThawChoice { numbers, day, unknown } in @thaws {

@@ -4,7 +4,8 @@ import ./book { Book, Dessert, Ingredient, Recipe, share_of, weight_of }
 import ./bookings { Booking }
 import ./calendar { Calendar }
 import ./mistake { Mistake }
-import ./shelf { Lack, Use, stock_of }
+import ./shelf { Lack, stock_of }
+import ./span { Span }
 import ./tub { Tub }
 import ./units { Day, Grams, date_text, weight_text }
 import ./usual { Usual }
@@ -149,8 +150,7 @@ fn Kitchen.use_up(
     if not tub.is_usable(@night) { fail Mistake("#{tub.number} is frozen, resting or expired") }
   }
 
-  use = Use { day: @night, through: @night, named }
-  shelf.gather(edit @tubs, book, ingredients, use) catch Lack(lack) {
+  shelf.gather(edit @tubs, book, ingredients, Span.on(@night), named) catch Lack(lack) {
     fail Mistake(
       "that takes {weight_text(lack.needed)} of {lack.name}, but the usable tubs hold {weight_text(lack.found)}. Put a 'made', 'found' or 'weighed' line before it"
     )

@@ -1,7 +1,8 @@
 // The coming days' work, with the tubs that each step draws on. The list is printed from a Plan,
 // and a Plan can't break the kitchen's rules, whatever schedule it was given.
 import ./book { Book, Dessert, Ingredient, Recipe, share_of, weight_of, whole_share }
-import ./shelf { Draw, Use, drawn_from, drawn_of }
+import ./shelf { Draw, drawn_from, drawn_of }
+import ./span { Span }
 import ./tub { Tub }
 import ./units { Day, Grams }
 
@@ -146,7 +147,7 @@ pub fn Plan.thaw(edit self, at: Size, day: Day) {
   @steps.push(Step { day, task: :thaw(at) })
 }
 
-pub fn Plan.make(edit self, book: Book, recipe: Recipe, batches: Int, use: Use) {
+pub fn Plan.make(edit self, book: Book, recipe: Recipe, batches: Int, span: Span) {
   proved require identical(book, @book) and book.recipes.get(recipe.name) == recipe
 
   // The new tub has its recipe's dates, and if it inherits, doesn't outlast what goes into it.
@@ -161,10 +162,10 @@ pub fn Plan.make(edit self, book: Book, recipe: Recipe, batches: Int, use: Use) 
   }
 
   grams = units.scale(recipe.batch, batches)
-  draws = shelf.gather(edit @tubs, book, recipe.ingredients_for(grams), use)
+  draws = shelf.gather(edit @tubs, book, recipe.ingredients_for(grams), span)
   sources = draws.map(draw => @tubs[draw.at])
-  @steps.push(Step { day: use.day, task: :make(@tubs.size, batches), draws })
-  @tubs.push(Tub(tub.unnumbered, recipe, grams, use.day, sources))
+  @steps.push(Step { day: span.day, task: :make(@tubs.size, batches), draws })
+  @tubs.push(Tub(tub.unnumbered, recipe, grams, span.day, sources))
   @filled.push(grams)
 
   // Nothing has been promised from the new tub yet.
@@ -191,8 +192,7 @@ pub fn Plan.make(edit self, book: Book, recipe: Recipe, batches: Int, use: Use) 
 pub fn Plan.serve(edit self, book: Book, dessert: Dessert, portions: Int, day: Day) {
   proved require identical(book, @book) and book.desserts.get(dessert.name) == dessert
 
-  use = Use { day, through: day }
-  draws = shelf.gather(edit @tubs, book, dessert.ingredients_for(portions), use)
+  draws = shelf.gather(edit @tubs, book, dessert.ingredients_for(portions), Span.on(day))
   @steps.push(Step { day, task: :serve(dessert.name, portions), draws })
 
   spec added = @steps[@steps.size - 1]

@@ -5,7 +5,7 @@ test "a plan refuses a step until its tubs have thawed and rested, and once they
   book = example_book()
   tart = book.dessert("lemon tart")
   var plan = Plan(book, kitchen_after(book, [(1, "made 450 g sweet dough"), (2, "froze #1")]).tubs)
-  plan.make(book, book.recipe("lemon curd"), 2, Use { day: january(6), through: january(6) })
+  plan.make(book, book.recipe("lemon curd"), 2, Span.on(january(6)))
   expect plan.serve(book, tart, 10, january(7)) fails Lack { name: "sweet dough", .. }
 
   plan.thaw(0, january(5))

@@ -6,7 +6,8 @@ import ./kitchen { Kitchen }
 import ./plan { Plan }
 import ./rescue { Request, Rescue }
 import ./schedule { TooLate, Trials, bottleneck }
-import ./timing { Span, Timing }
+import ./span { Span }
+import ./timing { Timing }
 import ./tub { Tub }
 import ./units { Day }
 
@@ -219,7 +220,7 @@ fn shares_due(book: Book, calendar: Calendar, tubs: [Tub], today: Day) -> List<S
 
     needs_tubs = closure is some(day)
       and day < order.day
-      and not scratch.can_have(dessert.ingredients, Span { day: order.day, through: order.day })
+      and not scratch.can_have(dessert.ingredients, Span.on(order.day))
 
     // A closure can rule out many orders, and it's much quicker to find that out one at a time.
     lacking = if needs_tubs {
@@ -379,8 +380,7 @@ fn cut_repeats(trials: Trials, edit shares: [Share], at: Size, component: Text) 
 
     // Earlier work might be shifted to serve a booking soon after, or one with more of its plate to
     // be had from scratch. So those get a trial.
-    span = Span { day: one.day, through: one.day }
-    from_scratch = plate.map(ingredient => scratch.can_have([ingredient], span))
+    from_scratch = plate.map(ingredient => scratch.can_have([ingredient], Span.on(one.day)))
     if share.granted < share.booked and (one.day <= day + 7 or not tried.has(from_scratch)) {
       var aside = copy trials
       if aside.bottleneck(to_plan(shares, at + 1) + [one], one.day) is none { continue }

@@ -3,8 +3,8 @@
 import ./book { Book, Ingredient, Recipe }
 import ./bookings { Order }
 import ./calendar { Calendar }
-import ./shelf { Use }
-import ./timing { Span, Timing }
+import ./span { Span }
+import ./timing { Timing }
 import ./tub { Tub }
 import ./units { Day, Weight }
 
@@ -27,8 +27,6 @@ pub fn Reach.new(book: Book, calendar: Calendar, tubs: [Tub], today: Day) -> Rea
   stock = tubs.group_by(tub => tub.name)
   Reach { book, calendar, today, stock, scratch: Timing(book, calendar, today) }
 }
-
-fn service(order: Order) -> Span { Span { day: order.day, through: order.day } }
 
 pub fn tenths(grams: Weight) -> F64 { F64(grams.units) }
 
@@ -55,7 +53,7 @@ pub fn Reach.mixes(edit self, recipe: Recipe, span: Span) -> List<PossibleMix> {
 // No plan can serve more of the order than this.
 pub fn Reach.most_portions(edit self, order: Order) -> F64 {
   book = @book
-  @most_times(book.desserts[order.dessert].ingredients, service(order))
+  @most_times(book.desserts[order.dessert].ingredients, Span.on(order.day))
 }
 
 fn Reach.most_times(edit self, ingredients: [Ingredient], span: Span) -> F64 {
@@ -76,8 +74,7 @@ fn Reach.trace_ways(edit self, recipe: Recipe, span: Span) -> edit Ways {
 
   var ways = Ways { mixes: [], most_tenths: 0.0 }
   for tub in @tubs_of(recipe.name) {
-    if Use { day: span.day, through: span.through }.accepts(tub)
-        or @thaw_day(tub, span) is not none {
+    if span.accepts(tub) or @thaw_day(tub, span) is not none {
       ways.most_tenths += tenths(tub.grams)
     }
   }
@@ -99,7 +96,7 @@ fn Reach.trace_ways(edit self, recipe: Recipe, span: Span) -> edit Ways {
 pub fn Reach.scarce_components(edit self, order: Order) -> Set<Text> {
   book = @book
   var names = Set<Text>()
-  var waiting = @scarce(book.desserts[order.dessert].ingredients, service(order))
+  var waiting = @scarce(book.desserts[order.dessert].ingredients, Span.on(order.day))
   while waiting.pop() is some(ingredient) {
     recipe = book.recipes.get(ingredient.name) else continue
     if names.has(recipe.name) { continue }

@@ -4,8 +4,8 @@ import ./bookings { Order }
 import ./plan { Plan }
 import ./reach { Reach }
 import ./schedule { FixedWork }
-import ./shelf { Draw, Use }
-import ./timing { Span }
+import ./shelf { Draw }
+import ./span { Span }
 import ./tub { Tub }
 import ./units { Day, Weight }
 
@@ -30,7 +30,7 @@ pub fn release(edit reach: Reach, tubs: [Tub], plan: Plan, orders: [Order]) -> R
     match step.task {
       :serve(dessert, portions) => {
         kept = portions - (freed.get((step.day, dessert)) else 0)
-        span = Span { day: step.day, through: step.day }
+        span = Span.on(step.day)
         wanted = reach.scarce(book.desserts[dessert].ingredients_for(kept), span)
         keep_drawing(wanted, span, step.draws, plan.tubs, edit taken)
       }
@@ -43,7 +43,7 @@ pub fn release(edit reach: Reach, tubs: [Tub], plan: Plan, orders: [Order]) -> R
         batches = schedule.batches_for(taken[at].grams, recipe.batch)
         grams = units.scale(recipe.batch, batches)
         span = Span { day: step.day, through: taken[at].through }.for_ingredients(recipe, step.day)
-        released.work.add_mix(recipe.name, Use { day: span.day, through: span.through }, batches)
+        released.work.add_mix(recipe.name, span, batches)
 
         var rest = Tub(tub.unnumbered, recipe, grams - taken[at].grams, step.day, [])
         if recipe.inherits_dates { rest.inherit(span.through) }

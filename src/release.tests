@@ -20,7 +20,7 @@ test "the other orders keep just the batches and thaws that they can't do withou
   expect work.thaws == Map.of_pairs([(1, january(10))])
   expect work.mixes.keys() == ["shells"]
   expect work.mixes["shells"]
-    == Map.of_pairs([(january(11), FixedMix { batches: 2, through: january(11) })])
+    == Map.of_pairs([(january(11), FixedMix { batches: 2, span: Span.on(january(11)) })])
   expect spare.map(tub => (tub.name, tub.grams.units, tub.ready))
     == [("dough", 5000, january(11)), ("shells", 1000, january(11))]
 }

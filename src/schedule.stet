@@ -4,16 +4,17 @@ import ./book { Book, Ingredient, Recipe }
 import ./bookings { Order, ordered }
 import ./calendar { Calendar }
 import ./plan { Plan }
-import ./shelf { Lack, Use }
-import ./timing { Span, Timing }
+import ./shelf { Lack }
+import ./span { Span }
+import ./timing { Timing }
 import ./tub { Paused, Tub }
 import ./units { Day, Grams, Weight }
 
 // There isn't enough of this component, and more would have had to be started before today.
 pub data TooLate { name: Text }
 
-// `through` is the day that the mix's ingredients have to last through.
-pub data FixedMix { batches: Int, through: Day }
+// `span` is that of the mix's ingredients.
+pub data FixedMix { batches: Int, span: Span }
 
 // Thaws and mixes that are already decided, and that supply all that can't be made from scratch.
 pub data FixedWork {
@@ -22,16 +23,15 @@ pub data FixedWork {
 }
 
 // A recipe is mixed at most once a day, so that "today's batch" can only mean one tub.
-pub fn FixedWork.add_mix(edit self, name: Str, use: Use, batches: Int) {
-  edit mix = @mixes
-    .get_or_insert(name, Map())
-    .get_or_insert(use.day, FixedMix { batches: 0, through: use.through })
+pub fn FixedWork.add_mix(edit self, name: Str, span: Span, batches: Int) {
+  edit mix =
+    @mixes.get_or_insert(name, Map()).get_or_insert(span.day, FixedMix { batches: 0, span })
   mix.batches += batches
-  mix.through = max(mix.through, use.through)
+  mix.span.through = max(mix.span.through, span.through)
 }
 
-// A recipe, a day to make it on, and the day that its ingredients have to last through.
-data Slot { name: Text, day: Day, through: Day }
+// A recipe, and the span of its ingredients, which begins on the day to make it.
+data Slot { name: Text, span: Span }
 
 // The most batches that can be made in each slot that's short of an ingredient.
 type Limits = Map<Slot, Int>
@@ -41,7 +41,7 @@ data Consumer { slot: Slot, batches: Int, per_batch: Grams }
 
 data Need {
   wanted: Ingredient,
-  use: Use,
+  span: Span,
   consumer: Consumer?,  // This is none if it's for service or a fixed mix, which can't move.
   ready_by: Day,  // When a new mix for it would be ready, which is early if slots are full.
   is_stranded: Bool = false,  // No mix will do for it, so it depends on the tubs on record.
@@ -51,7 +51,7 @@ data Need {
 data Stuck { name: Text, short: Grams, consumer: Consumer? }
 
 // `counted_on` is the last day on which the draft expects to be able to use the new tub.
-data Mix { name: Text, batches: Int, use: Use, counted_on: Day }
+data Mix { name: Text, batches: Int, span: Span, counted_on: Day }
 
 type Job = thaw(at: Size, day: Day) | make(Mix) | serve(Order)
 
@@ -74,7 +74,7 @@ pub spec fn are_open(orders: [Order], calendar: Calendar) -> Bool {
 spec fn Job.day(self) -> Day {
   match self {
     :thaw(_, day) => day
-    :make(mix) => mix.use.day
+    :make(mix) => mix.span.day
     :serve(order) => order.day
   }
 }
@@ -93,9 +93,8 @@ spec fn carries_out(plan: Plan, jobs: [Job]) -> Bool {
     }
 }
 
-// The date that a tub turned out to inherit, by its recipe, the day that it's made and the day that
-// its ingredients had to last through.
-type LearnedDates = Map<(Text, Day, Day), Day>
+// The date that a tub turned out to inherit, by its recipe and the span of its ingredients.
+type LearnedDates = Map<(Text, Span), Day>
 
 // What a search had found out by its last draft. With these, it would get there in one.
 pub type Lessons {
@@ -108,11 +107,11 @@ pub type Lessons {
 pub fn Lessons.new() -> Lessons { Lessons {} }
 
 fn Lessons.before(self, day: Day) -> Lessons {
-  limits = @limits.filter((slot, _) => slot.day < day)
+  limits = @limits.filter((slot, _) => slot.span.day < day)
   Lessons {
     causes: @causes.filter((name, _) => limits.any((slot, _) => slot.name == name)),
     limits,
-    dates: @dates.filter(((_, made, _), _) => made < day),
+    dates: @dates.filter(((_, span), _) => span.day < day),
   }
 }
 
@@ -292,8 +291,8 @@ fn search(
 // it takes minutes to try every day, so a search gives up after some of those.
 fn is_long_shot(tubs: [Tub], lacking: Recipe, slot: Slot, today: Day) -> Bool {
   takes_weeks(lacking)
-    and slot.day >= today + days_affected
-    and tubs.any(tub => tub.name == lacking.name and tub.use_by >= slot.through)
+    and slot.span.day >= today + days_affected
+    and tubs.any(tub => tub.name == lacking.name and tub.use_by >= slot.span.through)
 }
 
 // A redone draft may share out the tubs differently, so that one lasts longer than was learned, and
@@ -358,7 +357,7 @@ fn holding_dates(book: Book, take jobs: List<Job>, plan: Plan) -> List<Job> {
   for at, step in plan.steps {
     :make(made, _) = step.task else continue
     if edit jobs[at] is :make(mix) and book.recipes[mix.name].inherits_dates {
-      mix.use.through = plan.tubs[made].use_by
+      mix.span.through = plan.tubs[made].use_by
     }
   }
 
@@ -376,9 +375,9 @@ fn carry_out(book: Book, tubs: [Tub], jobs: [Job], edit learned: LearnedDates) -
       :thaw(at, day) => plan.thaw(at, day)
       :serve(order) => plan.serve(book, book.desserts[order.dessert], order.portions, order.day)
       :make(mix) => {
-        plan.make(book, book.recipes[mix.name], mix.batches, mix.use)
+        plan.make(book, book.recipes[mix.name], mix.batches, mix.span)
         use_by = plan.tubs[plan.tubs.size - 1].use_by
-        if use_by < mix.counted_on { learned[(mix.name, mix.use.day, mix.use.through)] = use_by }
+        if use_by < mix.counted_on { learned[(mix.name, mix.span)] = use_by }
       }
     }
   }
@@ -419,7 +418,7 @@ fn Draft.finish(edit self, book: Book, tubs: [Tub], orders: [Order]) -> List<Job
   @jobs.clear()
   for order in orders {
     for wanted in book.desserts[order.dessert].ingredients_for(order.portions) {
-      @add_need(wanted, Use { day: order.day, through: order.day }, none)
+      @add_need(wanted, Span.on(order.day), none)
     }
   }
 
@@ -433,16 +432,14 @@ fn Draft.finish(edit self, book: Book, tubs: [Tub], orders: [Order]) -> List<Job
 fn Job.time(self) -> (Day, Int) {
   match self {
     :thaw(_, day) => (day, 0)
-    :make(mix) => (mix.use.day, 1)
+    :make(mix) => (mix.span.day, 1)
     :serve(order) => (order.day, 2)
   }
 }
 
-fn Draft.add_need(edit self, wanted: Ingredient, use: Use, consumer: Consumer?) {
-  is_stranded = @fixed is not none
-    and consumer is none
-    and not @scratch.can_have([wanted], Span { day: use.day, through: use.through })
-  need = Need { wanted, use, consumer, ready_by: use.day, is_stranded }
+fn Draft.add_need(edit self, wanted: Ingredient, span: Span, consumer: Consumer?) {
+  is_stranded = @fixed is not none and consumer is none and not @scratch.can_have([wanted], span)
+  need = Need { wanted, span, consumer, ready_by: span.day, is_stranded }
   @needs.get_or_insert(need.wanted.name, []).push(need)
 }
 
@@ -454,27 +451,26 @@ fn Draft.add_need(edit self, wanted: Ingredient, use: Use, consumer: Consumer?) 
 // In a kitchen that never closes, the days' own order does that.
 fn Draft.fit_to_slots(edit self, recipe: Recipe, needs: [Need]) -> List<Need> {
   var room = Map<Slot, Weight>(), fitted = List<Need>()
-  for need in reverse needs.sorted_by(each => each.use.day) {
+  for need in reverse needs.sorted_by(each => each.span.day) {
     if need.is_stranded {
       fitted.push(need)
       continue
     }
 
     var rest = copy need
-    span = Span { day: need.use.day, through: need.use.through }
-    if @is_ever_closed and not @is_hopeful and @scratch.mix_day(recipe, span) is some(day) {
+    if @is_ever_closed and not @is_hopeful and @scratch.mix_day(recipe, need.span) is some(day) {
       rest.ready_by = day + recipe.rests
     }
 
     while rest.wanted.grams > 0 {
-      slot = @slot(recipe, rest.ready_by - recipe.rests, need.use)
-      if @is_ever_closed and not @is_in_time(recipe, slot.day, need.use) {
-        fitted.push(Need { ..rest, ready_by: need.use.day, is_stranded: true })
+      slot = @slot(recipe, rest.ready_by - recipe.rests, need.span)
+      if @is_ever_closed and not @is_in_time(recipe, slot.span.day, need.span) {
+        fitted.push(Need { ..rest, ready_by: need.span.day, is_stranded: true })
         break
       }
 
       var grams = rest.wanted.grams
-      if not @calendar.is_open(slot.day) or @is_fixed(slot) {
+      if not @calendar.is_open(slot.span.day) or @is_fixed(slot) {
         grams = 0
       } else if @limits.get(slot) is some(batches) {
         edit left = room.get_or_insert(slot, recipe.batch * batches)
@@ -491,23 +487,25 @@ fn Draft.fit_to_slots(edit self, recipe: Recipe, needs: [Need]) -> List<Need> {
     }
   }
 
-  fitted.reversed().sorted_by(need => (not need.is_stranded, need.ready_by, need.use.day))
+  fitted.reversed().sorted_by(need => (not need.is_stranded, need.ready_by, need.span.day))
 }
 
 // A closure can stop an inheriting mix from lasting for one use, and leave it good for another. So
 // each has its own limit. In a kitchen that never closes, they share one.
-fn Draft.slot(self, recipe: Recipe, day: Day, use: Use) -> Slot {
-  through = if @is_ever_closed and recipe.inherits_dates { use.through } else { day }
-  Slot { name: recipe.name, day, through }
+fn Draft.slot(self, recipe: Recipe, day: Day, span: Span) -> Slot {
+  Slot {
+    name: recipe.name,
+    span: if @is_ever_closed { span.for_ingredients(recipe, day) } else { Span.on(day) },
+  }
 }
 
 fn Draft.is_fixed(self, slot: Slot) -> Bool {
-  @fixed is some(fixed) and fixed.mixes.get(slot.name) is some(mixes) and mixes.has(slot.day)
+  @fixed is some(fixed) and fixed.mixes.get(slot.name) is some(mixes) and mixes.has(slot.span.day)
 }
 
 // Says whether `day` is still to come, and a mix from then would last for this use.
-fn Draft.is_in_time(self, recipe: Recipe, day: Day, use: Use) -> Bool {
-  day >= @today and use.through < day + recipe.keeps
+fn Draft.is_in_time(self, recipe: Recipe, day: Day, span: Span) -> Bool {
+  day >= @today and span.through < day + recipe.keeps
 }
 
 // Meets the needs for one recipe, in order, from the fridge, the freezer and, failing those, a new
@@ -528,7 +526,7 @@ fn Draft.supply(edit self, recipe: Recipe, tubs: [Tub]) {
 
     gap = shortfall(stock, needs, recipe.batch)
     if gap.batches > 0 { stock.push(@mix(recipe, gap)) }
-    for need in needs { _ = shelf.draw(edit stock, need.wanted, need.use) }
+    for need in needs { _ = shelf.draw(edit stock, need.wanted, need.span) }
   }
 }
 
@@ -548,9 +546,9 @@ fn Draft.do_fixed_work(edit self, recipe: Recipe, tubs: [Tub], edit stock: List<
     @jobs.push(:thaw(position(tubs, frozen), day))
   }
 
-  for day, mix in mixes {
-    if not @calendar.is_open(day) { panic("work is only fixed for open days") }
-    stock.push(@add_mix(recipe, mix.batches, Use { day, through: mix.through }, none))
+  for _, mix in mixes {
+    if not @calendar.is_open(mix.span.day) { panic("work is only fixed for open days") }
+    stock.push(@add_mix(recipe, mix.batches, mix.span, none))
   }
 }
 
@@ -561,8 +559,8 @@ data Shortfall { batches: Int, need: Need, short: Grams }
 fn shortfall(stock: [Tub], needs: [Need], batch: Grams) -> Shortfall {
   var left = copy stock, missing: Weight = 0, longest = 0, its_short: Grams = 0
   for at, need in needs {
-    (_, short) = shelf.draw(edit left, need.wanted, need.use)
-    if short > 0 and (missing == 0 or need.use.through > needs[longest].use.through) {
+    (_, short) = shelf.draw(edit left, need.wanted, need.span)
+    if short > 0 and (missing == 0 or need.span.through > needs[longest].span.through) {
       longest = at
       its_short = short
     }
@@ -610,8 +608,8 @@ fn Draft.thaw_day(self, paused: Paused, needs: [Need]) -> Day? {
   claim if result is some(day) { day >= @today and @calendar.is_open(day) }
 
   for need in needs {
-    day = @calendar.last_open(need.use.day - paused.wait)
-    if day >= @today and need.use.day <= day + paused.wait + paused.life { return day }
+    day = @calendar.last_open(need.span.day - paused.wait)
+    if day >= @today and need.span.day <= day + paused.wait + paused.life { return day }
   }
 
   none
@@ -621,28 +619,27 @@ fn Draft.thaw_day(self, paused: Paused, needs: [Need]) -> Day? {
 fn Draft.mix(edit self, recipe: Recipe, gap: Shortfall) -> Tub {
   Shortfall { batches, need, short } = gap
   day = need.ready_by - recipe.rests
-  if need.is_stranded or not @calendar.is_open(day) or not @is_in_time(recipe, day, need.use) {
+  if need.is_stranded or not @calendar.is_open(day) or not @is_in_time(recipe, day, need.span) {
     fail Stuck { name: recipe.name, short, consumer: need.consumer }
   }
 
-  through = if recipe.inherits_dates { need.use.through } else { day }
-  @add_mix(recipe, batches, Use { day, through }, @slot(recipe, day, need.use))
+  @add_mix(recipe, batches, need.span.for_ingredients(recipe, day), @slot(recipe, day, need.span))
 }
 
-// `use` says which ingredients will do. A fixed mix has no slot.
-fn Draft.add_mix(edit self, recipe: Recipe, batches: Int, use: Use, slot: Slot?) -> Tub {
-  proved require @calendar.is_open(use.day)
+// `span` is that of its ingredients. A fixed mix has no slot.
+fn Draft.add_mix(edit self, recipe: Recipe, batches: Int, span: Span, slot: Slot?) -> Tub {
+  proved require @calendar.is_open(span.day)
 
   grams = units.scale(recipe.batch, batches)
-  var made = Tub(tub.unnumbered, recipe, grams, use.day, [])
-  if @learned.get((recipe.name, use.day, use.through)) is some(use_by) { made.inherit(use_by) }
+  var made = Tub(tub.unnumbered, recipe, grams, span.day, [])
+  if @learned.get((recipe.name, span)) is some(use_by) { made.inherit(use_by) }
 
   for at, wanted in recipe.ingredients_for(grams) {
     per_batch = recipe.ingredients[at].grams
-    @add_need(wanted, use, slot.map(its_slot => Consumer { slot: its_slot, batches, per_batch }))
+    @add_need(wanted, span, slot.map(its_slot => Consumer { slot: its_slot, batches, per_batch }))
   }
 
-  @jobs.push(:make(Mix { name: recipe.name, batches, use, counted_on: made.use_by }))
+  @jobs.push(:make(Mix { name: recipe.name, batches, span, counted_on: made.use_by }))
   made
 }
 

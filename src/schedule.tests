@@ -222,10 +222,10 @@ test "fixed work supplies what can't be made from scratch, and the rest is plann
   nights = [(9, "{frozen_dough}found 100 g dough, made 2027-01-07"[..])]
   orders = [(11, 2, "tart"), (13, 1, "tart")]
   var fixed = FixedWork { thaws: Map.of_pairs([(1, january(10))]) }
-  fixed.add_mix("shells", Use { day: january(10), through: january(10) }, 1)
+  fixed.add_mix("shells", Span.on(january(10)), 1)
   expect work(book, nights, orders, fixed) fails TooLate { name: "shells" }
 
-  fixed.add_mix("shells", Use { day: january(11), through: january(11) }, 1)
+  fixed.add_mix("shells", Span.on(january(11)), 1)
   expect work(book, nights, orders, fixed)
     == ["10: thaw #1", "10: 1 shells", "11: 1 dough", "11: 1 shells", "13: 1 shells"]
 }

@@ -1,34 +1,28 @@
 // Takes grams out of tubs, earliest date first. The night's entry and the plan both do it this way.
 import ./book { Book, Ingredient, weight_of }
+import ./span { Span }
 import ./tub { Tub }
-import ./units { Day, Grams, Weight }
-
-// Which tubs will do for a job.
-pub data Use {
-  day: Day,
-  through: Day,           // They have to last this long, for a recipe that inherits their dates.
-  named: List<Tub> = [],  // Where the chef named tubs of an ingredient, no others will do.
-}
+import ./units { Grams, Weight }
 
 // Grams taken from the tub at a position on the shelf.
 pub data Draw { at: Size, grams: Grams }
 
 pub data Lack { name: Text, needed: Grams, found: Weight }
 
-pub fn Use.accepts(self, tub: Tub) -> Bool {
-  tub.is_usable(@day)
-    and tub.use_by >= @through
-    and (@named.all(each => each.name != tub.name) or @named.any(each => each.number == tub.number))
+// Where the chef `named` tubs of an ingredient, no others will do.
+fn will_do(tub: Tub, span: Span, named: [Tub]) -> Bool {
+  span.accepts(tub)
+    and (named.all(each => each.name != tub.name) or named.any(each => each.number == tub.number))
 }
 
-fn first_to_use(tubs: [Tub], name: Str, use: Use) -> Size? {
+fn first_to_use(tubs: [Tub], name: Str, span: Span, named: [Tub]) -> Size? {
   claim if result is some(at) {
-    at < tubs.size and tubs[at].name == name and use.accepts(tubs[at])
+    at < tubs.size and tubs[at].name == name and will_do(tubs[at], span, named)
   }
 
   var first: Size? = none
   for at, tub in tubs {
-    if tub.grams > 0 and tub.name == name and use.accepts(tub) {
+    if tub.grams > 0 and tub.name == name and will_do(tub, span, named) {
       if first is some(best) and tubs[best].use_by <= tub.use_by { continue }
       first = at
     }
@@ -64,10 +58,15 @@ pub spec fn is_accounted_for(before: [Tub], after: [Tub], draws: [Draw]) -> Bool
 }
 
 // Takes as much of the ingredient as the tubs can give, and returns how much is still missing.
-pub fn draw(edit tubs: [Tub], wanted: Ingredient, use: Use) -> (List<Draw>, Grams) {
+pub fn draw(
+  edit tubs: [Tub],
+  wanted: Ingredient,
+  span: Span,
+  named: [Tub] = [],
+) -> (List<Draw>, Grams) {
   claim is_accounted_for(old tubs, tubs, result.0)
   claim every each in result.0 {
-    each.at < tubs.size and tubs[each.at].name == wanted.name and tubs[each.at].is_usable(use.day)
+    each.at < tubs.size and tubs[each.at].name == wanted.name and tubs[each.at].is_usable(span.day)
   }
 
   claim result.0.sum(each => each.grams.units) + result.1.units == wanted.grams.units
@@ -79,7 +78,7 @@ pub fn draw(edit tubs: [Tub], wanted: Ingredient, use: Use) -> (List<Draw>, Gram
 
   var draws = List<Draw>(), missing = wanted.grams
   while missing > 0 {
-    at = first_to_use(tubs, wanted.name, use) else break
+    at = first_to_use(tubs, wanted.name, span, named) else break
     grams = min(missing, tubs[at].grams)
     tubs[at].grams -= grams
     missing -= grams
@@ -90,11 +89,17 @@ pub fn draw(edit tubs: [Tub], wanted: Ingredient, use: Use) -> (List<Draw>, Gram
 }
 
 // Takes each ingredient that isn't from the pantry, or takes nothing if one is lacking.
-pub fn gather(edit tubs: [Tub], book: Book, ingredients: [Ingredient], use: Use) -> List<Draw> {
+pub fn gather(
+  edit tubs: [Tub],
+  book: Book,
+  ingredients: [Ingredient],
+  span: Span,
+  named: [Tub] = [],
+) -> List<Draw> {
   claim if fails { identical(tubs, old tubs) }
   claim if succeeds {
     is_accounted_for(old tubs, tubs, result)
-      and every each in result { each.at < tubs.size and tubs[each.at].is_usable(use.day) }
+      and every each in result { each.at < tubs.size and tubs[each.at].is_usable(span.day) }
   }
 
   // It takes just what's called for, and the tubs are that much lighter.
@@ -108,7 +113,7 @@ pub fn gather(edit tubs: [Tub], book: Book, ingredients: [Ingredient], use: Use)
 
   components = ingredients.filter(wanted => book.recipes.has(wanted.name))
   for wanted in components {
-    found = available(tubs, wanted.name, use)
+    found = available(tubs, wanted.name, span, named)
     if found < wanted.grams { fail Lack { name: wanted.name, needed: wanted.grams, found } }
   }
 
@@ -120,7 +125,7 @@ pub fn gather(edit tubs: [Tub], book: Book, ingredients: [Ingredient], use: Use)
     }
 
     spec before = tubs
-    (taken, missing) = draw(edit tubs, wanted, use)
+    (taken, missing) = draw(edit tubs, wanted, span, named)
     prove every name: Text {
       drawn_of(taken, before, name) == drawn_of(taken, old tubs, name)
     }
@@ -135,6 +140,6 @@ pub fn gather(edit tubs: [Tub], book: Book, ingredients: [Ingredient], use: Use)
   draws
 }
 
-fn available(tubs: [Tub], name: Str, use: Use) -> Weight {
-  tubs.sum(tub => if tub.name == name and use.accepts(tub) { tub.grams } else { 0 })
+fn available(tubs: [Tub], name: Str, span: Span, named: [Tub]) -> Weight {
+  tubs.sum(tub => if tub.name == name and will_do(tub, span, named) { tub.grams } else { 0 })
 }

@@ -1,4 +1,5 @@
 import ./book { Freezing, Recipe }
+import ./units { Day }
 
 const curd = Recipe { name: "curd", batch: 100, keeps: 4, rests: 1 }
 
@@ -14,26 +15,27 @@ fn curd_of(grams: Grams) -> Ingredient { Ingredient { name: "curd", grams } }
 
 test "the earliest date goes first, and grams that were taken are gone" {
   var tubs = shelf()
-  use = Use { day: 10, through: 10 }
-  expect draw(edit tubs, curd_of(130), use)
+  span = Span.on(10)
+  expect draw(edit tubs, curd_of(130), span)
     == ([Draw { at: 2, grams: 100 }, Draw { at: 1, grams: 30 }], 0)
-  expect draw(edit tubs, curd_of(100), use) == ([Draw { at: 1, grams: 70 }], 30)
+  expect draw(edit tubs, curd_of(100), span) == ([Draw { at: 1, grams: 70 }], 30)
   expect tubs.map(tub => tub.grams) == [100, 0, 0, 100, 100]
 }
 
 test "an older tub is passed over if it won't last, or if the chef named another" {
   var tubs = shelf()
-  use = each(Use { day: 10, through: 12 }, Use { day: 10, through: 10, named: [tubs[1]] })
-  expect draw(edit tubs, curd_of(130), use) == ([Draw { at: 1, grams: 100 }], 30)
+  (through, named): (Day, List<Tub>) = each((12, []), (10, [tubs[1]]))
+  expect draw(edit tubs, curd_of(130), Span { day: 10, through }, named)
+    == ([Draw { at: 1, grams: 100 }], 30)
 }
 
 test "gathering skips the pantry, and says what's lacking" {
   book = Book(Map.of_pairs([("curd", curd)]), Map())
   ingredients = [Ingredient { name: "sugar", grams: 5 }, curd_of(150)]
   var tubs = shelf()
-  use = Use { day: 10, through: 10 }
-  expect gather(edit tubs, book, ingredients, use).size == 2
-  expect gather(edit tubs, book, ingredients, use) fails Lack {
+  span = Span.on(10)
+  expect gather(edit tubs, book, ingredients, span).size == 2
+  expect gather(edit tubs, book, ingredients, span) fails Lack {
     name: "curd",
     needed: 150,
     found: 50,

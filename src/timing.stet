@@ -1,11 +1,9 @@
 // Works back from the day that something is needed, around the closed days, with no eye to amounts.
 import ./book { Book, Ingredient, Recipe }
 import ./calendar { Calendar }
+import ./span { Span }
 import ./tub { Tub }
 import ./units { Day }
-
-// When something is used, and the day that it has to last through.
-pub data Span { day: Day, through: Day }
 
 // Finds the days on which things can be made from scratch, if no work is done before `first_day`.
 pub type Timing {
@@ -37,10 +35,6 @@ pub fn Timing.mix_day(edit self, recipe: Recipe, span: Span) -> Day? {
   found
 }
 
-pub fn Span.for_ingredients(self, recipe: Recipe, mix_day: Day) -> Span {
-  Span { day: mix_day, through: if recipe.inherits_dates { @through } else { mix_day } }
-}
-
 pub fn Timing.can_have(edit self, ingredients: [Ingredient], span: Span) -> Bool {
   book = @book
   for ingredient in ingredients {
@@ -59,7 +53,7 @@ pub fn Timing.horizon(edit self, plate: [Ingredient], tubs: [Tub], latest: Day) 
   var last = latest, stride = 1
   while stride > 0 {
     day = last + stride
-    if @start_day(plate, Span { day, through: day }, tubs) <= latest {
+    if @start_day(plate, Span.on(day), tubs) <= latest {
       last = day
       stride *= 2
     } else {
