@@ -4,7 +4,7 @@ import ./book { Book, Ingredient, Recipe }
 import ./bookings { Order }
 import ./calendar { Calendar }
 import ./span { Span }
-import ./timing { Timing }
+import ./timing { Timing, last_day_to_thaw }
 import ./tub { Tub }
 import ./units { Day, Weight }
 
@@ -36,10 +36,11 @@ pub fn Reach.scarce(edit self, ingredients: [Ingredient], span: Span) -> List<In
   ingredients.filter(each => not @scratch.can_have([each], span))
 }
 
-// Returns the last open day to take a frozen tub out, if it would then do for this span.
+// Returns the last open day to take a frozen tub out, if it would then do for this span. The tub is
+// counted as supply on this answer alone, so it goes by every date that the tub would have.
 pub fn Reach.thaw_day(self, frozen: Tub, span: Span) -> Day? {
   :frozen(paused) = frozen.state else return none
-  day = @calendar.last_open(span.day - paused.wait)
+  day = last_day_to_thaw(@calendar, paused, span)
   var thawed = copy frozen
   thawed.thaw(day)
   if day >= @today and thawed.use_by >= span.through { day } else { none }

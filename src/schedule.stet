@@ -6,7 +6,7 @@ import ./calendar { Calendar }
 import ./plan { Plan }
 import ./shelf { Lack }
 import ./span { Span }
-import ./timing { Timing }
+import ./timing { Timing, last_day_to_thaw }
 import ./tub { Paused, Tub }
 import ./units { Day, Grams, Weight }
 
@@ -585,7 +585,7 @@ fn Draft.thaw_what_helps(self, edit stock: [Tub], needs: [Need], batch: Grams) -
   var possible = List<Thaw>()
   for at, edit tub in stock {
     :frozen(paused) = tub.state else continue
-    day = @thaw_day(paused, needs) else continue
+    day = @day_to_try_thawing(paused, needs) else continue
     possible.push(Thaw { at, day, frozen: tub })
     tub.thaw(day)
   }
@@ -603,12 +603,14 @@ fn Draft.thaw_what_helps(self, edit stock: [Tub], needs: [Need], batch: Grams) -
   helpful
 }
 
-// Returns the last open day to take a tub out for the first need that it would be good for.
-fn Draft.thaw_day(self, paused: Paused, needs: [Need]) -> Day? {
+// Returns the day to take a tub out for the first need whose day its own life would reach. Unlike
+// `Reach.thaw_day`, this ignores how long the need has to last, and any freezer or inherited date,
+// since a tub that's no use is put back. A stricter test would sometimes pick a later need's day.
+fn Draft.day_to_try_thawing(self, paused: Paused, needs: [Need]) -> Day? {
   claim if result is some(day) { day >= @today and @calendar.is_open(day) }
 
   for need in needs {
-    day = @calendar.last_open(need.span.day - paused.wait)
+    day = last_day_to_thaw(@calendar, paused, need.span)
     if day >= @today and need.span.day <= day + paused.wait + paused.life { return day }
   }
 

@@ -2,7 +2,7 @@
 import ./book { Book, Ingredient, Recipe }
 import ./calendar { Calendar }
 import ./span { Span }
-import ./tub { Tub }
+import ./tub { Paused, Tub }
 import ./units { Day }
 
 // Finds the days on which things can be made from scratch, if no work is done before `first_day`.
@@ -45,6 +45,12 @@ pub fn Timing.can_have(edit self, ingredients: [Ingredient], span: Span) -> Bool
   true
 }
 
+// Returns the last open day to take a frozen tub out, so that it's ready for this span. That day
+// may be past, and the tub may not last.
+pub fn last_day_to_thaw(calendar: Calendar, paused: Paused, span: Span) -> Day {
+  calendar.last_open(span.day - paused.wait)
+}
+
 // Returns the last day of service whose work could begin on `latest` or before it.
 pub fn Timing.horizon(edit self, plate: [Ingredient], tubs: [Tub], latest: Day) -> Day {
   claim result >= latest
@@ -76,7 +82,7 @@ fn Timing.start_day(edit self, ingredients: [Ingredient], span: Span, tubs: [Tub
       var first = @start_day(recipe.ingredients, span.for_ingredients(recipe, day), tubs)
       for tub in tubs {
         if tub.state is :frozen(paused) and tub.name == recipe.name {
-          first = min(first, @calendar.last_open(span.day - paused.wait))
+          first = min(first, last_day_to_thaw(@calendar, paused, span))
         }
       }
 
