@@ -1,6 +1,7 @@
 import ./books { Tarts }
 import ./helpers { january, kitchen_after }
 import ./linear { Solver }
+import ./situation { Situation }
 
 // No more dough can be ready for any of these tests' orders.
 const tarts = Tarts {
@@ -26,7 +27,7 @@ const tarts = Tarts {
 fn work(dessert: Str, lines: Str, orders: [(Int, Int)]) -> List<Text>? {
   book = tarts.book()
   kitchen = kitchen_after(book, [(8, lines)])
-  var reach = Reach(book, kitchen.calendar(book), kitchen.tubs, january(9))
+  var reach = Reach(Situation(book, kitchen, january(9)))
   wanted = orders.map(((day, portions)) => Order { day: january(day), dessert, portions })
   choices = Choices(edit reach, wanted)
   var solver = Solver(choices.problem), fixed = FixedWork {}

@@ -6,9 +6,9 @@ import ./kitchen { Kitchen }
 import ./plan { Plan }
 import ./rescue { Request, Rescue }
 import ./schedule { TooLate, Trials, bottleneck }
+import ./situation { Situation }
 import ./span { Span }
 import ./timing { Timing }
-import ./tub { Tub }
 import ./units { Day }
 
 // The list shows the work for this many days, counting today.
@@ -96,32 +96,29 @@ pub fn look_ahead(book: Book, kitchen: Kitchen, today: Day) -> Outlook {
     every step in result.plan.steps { kitchen.calendar(book).is_open(step.day) }
   }
 
-  calendar = kitchen.calendar(book)
-  var shares = shares_due(book, calendar, kitchen.tubs, today)
+  situation = Situation(book, kitchen, today)
+  var shares = shares_due(situation)
   spec due = shares
-  first_plan = plan_what_fits(book, calendar, kitchen.tubs, edit shares, today)
-  plan = rescue_shortages(book, calendar, kitchen.tubs, edit shares, first_plan, today)
+  first_plan = plan_what_fits(situation, edit shares)
+  plan = rescue_shortages(situation, edit shares, first_plan)
   proof want_the_same(shares, due)
-  Outlook { today, next_open: calendar.next_open(today), plan, shortages: shortages(shares) }
+  Outlook {
+    today,
+    next_open: situation.calendar.next_open(today),
+    plan,
+    shortages: shortages(shares),
+  }
 }
 
 // Plans as much of the shares as the rules of thumb can fit in.
-fn plan_what_fits(
-  book: Book,
-  calendar: Calendar,
-  tubs: [Tub],
-  edit shares: [Share],
-  today: Day,
-) -> Plan {
-  proved require are_on_open_days(shares, calendar) and every share in shares { share.granted == 0 }
-  claim if succeeds {
-    result.is_for(book, tubs) and serves(result, shares, calendar)
-  }
-
+fn plan_what_fits(situation: Situation, edit shares: [Share]) -> Plan {
+  proved require are_on_open_days(shares, situation.calendar)
+    and every share in shares { share.granted == 0 }
+  claim if succeeds { serves(result, shares, situation) }
   claim if succeeds { have_same_orders(shares, old shares) }
 
-  var trials = Trials(book, calendar, tubs, today)
-  if trials.bottleneck(to_plan(shares, shares.size), today) is not none {
+  var trials = Trials(situation)
+  if trials.bottleneck(to_plan(shares, shares.size), situation.today) is not none {
     if shares.any(share => share.booked < share.planned) {
       grant_bookings(edit trials, edit shares)
     }
@@ -130,7 +127,7 @@ fn plan_what_fits(
   }
 
   orders = to_plan(shares, shares.size)
-  schedule.plan_all(book, calendar, tubs, orders, today, none, trials.lessons) catch TooLate(_) {
+  schedule.plan_all(situation, orders, none, trials.lessons) catch TooLate(_) {
     panic("these are the orders of the last trial that succeeded")
   }
 }
@@ -176,19 +173,21 @@ fn shortages(shares: [Share]) -> List<Shortage> {
 }
 
 // Returns the orders that the list has to plan or report, by day and then in the menu's order.
-fn shares_due(book: Book, calendar: Calendar, tubs: [Tub], today: Day) -> List<Share> {
+fn shares_due(situation: Situation) -> List<Share> {
   claim if succeeds {
-    are_on_open_days(result, calendar) and every share in result { share.granted == 0 }
+    are_on_open_days(result, situation.calendar) and every share in result { share.granted == 0 }
   }
 
   claim if succeeds {
-    every day in today..today + days_shown {
+    every day in situation.today..situation.today + days_shown {
       every dessert: Text {
-        wanted(result, day, dessert) == calendar.portions_expected(book, day, dessert)
+        wanted(result, day, dessert)
+          == situation.calendar.portions_expected(situation.book, day, dessert)
       }
     }
   }
 
+  Situation { book, calendar, tubs, today } = situation
   last_shown = today + days_shown - 1
   var timing = Timing(book, calendar, first_day: 0), horizons = Map<Text, Day>(), last = last_shown
   for name, dessert in book.desserts {
@@ -224,7 +223,7 @@ fn shares_due(book: Book, calendar: Calendar, tubs: [Tub], today: Day) -> List<S
 
     // A closure can rule out many orders, and it's much quicker to find that out one at a time.
     lacking = if needs_tubs {
-      bottleneck(book, calendar, tubs, [Order { ..order, portions: 1 }], today)
+      bottleneck(situation, [Order { ..order, portions: 1 }])
     } else {
       none
     }
@@ -347,12 +346,12 @@ fn cut_ahead(trials: Trials, edit shares: [Share], at: Size) {
   Share { order, planned, granted, cause, .. } = copy shares[at]
   some(:too_late(component)) = cause else return
   if planned > granted or shares.size <= schedule.many_orders { return }
-  if not schedule.takes_weeks(trials.book.recipes[component]) { return }
+  if not schedule.takes_weeks(trials.situation.book.recipes[component]) { return }
 
   // A walk-in may be served by moving the work for a later booking, which only a trial would find.
   if shares[at..].any(share => share.granted > 0 and share.order.day > order.day) {
     if trials.effort > effort_per_second { cut_to_leftovers(trials, edit shares, at, component) }
-  } else if order.day >= trials.today + schedule.days_affected {
+  } else if order.day >= trials.situation.today + schedule.days_affected {
     cut_repeats(trials, edit shares, at, component)
   }
 }
@@ -367,16 +366,15 @@ fn cut_repeats(trials: Trials, edit shares: [Share], at: Size, component: Text) 
   claim if succeeds { only_cuts(old shares, shares) }
 
   Order { day, dessert, .. } = copy shares[at].order
-  plate = trials.book.desserts[dessert].ingredients
-  var scratch = Timing(trials.book, trials.calendar, trials.today), tried = Set<List<Bool>>()
+  Situation { book, calendar, today, .. } = trials.situation
+  left_over = Situation { ..trials.situation, tubs: trials.leftovers }
+  plate = book.desserts[dessert].ingredients
+  var scratch = Timing(book, calendar, today), tried = Set<List<Bool>>()
   for later in at + 1..shares.size {
     share = copy shares[later]
     if share.order.dessert != dessert or share.planned == share.granted { continue }
     one = Order { ..share.order, portions: 1 }
-    if bottleneck(trials.book, trials.calendar, trials.leftovers, [one], trials.today)
-        != component {
-      continue
-    }
+    if bottleneck(left_over, [one]) != component { continue }
 
     // Earlier work might be shifted to serve a booking soon after, or one with more of its plate to
     // be had from scratch. So those get a trial.
@@ -402,7 +400,7 @@ fn cut_to_leftovers(trials: Trials, edit shares: [Share], at: Size, component: T
     if share.planned == share.granted { continue }
     extra = Order { ..share.order, portions: share.planned - share.granted }
     tubs = leftovers.filter(tub => tub.use_by + schedule.days_affected >= extra.day)
-    var alone = Trials(trials.book, trials.calendar, tubs, trials.today)
+    var alone = Trials(Situation { ..trials.situation, tubs })
     if alone.bottleneck([extra], extra.day) == component {
       var served = [Share(extra, 0, none)]
       cut_one(edit alone, edit served, 0, component)
@@ -427,35 +425,23 @@ spec fn is_fair_change(before: [Share], after: [Share]) -> Bool {
 
 // Gives each shortage in turn, the booked ones first, whatever more an exact search can find for
 // it.
-fn rescue_shortages(
-  book: Book,
-  calendar: Calendar,
-  tubs: [Tub],
-  edit shares: List<Share>,
-  take plan: Plan,
-  today: Day,
-) -> Plan {
-  proved require plan.is_for(book, tubs) and serves(plan, shares, calendar)
-  claim if succeeds {
-    result.is_for(book, tubs) and serves(result, shares, calendar)
-  }
-
+fn rescue_shortages(situation: Situation, edit shares: List<Share>, take plan: Plan) -> Plan {
+  proved require serves(plan, shares, situation)
+  claim if succeeds { serves(result, shares, situation) }
   claim if succeeds {
     have_same_orders(shares, old shares) and is_fair_change(old shares, shares)
   }
 
   before = copy shares
-  var rescue = Rescue(book, calendar, tubs, today), requests = requests_of(shares)
+  var rescue = Rescue(situation), requests = requests_of(shares)
   for at in 0..requests.size {
-    invariant plan.is_for(book, tubs) and serves(plan, shares, calendar)
+    invariant serves(plan, shares, situation)
     invariant have_same_orders(shares, before) and is_fair_change(before, shares)
 
     proposal = rescue.propose(plan, requests, at) else continue
     changed = with_portions(before, proposal.planned, shares[at % shares.size].cause)
     orders = to_plan(changed, changed.size)
-    plan = schedule.plan_all(book, calendar, tubs, orders, today, proposal.work) catch TooLate(_) {
-      continue
-    }
+    plan = schedule.plan_all(situation, orders, proposal.work) catch TooLate(_) { continue }
 
     shares = changed
     requests = requests_of(shares)
@@ -465,7 +451,7 @@ fn rescue_shortages(
   for at, edit share in shares {
     if share.planned == before[at].planned { continue }
     one = Order { ..share.order, portions: 1 }
-    if bottleneck(book, calendar, plan.tubs, [one], today) is some(name) {
+    if bottleneck(Situation { ..situation, tubs: plan.tubs }, [one]) is some(name) {
       share.cause = :too_late(name)
     }
   }
@@ -473,9 +459,11 @@ fn rescue_shortages(
   plan
 }
 
-spec fn serves(plan: Plan, shares: [Share], calendar: Calendar) -> Bool {
-  are_on_open_days(shares, calendar)
-    and (every step in plan.steps { calendar.is_open(step.day) })
+// The plan starts from the situation, keeps to its open days, and serves just what the shares have.
+spec fn serves(plan: Plan, shares: [Share], situation: Situation) -> Bool {
+  plan.is_for(situation.book, situation.tubs)
+    and are_on_open_days(shares, situation.calendar)
+    and (every step in plan.steps { situation.calendar.is_open(step.day) })
     and every day: Day {
       every dessert: Text { plan.served(day, dessert) == placed(shares, day, dessert) }
     }

@@ -293,7 +293,7 @@ test "planning the later bookings too wouldn't change the week that's shown" {
   }
 
   orders.retain(order => order.portions > 0)
-  whole = schedule.plan_all(book, kitchen.calendar(book), kitchen.tubs, orders, today)
+  whole = schedule.plan_all(Situation(book, kitchen, today), orders)
   expect work_before(today + 7, outlook.plan) == work_before(today + 7, whole)
 }
 
@@ -389,7 +389,7 @@ test "a later booking isn't cut by the leftovers if a trial would find it a tub"
   })
 
   shares[1].planned = 0
-  var trials = Trials(book, kitchen.calendar(book), kitchen.tubs, january(10))
+  var trials = Trials(Situation(book, kitchen, january(10)))
   expect trials.bottleneck(to_plan(shares, 2), january(10)) is none
   cut_repeats(trials, edit shares, 1, "dough")
   expect shares[2].planned == portions

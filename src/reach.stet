@@ -3,6 +3,7 @@
 import ./book { Book, Ingredient, Recipe }
 import ./bookings { Order }
 import ./calendar { Calendar }
+import ./situation { Situation }
 import ./span { Span }
 import ./timing { Timing, last_day_to_thaw }
 import ./tub { Tub }
@@ -23,7 +24,8 @@ pub type Reach {
   ways: Map<(Text, Span), Ways> = Map(),
 }
 
-pub fn Reach.new(book: Book, calendar: Calendar, tubs: [Tub], today: Day) -> Reach {
+pub fn Reach.new(situation: Situation) -> Reach {
+  Situation { book, calendar, tubs, today } = situation
   stock = tubs.group_by(tub => tub.name)
   Reach { book, calendar, today, stock, scratch: Timing(book, calendar, today) }
 }

@@ -21,14 +21,14 @@ test "the tubs are traced to the plate, through the freezer and around closed da
     (freezer + closed(9, 9), 10, 0.0),
   )
   kitchen = kitchen_after(book, [(8, lines)])
-  var reach = Reach(book, kitchen.calendar(book), kitchen.tubs, january(9))
+  var reach = Reach(Situation(book, kitchen, january(9)))
   expect reach.most_portions(Order { day: january(day), dessert: "tart", portions: 99 }) == portions
 }
 
 test "only what can't be made from scratch is scarce" {
   book = tarts.book()
   kitchen = kitchen_after(book, [(8, "found 300 g dough, made 2027-01-03")])
-  var reach = Reach(book, kitchen.calendar(book), kitchen.tubs, january(9))
+  var reach = Reach(Situation(book, kitchen, january(9)))
   order = Order { day: january(10), dessert: "tart", portions: 1 }
   expect reach.scarce_components(order) == Set.of(["shells", "dough"])
   expect reach.scarce_components(Order { ..order, day: january(13) }).is_empty()

@@ -1,15 +1,16 @@
 import ./books { Tarts }
 import ./helpers { january, kitchen_after }
 import ./schedule { FixedMix }
+import ./situation { Situation }
 
 test "the other orders keep just the batches and thaws that they can't do without" {
   book = Tarts { dough_rests: 4, dough_keeps: 7, shells_keep: 2 }.book()
   kitchen = kitchen_after(book, [(8, "found 900 g dough, made 2027-01-01, frozen 2027-01-05")])
-  calendar = kitchen.calendar(book)
+  situation = Situation(book, kitchen, january(9))
   soon = Order { day: january(11), dessert: "tart", portions: 25 }
   later = Order { day: january(13), dessert: "tart", portions: 5 }
-  plan = schedule.plan_all(book, calendar, kitchen.tubs, [soon, later], january(9))
-  var reach = Reach(book, calendar, kitchen.tubs, january(9))
+  plan = schedule.plan_all(situation, [soon, later])
+  var reach = Reach(situation)
 
   // The later order can be made from scratch, so nothing is kept for it.
   expect release(edit reach, kitchen.tubs, plan, [soon])

@@ -1,16 +1,13 @@
 // Looks for portions that the rules of thumb left short, by planning them again together with their
 // rivals for the tubs. It only proposes, and a proposal counts once it has been made into a Plan.
-import ./book { Book }
 import ./bookings { Order }
-import ./calendar { Calendar }
 import ./exact { Choices }
 import ./linear { Goal, Solver }
 import ./plan { Plan }
 import ./reach { Reach }
 import ./release { Released, release }
 import ./schedule { FixedWork }
-import ./tub { Tub }
-import ./units { Day }
+import ./situation { Situation }
 
 // An exact search can take any length of time, so one list gets this much of the solver's effort,
 // which is a fraction of a second. It's counted and not timed, so that a list is always the same.
@@ -31,15 +28,13 @@ pub data Request { order: Order, planned: Int, is_booked: Bool, lacking: Text? }
 pub data Proposal { planned: List<Int>, work: FixedWork }
 
 pub type Rescue {
+  situation: Situation,
   reach: Reach,
-  tubs: [Tub],
   components: Map<Size, Set<Text>> = Map(),  // What each request may compete for.
   effort_left: Int = effort_per_list,
 }
 
-pub fn Rescue.new(book: Book, calendar: Calendar, tubs: [Tub], today: Day) -> Rescue {
-  Rescue { reach: Reach(book, calendar, tubs, today), tubs }
-}
+pub fn Rescue.new(situation: Situation) -> Rescue { Rescue { situation, reach: Reach(situation) } }
 
 // Tries to plan more of one request, at the cost of none but those after it. The `plan` serves what
 // the requests have so far, and they have to be the same ones each time.
@@ -108,8 +103,8 @@ fn Rescue.replan(
 ) -> Proposal? {
   members = group.map(member => requests[member])
   freed = members.map(member => Order { ..member.order, portions: member.planned })
-  Released { work, spare } = release(edit @reach, @tubs, plan, freed)
-  var reach = Reach(@reach.book, @reach.calendar, spare, @reach.today)
+  Released { work, spare } = release(edit @reach, @situation.tubs, plan, freed)
+  var reach = Reach(Situation { ..@situation, tubs: spare })
   choices = Choices(edit reach, members.map(member => member.order))
   @effort_left -= effort_per_item * (plan.steps.size + 4 * choices.problem.size())
   allowance = max(@effort_left - reserve, effort_per_small_try)

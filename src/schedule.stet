@@ -5,6 +5,7 @@ import ./bookings { Order, ordered }
 import ./calendar { Calendar }
 import ./plan { Plan }
 import ./shelf { Lack }
+import ./situation { Situation }
 import ./span { Span }
 import ./timing { Timing, last_day_to_thaw }
 import ./tub { Paused, Tub }
@@ -115,55 +116,35 @@ fn Lessons.before(self, day: Day) -> Lessons {
   }
 }
 
-// Plans every one of the orders in full, starting on the morning of `today`.
+// Plans every one of the orders in full.
 pub fn plan_all(
-  book: Book,
-  calendar: Calendar,
-  tubs: [Tub],
+  situation: Situation,
   orders: [Order],
-  today: Day,
   fixed: FixedWork? = none,
   take lessons: Lessons = Lessons(),
 ) -> Plan {
-  claim if succeeds { result.is_for(book, tubs) }
+  claim if succeeds { result.is_for(situation.book, situation.tubs) }
   claim if succeeds {
     every day: Day {
       every dessert: Text { result.served(day, dessert) == ordered(orders, day, dessert) }
     }
   }
 
-  claim if succeeds and are_open(orders, calendar) {
-    every step in result.steps { calendar.is_open(step.day) }
+  claim if succeeds and are_open(orders, situation.calendar) {
+    every step in result.steps { situation.calendar.is_open(step.day) }
   }
 
-  plan = search(book, calendar, tubs, orders, today, fixed, edit lessons, is_hopeful: false)
-  if not calendar.is_ever_closed() { return plan }
+  plan = search(situation, orders, fixed, edit lessons, is_hopeful: false)
+  if not situation.calendar.is_ever_closed() { return plan }
 
   var afresh = Lessons()
-  search(
-    book,
-    calendar,
-    tubs,
-    orders,
-    today,
-    fixed,
-    edit afresh,
-    is_hopeful: true,
-  ) catch TooLate(_) {
-    plan
-  }
+  search(situation, orders, fixed, edit afresh, is_hopeful: true) catch TooLate(_) { plan }
 }
 
 // Returns the component that `plan_all` would be too late for, if any.
-pub fn bottleneck(
-  book: Book,
-  calendar: Calendar,
-  tubs: [Tub],
-  orders: [Order],
-  today: Day,
-) -> Text? {
-  var trials = Trials(book, calendar, tubs, today)
-  trials.bottleneck(orders, first_change: today)
+pub fn bottleneck(situation: Situation, orders: [Order]) -> Text? {
+  var trials = Trials(situation)
+  trials.bottleneck(orders, first_change: situation.today)
 }
 
 // Shortcuts are only taken with more orders than this, since they can change a plan a little.
@@ -177,17 +158,14 @@ pub fn takes_weeks(recipe: Recipe) -> Bool { recipe.rests > days_affected }
 // Tries one set of orders after another. A search over months is redrafted for most of its weeks,
 // so each starts from what the last one that succeeded had learned about the days they share.
 pub type Trials {
-  pub readonly book: read Book,
-  pub readonly calendar: Calendar,
-  tubs: [Tub],
-  pub readonly today: Day,
+  pub readonly situation: Situation,
   pub readonly lessons: Lessons = Lessons(),
   pub readonly leftovers: List<Tub>,
   pub readonly effort: Int = 0,  // The orders in all of the drafts.
 }
 
-pub fn Trials.new(book: Book, calendar: Calendar, tubs: [Tub], today: Day) -> Trials {
-  Trials { book, calendar, tubs, today, leftovers: tubs }
+pub fn Trials.new(situation: Situation) -> Trials {
+  Trials { situation, leftovers: situation.tubs }
 }
 
 // The orders before `first_change` have to be those of the last trial that succeeded.
@@ -198,16 +176,7 @@ pub fn Trials.bottleneck(edit self, orders: [Order], first_change: Day) -> Text?
     Lessons()
   }
 
-  plan = search(
-    @book,
-    @calendar,
-    @tubs,
-    orders,
-    @today,
-    none,
-    edit lessons,
-    is_hopeful: false,
-  ) catch TooLate(late) {
+  plan = search(@situation, orders, none, edit lessons, is_hopeful: false) catch TooLate(late) {
     @effort += lessons.drafts * orders.size
     return late.name
   }
@@ -229,26 +198,24 @@ pub fn Trials.bottleneck(edit self, orders: [Order], first_change: Day) -> Text?
 // it takes nothing that's scarce. If the search `is_hopeful`, it first tries the later days, which
 // the freezer might supply. That's slower, and can take a tub that something else depends on.
 fn search(
-  book: Book,
-  calendar: Calendar,
-  tubs: [Tub],
+  situation: Situation,
   orders: [Order],
-  today: Day,
   fixed: FixedWork?,
   edit lessons: Lessons,
   is_hopeful: Bool,
 ) -> Plan {
-  claim if succeeds { result.is_for(book, tubs) }
+  claim if succeeds { result.is_for(situation.book, situation.tubs) }
   claim if succeeds {
     every day: Day {
       every dessert: Text { result.served(day, dessert) == ordered(orders, day, dessert) }
     }
   }
 
-  claim if succeeds and are_open(orders, calendar) {
-    every step in result.steps { calendar.is_open(step.day) }
+  claim if succeeds and are_open(orders, situation.calendar) {
+    every step in result.steps { situation.calendar.is_open(step.day) }
   }
 
+  Situation { book, calendar, tubs, today } = situation
   is_ever_closed = calendar.is_ever_closed()
   scratch = Timing(book, calendar, today)
   var draft = Draft { today, calendar, is_ever_closed, is_hopeful, scratch, fixed }

@@ -11,7 +11,7 @@ fn work(
 ) -> List<Text> {
   wanted = orders.map(((day, portions, dessert)) => Order { day: january(day), dessert, portions })
   kitchen = kitchen_after(book, nights)
-  plan = plan_all(book, kitchen.calendar(book), kitchen.tubs, wanted, january(10), fixed)
+  plan = plan_all(Situation(book, kitchen, january(10)), wanted, fixed)
   var lines = List<Text>()
   for step in plan.steps {
     day = step.day - january(0)

@@ -9,6 +9,7 @@ import ./helpers { january }
 import ./ledger { Entry, Ledger }
 import ./planner { Outlook }
 import ./schedule
+import ./situation { Situation }
 import ./station { Station, trade_text }
 import ./units { Day }
 import ./usual { Weekday }
@@ -155,16 +156,11 @@ test "no booked portion is lost that the rules of thumb would fit in, one order 
   var rng = random.new(each(0..600))
   (Station { book, kitchen, .. }, orders) = booked_station(edit rng)
   today = kitchen.tomorrow(book.usual)
+  situation = Situation(book, kitchen, today)
   var fitted = List<Order>()
   for order in orders {
     fitted.push(order)
-    while schedule.bottleneck(
-      book,
-      kitchen.calendar(book),
-      kitchen.tubs,
-      fitted.filter(each => each.portions > 0),
-      today,
-    ) is not none {
+    while schedule.bottleneck(situation, fitted.filter(each => each.portions > 0)) is not none {
       fitted[fitted.size - 1].portions -= 1
     }
   }
