@@ -2,9 +2,9 @@
 // recipe's amounts are counted in its batches.
 import ./book { Ingredient, Recipe }
 import ./bookings { Order }
+import ./fixed_work { FixedWork }
 import ./linear { Problem, Term }
 import ./reach { Reach, tenths }
-import ./schedule { FixedWork }
 import ./span { Span }
 import ./tub { Tub }
 import ./units { Day }

@@ -1,9 +1,10 @@
 // Takes some orders out of a plan, and finds what their going would free.
 import ./book { Ingredient }
 import ./bookings { Order }
+import ./fixed_work { FixedWork }
 import ./plan { Plan }
 import ./reach { Reach }
-import ./schedule { FixedWork }
+import ./schedule
 import ./shelf { Draw }
 import ./span { Span }
 import ./tub { Tub }

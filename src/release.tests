@@ -1,6 +1,7 @@
 import ./books { Tarts }
+import ./fixed_work { FixedMix }
 import ./helpers { january, kitchen_after }
-import ./schedule { FixedMix }
+import ./schedule
 import ./situation { Situation }
 
 test "the other orders keep just the batches and thaws that they can't do without" {

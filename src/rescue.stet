@@ -2,11 +2,11 @@
 // rivals for the tubs. It only proposes, and a proposal counts once it has been made into a Plan.
 import ./bookings { Order }
 import ./exact { Choices }
+import ./fixed_work { FixedWork }
 import ./linear { Goal, Solver }
 import ./plan { Plan }
 import ./reach { Reach }
 import ./release { Released, release }
-import ./schedule { FixedWork }
 import ./situation { Situation }
 
 // An exact search can take any length of time, so one list gets this much of the solver's effort,

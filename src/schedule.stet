@@ -3,33 +3,19 @@
 import ./book { Book, Ingredient, Recipe }
 import ./bookings { Order, ordered }
 import ./calendar { Calendar }
+import ./fixed_work { FixedWork }
+import ./job { Job, LearnedDates, Mix, carry_out, to_serve }
 import ./plan { Plan }
 import ./shelf { Lack }
 import ./situation { Situation }
 import ./span { Span }
+import ./spare_work { without_spare_work }
 import ./timing { Timing, last_day_to_thaw }
 import ./tub { Paused, Tub }
 import ./units { Day, Grams, Weight }
 
 // There isn't enough of this component, and more would have had to be started before today.
 pub data TooLate { name: Text }
-
-// `span` is that of the mix's ingredients.
-pub data FixedMix { batches: Int, span: Span }
-
-// Thaws and mixes that are already decided, and that supply all that can't be made from scratch.
-pub data FixedWork {
-  thaws: Map<Int, Day> = Map(),  // By the tub's number.
-  mixes: Map<Text, Map<Day, FixedMix>> = Map(),
-}
-
-// A recipe is mixed at most once a day, so that "today's batch" can only mean one tub.
-pub fn FixedWork.add_mix(edit self, name: Str, span: Span, batches: Int) {
-  edit mix =
-    @mixes.get_or_insert(name, Map()).get_or_insert(span.day, FixedMix { batches: 0, span })
-  mix.batches += batches
-  mix.span.through = max(mix.span.through, span.through)
-}
 
 // A recipe, and the span of its ingredients, which begins on the day to make it.
 data Slot { name: Text, span: Span }
@@ -51,51 +37,9 @@ data Need {
 // A draft couldn't supply this much of a component to this mix, or to service.
 data Stuck { name: Text, short: Grams, consumer: Consumer? }
 
-// `counted_on` is the last day on which the draft expects to be able to use the new tub.
-data Mix { name: Text, batches: Int, span: Span, counted_on: Day }
-
-type Job = thaw(at: Size, day: Day) | make(Mix) | serve(Order)
-
-spec fn to_serve(jobs: [Job], day: Day, dessert: Text) -> Int {
-  jobs.sum(job => if job is :serve(order) { order.portions_of(day, dessert) } else { 0 })
-}
-
-spec fn serve_the_same(jobs: [Job], others: [Job]) -> Bool {
-  every day: Day {
-    every dessert: Text {
-      to_serve(jobs, day, dessert) == to_serve(others, day, dessert)
-    }
-  }
-}
-
 pub spec fn are_open(orders: [Order], calendar: Calendar) -> Bool {
   every order in orders { calendar.is_open(order.day) }
 }
-
-spec fn Job.day(self) -> Day {
-  match self {
-    :thaw(_, day) => day
-    :make(mix) => mix.span.day
-    :serve(order) => order.day
-  }
-}
-
-spec fn has_job_on(jobs: [Job], day: Day) -> Bool {
-  any job in jobs { job.day() == day }
-}
-
-// The plan has a step for each of the jobs, on its day, and serves what they do.
-spec fn carries_out(plan: Plan, jobs: [Job]) -> Bool {
-  plan.steps.size == jobs.size
-    and (every at, job in jobs { (job is :serve(_)) == (plan.steps[at].task is :serve(_, _)) })
-    and (every at, job in jobs { plan.steps[at].day == job.day() })
-    and every day: Day {
-      every dessert: Text { plan.served(day, dessert) == to_serve(jobs, day, dessert) }
-    }
-}
-
-// The date that a tub turned out to inherit, by its recipe and the span of its ingredients.
-type LearnedDates = Map<(Text, Span), Day>
 
 // What a search had found out by its last draft. With these, it would get there in one.
 pub type Lessons {
@@ -262,96 +206,6 @@ fn is_long_shot(tubs: [Tub], lacking: Recipe, slot: Slot, today: Day) -> Bool {
     and tubs.any(tub => tub.name == lacking.name and tub.use_by >= slot.span.through)
 }
 
-// A redone draft may share out the tubs differently, so that one lasts longer than was learned, and
-// a later batch or thaw isn't needed after all.
-fn without_spare_work(book: Book, tubs: [Tub], jobs: [Job], take plan: Plan) -> Plan {
-  proved require plan.is_for(book, tubs) and carries_out(plan, jobs)
-  claim if succeeds { result.is_for(book, tubs) }
-  claim if succeeds {
-    every day: Day {
-      every dessert: Text { result.served(day, dessert) == to_serve(jobs, day, dessert) }
-    }
-  }
-
-  claim if succeeds {
-    every step in result.steps { has_job_on(jobs, step.day) }
-  }
-
-  for at, step in reverse plan.steps {
-    spare = match step.task {
-      :thaw(thawed) => if plan.tubs[thawed].grams == plan.filled[thawed] { 1 } else { 0 }
-      :make(made, _) => plan.tubs[made].grams.units / book.recipes[plan.tubs[made].name].batch.units
-      :serve(_, _) => 0
-    }
-
-    if spare == 0 { continue }
-
-    // Doing less can free an older tub, and a mix that inherits its date may then expire too soon.
-    for candidate in [copy jobs, holding_dates(book, copy jobs, plan)] {
-      // Batches go one at a time, unless there are so many that the stack would overflow.
-      fewer = with_less(candidate, at, 1 + spare / 100)
-      var unused: LearnedDates = Map()
-      smaller = carry_out(book, tubs, fewer, edit unused) catch Lack(_) { continue }
-      return without_spare_work(book, tubs, fewer, smaller)
-    }
-  }
-
-  plan
-}
-
-// Takes batches off the job at this position, or drops the job if that's all there is to it.
-fn with_less(take jobs: List<Job>, at: Size, batches: Int) -> List<Job> {
-  proved require at < jobs.size and jobs[at] is not :serve(_)
-  claim serve_the_same(result, old jobs)
-  claim every job in result { has_job_on(old jobs, job.day()) }
-
-  if edit jobs[at] is :make(mix) and mix.batches > batches {
-    mix.batches -= batches
-  } else {
-    _ = jobs.remove(at)
-  }
-
-  jobs
-}
-
-// Has each mix that inherits dates pass over any tub that would give it less life than in `plan`.
-fn holding_dates(book: Book, take jobs: List<Job>, plan: Plan) -> List<Job> {
-  claim serve_the_same(result, old jobs)
-  claim result.size == (old jobs).size
-    and every at, job in old jobs { (job is :serve(_)) == (result[at] is :serve(_)) }
-  claim every at, job in old jobs { result[at].day() == job.day() }
-
-  for at, step in plan.steps {
-    :make(made, _) = step.task else continue
-    if edit jobs[at] is :make(mix) and book.recipes[mix.name].inherits_dates {
-      mix.span.through = plan.tubs[made].use_by
-    }
-  }
-
-  jobs
-}
-
-fn carry_out(book: Book, tubs: [Tub], jobs: [Job], edit learned: LearnedDates) -> Plan {
-  claim if succeeds { result.is_for(book, tubs) and carries_out(result, jobs) }
-
-  var plan = Plan(book, tubs)
-  for done, job in jobs {
-    invariant plan.is_for(book, tubs) and carries_out(plan, jobs[..done])
-
-    match job {
-      :thaw(at, day) => plan.thaw(at, day)
-      :serve(order) => plan.serve(book, book.desserts[order.dessert], order.portions, order.day)
-      :make(mix) => {
-        plan.make(book, book.recipes[mix.name], mix.batches, mix.span)
-        use_by = plan.tubs[plan.tubs.size - 1].use_by
-        if use_by < mix.counted_on { learned[(mix.name, mix.span)] = use_by }
-      }
-    }
-  }
-
-  plan
-}
-
 type Draft {
   today: Day,
   calendar: Calendar,
@@ -394,14 +248,6 @@ fn Draft.finish(edit self, book: Book, tubs: [Tub], orders: [Order]) -> List<Job
 
   // The sort is stable, so each day's subrecipes stay ahead of the recipes that use them.
   (@jobs.reversed() + orders.map(order => Job.serve(order))).sorted_by(job => job.time())
-}
-
-fn Job.time(self) -> (Day, Int) {
-  match self {
-    :thaw(_, day) => (day, 0)
-    :make(mix) => (mix.span.day, 1)
-    :serve(order) => (order.day, 2)
-  }
 }
 
 fn Draft.add_need(edit self, wanted: Ingredient, span: Span, consumer: Consumer?) {
