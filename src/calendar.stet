@@ -1,6 +1,6 @@
 // Which days are open, and how many guests to plan for: the usual week, with each date's own lines.
 import ./book { Book }
-import ./bookings { Booking }
+import ./bookings { Booking, Order }
 import ./units { Count, Day }
 import ./usual { Trade, Usual }
 
@@ -11,6 +11,10 @@ fn Calendar.trade(self, day: Day) -> Trade { @bookings.get(day)?.expected else @
 // A date that was booked before its weekday was closed stays open.
 pub fn Calendar.is_open(self, day: Day) -> Bool {
   @trade(day) is not :closed or (@bookings.get(day) is some(booking) and booking.has_any())
+}
+
+pub spec fn are_open(orders: [Order], calendar: Calendar) -> Bool {
+  every order in orders { calendar.is_open(order.day) }
 }
 
 pub fn Calendar.is_ever_closed(self) -> Bool {

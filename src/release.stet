@@ -4,11 +4,10 @@ import ./bookings { Order }
 import ./fixed_work { FixedWork }
 import ./plan { Plan }
 import ./reach { Reach }
-import ./schedule
 import ./shelf { Draw }
 import ./span { Span }
 import ./tub { Tub }
-import ./units { Day, Weight }
+import ./units { Day, Weight, batches_for }
 
 // `work` is all that the other orders depend on, and `spare` is what it leaves in the tubs.
 pub data Released { work: FixedWork, spare: List<Tub> }
@@ -41,7 +40,7 @@ pub fn release(edit reach: Reach, tubs: [Tub], plan: Plan, orders: [Order]) -> R
       }
       :make(at, _) => if taken[at].grams > 0 {
         recipe = book.recipes[plan.tubs[at].name]
-        batches = schedule.batches_for(taken[at].grams, recipe.batch)
+        batches = batches_for(taken[at].grams, recipe.batch)
         grams = units.scale(recipe.batch, batches)
         span = Span { day: step.day, through: taken[at].through }.for_ingredients(recipe, step.day)
         released.work.add_mix(recipe.name, span, batches)

@@ -1,6 +1,8 @@
+import ./book { Book }
 import ./book_file
 import ./books { Tarts }
 import ./helpers { closed, example_book, january, kitchen_after }
+import ./span { Span }
 
 // Plans from the morning of the 10th, and shows what's thawed and made on each day of January.
 fn work(

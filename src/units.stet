@@ -22,6 +22,15 @@ pub fn scale(grams: Weight, numerator: Int, denominator: Int = 1) -> Grams {
   to_grams(grams.mul_div(numerator, denominator, :up) else fail too_heavy())
 }
 
+pub fn batches_for(needed: Weight, batch: Grams) -> Int {
+  require needed >= 0 and batch > 0
+
+  // That's enough, and one fewer wouldn't be.
+  claim (result - 1) * batch.units < needed.units <= result * batch.units
+
+  needed.units.ceil_div(batch.units)
+}
+
 pub fn to_grams(weight: Weight) -> Grams { Grams.of(weight) else fail too_heavy() }
 
 fn too_heavy() -> Mistake { Mistake("that comes to more than 1,000 tonnes of one thing") }
