@@ -1,21 +1,16 @@
 // Works down from the desserts to the jobs that would serve them, one recipe at a time.
-import ./book { Book, Ingredient, Recipe }
+import ./book { Ingredient, Recipe }
 import ./bookings { Order, ordered }
-import ./calendar { Calendar, are_open }
+import ./calendar { are_open }
 import ./fixed_work { FixedWork }
-import ./job { Job, LearnedDates, Mix, to_serve }
+import ./job { Job, Mix, to_serve }
+import ./lessons { Lessons, Slot }
 import ./situation { Situation }
 import ./span { Span }
 import ./timing { Timing, last_day_to_thaw }
 import ./tub { Paused, Tub }
 import ./units { Day, Grams, Weight, batches_for }
 import ./shelf
-
-// A recipe, and the span of its ingredients, which begins on the day to make it.
-pub data Slot { name: Text, span: Span }
-
-// The most batches that can be made in each slot that's short of an ingredient.
-pub type Limits = Map<Slot, Int>
 
 // A mix that needs an ingredient, and how much of it goes into each batch.
 pub data Consumer { slot: Slot, batches: Int, per_batch: Grams }
@@ -31,29 +26,38 @@ data Need {
 // A draft couldn't supply this much of a component to this mix, or to service.
 pub data Stuck { name: Text, short: Grams, consumer: Consumer? }
 
+// Around a closure, a cautious draft puts a mix straight on the last day on which it can be made
+// from scratch, where it takes nothing that's scarce. A hopeful one first tries the later days,
+// which the freezer might supply. That's slower, and can take a tub that something else depends on.
+pub type Approach = cautious | hopeful
+
 pub type Draft {
-  today: Day,
-  pub readonly calendar: Calendar,
-  is_ever_closed: Bool,
-  is_hopeful: Bool,
-  scratch: Timing,
+  pub readonly situation: Situation,
+  pub readonly approach: Approach,
+  pub lessons: Lessons,
+  pub readonly attempts: Int = 0,  // How many times it has been started.
   fixed: FixedWork?,
-  pub limits: Limits = Map(),
-  pub learned: LearnedDates = Map(),
+  is_ever_closed: Bool,
+  scratch: Timing,
   needs: Map<Text, List<Need>> = Map(),
   jobs: List<Job> = [],
 }
   claim every job in @jobs { job is not :serve(_) }
-  claim every job in @jobs { @calendar.is_open(job.day()) }
+  claim every job in @jobs { @situation.calendar.is_open(job.day()) }
 
-pub fn Draft.new(situation: Situation, fixed: FixedWork?, is_hopeful: Bool) -> Draft {
+pub fn Draft.new(
+  situation: Situation,
+  approach: Approach,
+  take lessons: Lessons,
+  fixed: FixedWork? = none,
+) -> Draft {
   Situation { book, calendar, today, .. } = situation
   scratch = Timing(book, calendar, today)
-  Draft { today, calendar, is_ever_closed: calendar.is_ever_closed(), is_hopeful, scratch, fixed }
+  Draft { situation, approach, lessons, fixed, is_ever_closed: calendar.is_ever_closed(), scratch }
 }
 
-// Starts afresh, but for the limits and the learned dates.
-pub fn Draft.finish(edit self, book: Book, tubs: [Tub], orders: [Order]) -> List<Job> {
+// Starts afresh, but for the lessons.
+pub fn Draft.finish(edit self, orders: [Order]) -> List<Job> {
   claim if succeeds {
     every day: Day {
       every dessert: Text {
@@ -62,10 +66,12 @@ pub fn Draft.finish(edit self, book: Book, tubs: [Tub], orders: [Order]) -> List
     }
   }
 
-  claim if succeeds and are_open(orders, @calendar) {
-    every job in result { @calendar.is_open(job.day()) }
+  claim if succeeds and are_open(orders, @situation.calendar) {
+    every job in result { @situation.calendar.is_open(job.day()) }
   }
 
+  Situation { book, tubs, .. } = @situation
+  @attempts += 1
   @needs.clear()
   @jobs.clear()
   for order in orders {
@@ -102,7 +108,9 @@ fn Draft.fit_to_slots(edit self, recipe: Recipe, needs: [Need]) -> List<Need> {
     }
 
     var rest = copy need
-    if @is_ever_closed and not @is_hopeful and @scratch.mix_day(recipe, need.span) is some(day) {
+    if @is_ever_closed
+        and @approach is :cautious
+        and @scratch.mix_day(recipe, need.span) is some(day) {
       rest.ready_by = day + recipe.rests
     }
 
@@ -114,9 +122,9 @@ fn Draft.fit_to_slots(edit self, recipe: Recipe, needs: [Need]) -> List<Need> {
       }
 
       var grams = rest.wanted.grams
-      if not @calendar.is_open(slot.span.day) or @is_fixed(slot) {
+      if not @situation.calendar.is_open(slot.span.day) or @is_fixed(slot) {
         grams = 0
-      } else if @limits.get(slot) is some(batches) {
+      } else if @lessons.limits.get(slot) is some(batches) {
         edit left = room.get_or_insert(slot, recipe.batch * batches)
         grams = min(grams, left)
         left -= grams
@@ -149,7 +157,7 @@ fn Draft.is_fixed(self, slot: Slot) -> Bool {
 
 // Says whether `day` is still to come, and a mix from then would last for this use.
 fn Draft.is_in_time(self, recipe: Recipe, day: Day, span: Span) -> Bool {
-  day >= @today and span.through < day + recipe.keeps
+  day >= @situation.today and span.through < day + recipe.keeps
 }
 
 // Meets the needs for one recipe, in order, from the fridge, the freezer and, failing those, a new
@@ -185,13 +193,13 @@ fn Draft.do_fixed_work(edit self, recipe: Recipe, tubs: [Tub], edit stock: List<
   mixes = fixed.mixes.get(recipe.name) else Map()
 
   for (frozen, day) in reverse thaws.sorted_by(thaw => thaw.0.use_by) {
-    if not @calendar.is_open(day) { panic("work is only fixed for open days") }
+    if not @situation.calendar.is_open(day) { panic("work is only fixed for open days") }
     stock[position(stock, frozen)].thaw(day)
     @jobs.push(:thaw(position(tubs, frozen), day))
   }
 
   for _, mix in mixes {
-    if not @calendar.is_open(mix.span.day) { panic("work is only fixed for open days") }
+    if not @situation.calendar.is_open(mix.span.day) { panic("work is only fixed for open days") }
     stock.push(@add_mix(recipe, mix.batches, mix.span, none))
   }
 }
@@ -220,7 +228,7 @@ data Thaw { at: Size, day: Day, frozen: Tub }
 // Thaws every tub for the first of the needs that it could be ready for, and then puts back, newest
 // first, each that doesn't save a batch. A frozen tub can't be divided, so it's thawed whole.
 fn Draft.thaw_what_helps(self, edit stock: [Tub], needs: [Need], batch: Grams) -> List<Thaw> {
-  claim every thaw in result { @calendar.is_open(thaw.day) }
+  claim every thaw in result { @situation.calendar.is_open(thaw.day) }
 
   if stock.all(tub => tub.state is not :frozen(_)) or shortfall(stock, needs, batch).batches == 0 {
     return []
@@ -249,13 +257,13 @@ fn Draft.thaw_what_helps(self, edit stock: [Tub], needs: [Need], batch: Grams) -
 
 // Returns the day to take a tub out for the first need whose day its own life would reach. Unlike
 // `Reach.thaw_day`, this ignores how long the need has to last, and any freezer or inherited date,
-// since a tub that's no use is put back. A stricter test would sometimes pick a later need's day.
+// since a tub that's no use is put back. A stricter test could pick a later need's day.
 fn Draft.day_to_try_thawing(self, paused: Paused, needs: [Need]) -> Day? {
-  claim if result is some(day) { day >= @today and @calendar.is_open(day) }
+  claim if result is some(day) { day >= @situation.today and @situation.calendar.is_open(day) }
 
   for need in needs {
-    day = last_day_to_thaw(@calendar, paused, need.span)
-    if day >= @today and need.span.day <= day + paused.wait + paused.life { return day }
+    day = last_day_to_thaw(@situation.calendar, paused, need.span)
+    if day >= @situation.today and need.span.day <= day + paused.wait + paused.life { return day }
   }
 
   none
@@ -265,7 +273,9 @@ fn Draft.day_to_try_thawing(self, paused: Paused, needs: [Need]) -> Day? {
 fn Draft.mix(edit self, recipe: Recipe, gap: Shortfall) -> Tub {
   Shortfall { batches, need, short } = gap
   day = need.ready_by - recipe.rests
-  if need.is_stranded or not @calendar.is_open(day) or not @is_in_time(recipe, day, need.span) {
+  if need.is_stranded
+      or not @situation.calendar.is_open(day)
+      or not @is_in_time(recipe, day, need.span) {
     fail Stuck { name: recipe.name, short, consumer: need.consumer }
   }
 
@@ -274,11 +284,11 @@ fn Draft.mix(edit self, recipe: Recipe, gap: Shortfall) -> Tub {
 
 // `span` is that of its ingredients. A fixed mix has no slot.
 fn Draft.add_mix(edit self, recipe: Recipe, batches: Int, span: Span, slot: Slot?) -> Tub {
-  proved require @calendar.is_open(span.day)
+  proved require @situation.calendar.is_open(span.day)
 
   grams = units.scale(recipe.batch, batches)
   var made = Tub(tub.unnumbered, recipe, grams, span.day, [])
-  if @learned.get((recipe.name, span)) is some(use_by) { made.inherit(use_by) }
+  if @lessons.inherited_dates.get((recipe.name, span)) is some(use_by) { made.inherit(use_by) }
 
   for at, wanted in recipe.ingredients_for(grams) {
     per_batch = recipe.ingredients[at].grams

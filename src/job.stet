@@ -1,6 +1,7 @@
 // A job is a piece of work that has a day, but no tubs to draw on until it's carried out in a Plan.
 import ./book { Book }
 import ./bookings { Order }
+import ./lessons { InheritedDates }
 import ./plan { Plan }
 import ./span { Span }
 import ./tub { Tub }
@@ -54,10 +55,9 @@ pub spec fn carries_out(plan: Plan, jobs: [Job]) -> Bool {
     }
 }
 
-// The date that a tub turned out to inherit, by its recipe and the span of its ingredients.
-pub type LearnedDates = Map<(Text, Span), Day>
-
-pub fn carry_out(book: Book, tubs: [Tub], jobs: [Job], edit learned: LearnedDates) -> Plan {
+// Notes in `dates` each mix that inherits an earlier date than was counted on, even if it then
+// fails.
+pub fn carry_out(book: Book, tubs: [Tub], jobs: [Job], edit dates: InheritedDates) -> Plan {
   claim if succeeds { result.is_for(book, tubs) and carries_out(result, jobs) }
 
   var plan = Plan(book, tubs)
@@ -70,7 +70,7 @@ pub fn carry_out(book: Book, tubs: [Tub], jobs: [Job], edit learned: LearnedDate
       :make(mix) => {
         plan.make(book, book.recipes[mix.name], mix.batches, mix.span)
         use_by = plan.tubs[plan.tubs.size - 1].use_by
-        if use_by < mix.counted_on { learned[(mix.name, mix.span)] = use_by }
+        if use_by < mix.counted_on { dates[(mix.name, mix.span)] = use_by }
       }
     }
   }

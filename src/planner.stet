@@ -239,8 +239,8 @@ fn shares_due(situation: Situation) -> List<Share> {
   shares
 }
 
-// About how much of the trials' effort takes a second.
-const effort_per_second = 500_000
+// About how many orders the trials draft in a second.
+const orders_drafted_per_second = 500_000
 
 // Cuts the planned portions until they can all be made. Earlier shares have first call.
 fn cut_to_fit(edit trials: Trials, edit shares: [Share]) {
@@ -253,7 +253,7 @@ fn cut_to_fit(edit trials: Trials, edit shares: [Share]) {
 
   // The first `settled` shares are known to fit together, and beside what the others were granted.
   // All the rest are tried at once, and failing that, in strides that grow until they go too far.
-  var settled = 0, stride: Int? = none, effort_at_last_cut = trials.effort
+  var settled = 0, stride: Int? = none, drafted_at_last_cut = trials.orders_drafted
   while settled < shares.size {
     if shares[settled].planned == shares[settled].granted {
       settled += 1
@@ -273,11 +273,12 @@ fn cut_to_fit(edit trials: Trials, edit shares: [Share]) {
     }
 
     cut_one(edit trials, edit shares, settled, component)
-    if (trials.effort - effort_at_last_cut) * (shares.size - settled) > 3 * effort_per_second {
+    if (trials.orders_drafted - drafted_at_last_cut) * (shares.size - settled)
+        > 3 * orders_drafted_per_second {
       cut_ahead(trials, edit shares, settled)
     }
 
-    effort_at_last_cut = trials.effort
+    drafted_at_last_cut = trials.orders_drafted
     settled += 1
     stride = none
   }
@@ -350,7 +351,9 @@ fn cut_ahead(trials: Trials, edit shares: [Share], at: Size) {
 
   // A walk-in may be served by moving the work for a later booking, which only a trial would find.
   if shares[at..].any(share => share.granted > 0 and share.order.day > order.day) {
-    if trials.effort > effort_per_second { cut_to_leftovers(trials, edit shares, at, component) }
+    if trials.orders_drafted > orders_drafted_per_second {
+      cut_to_leftovers(trials, edit shares, at, component)
+    }
   } else if order.day >= trials.situation.today + schedule.days_affected {
     cut_repeats(trials, edit shares, at, component)
   }

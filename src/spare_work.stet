@@ -1,7 +1,8 @@
 // A redone draft may share out the tubs differently, so that one lasts longer than was learned, and
 // a later batch or thaw isn't needed after all.
 import ./book { Book }
-import ./job { Job, LearnedDates, carries_out, carry_out, has_job_on, serve_the_same, to_serve }
+import ./job { Job, carries_out, carry_out, has_job_on, serve_the_same, to_serve }
+import ./lessons { InheritedDates }
 import ./plan { Plan }
 import ./shelf { Lack }
 import ./tub { Tub }
@@ -34,7 +35,7 @@ pub fn without_spare_work(book: Book, tubs: [Tub], jobs: [Job], take plan: Plan)
     for candidate in [copy jobs, holding_dates(book, copy jobs, plan)] {
       // Batches go one at a time, unless there are so many that the stack would overflow.
       fewer = with_less(candidate, at, 1 + spare / 100)
-      var unused: LearnedDates = Map()
+      var unused: InheritedDates = Map()
       smaller = carry_out(book, tubs, fewer, edit unused) catch Lack(_) { continue }
       return without_spare_work(book, tubs, fewer, smaller)
     }
