@@ -93,53 +93,69 @@ fn Draft.add_need(edit self, wanted: Ingredient, span: Span, consumer: Consumer?
   @needs.get_or_insert(need.wanted.name, []).push(need)
 }
 
-// Passes whatever a closed or limited slot has no room for to the slot before it, and returns the
-// needs in order. Only the mix moves, so the tubs that are there already needn't be ready any
-// sooner.
+// What's left of each limited slot's batches.
+type Room = Map<Slot, Weight>
+
+// Shares the needs out among the slots, the latest first, and returns them in the order to supply.
 //
 // A closure can strand a need although earlier ones can be mixed, so the stranded ones come first.
 // In a kitchen that never closes, the days' own order does that.
 fn Draft.fit_to_slots(edit self, recipe: Recipe, needs: [Need]) -> List<Need> {
-  var room = Map<Slot, Weight>(), fitted = List<Need>()
+  var room: Room = Map(), fitted = List<Need>()
   for need in reverse needs.sorted_by(each => each.span.day) {
     if need.is_stranded {
       fitted.push(need)
-      continue
-    }
-
-    var rest = copy need
-    if @is_ever_closed
-        and @approach is :cautious
-        and @scratch.mix_day(recipe, need.span) is some(day) {
-      rest.ready_by = day + recipe.rests
-    }
-
-    while rest.wanted.grams > 0 {
-      slot = @slot(recipe, rest.ready_by - recipe.rests, need.span)
-      if @is_ever_closed and not @is_in_time(recipe, slot.span.day, need.span) {
-        fitted.push(Need { ..rest, ready_by: need.span.day, is_stranded: true })
-        break
-      }
-
-      var grams = rest.wanted.grams
-      if not @situation.calendar.is_open(slot.span.day) or @is_fixed(slot) {
-        grams = 0
-      } else if @lessons.limits.get(slot) is some(batches) {
-        edit left = room.get_or_insert(slot, recipe.batch * batches)
-        grams = min(grams, left)
-        left -= grams
-      }
-
-      if grams > 0 {
-        fitted.push(Need { ..rest, wanted: Ingredient { ..rest.wanted, grams } })
-      }
-
-      rest.wanted.grams -= grams
-      rest.ready_by -= 1
+    } else {
+      latest = Need { ..need, ready_by: @latest_ready_day(recipe, need.span) }
+      @spread_back(recipe, latest, edit room, edit fitted)
     }
   }
 
   fitted.reversed().sorted_by(need => (not need.is_stranded, need.ready_by, need.span.day))
+}
+
+// Returns the day on which the first mix to try would be ready, which depends on the Approach.
+fn Draft.latest_ready_day(edit self, recipe: Recipe, span: Span) -> Day {
+  if @is_ever_closed and @approach is :cautious and @scratch.mix_day(recipe, span) is some(day) {
+    return day + recipe.rests
+  }
+
+  span.day
+}
+
+// Passes whatever a slot has no room for to the slot before it. Only the mix moves, so the tubs
+// that are there already needn't be ready any sooner. What runs out of days is stranded.
+fn Draft.spread_back(
+  self,
+  recipe: Recipe,
+  take rest: Need,
+  edit room: Room,
+  edit fitted: List<Need>,
+) {
+  while rest.wanted.grams > 0 {
+    day = rest.ready_by - recipe.rests
+    if @is_ever_closed and not @is_in_time(recipe, day, rest.span) {
+      return fitted.push(Need { ..rest, ready_by: rest.span.day, is_stranded: true })
+    }
+
+    grams = @take_room(recipe, @slot(recipe, day, rest.span), rest.wanted.grams, edit room)
+    if grams > 0 {
+      fitted.push(Need { ..rest, wanted: Ingredient { ..rest.wanted, grams } })
+    }
+
+    rest.wanted.grams -= grams
+    rest.ready_by -= 1
+  }
+}
+
+// Returns how much of what's `wanted` fits in the slot. Nothing is added to a fixed mix.
+fn Draft.take_room(self, recipe: Recipe, slot: Slot, wanted: Grams, edit room: Room) -> Grams {
+  if not @situation.calendar.is_open(slot.span.day) or @is_fixed(slot) { return 0 }
+  batches = @lessons.limits.get(slot) else return wanted
+  edit left = room.get_or_insert(slot, recipe.batch * batches)
+  grams = min(wanted, left)
+  left -= grams
+  grams
 }
 
 // A closure can stop an inheriting mix from lasting for one use, and leave it good for another. So
