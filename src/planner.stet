@@ -5,10 +5,11 @@ import ./calendar { Calendar }
 import ./kitchen { Kitchen }
 import ./plan { Plan }
 import ./rescue { Request, Rescue }
-import ./schedule { TooLate, Trials, bottleneck }
+import ./schedule { TooLate, bottleneck }
 import ./situation { Situation }
 import ./span { Span }
 import ./timing { Timing }
+import ./trials { Trials }
 import ./units { Day }
 
 // The list shows the work for this many days, counting today.

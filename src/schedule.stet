@@ -45,8 +45,9 @@ pub fn plan_all(
 
 // Returns the component that `plan_all` would be too late for, if any.
 pub fn bottleneck(situation: Situation, orders: [Order]) -> Text? {
-  var trials = Trials(situation)
-  trials.bottleneck(orders, first_change: situation.today)
+  var draft = Draft(situation, :cautious, Lessons {})
+  _ = search(edit draft, orders) catch TooLate(late) { return late.name }
+  none
 }
 
 // Shortcuts are only taken with more orders than this, since they can change a plan a little.
@@ -57,46 +58,13 @@ pub const days_affected = 14
 
 pub fn takes_weeks(recipe: Recipe) -> Bool { recipe.rests > days_affected }
 
-// Tries one set of orders after another. A search over months is redrafted for most of its weeks,
-// so each starts from what the last one that succeeded had learned about the days they share.
-pub type Trials {
-  pub readonly situation: Situation,
-  pub readonly lessons: Lessons = Lessons {},
-  pub readonly leftovers: List<Tub>,
-  pub readonly orders_drafted: Int = 0,  // This stands in for the time that the trials have taken.
-}
-
-pub fn Trials.new(situation: Situation) -> Trials {
-  Trials { situation, leftovers: situation.tubs }
-}
-
-// The orders before `first_change` have to be those of the last trial that succeeded.
-pub fn Trials.bottleneck(edit self, orders: [Order], first_change: Day) -> Text? {
-  lessons = if orders.size > many_orders {
-    @lessons.before(first_change - days_affected)
-  } else {
-    Lessons {}
-  }
-
-  var draft = Draft(@situation, :cautious, lessons)
-  plan = search(edit draft, orders) catch TooLate(late) {
-    @orders_drafted += draft.attempts * orders.size
-    return late.name
-  }
-
-  @orders_drafted += draft.attempts * orders.size
-  @lessons = draft.lessons
-  @leftovers = plan.tubs.filter(tub => tub.grams > 0)
-  none
-}
-
 // A draft works down from the desserts, so it decides about a recipe before it has looked at the
 // ingredients. It hopes for the best, and is redone if that turns out wrong:
 // - If an ingredient runs out on the day, that slot is limited to the batches that it would supply,
 //   and the rest are made earlier.
 // - If it counted on leftovers that inherit too early a date, that date is learned.
 // A slot is limited at most twice, and dates only get earlier, so this ends.
-fn search(edit draft: Draft, orders: [Order]) -> Plan {
+pub fn search(edit draft: Draft, orders: [Order]) -> Plan {
   spec situation = (old draft).situation
   claim if succeeds { result.is_for(situation.book, situation.tubs) }
   claim if succeeds {
