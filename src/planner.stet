@@ -1,11 +1,14 @@
 // Plans as many of the expected portions as can be ready in time, and reports the rest.
 import ./book { Book }
 import ./bookings { Order, ordered }
-import ./calendar { Calendar }
 import ./kitchen { Kitchen }
 import ./plan { Plan }
 import ./rescue { Request, Rescue }
 import ./schedule { TooLate, bottleneck }
+import ./share {
+  Cause, Share, are_on_open_days, have_same_orders, only_cuts, placed, serves, to_plan,
+  want_the_same, wanted,
+}
 import ./situation { Situation }
 import ./span { Span }
 import ./timing { Timing }
@@ -15,27 +18,9 @@ import ./units { Day }
 // The list shows the work for this many days, counting today.
 pub const days_shown = 7
 
-pub type Cause = too_late(component: Text) | off_the_menu
-
 // `order` has all the portions that are expected, of which some are `booked`.
 pub data Shortage { order: Order, booked: Int, planned: Int, cause: Cause }
 pub data Outlook { today: Day, next_open: Day, plan: Plan, shortages: List<Shortage> }
-
-// An order's place in the plan.
-type Share {
-  order: Order,
-  booked: Int,
-  planned: Int,
-  granted: Int = 0,      // This many of the planned portions can no longer be cut.
-  cause: Cause? = none,  // Once it has one, it gets no more portions.
-}
-  claim @booked >= 0 and 0 <= @granted <= @planned <= @order.portions
-
-fn Share.new(order: Order, booked: Int, cause: Cause?) -> Share {
-  proved require booked >= 0 and order.portions >= 0
-
-  Share { order, booked, planned: if cause is none { order.portions } else { 0 }, cause }
-}
 
 spec fn reported(shortages: [Shortage], day: Day, dessert: Text) -> Int {
   shortages.sum(each => if each.order.day == day and each.order.dessert == dessert {
@@ -43,33 +28,6 @@ spec fn reported(shortages: [Shortage], day: Day, dessert: Text) -> Int {
   } else {
     0
   })
-}
-
-spec fn wanted(shares: [Share], day: Day, dessert: Text) -> Int {
-  shares.sum(share => share.order.portions_of(day, dessert))
-}
-
-spec fn placed(shares: [Share], day: Day, dessert: Text) -> Int {
-  shares.sum(share => if share.order.day == day and share.order.dessert == dessert {
-    share.planned
-  } else {
-    0
-  })
-}
-
-spec fn have_same_orders(shares: [Share], others: [Share]) -> Bool {
-  shares.size == others.size and every at, share in shares { share.order == others[at].order }
-}
-
-proof fn want_the_same(shares: [Share], others: [Share]) {
-  require have_same_orders(shares, others)
-  claim every day: Day {
-    every dessert: Text { wanted(shares, day, dessert) == wanted(others, day, dessert) }
-  }
-}
-
-spec fn are_on_open_days(shares: [Share], calendar: Calendar) -> Bool {
-  every share in shares { calendar.is_open(share.order.day) }
 }
 
 pub fn look_ahead(book: Book, kitchen: Kitchen, today: Day) -> Outlook {
@@ -138,12 +96,9 @@ fn grant_bookings(edit trials: Trials, edit shares: [Share]) {
   proved require every share in shares { share.granted == 0 }
   claim if succeeds { have_same_orders(shares, old shares) }
 
-  for edit share in shares { share.planned = min(share.planned, share.booked) }
+  for edit share in shares { share.set_planned(min(share.planned, share.booked)) }
   cut_to_fit(edit trials, edit shares)
-  for edit share in shares {
-    share.granted = share.planned
-    if share.cause is none { share.planned = share.order.portions }
-  }
+  for edit share in shares { share.grant() }
 }
 
 // Lists the shortages by day, with those of desserts that have left the menu first.
@@ -285,37 +240,6 @@ fn cut_to_fit(edit trials: Trials, edit shares: [Share]) {
   }
 }
 
-// Returns what's planned of the first `count` shares, and what was granted of the others.
-fn to_plan(shares: [Share], count: Int) -> List<Order> {
-  claim every order in result {
-    any share in shares { share.order.day == order.day }
-  }
-
-  claim if count == shares.size {
-    every day: Day {
-      every dessert: Text {
-        ordered(result, day, dessert) == placed(shares, day, dessert)
-      }
-    }
-  }
-
-  var orders = List<Order>()
-  for at, share in shares {
-    invariant if count == shares.size {
-      every day: Day {
-        every dessert: Text {
-          ordered(orders, day, dessert) == placed(shares[..at], day, dessert)
-        }
-      }
-    }
-
-    portions = if at < count { share.planned } else { share.granted }
-    if portions > 0 { orders.push(Order { ..share.order, portions }) }
-  }
-
-  orders
-}
-
 // Cuts one share, which is too much for the `lacking` component, to what fits. That's found by
 // bisection.
 fn cut_one(edit trials: Trials, edit shares: [Share], at: Size, lacking: Text) {
@@ -327,7 +251,7 @@ fn cut_one(edit trials: Trials, edit shares: [Share], at: Size, lacking: Text) {
     invariant shares[at].granted <= fits <= too_many <= shares[at].order.portions
 
     portions = (fits + too_many) / 2
-    shares[at].planned = portions
+    shares[at].set_planned(portions)
     if trials.bottleneck(to_plan(shares, at + 1), shares[at].order.day) is some(name) {
       too_many = portions
       component = name
@@ -336,8 +260,7 @@ fn cut_one(edit trials: Trials, edit shares: [Share], at: Size, lacking: Text) {
     }
   }
 
-  shares[at].planned = fits
-  shares[at].cause = :too_late(component)
+  shares[at].cut(fits, component)
 }
 
 // Something that has run out may stay out for months, and trials for each of those days could take
@@ -345,24 +268,19 @@ fn cut_one(edit trials: Trials, edit shares: [Share], at: Size, lacking: Text) {
 fn cut_ahead(trials: Trials, edit shares: [Share], at: Size) {
   claim if succeeds { only_cuts(old shares, shares) }
 
-  Share { order, planned, granted, cause, .. } = copy shares[at]
-  some(:too_late(component)) = cause else return
-  if planned > granted or shares.size <= schedule.many_orders { return }
+  short = copy shares[at]
+  some(:too_late(component)) = short.cause else return
+  if short.planned > short.granted or shares.size <= schedule.many_orders { return }
   if not schedule.takes_weeks(trials.situation.book.recipes[component]) { return }
 
   // A walk-in may be served by moving the work for a later booking, which only a trial would find.
-  if shares[at..].any(share => share.granted > 0 and share.order.day > order.day) {
+  if shares[at..].any(share => share.granted > 0 and share.order.day > short.order.day) {
     if trials.orders_drafted > orders_drafted_per_second {
       cut_to_leftovers(trials, edit shares, at, component)
     }
-  } else if order.day >= trials.situation.today + schedule.days_affected {
+  } else if short.order.day >= trials.situation.today + schedule.days_affected {
     cut_repeats(trials, edit shares, at, component)
   }
-}
-
-spec fn only_cuts(before: [Share], after: [Share]) -> Bool {
-  have_same_orders(after, before)
-    and every at, share in before { after[at].granted == share.granted }
 }
 
 // Cuts the dessert's later shares, if what's left over lacks the component for even one portion.
@@ -389,8 +307,7 @@ fn cut_repeats(trials: Trials, edit shares: [Share], at: Size, component: Text) 
       tried.add(from_scratch)
     }
 
-    shares[later].planned = share.granted
-    shares[later].cause = :too_late(component)
+    shares[later].cut(share.granted, component)
   }
 }
 
@@ -408,8 +325,7 @@ fn cut_to_leftovers(trials: Trials, edit shares: [Share], at: Size, component: T
     if alone.bottleneck([extra], extra.day) == component {
       var served = [Share(extra, 0, none)]
       cut_one(edit alone, edit served, 0, component)
-      share.planned = share.granted + served[0].planned
-      share.cause = :too_late(component)
+      share.cut(share.granted + served[0].planned, component)
     }
 
     leftovers = alone.leftovers
@@ -456,21 +372,11 @@ fn rescue_shortages(situation: Situation, edit shares: List<Share>, take plan: P
     if share.planned == before[at].planned { continue }
     one = Order { ..share.order, portions: 1 }
     if bottleneck(Situation { ..situation, tubs: plan.tubs }, [one]) is some(name) {
-      share.cause = :too_late(name)
+      share.cut(share.planned, name)
     }
   }
 
   plan
-}
-
-// The plan starts from the situation, keeps to its open days, and serves just what the shares have.
-spec fn serves(plan: Plan, shares: [Share], situation: Situation) -> Bool {
-  plan.is_for(situation.book, situation.tubs)
-    and are_on_open_days(shares, situation.calendar)
-    and (every step in plan.steps { situation.calendar.is_open(step.day) })
-    and every day: Day {
-      every dessert: Text { plan.served(day, dessert) == placed(shares, day, dessert) }
-    }
 }
 
 // Returns a request for each share's booked portions, and then one for the rest of each.
@@ -520,8 +426,7 @@ fn with_portions(before: [Share], planned: [Int], cause: Cause?) -> List<Share> 
       spec gainer = at
     }
 
-    its_cause = if portions < share.order.portions { share.cause else cause } else { none }
-    shares.push(Share { ..share, planned: portions, granted: 0, cause: its_cause })
+    shares.push(share.replanned(portions, cause))
   }
 
   shares

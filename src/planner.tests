@@ -388,7 +388,7 @@ test "a later booking isn't cut by the leftovers if a trial would find it a tub"
     Share(Order { day: january(day), dessert: "pie", portions: 1 }, 1, none)
   })
 
-  shares[1].planned = 0
+  shares[1].set_planned(0)
   var trials = Trials(Situation(book, kitchen, january(10)))
   expect trials.bottleneck(to_plan(shares, 2), january(10)) is none
   cut_repeats(trials, edit shares, 1, "dough")
