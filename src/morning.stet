@@ -1,6 +1,7 @@
 // Writes the morning list.
 import unicode
 import ./book { Book, Ingredient }
+import ./due { days_shown }
 import ./labels { section }
 import ./plan { Plan, Step }
 import ./planner { Outlook, Shortage }
@@ -139,7 +140,7 @@ fn ingredient_line(grams: Weight, what: Str) -> Text {
 
 fn later_work(plan: Plan, today: Day) -> Text {
   var rows = List<List<Text>>()
-  for day in today + 1..today + planner.days_shown {
+  for day in today + 1..today + days_shown {
     var heading = day_text(day)
     for step in plan.steps_on(day) {
       work = match step.task {
