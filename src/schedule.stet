@@ -1,17 +1,16 @@
 // Decides what to thaw and make on each day. Everything is done as late as it can be, so that it's
 // fresh, and so that a canceled table wastes little. Plan's guarantees don't depend on this module.
-import ./book { Recipe }
 import ./bookings { Order, ordered }
 import ./calendar { are_open }
 import ./draft { Consumer, Draft, Stuck }
 import ./fixed_work { FixedWork }
 import ./job { carry_out }
-import ./lessons { Lessons, Slot }
+import ./lessons { Lessons }
 import ./plan { Plan }
 import ./shelf { Lack }
+import ./shortcuts
 import ./situation { Situation }
 import ./spare_work { without_spare_work }
-import ./tub { Tub }
 import ./units { Day, batches_for }
 
 // There isn't enough of this component, and more would have had to be started before today.
@@ -50,14 +49,6 @@ pub fn bottleneck(situation: Situation, orders: [Order]) -> Text? {
   none
 }
 
-// Shortcuts are only taken with more orders than this, since they can change a plan a little.
-pub const many_orders = 300
-
-// The shortcuts take an order to have no bearing on work from more than this many days before it.
-pub const days_affected = 14
-
-pub fn takes_weeks(recipe: Recipe) -> Bool { recipe.rests > days_affected }
-
 // A draft works down from the desserts, so it decides about a recipe before it has looked at the
 // ingredients. It hopes for the best, and is redone if that turns out wrong:
 // - If an ingredient runs out on the day, that slot is limited to the batches that it would supply,
@@ -77,17 +68,14 @@ pub fn search(edit draft: Draft, orders: [Order]) -> Plan {
     every step in result.steps { situation.calendar.is_open(step.day) }
   }
 
-  Situation { book, tubs, today, .. } = draft.situation
+  Situation { book, tubs, .. } = draft.situation
   var long_shots = 0
   loop {
     jobs = draft.finish(orders) catch Stuck(stuck) {
       lacking = draft.lessons.to_blame(stuck.name)
       Consumer { slot, batches, per_batch } = stuck.consumer else fail TooLate { name: lacking }
-      if draft.approach is :cautious and is_long_shot(tubs, book.recipes[stuck.name], slot, today) {
-        long_shots += 1
-      }
-
-      if long_shots > 16 and orders.size > many_orders { fail TooLate { name: lacking } }
+      if shortcuts.is_long_shot(draft, stuck.name, slot) { long_shots += 1 }
+      if shortcuts.gives_up(long_shots, orders.size) { fail TooLate { name: lacking } }
       draft.lessons.limit(slot, batches - batches_for(stuck.short, per_batch), lacking)
       continue
     }
@@ -104,12 +92,4 @@ pub fn search(edit draft: Draft, orders: [Order]) -> Plan {
 
     return without_spare_work(book, tubs, jobs, plan)
   }
-}
-
-// If tubs that are still good have been used up, mixing earlier seldom helps. With months of orders
-// it takes minutes to try every day, so a search gives up after some of those.
-fn is_long_shot(tubs: [Tub], lacking: Recipe, slot: Slot, today: Day) -> Bool {
-  takes_weeks(lacking)
-    and slot.span.day >= today + days_affected
-    and tubs.any(tub => tub.name == lacking.name and tub.use_by >= slot.span.through)
 }

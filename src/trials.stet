@@ -2,13 +2,14 @@
 import ./bookings { Order }
 import ./draft { Draft }
 import ./lessons { Lessons }
-import ./schedule { TooLate, days_affected, many_orders, search }
+import ./schedule { TooLate, search }
+import ./shortcuts
 import ./situation { Situation }
 import ./tub { Tub }
 import ./units { Day }
 
-// Tries one set of orders after another. A search over months is redrafted for most of its weeks,
-// so each starts from what the last one that succeeded had learned about the days they share.
+// Tries one set of orders after another, and keeps the lessons and the leftovers of the last that
+// succeeded.
 pub type Trials {
   pub readonly situation: Situation,
   pub readonly lessons: Lessons = Lessons {},
@@ -22,12 +23,7 @@ pub fn Trials.new(situation: Situation) -> Trials {
 
 // The orders before `first_change` have to be those of the last trial that succeeded.
 pub fn Trials.bottleneck(edit self, orders: [Order], first_change: Day) -> Text? {
-  lessons = if orders.size > many_orders {
-    @lessons.before(first_change - days_affected)
-  } else {
-    Lessons {}
-  }
-
+  lessons = shortcuts.lessons_to_start_from(@lessons, orders.size, first_change)
   var draft = Draft(@situation, :cautious, lessons)
   plan = search(edit draft, orders) catch TooLate(late) {
     @orders_drafted += draft.attempts * orders.size
