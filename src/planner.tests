@@ -9,6 +9,7 @@ import ./ledger { Ledger }
 import ./plan { Step }
 import ./random_kitchen
 import ./night
+import ./schedule
 import ./sheet
 import ./station { Station }
 

@@ -1,5 +1,6 @@
 // Looks for portions that the rules of thumb left short, by planning them again together with their
-// rivals for the tubs. It only proposes, and a proposal counts once it has been made into a Plan.
+// rivals for the tubs. A Rescue only proposes, and `rescue_shortages` takes a proposal once it has
+// been checked and made into a Plan.
 import ./bookings { Order }
 import ./exact { Choices }
 import ./fixed_work { FixedWork }
@@ -7,6 +8,8 @@ import ./linear { Goal, Solver }
 import ./plan { Plan }
 import ./reach { Reach }
 import ./release { Released, release }
+import ./schedule { TooLate, bottleneck }
+import ./share { Cause, Share, have_same_orders, serves, to_plan }
 import ./situation { Situation }
 
 // An exact search can take any length of time, so one list gets this much of the solver's effort,
@@ -22,23 +25,123 @@ const effort_per_small_try = 1_000_000
 const effort_per_item = 500
 
 // An order's booked portions, or its others. `lacking` is what it's short of, if it is.
-pub data Request { order: Order, planned: Int, is_booked: Bool, lacking: Text? }
+data Request { order: Order, planned: Int, is_booked: Bool, lacking: Text? }
 
 // The portions for each request, and the work that makes them possible.
-pub data Proposal { planned: List<Int>, work: FixedWork }
+data Proposal { planned: List<Int>, work: FixedWork }
 
-pub type Rescue {
+// A booked portion is only lost if a booking that comes before it has gained one.
+spec fn is_fair_change(before: [Share], after: [Share]) -> Bool {
+  after.size == before.size and every at, share in before {
+    if after[at].planned < min(share.planned, share.booked) {
+      any earlier in 0..at {
+        before[earlier].planned < min(after[earlier].planned, before[earlier].booked)
+      }
+    }
+  }
+}
+
+// Gives each shortage in turn, the booked ones first, whatever more an exact search can find for
+// it.
+pub fn rescue_shortages(situation: Situation, edit shares: List<Share>, take plan: Plan) -> Plan {
+  proved require serves(plan, shares, situation)
+  claim if succeeds { serves(result, shares, situation) }
+  claim if succeeds {
+    have_same_orders(shares, old shares) and is_fair_change(old shares, shares)
+  }
+
+  before = copy shares
+  var rescue = Rescue(situation), requests = requests_of(shares)
+  for at in 0..requests.size {
+    invariant serves(plan, shares, situation)
+    invariant have_same_orders(shares, before) and is_fair_change(before, shares)
+
+    proposal = rescue.propose(plan, requests, at) else continue
+    changed = with_portions(before, proposal.planned, shares[at % shares.size].cause)
+    orders = to_plan(changed, changed.size)
+    plan = schedule.plan_all(situation, orders, proposal.work) catch TooLate(_) { continue }
+
+    shares = changed
+    requests = requests_of(shares)
+  }
+
+  // What's lacking for one more portion may now be something else.
+  for at, edit share in shares {
+    if share.planned == before[at].planned { continue }
+    one = Order { ..share.order, portions: 1 }
+    if bottleneck(Situation { ..situation, tubs: plan.tubs }, [one]) is some(name) {
+      share.cut(share.planned, name)
+    }
+  }
+
+  plan
+}
+
+// Returns a request for each share's booked portions, and then one for the rest of each.
+fn requests_of(shares: [Share]) -> List<Request> {
+  var booked = List<Request>(), others = List<Request>()
+  for share in shares {
+    Share { order, planned, .. } = share
+    lacking: Text? = if share.cause is some(:too_late(name)) { name } else { none }
+    booked.push(Request {
+      order: Order { ..order, portions: share.booked },
+      planned: min(planned, share.booked),
+      is_booked: true,
+      lacking: if planned < share.booked { lacking } else { none },
+    })
+
+    others.push(Request {
+      order: Order { ..order, portions: order.portions - share.booked },
+      planned: max(planned - share.booked, 0),
+      is_booked: false,
+      lacking: if share.booked <= planned < order.portions { lacking } else { none },
+    })
+  }
+
+  booked + others
+}
+
+// Gives the shares what's `planned` for their requests. Any that's newly short has this `cause`.
+fn with_portions(before: [Share], planned: [Int], cause: Cause?) -> List<Share> {
+  claim have_same_orders(result, before) and is_fair_change(before, result)
+
+  var shares = List<Share>(), has_gained = false
+  spec var gainer = 0
+  for at, share in before {
+    invariant if has_gained {
+      0 <= gainer < at
+        and before[gainer].planned < min(shares[gainer].planned, before[gainer].booked)
+    }
+
+    portions = planned[at] + planned[before.size + at]
+    if not 0 <= portions <= share.order.portions { panic("no request gets more than it wants") }
+    if portions < min(share.planned, share.booked) and not has_gained {
+      panic("a booked portion only gives way to an earlier one")
+    }
+
+    if not has_gained and share.planned < min(portions, share.booked) {
+      has_gained = true
+      spec gainer = at
+    }
+
+    shares.push(share.replanned(portions, cause))
+  }
+
+  shares
+}
+
+type Rescue {
   situation: Situation,
   reach: Reach,
   components: Map<Size, Set<Text>> = Map(),  // What each request may compete for.
   effort_left: Int = effort_per_list,
 }
 
-pub fn Rescue.new(situation: Situation) -> Rescue { Rescue { situation, reach: Reach(situation) } }
+fn Rescue.new(situation: Situation) -> Rescue { Rescue { situation, reach: Reach(situation) } }
 
 // Tries to plan more of one request, at the cost of none but those after it. The `plan` serves what
 // the requests have so far, and they have to be the same ones each time.
-pub fn Rescue.propose(edit self, plan: Plan, requests: [Request], at: Size) -> Proposal? {
+fn Rescue.propose(edit self, plan: Plan, requests: [Request], at: Size) -> Proposal? {
   request = requests[at]
   lacking = try request.lacking
   if @effort_left <= -overdraft or @reach.most_portions(request.order) <= F64(request.planned) {
