@@ -9,7 +9,7 @@ import ./plan { Plan }
 import ./reach { Reach }
 import ./release { Released, release }
 import ./schedule { TooLate, bottleneck }
-import ./share { Cause, Share, have_same_orders, serves, to_plan }
+import ./share { Cause, Guests, Share, have_same_orders, serves, to_plan }
 import ./situation { Situation }
 
 // An exact search can take any length of time, so one list gets this much of the solver's effort,
@@ -21,14 +21,34 @@ const effort_per_list = 150_000_000
 const overdraft = 200_000_000
 const effort_per_small_try = 1_000_000
 
-// What it costs, in the same units, to go over a request, a plan's step or a problem's unknown.
+// What it costs, in the same units, to go over a part, a plan's step or a problem's unknown.
 const effort_per_item = 500
 
-// An order's booked portions, or its others. `lacking` is what it's short of, if it is.
-data Request { order: Order, planned: Int, is_booked: Bool, lacking: Text? }
+// The booked portions of the share `at`, or its others.
+data Part { guests: Guests, at: Size }
 
-// The portions for each request, and the work that makes them possible.
-data Proposal { planned: List<Int>, work: FixedWork }
+// Booked parts have first call on the tubs, and within each kind, the earlier shares do.
+fn Part.rank(self) -> (Bool, Size) { (@guests is :walk_ins, @at) }
+
+// Returns every part of the shares, by rank.
+fn parts_in_order(shares: [Share]) -> List<Part> {
+  Guests.all.flat_map(guests => List.filled_by(shares.size, at => Part { guests, at }))
+}
+
+fn Part.wanted(self, shares: [Share]) -> Order {
+  Order { ..shares[@at].order, portions: shares[@at].wanted_by(@guests) }
+}
+
+fn Part.planned(self, shares: [Share]) -> Int { shares[@at].planned_for(@guests) }
+
+// The portions for every part, by rank, and the work that makes them possible.
+data Proposal { planned: Map<Part, Int>, work: FixedWork }
+
+// Lists compare as words do in a dictionary. So the first part that the two proposals treat
+// differently decides, however many portions the parts after it gain or lose.
+fn Proposal.is_better_than(self, other: Proposal) -> Bool {
+  @planned.values() > other.planned.values()
+}
 
 // A booked portion is only lost if a booking that comes before it has gained one.
 spec fn is_fair_change(before: [Share], after: [Share]) -> Bool {
@@ -51,18 +71,16 @@ pub fn rescue_shortages(situation: Situation, edit shares: List<Share>, take pla
   }
 
   before = copy shares
-  var rescue = Rescue(situation), requests = requests_of(shares)
-  for at in 0..requests.size {
+  var rescue = Rescue(situation)
+  for part in parts_in_order(before) {
     invariant serves(plan, shares, situation)
     invariant have_same_orders(shares, before) and is_fair_change(before, shares)
 
-    proposal = rescue.propose(plan, requests, at) else continue
-    changed = with_portions(before, proposal.planned, shares[at % shares.size].cause)
+    proposal = rescue.propose(plan, shares, part) else continue
+    changed = with_portions(before, proposal.planned, shares[part.at].cause)
     orders = to_plan(changed, changed.size)
     plan = schedule.plan_all(situation, orders, proposal.work) catch TooLate(_) { continue }
-
     shares = changed
-    requests = requests_of(shares)
   }
 
   // What's lacking for one more portion may now be something else.
@@ -77,32 +95,8 @@ pub fn rescue_shortages(situation: Situation, edit shares: List<Share>, take pla
   plan
 }
 
-// Returns a request for each share's booked portions, and then one for the rest of each.
-fn requests_of(shares: [Share]) -> List<Request> {
-  var booked = List<Request>(), others = List<Request>()
-  for share in shares {
-    Share { order, planned, .. } = share
-    lacking: Text? = if share.cause is some(:too_late(name)) { name } else { none }
-    booked.push(Request {
-      order: Order { ..order, portions: share.booked },
-      planned: min(planned, share.booked),
-      is_booked: true,
-      lacking: if planned < share.booked { lacking } else { none },
-    })
-
-    others.push(Request {
-      order: Order { ..order, portions: order.portions - share.booked },
-      planned: max(planned - share.booked, 0),
-      is_booked: false,
-      lacking: if share.booked <= planned < order.portions { lacking } else { none },
-    })
-  }
-
-  booked + others
-}
-
-// Gives the shares what's `planned` for their requests. Any that's newly short has this `cause`.
-fn with_portions(before: [Share], planned: [Int], cause: Cause?) -> List<Share> {
+// Gives the shares what's `planned` for their parts. Any that's newly short has this `cause`.
+fn with_portions(before: [Share], planned: Map<Part, Int>, cause: Cause?) -> List<Share> {
   claim have_same_orders(result, before) and is_fair_change(before, result)
 
   var shares = List<Share>(), has_gained = false
@@ -113,8 +107,8 @@ fn with_portions(before: [Share], planned: [Int], cause: Cause?) -> List<Share> 
         and before[gainer].planned < min(shares[gainer].planned, before[gainer].booked)
     }
 
-    portions = planned[at] + planned[before.size + at]
-    if not 0 <= portions <= share.order.portions { panic("no request gets more than it wants") }
+    portions = planned[Part { guests: :booked, at }] + planned[Part { guests: :walk_ins, at }]
+    if not 0 <= portions <= share.order.portions { panic("no part gets more than it wants") }
     if portions < min(share.planned, share.booked) and not has_gained {
       panic("a booked portion only gives way to an earlier one")
     }
@@ -133,36 +127,32 @@ fn with_portions(before: [Share], planned: [Int], cause: Cause?) -> List<Share> 
 type Rescue {
   situation: Situation,
   reach: Reach,
-  components: Map<Size, Set<Text>> = Map(),  // What each request may compete for.
+  components: Map<Size, Set<Text>> = Map(),  // What each share may compete for.
   effort_left: Int = effort_per_list,
 }
 
 fn Rescue.new(situation: Situation) -> Rescue { Rescue { situation, reach: Reach(situation) } }
 
-// Tries to plan more of one request, at the cost of none but those after it. The `plan` serves what
-// the requests have so far, and they have to be the same ones each time.
-fn Rescue.propose(edit self, plan: Plan, requests: [Request], at: Size) -> Proposal? {
-  request = requests[at]
-  lacking = try request.lacking
-  if @effort_left <= -overdraft or @reach.most_portions(request.order) <= F64(request.planned) {
+// Tries to plan more of one part, at the cost of none but those after it. The `plan` serves what
+// the shares have so far, and they have to be for the same orders each time.
+fn Rescue.propose(edit self, plan: Plan, shares: [Share], part: Part) -> Proposal? {
+  lacking = try shares[part.at].lacking_for(part.guests)
+  if @effort_left <= -overdraft
+      or @reach.most_portions(part.wanted(shares)) <= F64(part.planned(shares)) {
     return none
   }
 
-  // Most shortages are settled with little effort, so each may have several times its share.
-  waiting = requests[at..].count(each => {
-    each.lacking is not none and each.is_booked == request.is_booked
-  })
-
+  waiting = shares[part.at..].count(share => share.lacking_for(part.guests) is not none)
   reserve = @effort_left - @effort_left / (waiting / 4).clamp(2, 50)
 
   // A small problem is far quicker to solve, so the closest rivals are tried first.
-  rivals = @rivals(requests, at, lacking)
+  rivals = @rivals(shares, part, lacking)
   var best: Proposal? = none, count = 8
   loop {
     effort_before = @effort_left
-    group = (rivals.first_items(count) + [at]).sorted()
-    if @replan(plan, requests, group, at, reserve) is some(found) {
-      if found.planned > (best?.planned else []) { best = found }
+    group = (rivals.first_items(count) + [part]).sorted_by(member => member.rank())
+    if @replan(plan, shares, group, part, reserve) is some(found) {
+      if best.map(so_far => found.is_better_than(so_far)) else true { best = found }
     }
 
     can_afford_more = @effort_left - reserve > 2 * (effort_before - @effort_left)
@@ -171,61 +161,64 @@ fn Rescue.propose(edit self, plan: Plan, requests: [Request], at: Size) -> Propo
   }
 }
 
-// Returns the planned requests that compete with this one: first for what it lacks, then for
-// anything that those need, and so on. Of each kind, the closest in time come first.
-fn Rescue.rivals(edit self, requests: [Request], at: Size, lacking: Text) -> List<Size> {
-  @effort_left -= effort_per_item * requests.size
-  var others = List<Size>()
-  for other, request in requests {
-    if other != at and request.planned == 0 { continue }
-    if not @components.has(other) { @components[other] = @reach.scarce_components(request.order) }
-    if other != at and not @components[other].is_empty() { others.push(other) }
+// Returns the planned parts that compete with this one: first for what it lacks, then for anything
+// that those need, and so on. Of each kind, the closest in time come first.
+fn Rescue.rivals(edit self, shares: [Share], part: Part, lacking: Str) -> List<Part> {
+  parts = parts_in_order(shares)
+  @effort_left -= effort_per_item * parts.size
+  var others = List<Part>()
+  for other in parts {
+    if other != part and other.planned(shares) == 0 { continue }
+    if not @components.has(other.at) {
+      @components[other.at] = @reach.scarce_components(shares[other.at].order)
+    }
+
+    if other != part and not @components[other.at].is_empty() { others.push(other) }
   }
 
-  others.sort_by(other => (requests[other].order.day - requests[at].order.day).abs())
-  var contested = Set.of([lacking]), rivals = List<Size>()
+  others.sort_by(other => (shares[other.at].order.day - shares[part.at].order.day).abs())
+  var contested: Set<Text> = Set.of([lacking]), rivals = List<Part>()
   loop {
     known = contested.size
-    joining = others.filter(other => @components[other].has_any(contested))
-    others.retain(other => not @components[other].has_any(contested))
+    joining = others.filter(other => @components[other.at].has_any(contested))
+    others.retain(other => not @components[other.at].has_any(contested))
     rivals.extend(joining)
-    for member in joining + [at] { contested.add_all(@components[member]) }
+    for member in joining + [part] { contested.add_all(@components[member.at]) }
     if contested.size == known { return rivals }
   }
 }
 
-// Plans a group of requests afresh, from what the others leave. It stops at the `reserve` of
-// effort.
+// Plans a group of parts afresh, from what the others leave. It stops at the `reserve` of effort.
 fn Rescue.replan(
   edit self,
   plan: Plan,
-  requests: [Request],
-  group: [Size],
-  at: Size,
+  shares: [Share],
+  group: [Part],
+  part: Part,
   reserve: Int,
 ) -> Proposal? {
-  members = group.map(member => requests[member])
-  freed = members.map(member => Order { ..member.order, portions: member.planned })
+  freed = group.map(member => Order { ..shares[member.at].order, portions: member.planned(shares) })
   Released { work, spare } = release(edit @reach, @situation.tubs, plan, freed)
   var reach = Reach(Situation { ..@situation, tubs: spare })
-  choices = Choices(edit reach, members.map(member => member.order))
+  choices = Choices(edit reach, group.map(member => member.wanted(shares)))
   @effort_left -= effort_per_item * (plan.steps.size + 4 * choices.problem.size())
   allowance = max(@effort_left - reserve, effort_per_small_try)
   if choices.problem.effort_to_start() > allowance / 2 { return none }
 
   var search = Search { solver: Solver(choices.problem), unknowns: choices.portions, allowance }
 
-  is_better = search.share_out(members, group.count(member => member < at))
+  is_better = search.share_out(shares, group, group.count(member => member.rank() < part.rank()))
   @effort_left -= search.solver.effort
   if not is_better { return none }
 
-  var proposal = Proposal { planned: requests.map(request => request.planned), work }
+  planned = Map.of(parts_in_order(shares), each => (each, each.planned(shares)))
+  var proposal = Proposal { planned, work }
   for position, member in group { proposal.planned[member] = search.portions[position] }
   choices.add_work(search.answer, edit proposal.work)
   proposal
 }
 
-// `answer` is a way to serve the `portions` of each request.
+// `answer` is a way to serve the `portions` of each part in a group.
 type Search {
   solver: Solver,
   unknowns: List<Size>,
@@ -235,12 +228,12 @@ type Search {
   has_given_up: Bool = false,
 }
 
-// Gives the request `at` all that the earlier ones leave, and then each later one as much as is
-// left of what it had. Returns false if that's no better than before.
-fn Search.share_out(edit self, requests: [Request], at: Size) -> Bool {
-  had = requests.map(request => request.planned)
+// Gives the group's part `at` all that the earlier ones leave, and then each later one as much as
+// is left of what it had. Returns false if that's no better than before.
+fn Search.share_out(edit self, shares: [Share], group: [Part], at: Size) -> Bool {
+  had = group.map(member => member.planned(shares))
   @portions = had[..=at] + List.filled(had.size - at - 1, 0)
-  @raise(at, requests[at].order.portions)
+  @raise(at, group[at].wanted(shares).portions)
   if @portions[at] == had[at] { return false }
 
   if not @fits(@portions[..=at] + had[at + 1..], :any) {
@@ -249,7 +242,7 @@ fn Search.share_out(edit self, requests: [Request], at: Size) -> Bool {
       @raise(later, had[later])
 
       // A booked portion is only taken away if it's known to be in the way.
-      if @has_given_up and requests[later].is_booked and @portions[later] < had[later] {
+      if @has_given_up and group[later].guests is :booked and @portions[later] < had[later] {
         return false
       }
     }

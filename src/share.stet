@@ -24,6 +24,34 @@ pub fn Share.new(order: Order, booked: Int, cause: Cause?) -> Share {
   Share { order, booked, planned: if cause is none { order.portions } else { 0 }, cause }
 }
 
+// What's planned of a share goes to its booked guests first.
+pub type Guests = booked | walk_ins
+
+pub fn Share.wanted_by(self, guests: Guests) -> Int {
+  match guests {
+    :booked => @booked
+    :walk_ins => @order.portions - @booked
+  }
+}
+
+pub fn Share.planned_for(self, guests: Guests) -> Int {
+  match guests {
+    :booked => min(@planned, @booked)
+    :walk_ins => max(@planned - @booked, 0)
+  }
+}
+
+// Returns the component that's lacking, if the next portion would be for these guests.
+pub fn Share.lacking_for(self, guests: Guests) -> Str? {
+  some(:too_late(component)) = @cause else return none
+  is_next = match guests {
+    :booked => @planned < @booked
+    :walk_ins => @booked <= @planned < @order.portions
+  }
+
+  if is_next { component } else { none }
+}
+
 pub fn Share.set_planned(edit self, portions: Int) {
   proved require @granted <= portions <= @order.portions
 
