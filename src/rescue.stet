@@ -24,6 +24,23 @@ const effort_per_small_try = 1_000_000
 // What it costs, in the same units, to go over a part, a plan's step or a problem's unknown.
 const effort_per_item = 500
 
+// Most shortages are settled with little effort, so each may spend several times an even share of
+// what's left. But it never gets over half, so that some is left for the next, or under a fiftieth,
+// so that it has a chance among hundreds. These are judgments, and changing one changes some lists.
+const even_shares_allowed = 4
+const smallest_divisor = 2
+const largest_divisor = 50
+
+// A small problem is far quicker to solve, so a shortage is tried with this many of its closest
+// rivals, and then with several times as many while there's effort for it.
+const first_rivals = 8
+const rivals_growth = 4
+
+// Returns what one shortage may spend, if this many of its kind are `waiting`, counting itself.
+fn effort_for_one(effort_left: Int, waiting: Int) -> Int {
+  effort_left / (waiting / even_shares_allowed).clamp(smallest_divisor, largest_divisor)
+}
+
 // The booked portions of the share `at`, or its others.
 data Part { guests: Guests, at: Size }
 
@@ -143,11 +160,9 @@ fn Rescue.propose(edit self, plan: Plan, shares: [Share], part: Part) -> Proposa
   }
 
   waiting = shares[part.at..].count(share => share.lacking_for(part.guests) is not none)
-  reserve = @effort_left - @effort_left / (waiting / 4).clamp(2, 50)
-
-  // A small problem is far quicker to solve, so the closest rivals are tried first.
+  reserve = @effort_left - effort_for_one(@effort_left, waiting)
   rivals = @rivals(shares, part, lacking)
-  var best: Proposal? = none, count = 8
+  var best: Proposal? = none, count = first_rivals
   loop {
     effort_before = @effort_left
     group = (rivals.first_items(count) + [part]).sorted_by(member => member.rank())
@@ -157,7 +172,7 @@ fn Rescue.propose(edit self, plan: Plan, shares: [Share], part: Part) -> Proposa
 
     can_afford_more = @effort_left - reserve > 2 * (effort_before - @effort_left)
     if count >= rivals.size or not can_afford_more { return best }
-    count *= 4
+    count *= rivals_growth
   }
 }
 

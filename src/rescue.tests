@@ -28,3 +28,9 @@ test "one more portion for an earlier part is better than any number for later o
   expect not proposal([4, 4], [2, 6]).is_better_than(proposal([4, 4], [3, 0]))
   expect not proposal([4, 4], [3, 0]).is_better_than(proposal([4, 4], [3, 0]))
 }
+
+test effort_for_one {
+  1000, 1   => 500
+  1000, 40  => 100
+  1000, 999 => 20
+}
