@@ -1,26 +1,53 @@
 # pastry
 
-Carries a pastry station's creams, doughs and sauces from day to day. Each night you enter what was made, served and thrown out, and any new reservations. It remembers every dated tub, and prints tomorrow's list: what's short, what to discard, thaw and use first, and what to make, in order and in whole batches.
+This program tells a pastry station what to prepare each morning, for desserts whose creams, doughs and sauces take days to make. You write down your recipes once. Each night you enter what was made, served and thrown out, and any new reservations. The program remembers every dated tub, and prints tomorrow's list, which says what is short, what to discard, thaw and use first, and what to make, in order and in whole batches.
 
 ## Try it
 
+From the top of this project, build the program, copy the example kitchen and enter its Friday night:
+
     stet build -o tmp/pastry
     cp -r example tmp/station && cd tmp/station
-    ../pastry night friday.txt     # enter Friday, and get Saturday's list
-    ../pastry plan                 # print the list again
-    ../pastry sheet > saturday.txt # draft Saturday's entry, to correct by hand
+    ../pastry night friday.txt
+
+It prints the labels to write tonight, and then Saturday's list. Here is part of that list, and [example/saturday.list](example/saturday.list) has all of it.
+
+    MORNING LIST for Sat 9 Jan 2027
+
+    SHORT
+      Sat 9 Jan  millefeuille  only 6 of 8  no more puff pastry can be ready in time
+
+    THAW
+      #2  puff pastry  1,000 g  ready Sun 10 Jan, use by Mon 11 Jan
+
+    USE FIRST
+      #1  puff pastry       480 g  use by today, 60 g to spare
+      ...
+
+    MAKE, in this order
+      1. sweet dough, 1 batch (800 g): ready Sun 10 Jan, use by Tue 12 Jan
+            380 g  flour
+      ...
+
+The list ends with what to set aside for service, and with the work for the next six days. On Saturday night, have the program draft your entry from the list. Change the draft to what really happened, add any new bookings, and enter it to get Sunday's list:
+
+    ../pastry sheet > saturday.txt
     ../pastry night saturday.txt
-    ../pastry tubs                 # list every tub
-    ../pastry week                 # list what's expected and booked
-    ../pastry undo                 # take back the latest entry
 
-[example/saturday.list](example/saturday.list) is that first list. A kitchen is a folder with your `recipes.txt`, beside which the program keeps `kitchen.json`. Run it there, or pass `-k FOLDER`. `night --more` adds to a night that's been entered, as for a late booking. `plan DATE` and `sheet DATE` start on a later open day, if no dessert is expected before it.
+There are four other commands:
 
-It exits with 1 for a mistake in what it read, 2 for a wrong option or a file that it can't reach, and 3 if its output was lost.
+    ../pastry plan    # print the list again
+    ../pastry tubs    # list every tub
+    ../pastry week    # list the guests who are expected and booked
+    ../pastry undo    # take back the latest entry
 
-## recipes.txt
+A kitchen is a folder with your `recipes.txt`, beside which the program keeps `kitchen.json`. Run it there, or pass `-k FOLDER`. Nights are entered in order, and `night --more` adds to the last one, as for a late booking. `plan DATE` and `sheet DATE` start on a later open day, if no dessert is expected before it.
 
-See [example/recipes.txt](example/recipes.txt). Weights are in `g` or `kg`, and a line that begins with `#` is a comment.
+The program exits with 1 for a mistake in what it read, 2 for a wrong option or a file that it can't reach, and 3 if its output was lost.
+
+## Your recipes
+
+[example/recipes.txt](example/recipes.txt) shows a whole file. Weights are in `g` or `kg`, and a line that begins with `#` is a comment.
 
 | Line | Meaning |
 |-|-|
@@ -38,7 +65,7 @@ See [example/recipes.txt](example/recipes.txt). Weights are in `g` or `kg`, and 
 
 ## A night's entry
 
-See [example/friday.txt](example/friday.txt). It begins with `night 2027-01-08`, and then has the day's lines in the order that they happened. A tub is `#3`, or `new sweet dough` for the one made that day. A line that begins with `#` is a comment, unless a digit comes next.
+An entry, such as [example/friday.txt](example/friday.txt), begins with `night 2027-01-08`, and then has the day's lines in the order that they happened. A tub is `#3`, or `new sweet dough` for the one made that day. A line that begins with `#` is a comment, unless a digit comes next.
 
 | Line | Meaning |
 |-|-|
@@ -60,7 +87,7 @@ Give one total for a day's covers, and one for each dessert. An entry that books
 
 ## A usual week
 
-Add this to the example's recipes.txt:
+You can say how many guests to expect on each weekday. Add these lines to the example's recipes.txt:
 
     usual monday closed
     usual tuesday 20 covers
@@ -81,69 +108,68 @@ After Friday's entry, `pastry week` then prints the next seven days. Any later d
       Thu 14 Jan  30 covers (0 booked)
       Fri 15 Jan  50 covers (0 booked)
 
-An open day is planned for the larger of its usual and its booked covers, with preorders on top. When stock is scarce, all booked portions come first, even those on later days. A shortage such as `only 6 of 12 (8 booked)` counts both kinds.
+An open day is planned for the larger of its usual and its booked covers, with preorders on top. The guests who are expected but haven't booked are called the usual trade. A shortage such as `only 6 of 12 (8 booked)` counts the portions for both kinds of guest.
 
 Nothing is made, taken out of the freezer or served on a closed day, though tubs go on resting, thawing and aging. Its work moves to the latest earlier open day that will do, and if nothing would last, the portions are short. "Tomorrow" is the next open day, and USE FIRST has whatever would expire before the one after it. A closed night needs no entry.
 
 A closed day can't be booked, and a booked day can't be closed by `expect` until its bookings are set to 0. If you close a weekday in recipes.txt, any date that's already booked stays open, with no usual covers.
 
-## What's proved, and what's only tested
+## What to watch out for
 
-Proved of the plan behind each list, for any recipes, tubs, bookings and usual week:
-- It starts from the tubs on record. Their ready and use-by dates change only if it thaws them, always in the fridge, and any other tub is one that it makes, in whole batches.
-- No step takes from a tub that is frozen, or on a day before its ready date or after its use-by date.
-- Each step takes from tubs exactly what its recipe or its plates call for.
-- What the steps take from a tub, plus what's left, is exactly what it held. So no gram is promised twice.
-- No step falls on a closed day. Working out which days are closed is only tested.
-- Every portion that's expected in the list's seven days, booked or not, is either planned or reported as short. For later days, that's only tested. A shortage may be needless: see "Where the plan falls short".
+- Correcting an earlier night can renumber tubs that are already labeled. If you undo it and add a forgotten batch, the tubs after that one get new numbers, with no warning. Check your labels, and any later entries, against `pastry tubs`.
+- `--more` can record the same lines twice, so give it only the new ones. With a later date, it begins a new night, so head a late booking with the last night that you entered. `undo` takes back either mistake.
+- Renaming a recipe strands its tubs. They stay on record under the old name, and nothing is made or served from them.
+- Labels print their dates with no year, as does `week`. Take care with anything that keeps for a year, and with the year of a booking.
+- recipes.txt can't be a link to a file outside its folder.
+- A dessert whose first word is `cover` or `covers` can't be preordered.
 
-Proved of a tub's dates, both in a plan and in a night's entry:
-- A tub that's made is ready only after its recipe's rest, and lasts no longer than the recipe keeps. If the recipe inherits dates, the tub expires no later than any tub that was drawn on or named after `from`.
-- A tub that has been frozen is ready only after it has thawed and had the rest that it still needed.
-- A tub gains no life but its nights in the freezer, so it ages as it thaws. It never outlasts its freezer date.
-- A frozen tub counts as lost just when it would expire before it's ready, if thawed in the fridge.
-- No line of an entry makes an inherited date later. That date goes with any grams that are frozen apart or remixed, and a remix has the earlier own last day and the earlier inherited date.
-- A tub's use-by date is the earlier of its own last day and any inherited date. While it's frozen, its freezer date stands in for the first. Only the freezer makes its own last day later.
+## When something is short
 
-Proved of a night's entry, once its words have been read:
-- Making or serving takes exactly what's called for out of the tubs, and only from those that are good that day. Freezing and remixing neither gain nor lose a gram.
-- It never assumes that a tub went into an inheriting recipe if the mix would then expire before it has rested. You have to name a tub of that ingredient.
-- The bench gives any frozen tub just the use-by date that the fridge would. It skips the nights of thawing, but not any resting that the tub still needs.
-- An entry is never for an earlier night than the last one, and is for the same night only with `--more`. Nothing stops `--more` from recording the same lines twice.
+Booked portions come first, even those on later days. After that, earlier days come first, and then the order of desserts in recipes.txt. The program plans by rules of thumb, and if they leave portions short, an exact search tries other days and amounts to thaw and mix. A shortage can still be needless, or fall out of that order, in these ways:
 
-What the proofs leave out:
-- The text that's read, printed and saved. So it's only tested that a line acts on the right tub, amount, day and recipe, that its `use by` date is applied, and that only `on the bench` skips the thawing.
-- Tubs that an older version of the program froze. One may not age as it thaws. On the bench, the resting that it still needs is worked out from its recipe, and can come out too short if that has changed since.
-- That a remix notices a recipe that has been changed to inherit.
-- That a fair entry is accepted, that no work is planned for a day that's past, and that planning always finishes without a panic.
-
-Only tested, on examples and on hundreds of random kitchens. These are checked against a ledger that's kept apart from the program ([src/ledger.tests](src/ledger.tests)), which a model cook works from:
-- Recipes are read as written. Each kind of line is accepted or refused when it should be, and leaves every tub with the right weight and dates, even after the recipes change.
-- A tub that's `found` frozen has just the dates of one that's `made` and then frozen.
-- Every figure that an entry books is recorded, or the entry is refused at the first line that repeats another.
-- Each day is open or closed, and has the covers, that its `usual`, `expect` and `booked` lines say.
-- No booked portion is short that the same list would have planned without the usual trade. Over several days, the usual trade can still cost one.
-- The steps come in a workable order, no batch or thaw goes unused, and no portion is short if there's time to make it from scratch on the open days.
-- In kitchens of up to five recipes and eight days of bookings, no booked portion is short if a cook who works at random could serve it and all that come before it ([src/witness.tests](src/witness.tests)). Nor is one that the rules of thumb would fit in, one order at a time.
-- For one order of a dessert whose shells are baked from up to four tubs of dough, every tub that could reach the plate is counted. That's tested only with tubs that divide into whole batches.
-- A later day enters the plan just when a mix or a thaw for it could fall within the week. Only a booking that can't be made from scratch comes in sooner.
-- The printed list has the right tub numbers, weights and dates in every section, and DISCARD has just the tubs that can't be used any more. LABEL TONIGHT and `tubs` agree with the ledger too, after saving and loading.
-- The sheet records just what the list said to do. A chef who follows it can enter each night.
-
-Only tested on examples: the wording of refusals, the component that's blamed for a shortage, how columns line up, skipping a night, `week`, that work moves no earlier than a closure calls for, keeping a frozen tub for a booking after a closure, how long a list takes, the shortcuts for months of orders, opening an older kitchen.json, undo, and saving a night whole or not at all despite crashes and other runs.
-
-Checked on each run: kitchen.json is well formed and has no impossible date or tub number, and each label follows from its tub's dates. Any other plausible wrong value in it isn't noticed. And the exact search takes a booked portion away only if a booking that comes before it gains one.
-
-## Where the plan falls short
-
-The schedule comes from rules of thumb. If they leave portions short, an exact search plans each shortage again with the orders that compete for its tubs, and weighs every day to thaw each tub and every number of batches on each day. A shortage can still be needless where these limits stop it:
-- The exact search has a fixed amount of work for each list, about a third of a second, and booked portions have first call on it. It starts with the eight closest rivals, and takes in more while it can afford to. So it can miss a plan that moves dozens of orders, or that shares out a dozen frozen tubs almost to the gram. With a hundred shortages or more, it may not get to the last ones.
-- A recipe is mixed at most once a day, so that "today's batch" is one tub. If it inherits dates, that mix has to last for all its uses.
-- The plan never freezes or remixes a tub, or thaws one on the bench.
+- The exact search gets about a third of a second's work for each list, and spends it on bookings first. It can miss a plan that moves dozens of orders, or that shares out a dozen frozen tubs almost to the gram. With a hundred shortages or more, it may not reach the last ones.
+- A recipe is mixed at most once a day. If it inherits dates, that one mix has to last for all its uses.
+- The list never asks you to freeze or remix a tub, or to thaw one on the bench.
 - Tubs aren't kept for a booking whose work is beyond the week, if the rules of thumb can't make even one portion of it.
-- With over 300 orders to plan, as when something rests for months, an order isn't weighed against work from more than two weeks before it. If something that rests for over two weeks runs out, and trying every later order would take seconds, most are judged by what the others leave over. Then the usual trade may go short on the day before a booking, though that booking's batch could have been made a day early, and its leftovers go to the next day's usual trade.
+- Each list is planned afresh, so a booking that was planned in full can come up short on a later day. Over several days, the usual trade can cost a booked portion.
+- Something that rests for months can leave over 300 orders to plan, counting each dessert on each day. The program then saves time by not rethinking work from more than two weeks before an order. If something that rests for over two weeks runs out, it may stop trying earlier days, and judge later orders by what is left over. These shortcuts for long rests can misplace or overstate a far-off shortage of the usual trade. For example, one day's walk-ins may go short while the next day's are served. They aren't known to cost a booked portion, but that isn't proved.
 
-Also:
-- Each list is planned afresh, so a booking that was planned in full can meet one of those limits on a later day.
-- It doesn't always find the least waste. Rarely, it mixes something a day early, so that a booking beyond the week adds a batch to a day that an earlier list showed.
-- With 150 recipes and a year of reservations, a list takes about a second or less, or about five if a weekly closure leaves most desserts short. If something that rests for six months will run out before more is ready, it takes about one, or several with bookings on every day or a much longer menu.
+The list doesn't always find the least waste. Rarely, a booking beyond the week adds a batch to a day that an earlier list showed.
+
+With 150 recipes and a year of reservations, a list takes about a second, or five if a weekly closure leaves most desserts short. If something that rests for six months runs out, it takes about one, or several with daily bookings or a long menu.
+
+## What is proved, and what is only tested
+
+A proof covers every possible kitchen, while a test covers only those that were tried.
+
+**These are proved of the plan behind each list:**
+- It starts from the tubs on record, and changes their dates only by thawing them in the fridge. It makes whole batches, and takes just what each recipe or plate calls for.
+- It never uses a tub that is frozen, resting or expired, and never promises the same gram twice.
+- It has no work or service on a closed day. Working out which days are closed is only tested.
+- Every portion that is expected in its seven days is either planned or reported as short. For later days, that is only tested.
+
+**These are proved of a tub's dates:**
+- A tub that is made is ready only after its rest, and lasts no longer than its recipe keeps. If the recipe inherits dates, it doesn't outlast any tub that was drawn on or named after `from`.
+- Its use-by date is never after an inherited date, and no freezing, thawing or remixing makes an inherited date later. A remix has the earlier use-by date of the two.
+- A frozen tub gains no life but its nights in the freezer, and never outlasts its freezer date. It is ready only once it has thawed and finished its rest, and counts as lost just when it would expire before that in the fridge.
+- The bench gives the use-by date that the fridge would, and skips no rest.
+
+**These are proved of a night's entry:**
+- Making or serving takes just what is called for, from tubs that are good that day. Freezing and remixing neither gain nor lose a gram.
+- It never assumes that you used a tub whose date would make a mix expire before it has rested. You have to name the tub that went in.
+- It is never for an earlier night than the last, and is for the same night only with `--more`.
+
+**The proofs leave these out:**
+- They don't cover the text that is read, printed and saved. So it is only tested that a line acts on the right tub, amount, day and recipe, with its `use by` date and its way of thawing.
+- They don't cover tubs that an older version of the program froze. Such a tub may not age as it thaws, and its rest after the bench can be too short if its recipe has changed.
+- They don't show that a remix notices a recipe that was changed to inherit, that a fair entry is accepted, that no work is planned for a past day, or that planning always finishes without a crash.
+
+**These are only tested,** on hundreds of random kitchens, with [a separate ledger](src/ledger.tests) and a model cook:
+- Recipes and entries are read as written, and refused when they should be. Tubs, bookings, covers and closed days come out right, even after the recipes change.
+- The list, the labels and the sheet have the right tubs, weights and dates. The work is in a workable order, begins in time, and has no unused batch or thaw.
+- No portion is short if there is time to make it from scratch, and no booked portion is short that the same list would have planned without the usual trade.
+- In kitchens of up to five recipes and eight days, the list serves bookings at least as well as [a cook who works at random](src/witness.tests), or as the rules of thumb do one order at a time. For one order from up to four tubs of dough, in whole batches, every usable tub is counted.
+
+Everything else is tested on examples at most. That includes the wording and layout, the component that is blamed for a shortage, skipped nights, `week`, `undo`, how early a closure moves work and which tubs are kept for after it, speed, the shortcuts, older files, and saving a night whole or not at all despite crashes and other runs.
+
+**These are checked on each run:** kitchen.json has to be well formed, with no impossible date or tub number and no label that disagrees with its tub's dates. Any other wrong value in it goes unnoticed. The exact search may take a booked portion away only if a booking that comes before it gains one.
