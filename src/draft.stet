@@ -5,12 +5,12 @@ import ./calendar { are_open }
 import ./fixed_work { FixedWork }
 import ./job { Job, Mix, to_serve }
 import ./lessons { Lessons, Slot }
+import ./shelf
 import ./situation { Situation }
 import ./span { Span }
 import ./timing { Timing, last_day_to_thaw }
 import ./tub { Paused, Tub }
 import ./units { Day, Grams, Weight, batches_for }
-import ./shelf
 
 // A mix that needs an ingredient, and how much of it goes into each batch.
 pub data Consumer { slot: Slot, batches: Int, per_batch: Grams }

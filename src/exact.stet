@@ -6,7 +6,6 @@ import ./fixed_work { FixedWork }
 import ./linear { Problem, Term }
 import ./reach { Reach, tenths }
 import ./span { Span }
-import ./tub { Tub }
 import ./units { Day }
 
 // Work costs more for each night that it's early, and a batch costs far more than a thaw.
